@@ -1,0 +1,16 @@
+# Notes
+
+## Open questions
+- **Is a meal that's under way at a cue "the next meal"?** Here it isn't. A delay runs to the first bout that starts at or after the cue, so a mouse that was already eating doesn't pull the average toward zero.
+- **What if no meal follows a cue?** The delay is unknown if any later footage is unscored, since a meal may be in it. Otherwise it's marked as having no next bout. Both are left out of averages, and counted apart.
+- **May a window reach past the recording?** Here it's refused, and not cut short or padded with unscored frames, since such a window usually comes from a wrong frame rate or offset.
+- **What does "cross-check" compare?** Here it's two labelings of the same video, such as a person's and a classifier's, frame by frame. Behaviors are matched by name.
+
+## Rules that must always hold
+1. Every frame keeps the label that I gave it, and a bout is a whole unbroken stretch, however I fed it in.
+2. The frames for all labels in a window, including unscored ones, add up to its length.
+3. A bout that crosses a window's edge contributes only the part inside.
+4. The hundredth grooming bout has exactly 99 grooming bouts before it, and the same goes for frames.
+5. A delay that passes through unscored footage is marked unknown, and never enters an average.
+6. A cross-check counts each frame once, and unscored footage is neither agreement nor disagreement.
+7. Space and time depend on the number of bouts, and no call expands them into frames.
