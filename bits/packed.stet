@@ -1,0 +1,26 @@
+// A list of integers that each take the same number of bits.
+
+import ./words { Width }
+
+pub type Packed { bits: List<u64>, width: Width, mask: u64 }
+
+// Returns `size` zeros, each of which has room for any number from 0 to `largest`.
+pub fn Packed.new(size: Size, largest: Int) -> Packed {
+  require largest >= 0
+
+  width = largest.bit_width()
+  Packed { bits: words.zeroed(size * width), width, mask: words.mask(width) }
+}
+
+pub inline fn Packed.get(self, index: Int) -> Int {
+  Int(words.window(@bits, index * @width) & @mask)
+}
+
+// Gives an item its value. The item must still be zero.
+pub inline fn Packed.initialize(edit self, index: Int, value: Int) {
+  require 0 <= value <= @mask
+
+  words.set(edit @bits, index * @width, u64(value))
+}
+
+pub fn Packed.size_in_bytes(self) -> Int { @bits.size * 8 }

@@ -1,0 +1,28 @@
+fn set_positions(word: u64) -> List<Int> {
+  List.filled_by(64, bit => bit).filter(bit => ((word >> bit) & 1) == 1)
+}
+
+fn expect_selects(word: u64) {
+  for n, position in set_positions(word) { expect select(word, n) == position }
+}
+
+test "select finds each set bit of a word" (word: u64) {
+  expect_selects(word)
+  expect_selects(~word)
+  expect_selects(word *% 0x9e37_79b9_7f4a_7c15)
+}
+
+test "select finds each set bit of every byte, in every place" {
+  for byte in 0..256 {
+    for shift in 0..64 by 8 { expect_selects(u64(byte) << shift) }
+  }
+}
+
+test "a window reads back what was set, at every alignment" (bits: u64) {
+  for position in 0..=128 {
+    var words = zeroed(position)
+    set(edit words, position, bits)
+    expect window(words, position) == bits
+    expect words.sum(word => word.count_ones()) == bits.count_ones()
+  }
+}
