@@ -16,6 +16,8 @@ pub inline fn Packed.get(self, index: Int) -> Int {
   Int(words.window(@bits, index * @width) & @mask)
 }
 
+pub inline fn Packed.prefetch(self, index: Int) { @bits.prefetch((index * @width) >> 6) }
+
 // Gives an item its value. The item must still be zero.
 pub inline fn Packed.initialize(edit self, index: Int, value: Int) {
   require 0 <= value <= @mask
