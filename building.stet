@@ -1,0 +1,81 @@
+// Builds an Index from labels that arrive in the order of the video.
+
+part of bouts
+
+// A sparse bit vector has to know its size before it's filled, so bouts wait in `log` until then,
+// as a code and a length each, in two or three bytes. The latest bout stays open, so it can grow.
+pub type Builder {
+  labels: List<Text>,
+  codes: Map<Text, Int>,
+  pub readonly frames: Int = 0,
+  log: List<u8> = [],
+  logged_bouts: Size = 0,
+  open_code: Int = 0,
+  open_frames: Int = 0,
+}
+
+// Starts an empty recording. The behaviors must have different names, and none may be `unscored`.
+pub fn Builder.new(behaviors: [Str]) -> Builder fails Problem {
+  var labels = List<Text>(), codes = Map<Text, Int>()
+  for code, label in behaviors + [unscored] {
+    if codes.has(label) { fail :duplicate_label(label) }
+    codes[label] = code
+    labels.push(label)
+  }
+
+  Builder { labels, codes }
+}
+
+// Adds frames to the end of the recording. If they have the last bout's label, they join it.
+pub fn Builder.add(edit self, label: Str, frames: Int) fails Problem {
+  code = code_of(@codes, label)
+  @check_room(frames)
+  @append(code, frames)
+}
+
+pub fn Builder.finish(take self) -> Index {
+  @close_bout()
+  var boundaries = Writer(@logged_bouts + 1, @frames)
+  var bout_codes = Packed(@logged_bouts, @labels.size - 1)
+  var at = 0, start = 0
+  for bout in 0..@logged_bouts {
+    code = read_logged(@log, edit at)
+    frames = read_logged(@log, edit at)
+    boundaries.push(start)
+    bout_codes.initialize(bout, code)
+    start += frames
+  }
+
+  boundaries.push(@frames)
+  Index { labels: @labels, frames: @frames, boundaries: boundaries.finish(), bout_codes }
+}
+
+fn code_of(codes: Map<Text, Int>, label: Str) -> Int fails Problem {
+  codes.get(label) else fail :unknown_label(label)
+}
+
+fn Builder.check_room(self, frames: Int) fails Problem {
+  if frames < 0 { fail :negative_length(frames) }
+  if @frames.checked_add(frames) is none { fail :too_many_frames }
+}
+
+fn Builder.append(edit self, code: Int, frames: Int) {
+  // No frames have no label, so they mustn't split the open bout.
+  if frames == 0 { return }
+  if code != @open_code { @close_bout() }
+  @open_code = code
+  @open_frames += frames
+  @frames += frames
+}
+
+fn Builder.close_bout(edit self) {
+  if @open_frames == 0 { return }
+  leb128.put(edit @log, u64(@open_code))
+  leb128.put(edit @log, u64(@open_frames))
+  @logged_bouts += 1
+  @open_frames = 0
+}
+
+inline fn read_logged(log: [u8], edit at: Int) -> Int {
+  Int(leb128.read(log, edit at) else panic("the log has two numbers for each bout"))
+}

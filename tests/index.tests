@@ -1,0 +1,69 @@
+import ../bouts { BadWindow, Bout, Builder, Problem, unscored }
+import ./plain { Stretches }
+
+test "each frame is found in its whole bout" (stretches: Stretches) {
+  index = plain.index_of(stretches)
+  video = plain.expand(stretches)
+  expected = plain.bouts_in(video, 0, video.size)
+  expect index.frames == video.size and index.bout_count() == expected.size
+  for frame in -1..=video.size {
+    expect index.bout_at(frame) == expected.first_where(bout => bout.start <= frame < bout.end)
+  }
+}
+
+test "every window lists the bouts that its frames make" (stretches: Stretches) {
+  index = plain.index_of(stretches)
+  video = plain.expand(stretches)
+  for (start, end) in plain.all_windows(video.size) {
+    expect index.bouts_in(start, end).list() == plain.bouts_in(video, start, end)
+  }
+}
+
+test "bouts that cross a window's edges are cut to it" {
+  expect plain.drawn("rrrgg.eee").bouts_in(2, 7).list() == [
+    Bout { label: "resting", start: 2, end: 3 },
+    Bout { label: "grooming", start: 3, end: 5 },
+    Bout { label: unscored, start: 5, end: 6 },
+    Bout { label: "eating", start: 6, end: 7 },
+  ]
+}
+
+test "a window that runs backward or leaves the recording is refused" {
+  (start, end) = each((-1, 2), (0, 4), (2, 1), (4, 4), (Int.min_value(), Int.max_value()))
+  refusal = Problem.bad_window(BadWindow { start, end, frames: 3 })
+  expect plain.drawn("rgg").bouts_in(start, end) fails refusal
+}
+
+test "a name can't be used twice" {
+  expect Builder(["eating", "eating"]) fails :duplicate_label("eating")
+  expect Builder(["eating", unscored]) fails :duplicate_label("unscored")
+}
+
+test "a stretch that's refused changes nothing" {
+  var builder = Builder(["eating"])
+  builder.add("eating", 2)
+  expect builder.add("eatng", 1) fails :unknown_label("eatng")
+  expect builder.add(unscored, -1) fails :negative_length(-1)
+  expect builder.add(unscored, Int.max_value() - 1) fails :too_many_frames
+  builder.add("eating", 1)
+  index = builder.finish()
+  expect index.bouts_in(0, index.frames).list() == [Bout { label: "eating", start: 0, end: 3 }]
+}
+
+test "a recording can have as many frames as an Int can count, in a few bytes" {
+  last = Int.max_value()
+  var builder = Builder(["resting"])
+  builder.add("resting", last - 1)
+  builder.add(unscored, 1)
+  index = builder.finish()
+  expect index.bout_at(last - 2) == Bout { label: "resting", start: 0, end: last - 1 }
+  expect index.bout_at(last - 1) == Bout { label: unscored, start: last - 1, end: last }
+  expect index.bouts_in(last, last).count() == 0
+  expect index.size_in_bytes() < 1000
+}
+
+test "a recording needs no behaviors" {
+  var builder = Builder([])
+  builder.add(unscored, 5)
+  expect builder.finish().bout_at(4) == Bout { label: unscored, start: 0, end: 5 }
+}
