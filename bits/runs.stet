@@ -1,0 +1,79 @@
+// A run-length bit vector with rank and select. One sparse bit vector marks where each run of ones
+// starts, and another marks the running total of their lengths.
+
+import ./sparse { Cursor, Sparse }
+
+// `totals` starts with 0, so it has the ones before each run, and then all the ones.
+pub type Runs { starts: Sparse, totals: Sparse, pub readonly ones: Int }
+
+pub data Run { start: Int, end: Int }
+
+// Collects a known number of runs, in order.
+pub type Writer { starts: sparse.Writer, totals: sparse.Writer, ones: Int = 0 }
+
+pub fn Writer.new(runs: Size, ones: Int, bits: Int) -> Writer {
+  Writer { starts: sparse.Writer(runs, bits), totals: sparse.Writer(runs + 1, ones) }
+}
+
+pub inline fn Writer.push(edit self, start: Int, length: Int) {
+  @starts.push(start)
+  @totals.push(@ones)
+  @ones += length
+}
+
+pub fn Writer.finish(take self) -> Runs {
+  @totals.push(@ones)
+  Writer { starts, totals, ones } = take self
+  Runs { starts: starts.finish(), totals: totals.finish(), ones }
+}
+
+pub fn Runs.count(self) -> Int { @starts.size }
+
+// Returns the number of ones before a position.
+pub fn Runs.rank(self, position: Int) -> Int {
+  cursor = @starts.seek(position)
+  if cursor.rank == 0 { return 0 }
+  var totals = @totals.cursor_at(cursor.rank - 1)
+  before_run = @totals.next(edit totals)
+  after_run = @totals.next(edit totals)
+  min(before_run + (position - @starts.before(cursor)), after_run)
+}
+
+// Returns the position of the one that has `rank` ones before it.
+pub fn Runs.select(self, rank: Int) -> Int {
+  require 0 <= rank < @ones
+
+  cursor = @totals.seek(rank + 1)
+  @starts.select(cursor.rank - 1) + (rank - @totals.before(cursor))
+}
+
+// Returns the number of runs that start before a position.
+pub fn Runs.started_before(self, position: Int) -> Int { @starts.seek(position).rank }
+
+// Returns the run that has `number` runs before it.
+pub fn Runs.get(self, number: Int) -> Run? {
+  if not 0 <= number < @count() { return none }
+  var walk = @walk_from(number)
+  walk.next()
+}
+
+// Goes through the runs in order.
+pub type Walk { runs: read Runs, starts: Cursor, totals: Cursor, ones_passed: Int }
+
+// Starts at the run that has `number` runs before it. That run must exist, unless `number` is 0.
+pub inline fn Runs.walk_from(self, number: Int) -> Walk {
+  starts = if number == 0 { @starts.seek(0) } else { @starts.cursor_at(number) }
+  var totals = @totals.cursor_at(number)
+  ones_passed = @totals.next(edit totals)
+  Walk { runs: self, starts, totals, ones_passed }
+}
+
+pub inline fn Walk.next(edit self) -> Run? {
+  if @starts.rank == @runs.count() { return none }
+  start = @runs.starts.next(edit @starts)
+  ones_before = @ones_passed
+  @ones_passed = @runs.totals.next(edit @totals)
+  Run { start, end: start + (@ones_passed - ones_before) }
+}
+
+pub fn Runs.size_in_bytes(self) -> Int { @starts.size_in_bytes() + @totals.size_in_bytes() }
