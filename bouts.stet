@@ -5,11 +5,12 @@
 
 pub module
 
-part building
+part building, tracks
 
 import leb128
 import ./bits/packed { Packed }
-import ./bits/sparse { Cursor, Sparse, Writer }
+import ./bits/runs { Run, Runs, Walk }
+import ./bits/sparse { Cursor, Sparse }
 
 // The label of footage that nobody has scored. Every index has it, after its behaviors.
 pub const unscored: Str = "unscored"
@@ -45,9 +46,12 @@ pub Problem is Shown {
 pub type Index {
   pub readonly labels: List<Text>,
   pub readonly frames: Int,
+  codes: Map<Text, Int>,
   // The first frame of each bout, and then the end of the recording.
   boundaries: Sparse,
   bout_codes: Packed,
+  // For each code, the frames that have it.
+  runs: List<Runs>,
 }
 
 pub fn Index.bout_count(self) -> Int { @boundaries.size - 1 }
@@ -91,7 +95,7 @@ inline fn Bouts.advance(edit self) -> Int {
 
 // Returns about how much memory the bouts take, leaving out the labels' names.
 pub fn Index.size_in_bytes(self) -> Int {
-  @boundaries.size_in_bytes() + @bout_codes.size_in_bytes()
+  @boundaries.size_in_bytes() + @bout_codes.size_in_bytes() + @runs.sum(it => it.size_in_bytes())
 }
 
 // A window isn't cut to fit, because its totals would then not add up to its length.

@@ -9,10 +9,13 @@ pub type Builder {
   codes: Map<Text, Int>,
   pub readonly frames: Int = 0,
   log: List<u8> = [],
-  logged_bouts: Size = 0,
+  tallies: List<Tally>,
   open_code: Int = 0,
   open_frames: Int = 0,
 }
+
+// How much of one label is in the log.
+data Tally { bouts: Size = 0, frames: Int = 0 }
 
 // Starts an empty recording. The behaviors must have different names, and none may be `unscored`.
 pub fn Builder.new(behaviors: [Str]) -> Builder fails Problem {
@@ -23,7 +26,7 @@ pub fn Builder.new(behaviors: [Str]) -> Builder fails Problem {
     labels.push(label)
   }
 
-  Builder { labels, codes }
+  Builder { tallies: List.filled(labels.size, Tally {}), labels, codes }
 }
 
 // Adds frames to the end of the recording. If they have the last bout's label, they join it.
@@ -35,19 +38,31 @@ pub fn Builder.add(edit self, label: Str, frames: Int) fails Problem {
 
 pub fn Builder.finish(take self) -> Index {
   @close_bout()
-  var boundaries = Writer(@logged_bouts + 1, @frames)
-  var bout_codes = Packed(@logged_bouts, @labels.size - 1)
+  bout_count = @tallies.sum(tally => tally.bouts)
+  var boundaries = sparse.Writer(bout_count + 1, @frames)
+  var bout_codes = Packed(bout_count, @labels.size - 1)
+  var writers = @tallies.map(tally => runs.Writer(tally.bouts, tally.frames, @frames))
   var at = 0, start = 0
-  for bout in 0..@logged_bouts {
+  for bout in 0..bout_count {
     code = read_logged(@log, edit at)
     frames = read_logged(@log, edit at)
     boundaries.push(start)
     bout_codes.initialize(bout, code)
+    writers[code].push(start, frames)
     start += frames
   }
 
   boundaries.push(@frames)
-  Index { labels: @labels, frames: @frames, boundaries: boundaries.finish(), bout_codes }
+  var finished = List<Runs>()
+  for writer in take writers { finished.push(writer.finish()) }
+  Index {
+    labels: @labels,
+    frames: @frames,
+    codes: @codes,
+    boundaries: boundaries.finish(),
+    bout_codes,
+    runs: finished,
+  }
 }
 
 fn code_of(codes: Map<Text, Int>, label: Str) -> Int fails Problem {
@@ -72,7 +87,9 @@ fn Builder.close_bout(edit self) {
   if @open_frames == 0 { return }
   leb128.put(edit @log, u64(@open_code))
   leb128.put(edit @log, u64(@open_frames))
-  @logged_bouts += 1
+  edit tally = @tallies[@open_code]
+  tally.bouts += 1
+  tally.frames += @open_frames
   @open_frames = 0
 }
 

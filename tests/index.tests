@@ -59,6 +59,9 @@ test "a recording can have as many frames as an Int can count, in a few bytes" {
   expect index.bout_at(last - 2) == Bout { label: "resting", start: 0, end: last - 1 }
   expect index.bout_at(last - 1) == Bout { label: unscored, start: last - 1, end: last }
   expect index.bouts_in(last, last).count() == 0
+  expect index.totals(1, last).map(total => total.frames) == [last - 2, 1]
+  expect index.track(unscored).frame(0) == last - 1
+  expect index.track(unscored).bout(0) == index.bout_at(last - 1)
   expect index.size_in_bytes() < 1000
 }
 

@@ -1,0 +1,78 @@
+import ../bouts { Bout, Builder, Total, unscored }
+import ./plain { Label, Stretches }
+
+test "the totals of every window add up to its length" (stretches: Stretches) {
+  index = plain.index_of(stretches)
+  for (start, end) in plain.all_windows(index.frames) {
+    expect index.totals(start, end).sum(total => total.frames) == end - start
+  }
+}
+
+test "every window has the frames and bouts that a plain count finds" (stretches: Stretches) {
+  index = plain.index_of(stretches)
+  video = plain.expand(stretches)
+  for (start, end) in plain.all_windows(video.size) {
+    inside = plain.bouts_in(video, start, end)
+    for code, label in Label.all {
+      track = index.track(label.name)
+      frames = video[start..end].count(other => other == label)
+      expect track.frames_in(start, end) == frames
+      expect index.totals(start, end)[code] == Total { label: label.name, frames }
+      expect track.bouts_in(start, end).list() == inside.filter(bout => bout.label == label.name)
+    }
+  }
+}
+
+test "rank and select agree with a plain count" (stretches: Stretches, label: Label) {
+  index = plain.index_of(stretches)
+  video = plain.expand(stretches)
+  track = index.track(label.name)
+  frames = List.filled_by(video.size, frame => frame).filter(frame => video[frame] == label)
+  expected = plain.bouts_in(video, 0, video.size).filter(bout => bout.label == label.name)
+  expect track.frames() == frames.size and track.bout_count() == expected.size
+  for number in -1..=video.size {
+    expect track.frame(number) == frames.get(number)
+    expect track.bout(number) == expected.get(number)
+  }
+
+  for end in 0..=video.size {
+    expect track.frames_before(end) == frames.count(frame => frame < end)
+    expect track.bouts_before(end) == expected.count(bout => bout.start < end)
+  }
+}
+
+test "the hundredth grooming bout has 99 before it" {
+  index = plain.drawn("rrgg.".repeat(150))
+  grooming = index.track("grooming")
+  expect grooming.bout(99) == Bout { label: "grooming", start: 497, end: 499 }
+  expect grooming.bouts_before(497) == 99
+}
+
+test "a window inside one bout gets just its own length" {
+  index = plain.drawn("rggggggr")
+  expect index.totals(3, 5).map(total => total.frames) == [0, 2, 0, 0]
+}
+
+test "a misspelled label and a window outside the recording are refused" {
+  index = plain.drawn("rgg")
+  expect index.track("groming") fails :unknown_label("groming")
+  grooming = index.track("grooming")
+  end = each(-1, 4)
+  expect index.totals(0, end) fails :bad_window(_)
+  expect grooming.frames_in(0, end) fails :bad_window(_)
+  expect grooming.frames_before(end) fails :bad_window(_)
+  expect grooming.bouts_before(end) fails :bad_window(_)
+  expect grooming.bouts_in(0, end) fails :bad_window(_)
+}
+
+fn bytes_for(bout_count: Int, frames_in_each: Int) -> Int {
+  var builder = Builder(plain.behaviors)
+  for bout in 0..bout_count { builder.add(Label.all[bout % 4].name, frames_in_each) }
+  builder.finish().size_in_bytes()
+}
+
+test "bouts that are a billion times longer take under twelve more bytes each" {
+  short = bytes_for(10_000, 30)
+  expect short < 10_000 * 4
+  expect bytes_for(10_000, 30_000_000_000) < short + 10_000 * 12
+}
