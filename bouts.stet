@@ -5,7 +5,7 @@
 
 pub module
 
-part building, tracks
+part building, tracks, delays
 
 import leb128
 import ./bits/packed { Packed }
@@ -26,6 +26,7 @@ pub type Problem =
   | negative_length(Int)
   | too_many_frames
   | bad_window(BadWindow)
+  | cue_outside_recording(Int)
 
 // A window that runs backward, or isn't inside a recording of this many frames.
 pub data BadWindow { start: Int, end: Int, frames: Int }
@@ -38,6 +39,7 @@ pub Problem is Shown {
       :negative_length(frames) => "a stretch can't last {frames} frames"
       :too_many_frames => "the recording has more frames than an Int can count"
       :bad_window(bad) => "{bad.start}..{bad.end} isn't a window of the frames 0..{bad.frames}"
+      :cue_outside_recording(cue) => "the cue at frame {cue} is outside the recording"
     }
   }
 }
@@ -97,6 +99,8 @@ inline fn Bouts.advance(edit self) -> Int {
 pub fn Index.size_in_bytes(self) -> Int {
   @boundaries.size_in_bytes() + @bout_codes.size_in_bytes() + @runs.sum(it => it.size_in_bytes())
 }
+
+fn unscored_code(labels: [Text]) -> Int { labels.size - 1 }
 
 // A window isn't cut to fit, because its totals would then not add up to its length.
 fn check_window(start: Int, end: Int, frames: Int) fails Problem {

@@ -33,10 +33,15 @@ pub fn Runs.count(self) -> Int { @starts.size }
 pub fn Runs.rank(self, position: Int) -> Int {
   cursor = @starts.seek(position)
   if cursor.rank == 0 { return 0 }
-  var totals = @totals.cursor_at(cursor.rank - 1)
-  before_run = @totals.next(edit totals)
-  after_run = @totals.next(edit totals)
+  (before_run, after_run) = @totals_around(cursor.rank - 1)
   min(before_run + (position - @starts.before(cursor)), after_run)
+}
+
+// Returns the number of ones before a run, and the number up to its end.
+inline fn Runs.totals_around(self, number: Int) -> (Int, Int) {
+  var cursor = @totals.cursor_at(number)
+  before_run = @totals.next(edit cursor)
+  (before_run, @totals.next(edit cursor))
 }
 
 // Returns the position of the one that has `rank` ones before it.
@@ -49,6 +54,23 @@ pub fn Runs.select(self, rank: Int) -> Int {
 
 // Returns the number of runs that start before a position.
 pub fn Runs.started_before(self, position: Int) -> Int { @starts.seek(position).rank }
+
+// Returns the first position, from this one on, where a run starts.
+pub fn Runs.next_start(self, position: Int) -> Int? {
+  var cursor = @starts.seek(position)
+  if cursor.rank == @count() { none } else { @starts.next(edit cursor) }
+}
+
+// Returns the first position, from this one on, that has a one.
+pub fn Runs.next_one(self, position: Int) -> Int? {
+  var cursor = @starts.seek(position)
+  if cursor.rank > 0 {
+    (before_run, after_run) = @totals_around(cursor.rank - 1)
+    if position - @starts.before(cursor) < after_run - before_run { return position }
+  }
+
+  if cursor.rank == @count() { none } else { @starts.next(edit cursor) }
+}
 
 // Returns the run that has `number` runs before it.
 pub fn Runs.get(self, number: Int) -> Run? {

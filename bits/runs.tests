@@ -18,6 +18,8 @@ fn expect_matches(bits: [Bool]) {
     rank = bits[..position].count(bit => bit)
     expect runs.rank(position) == rank
     expect runs.started_before(position) == expected.count(run => run.start < position)
+    expect runs.next_start(position) == expected.first_where(run => run.start >= position)?.start
+    expect runs.next_one(position) == bits[position..].find(true).map(ahead => position + ahead)
     if bits.get(position) == true { expect runs.select(rank) == position }
   }
 

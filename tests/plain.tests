@@ -1,7 +1,7 @@
 // The plain version that the index is tested against. It keeps a label for every frame, and shares
 // no code with the package.
 
-import ../bouts { Bout, Builder, Index }
+import ../bouts { Bout, Builder, Delay, Index }
 
 pub type Label = resting | grooming | eating | unscored
 
@@ -43,6 +43,16 @@ pub fn bouts_in(video: [Label], start: Int, end: Int) -> List<Bout> {
   }
 
   found
+}
+
+// Watches the video from the cue, until a bout starts or the footage is unscored.
+pub fn delay_from(video: [Label], cue: Int, label: Label) -> Delay {
+  for frame in cue..video.size {
+    if video[frame] == label and video.get(frame - 1) != label { return :known(frame - cue) }
+    if video[frame] == :unscored { return :unknown }
+  }
+
+  :no_next_bout
 }
 
 pub fn all_windows(frames: Int) -> List<(Int, Int)> {

@@ -1,0 +1,76 @@
+// Delays from cues to the next bout of a behavior, and their average.
+
+part of bouts
+
+pub type Delay =
+  // The frames from the cue to the start of the next bout, all of which were scored.
+  | known(Int)
+  // Unscored footage comes first, and the next bout may have been in it.
+  | unknown
+  // The rest of the recording was scored, and no bout starts in it.
+  | no_next_bout
+
+// Returns the delay from a frame to the first bout of this label that starts there or later. A bout
+// that's already under way doesn't count.
+pub fn Track.delay_from(self, cue: Int) -> Delay fails Problem {
+  if not 0 <= cue < @index.frames { fail :cue_outside_recording(cue) }
+  gaps = @index.runs[unscored_code(@index.labels)]
+  judge_delay(cue, @runs.next_start(cue), gaps.next_one(cue))
+}
+
+// Returns the delay from each cue. The cues can be in any order, and several can share a bout.
+pub fn Track.delays_from(self, cues: [Int]) -> List<Delay> fails Problem {
+  cues.map(cue => @delay_from(cue))
+}
+
+// Takes the first frames, from the cue on, at which a bout starts and which nobody scored.
+fn judge_delay(cue: Int, onset: Int?, first_unscored: Int?) -> Delay {
+  require cue >= 0
+
+  // A delay that's given a length ends at the bout, and never covers the unscored frame.
+  claim if result is :known(frames) { onset is some(start) and cue + frames == start }
+  claim if result is :known(frames) and first_unscored is some(gap) { cue + frames <= gap }
+
+  // No delay is thrown away without a reason.
+  claim (result is :no_next_bout) == (onset is none and first_unscored is none)
+  claim if result is :unknown {
+    first_unscored is some(gap) and (if onset is some(start) { gap < start })
+  }
+
+  start = onset else return if first_unscored is none { :no_next_bout } else { :unknown }
+  if first_unscored is some(gap) and gap < start { :unknown } else { :known(start - cue) }
+}
+
+// How many delays there were of each kind, and the total length of the known ones.
+pub data DelaySummary { known: Int, unknown: Int, no_next_bout: Int, known_frames: i128 }
+
+// Sums up delays, which can come from several recordings.
+pub fn summarize(delays: [Delay]) -> DelaySummary {
+  claim result.known == delays.count(delay => delay is :known(_))
+  claim result.unknown == delays.count(delay => delay is :unknown)
+  claim result.no_next_bout == delays.count(delay => delay is :no_next_bout)
+  claim result.known_frames == delays.sum(delay => if delay is :known(frames) { frames } else { 0 })
+  claim result.known + result.unknown + result.no_next_bout == delays.size
+
+  var known = 0, unknown = 0, no_next_bout = 0, known_frames = i128(0)
+  for delay in delays {
+    match delay {
+      :known(frames) => {
+        known += 1
+        known_frames += frames
+      }
+      :unknown => unknown += 1
+      :no_next_bout => no_next_bout += 1
+    }
+  }
+
+  DelaySummary { known, unknown, no_next_bout, known_frames }
+}
+
+// Returns the mean of the known delays, in frames, or none if there weren't any.
+pub fn DelaySummary.mean(self) -> F64? {
+  claim (result is none) == (@known == 0)
+  claim if result is some(mean) { identical(mean, F64(@known_frames) / F64(@known)) }
+
+  if @known == 0 { none } else { F64(@known_frames) / F64(@known) }
+}

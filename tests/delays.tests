@@ -1,0 +1,73 @@
+import ../bouts { Builder, Delay, DelaySummary, summarize }
+import ./plain { Label, Stretches }
+
+fn delay_to_meal(letters: Str, cue: Int) -> Delay {
+  index = plain.drawn(letters)
+  index.track("eating").delay_from(cue)
+}
+
+test delay_to_meal {
+  "rrgee", 1  => :known(2)
+  "rrgee", 3  => :known(0)
+  "eeerre", 1 => :known(4)  // The meal that's under way isn't the next one.
+  "r.ree", 0  => :unknown
+  "r.ree", 1  => :unknown
+  "rr.ee", 0  => :unknown
+  "r.ree", 2  => :known(1)  // Unscored footage before the cue doesn't matter.
+  "rre..", 0  => :known(2)  // Nor does any after the meal has started.
+  "r.ee", 2   => :known(0)
+  "ee.ee", 1  => :unknown
+  "errr.", 1  => :unknown
+  "e.rrr", 2  => :no_next_bout
+  "rrrrr", 4  => :no_next_bout
+}
+
+test "each cue's delay is what a viewer would find" (stretches: Stretches, label: Label) {
+  index = plain.index_of(stretches)
+  video = plain.expand(stretches)
+  cues = List.filled_by(video.size, frame => frame).reversed()
+  expected = cues.map(cue => plain.delay_from(video, cue, label))
+  expect index.track(label.name).delays_from(cues) == expected
+}
+
+test "scoring the gaps never changes a delay that was given" (stretches: Stretches, truth: Label) {
+  partial = plain.index_of(stretches)
+  filled = plain.index_of(stretches.map(stretch => {
+    plain.Stretch {
+      ..stretch,
+      label: if stretch.label == :unscored { truth } else { stretch.label },
+    }
+  }))
+
+  video = plain.expand(stretches)
+  for cue in 0..video.size {
+    // A meal that's first seen at the cue is taken to start there (see NOTES.md).
+    if video[cue] == :eating and video.get(cue - 1) == Label.unscored { continue }
+    delay = partial.track("eating").delay_from(cue)
+    if delay != :unknown { expect filled.track("eating").delay_from(cue) == delay }
+  }
+}
+
+test "the average leaves out delays that are unknown or have no end" {
+  index = plain.drawn("rrer.rrerrrerr")
+  summary = summarize(index.track("eating").delays_from([0, 3, 8, 12, 4]))
+  expect summary == DelaySummary { known: 2, unknown: 2, no_next_bout: 1, known_frames: 5 }
+  expect summary.mean() == 2.5
+}
+
+expect summarize([]).mean() is none
+expect summarize([:unknown, :no_next_bout]).mean() is none
+
+test "the longest delays can be averaged" {
+  var builder = Builder(plain.behaviors)
+  builder.add("resting", Int.max_value() - 1)
+  builder.add("eating", 1)
+  index = builder.finish()
+  expect summarize(index.track("eating").delays_from([0, 0])).mean() == F64(Int.max_value() - 1)
+}
+
+test "a cue outside the recording is refused" {
+  cue = each(-1, 3, Int.max_value())
+  index = plain.drawn("rre")
+  expect index.track("eating").delays_from([0, cue]) fails :cue_outside_recording(cue)
+}
