@@ -5,7 +5,7 @@
 
 pub module
 
-part building, tracks, delays
+part building, tracks, delays, cross_checks
 
 import leb128
 import ./bits/packed { Packed }

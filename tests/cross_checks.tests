@@ -1,0 +1,108 @@
+import ../bouts { Builder, Disagreement, cross_check, disagreements, unscored }
+import ./plain { Label, Stretch, Stretches }
+
+fn plain_disagreements(
+  first: [Label],
+  second: [Label],
+  start: Int,
+  end: Int,
+) -> List<Disagreement> {
+  var found = List<Disagreement>()
+  for frame in start..end {
+    (a, b) = (first[frame], second[frame])
+    if a == b or a == :unscored or b == :unscored { continue }
+    if frame > start and a == first[frame - 1] and b == second[frame - 1] {
+      found[found.size - 1].end += 1
+    } else {
+      found.push(Disagreement { first: a.name, second: b.name, start: frame, end: frame + 1 })
+    }
+  }
+
+  found
+}
+
+// The textbook's formula, on the pairs of labels that both scored.
+fn plain_kappa(pairs: [(Label, Label)]) -> F64? {
+  if pairs.all(((a, b)) => a == pairs[0].0 and b == a) { return none }
+  total = F64(pairs.size)
+  observed = F64(pairs.count(((a, b)) => a == b)) / total
+  var chance = 0.0
+  for label in Label.all {
+    first_share = F64(pairs.count(pair => pair.0 == label)) / total
+    chance += first_share * F64(pairs.count(pair => pair.1 == label)) / total
+  }
+
+  (observed - chance) / (1.0 - chance)
+}
+
+test "every window's cross-check matches a plain count" (these: Stretches, those: Stretches) {
+  (first, second) = (plain.expand(these), plain.expand(those))
+  first_index = plain.index_of(these)
+
+  // The second labeling lists its behaviors in another order, with one more.
+  var builder = Builder(["eating", "digging", "resting", "grooming"])
+  for stretch in those { builder.add(stretch.label.name, stretch.frames) }
+  second_index = builder.finish()
+
+  for (start, end) in plain.all_windows(min(first.size, second.size)) {
+    check = cross_check(first_index, second_index, start, end)
+    pairs = List.filled_by(end - start, at => (first[start + at], second[start + at]))
+    scored = pairs.filter(((a, b)) => a != :unscored and b != :unscored)
+    expect check.agreed == scored.count(((a, b)) => a == b)
+    expect check.disagreed == scored.count(((a, b)) => a != b)
+    expect check.agreed + check.disagreed + check.unscored == end - start
+    for a in Label.all {
+      for b in Label.all {
+        expect check.frames(a.name, b.name) == pairs.count(pair => pair == (a, b))
+      }
+    }
+
+    if plain_kappa(scored) is some(kappa) {
+      expect check.kappa() is some(actual) and (actual - kappa).abs() < 1e-12
+    } else {
+      expect check.kappa() is none
+    }
+
+    found = disagreements(first_index, second_index, start, end).list()
+    expect found == plain_disagreements(first, second, start, end)
+  }
+}
+
+test "a textbook example has an agreement of 0.7 and a kappa of 0.4" {
+  first = plain.drawn("g".repeat(25) + "r".repeat(25) + "..g")
+  second = plain.drawn("g".repeat(20) + "r".repeat(5) + "g".repeat(10) + "r".repeat(15) + "r..")
+  check = cross_check(first, second, 0, 53)
+  expect (check.agreed, check.disagreed, check.unscored) == (35, 15, 3)
+  expect check.agreement() == 0.7 and check.kappa() == 0.4
+  expect check.frames("grooming", "resting") == 5 and check.frames("resting", "grooming") == 10
+}
+
+test "footage that neither scored isn't agreement" {
+  index = plain.drawn("...")
+  check = cross_check(index, index, 0, 3)
+  expect check.unscored == 3 and check.agreement() is none and check.kappa() is none
+}
+
+test "a behavior that only one labeling has is a disagreement" {
+  var builder = Builder(["digging", "resting"])
+  builder.add("digging", 2)
+  builder.add("resting", 2)
+  (first, second) = (builder.finish(), plain.drawn("rrrr"))
+  check = cross_check(first, second, 0, 4)
+  expect check.frames("digging", "resting") == 2 and check.disagreed == 2 and check.kappa() == 0.0
+  expect check.frames("resting", "digging") fails :unknown_label("digging")
+}
+
+test "the longest recordings can be cross-checked" {
+  half = Int.max_value() / 2
+  var first = Builder(plain.behaviors), second = Builder(plain.behaviors)
+  for label in ["resting", "eating"] { first.add(label, half) }
+  for label in ["eating", "resting"] { second.add(label, half) }
+  expect cross_check(first.finish(), second.finish(), 0, 2 * half).kappa() == -1.0
+}
+
+test "the window has to be inside both recordings" {
+  (long, short) = (plain.drawn("rrg"), plain.drawn("rr"))
+  expect cross_check(long, short, 0, 3) fails :bad_window(_)
+  expect disagreements(short, long, 0, 3) fails :bad_window(_)
+}
