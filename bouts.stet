@@ -23,7 +23,9 @@ pub fn Bout.frames(self) -> Int { @end - @start }
 pub type Problem =
   | duplicate_label(Text)
   | unknown_label(Text)
+  | unknown_code(Int)
   | negative_length(Int)
+  | out_of_order(Int)
   | too_many_frames
   | bad_window(BadWindow)
   | cue_outside_recording(Int)
@@ -36,7 +38,9 @@ pub Problem is Shown {
     match self {
       :duplicate_label(label) => "there's already a label named \"{label}\""
       :unknown_label(label) => "there's no label named \"{label}\""
+      :unknown_code(code) => "{code} is neither a behavior's position nor -1, for unscored"
       :negative_length(frames) => "a stretch can't last {frames} frames"
+      :out_of_order(start) => "the stretch at frame {start} starts before the recording's end"
       :too_many_frames => "the recording has more frames than an Int can count"
       :bad_window(bad) => "{bad.start}..{bad.end} isn't a window of the frames 0..{bad.frames}"
       :cue_outside_recording(cue) => "the cue at frame {cue} is outside the recording"

@@ -32,8 +32,52 @@ pub fn Builder.new(behaviors: [Str]) -> Builder fails Problem {
 // Adds frames to the end of the recording. If they have the last bout's label, they join it.
 pub fn Builder.add(edit self, label: Str, frames: Int) fails Problem {
   code = code_of(@codes, label)
-  @check_room(frames)
+  check_length(@frames, frames)
   @append(code, frames)
+}
+
+// Adds a stretch that starts at a given frame, as a person's scoring sheet lists them. It can't
+// start before the recording's end, and the frames that it skips are unscored.
+pub fn Builder.add_at(edit self, label: Str, start: Int, frames: Int) fails Problem {
+  code = code_of(@codes, label)
+  if start < @frames { fail :out_of_order(start) }
+  check_length(start, frames)
+  @append(unscored_code(@labels), start - @frames)
+  @append(code, frames)
+}
+
+// Adds a frame for each code, as a classifier gives them. A code is a position in the list of
+// behaviors, or -1 for unscored. A bout can carry on from one call to the next.
+pub fn Builder.add_frames(edit self, codes: [Int]) fails Problem {
+  check_length(@frames, codes.size)
+  gap_code = unscored_code(@labels)
+  if first_outside(codes, -1, gap_code) is some(code) { fail :unknown_code(code) }
+
+  var start = 0
+  while start < codes.size {
+    code = codes[start]
+    frames = run_length(codes[start..])
+    @append(if code == -1 { gap_code } else { code }, frames)
+    start += frames
+  }
+}
+
+simd fn first_outside(codes: [Int], low: Int, end: Int) -> Int? {
+  for code in codes {
+    if (code < low) | (code >= end) { return code }
+  }
+
+  none
+}
+
+// Returns how many codes at the start are the same.
+simd fn run_length(codes: [Int]) -> Int {
+  first = codes[0]
+  for at, code in codes {
+    if code != first { return at }
+  }
+
+  codes.size
 }
 
 pub fn Builder.finish(take self) -> Index {
@@ -69,9 +113,9 @@ fn code_of(codes: Map<Text, Int>, label: Str) -> Int fails Problem {
   codes.get(label) else fail :unknown_label(label)
 }
 
-fn Builder.check_room(self, frames: Int) fails Problem {
+fn check_length(start: Int, frames: Int) fails Problem {
   if frames < 0 { fail :negative_length(frames) }
-  if @frames.checked_add(frames) is none { fail :too_many_frames }
+  if start.checked_add(frames) is none { fail :too_many_frames }
 }
 
 fn Builder.append(edit self, code: Int, frames: Int) {

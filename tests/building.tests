@@ -1,0 +1,63 @@
+import ../bouts { Builder, unscored }
+import ./plain { Stretch }
+
+type Way = by_length | by_start | by_codes
+
+test "a video gives the same bouts however it's fed in" (steps: List<(Stretch, Way)>) {
+  var builder = Builder(plain.behaviors), start = 0
+  for (stretch, way) in steps {
+    match way {
+      :by_length => builder.add(stretch.label.name, stretch.frames)
+      :by_start => builder.add_at(stretch.label.name, start, stretch.frames)
+      :by_codes => builder.add_frames(List.filled(stretch.frames, code_of(stretch.label)))
+    }
+
+    start += stretch.frames
+  }
+
+  video = plain.expand(steps.map(step => step.0))
+  index = builder.finish()
+  expect index.bouts_in(0, index.frames).list() == plain.bouts_in(video, 0, video.size)
+}
+
+fn code_of(label: plain.Label) -> Int {
+  if label == :unscored { -1 } else { Int(label) }
+}
+
+test "codes give the same bouts in chunks of any size" (stretches: List<Stretch>, size: u8) {
+  video = plain.expand(stretches.flat_map(stretch => List.filled(1 + size % 20, stretch)))
+  var builder = Builder(plain.behaviors)
+  for chunk in video.map(code_of).chunks(Int(size) + 1) { builder.add_frames(chunk) }
+  index = builder.finish()
+  expect index.bouts_in(0, index.frames).list() == plain.bouts_in(video, 0, video.size)
+}
+
+test "the frames that a scoring sheet skips are unscored" {
+  var builder = Builder(plain.behaviors)
+  builder.add_at("grooming", 2, 2)
+  builder.add_at("grooming", 4, 1)
+  builder.add_at("grooming", 6, 1)
+  builder.add_at(unscored, 9, 0)
+  (index, expected) = (builder.finish(), plain.drawn("..ggg.g.."))
+  expect index.bouts_in(0, index.frames).list() == expected.bouts_in(0, 9).list()
+}
+
+test "a bad row or a chunk with a bad code changes nothing" {
+  var builder = Builder(plain.behaviors)
+  builder.add("resting", 3)
+  expect builder.add_at("eating", 2, 5) fails :out_of_order(2)
+  expect builder.add_at("eatng", 9, 5) fails :unknown_label("eatng")
+  expect builder.add_at("eating", 9, -1) fails :negative_length(-1)
+  expect builder.add_at("eating", Int.max_value(), 1) fails :too_many_frames
+  expect builder.add_frames([0, 1, 3]) fails :unknown_code(3)
+  expect builder.add_frames([2, -2]) fails :unknown_code(-2)
+  index = builder.finish()
+  expect index.frames == 3 and index.bout_count() == 1
+}
+
+test "a full recording takes no more codes" {
+  var builder = Builder(plain.behaviors)
+  builder.add("resting", Int.max_value() - 1)
+  expect builder.add_frames([0, 0]) fails :too_many_frames
+  expect builder.add_frames([0]) succeeds
+}
