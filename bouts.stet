@@ -63,7 +63,7 @@ pub type Index {
 pub fn Index.bout_count(self) -> Int { @boundaries.size - 1 }
 
 // Returns the whole bout that a frame is in, or none if the frame is outside the recording.
-pub fn Index.bout_at(self, frame: Int) -> Bout? {
+pub simd fn Index.bout_at(self, frame: Int) -> Bout? {
   if not 0 <= frame < @frames { return none }
   var cursor = @boundaries.seek(frame + 1)
   label = @labels[@bout_codes.get(cursor.rank - 1)]

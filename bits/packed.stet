@@ -1,12 +1,12 @@
-// A list of integers that each take the same number of bits.
+// A list of integers that each take the same number of bits, which is at most 56.
 
 import ./words { Width }
 
-pub type Packed { bits: List<u64>, width: Width, mask: u64 }
+pub type Packed { bits: List<u8>, width: Width, mask: u64 }
 
 // Returns `size` zeros, each of which has room for any number from 0 to `largest`.
 pub fn Packed.new(size: Size, largest: Int) -> Packed {
-  require largest >= 0
+  require 0 <= largest < 1 << words.max_width
 
   width = largest.bit_width()
   Packed { bits: words.zeroed(size * width), width, mask: words.mask(width) }
@@ -16,7 +16,7 @@ pub inline fn Packed.get(self, index: Int) -> Int {
   Int(words.window(@bits, index * @width) & @mask)
 }
 
-pub inline fn Packed.prefetch(self, index: Int) { @bits.prefetch((index * @width) >> 6) }
+pub inline fn Packed.prefetch(self, index: Int) { @bits.prefetch((index * @width) >> 3) }
 
 // Gives an item its value. The item must still be zero.
 pub inline fn Packed.initialize(edit self, index: Int, value: Int) {
@@ -25,4 +25,4 @@ pub inline fn Packed.initialize(edit self, index: Int, value: Int) {
   words.set(edit @bits, index * @width, u64(value))
 }
 
-pub fn Packed.size_in_bytes(self) -> Int { @bits.size * 8 }
+pub fn Packed.size_in_bytes(self) -> Int { @bits.size }

@@ -30,7 +30,7 @@ pub fn Writer.finish(take self) -> Runs {
 pub fn Runs.count(self) -> Int { @starts.size }
 
 // Returns the number of ones before a position.
-pub fn Runs.rank(self, position: Int) -> Int {
+pub simd fn Runs.rank(self, position: Int) -> Int {
   cursor = @starts.seek(position)
   if cursor.rank == 0 { return 0 }
   (before_run, after_run) = @totals_around(cursor.rank - 1)
@@ -45,7 +45,7 @@ inline fn Runs.totals_around(self, number: Int) -> (Int, Int) {
 }
 
 // Returns the position of the one that has `rank` ones before it.
-pub fn Runs.select(self, rank: Int) -> Int {
+pub simd fn Runs.select(self, rank: Int) -> Int {
   require 0 <= rank < @ones
 
   cursor = @totals.seek(rank + 1)
@@ -53,16 +53,16 @@ pub fn Runs.select(self, rank: Int) -> Int {
 }
 
 // Returns the number of runs that start before a position.
-pub fn Runs.started_before(self, position: Int) -> Int { @starts.seek(position).rank }
+pub simd fn Runs.started_before(self, position: Int) -> Int { @starts.seek(position).rank }
 
 // Returns the first position, from this one on, where a run starts.
-pub fn Runs.next_start(self, position: Int) -> Int? {
+pub simd fn Runs.next_start(self, position: Int) -> Int? {
   var cursor = @starts.seek(position)
   if cursor.rank == @count() { none } else { @starts.next(edit cursor) }
 }
 
 // Returns the first position, from this one on, that has a one.
-pub fn Runs.next_one(self, position: Int) -> Int? {
+pub simd fn Runs.next_one(self, position: Int) -> Int? {
   var cursor = @starts.seek(position)
   if cursor.rank > 0 {
     (before_run, after_run) = @totals_around(cursor.rank - 1)
@@ -73,7 +73,7 @@ pub fn Runs.next_one(self, position: Int) -> Int? {
 }
 
 // Returns the run that has `number` runs before it.
-pub fn Runs.get(self, number: Int) -> Run? {
+pub simd fn Runs.get(self, number: Int) -> Run? {
   if not 0 <= number < @count() { return none }
   var walk = @walk_from(number)
   walk.next()

@@ -24,7 +24,7 @@ pub type Sparse {
   largest: Int,
   low_width: Width,
   lows: Packed,
-  highs: List<u64>,
+  highs: List<u8>,
   zeros_before_ones: Packed,
   ones_before_zeros: Packed,
 }
@@ -38,7 +38,7 @@ pub type Writer {
   largest: Int,
   low_width: Width,
   lows: Packed,
-  highs: List<u64>,
+  highs: List<u8>,
   written: Size = 0,
   last: Int = -1,
 }
@@ -46,7 +46,8 @@ pub type Writer {
 pub fn Writer.new(size: Size, largest: Int) -> Writer {
   require largest >= 0
 
-  low_width = max((largest / max(size, 1)).bit_width() - 1, 0)
+  // Any width gives the right answers, and holding it to the widest costs at most 128 buckets.
+  low_width = ((largest / max(size, 1)).bit_width() - 1).clamp(0, words.max_width)
   lows = Packed(size, Int(words.mask(low_width)))
   highs = words.zeroed(size + zero_count(largest, low_width))
   Writer { size, largest, low_width, lows, highs }
@@ -57,7 +58,7 @@ pub inline fn Writer.push(edit self, member: Int) {
 
   @lows.initialize(@written, Int(u64(member) & words.mask(@low_width)))
   bit = (member >> @low_width) + 1 + @written
-  @highs[bit >> 6] |= u64(1) << (bit & 63)
+  @highs[bit >> 3] |= u8(1) << (bit & 7)
   @written += 1
   @last = member
 }
@@ -75,12 +76,12 @@ pub fn Writer.finish(take self) -> Sparse {
 fn zero_count(largest: Int, low_width: Width) -> Size { (largest >> low_width) + 2 }
 
 // Returns how many bits of the other kind come before each sampled bit of this kind.
-fn sample(highs: [u64], kind: u64, count: Size, other_count: Size) -> Packed {
+fn sample(highs: [u8], kind: u64, count: Size, other_count: Size) -> Packed {
   var samples = Packed(count.ceil_div(sample_step), other_count), wanted = 0, seen = 0
-  for at, stored in highs {
-    word = stored ^ kind
+  for start in 0..count + other_count by 64 {
+    word = words.window(highs, start, kind)
     while wanted < min(seen + word.count_ones(), count) {
-      position = at * 64 + words.select(word, wanted - seen)
+      position = start + words.select(word, wanted - seen)
       samples.initialize(wanted >> sample_shift, position - wanted)
       wanted += sample_step
     }
@@ -107,9 +108,15 @@ pub inline fn Sparse.seek(self, position: Int) -> Cursor {
   require 0 <= position <= @largest
 
   bucket = position >> @low_width
+
+  // The sample says about where the low bits are, so they can load while `highs` does.
+  @lows.prefetch(
+    @ones_before_zeros.get(bucket >> sample_shift) + ((bucket & (sample_step - 1)) >> 1)
+  )
   bit = @find(zeros, bucket) + 1
-  var rank = bit - bucket - 1, count = (~words.window(@highs, bit)).trailing_zeros()
-  if count == 64 { count = @find_far(zeros, bucket + 1) - bit }
+  ahead = words.window(@highs, bit, zeros)
+  var count = if ahead != 0 { ahead.trailing_zeros() } else { @find_far(zeros, bucket + 1) - bit }
+  var rank = bit - bucket - 1
 
   // Most buckets hold a member or two, but one long gap can crowd all the members into a few.
   low = Int(u64(position) & words.mask(@low_width))
@@ -138,14 +145,14 @@ pub inline fn Sparse.before(self, cursor: Cursor) -> Int {
   require cursor.rank > 0
 
   last = cursor.bit - 1
-  behind = @highs[last >> 6] <<% (63 - (last & 63))
+  behind = words.window_ending(@highs, last)
   bit = if behind != 0 { last - behind.leading_zeros() } else { @find_far(ones, cursor.rank - 1) }
   @member(cursor.rank - 1, bit)
 }
 
 pub fn Sparse.size_in_bytes(self) -> Int {
   samples = @zeros_before_ones.size_in_bytes() + @ones_before_zeros.size_in_bytes()
-  @lows.size_in_bytes() + @highs.size * 8 + samples
+  @lows.size_in_bytes() + @highs.size + samples
 }
 
 inline fn Sparse.member(self, rank: Int, bit: Int) -> Int {
@@ -192,10 +199,10 @@ fn Sparse.find_far(self, kind: u64, n: Int) -> Int {
 inline fn Sparse.scan(self, kind: u64, start: Int, skipped: Int) -> Int? {
   var at = start, left = skipped
   for _ in 0..short_scan {
-    word = words.window(@highs, at) ^ kind
+    word = words.window(@highs, at, kind)
     if left < word.count_ones() { return at + words.select(word, left) }
     left -= word.count_ones()
-    at += 64
+    at = words.window_end(at)
   }
 
   none

@@ -1,29 +1,36 @@
-// Reads and writes bits in a list of 64-bit words. Bit 0 is the lowest bit of the first word.
+// Reads and writes bits in a list of bytes, a word at a time. Bit 0 is the lowest bit of the first
+// byte.
 
-pub type Width = Int where 0 <= it < 64
+// One unaligned load of eight bytes has at least this many bits from any position on.
+pub const max_width = 56
 
-// Returns enough zeroed words to hold `bits` bits, and to read a window at any position up to and
+pub type Width = Int where 0 <= it <= max_width
+
+// Returns enough zeroed bytes to hold `bits` bits, and to load a word at any position up to and
 // including `bits`.
-pub fn zeroed(bits: Size) -> List<u64> { List.filled((bits >> 6) + 2, u64(0)) }
+pub fn zeroed(bits: Size) -> List<u8> { List.filled((bits >> 3) + 8, u8(0)) }
 
 // Returns a word whose lowest `width` bits are set.
 pub inline fn mask(width: Width) -> u64 { (u64(1) << width) - 1 }
 
-// Returns the 64 bits that start at `position`.
-pub inline fn window(words: [u64], position: Int) -> u64 {
-  at = position >> 6
-  shift = position & 63
-
-  // The second word is shifted in two steps, since one shift can't move it by 64.
-  (words[at] >> shift) | ((words[at + 1] <<% 1) <<% (63 - shift))
+// Returns the bits from `position` up to `window_end(position)`, with zeros above them. Each bit is
+// inverted if it's set in `flip`.
+pub inline fn window(bytes: [u8], position: Int, flip: u64 = 0) -> u64 {
+  (bytes.load_le64(position >> 3) ^ flip) >> (position & 7)
 }
 
-// Sets the bits from `position` on that are set in `bits`.
-pub inline fn set(edit words: [u64], position: Int, bits: u64) {
-  at = position >> 6
-  shift = position & 63
-  words[at] |= bits <<% shift
-  words[at + 1] |= (bits >> 1) >> (63 - shift)
+pub inline fn window_end(position: Int) -> Int { (position & ~7) + 64 }
+
+// Returns up to 64 bits that end with the one at `last`, which is the highest, with zeros below.
+pub inline fn window_ending(bytes: [u8], last: Int) -> u64 {
+  at = max((last >> 3) - 7, 0)
+  bytes.load_le64(at) <<% (63 - (last - at * 8))
+}
+
+// Sets the bits from `position` on that are set in `bits`, which has at most `max_width` of them.
+pub inline fn set(edit bytes: List<u8>, position: Int, bits: u64) {
+  at = position >> 3
+  bytes.store_le64(at, bytes.load_le64(at) | (bits << (position & 7)))
 }
 
 const each_byte: u64 = 0x0101_0101_0101_0101

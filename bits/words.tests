@@ -18,11 +18,13 @@ test "select finds each set bit of every byte, in every place" {
   }
 }
 
-test "a window reads back what was set, at every alignment" (bits: u64) {
+test "a window reads back what was set, at every alignment" (seed: u64) {
+  bits = seed & mask(max_width)
   for position in 0..=128 {
-    var words = zeroed(position)
-    set(edit words, position, bits)
-    expect window(words, position) == bits
-    expect words.sum(word => word.count_ones()) == bits.count_ones()
+    var bytes = zeroed(position + max_width)
+    set(edit bytes, position, bits)
+    expect window(bytes, position) == bits
+    expect window_ending(bytes, position + max_width - 1) == bits << (64 - max_width)
+    expect bytes.sum(byte => byte.count_ones()) == bits.count_ones()
   }
 }
