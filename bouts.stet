@@ -108,5 +108,7 @@ fn unscored_code(labels: [Text]) -> Int { labels.size - 1 }
 
 // A window isn't cut to fit, because its totals would then not add up to its length.
 fn check_window(start: Int, end: Int, frames: Int) fails Problem {
+  claim succeeds == (0 <= start and start <= end and end <= frames)
+
   if not 0 <= start <= end <= frames { fail :bad_window(BadWindow { start, end, frames }) }
 }

@@ -31,6 +31,8 @@ pub fn Builder.new(behaviors: [Str]) -> Builder fails Problem {
 
 // Adds frames to the end of the recording. If they have the last bout's label, they join it.
 pub fn Builder.add(edit self, label: Str, frames: Int) fails Problem {
+  claim if succeeds { @frames == old @frames + frames } else { identical(self, old self) }
+
   code = code_of(@codes, label)
   check_length(@frames, frames)
   @append(code, frames)
@@ -39,6 +41,8 @@ pub fn Builder.add(edit self, label: Str, frames: Int) fails Problem {
 // Adds a stretch that starts at a given frame, as a person's scoring sheet lists them. It can't
 // start before the recording's end, and the frames that it skips are unscored.
 pub fn Builder.add_at(edit self, label: Str, start: Int, frames: Int) fails Problem {
+  claim if succeeds { @frames == start + frames } else { identical(self, old self) }
+
   code = code_of(@codes, label)
   if start < @frames { fail :out_of_order(start) }
   check_length(start, frames)
@@ -49,12 +53,16 @@ pub fn Builder.add_at(edit self, label: Str, start: Int, frames: Int) fails Prob
 // Adds a frame for each code, as a classifier gives them. A code is a position in the list of
 // behaviors, or -1 for unscored. A bout can carry on from one call to the next.
 pub fn Builder.add_frames(edit self, codes: [Int]) fails Problem {
+  claim if succeeds { @frames == old @frames + codes.size } else { identical(self, old self) }
+
   check_length(@frames, codes.size)
   gap_code = unscored_code(@labels)
   if first_outside(codes, -1, gap_code) is some(code) { fail :unknown_code(code) }
 
   var start = 0
   while start < codes.size {
+    invariant start <= codes.size and @frames == old @frames + start
+
     code = codes[start]
     frames = run_length(codes[start..])
     @append(if code == -1 { gap_code } else { code }, frames)
@@ -72,6 +80,10 @@ simd fn first_outside(codes: [Int], low: Int, end: Int) -> Int? {
 
 // Returns how many codes at the start are the same.
 simd fn run_length(codes: [Int]) -> Int {
+  require not codes.is_empty()
+  claim 1 <= result <= codes.size
+  claim every code in codes[..result] { code == codes[0] }
+
   first = codes[0]
   for at, code in codes {
     if code != first { return at }

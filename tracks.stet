@@ -85,6 +85,13 @@ pub TrackBouts is Iterator {
 }
 
 fn part_inside(run: Run, start: Int, end: Int) -> Run? {
+  claim every frame: Int {
+    (result is some(kept) and kept.start <= frame < kept.end)
+      == (run.start <= frame < run.end and start <= frame < end)
+  }
+
+  claim if result is some(kept) { kept.start < kept.end }
+
   inside = Run { start: max(run.start, start), end: min(run.end, end) }
   if inside.start < inside.end { inside } else { none }
 }

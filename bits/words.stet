@@ -47,6 +47,7 @@ const select_in_byte: List<u8> = List.filled_by(8 * 256, item => {
 // Vigna's broadword selection: it finds the byte by comparing all eight running counts at once.
 pub inline fn select(word: u64, n: Int) -> Int {
   require 0 <= n < word.count_ones()
+  tested claim ((word >> result) & 1) == 1 and (word & ((u64(1) << result) - 1)).count_ones() == n
 
   pairs = word -% ((word >> 1) & 0x5555_5555_5555_5555)
   nibbles = (pairs & 0x3333_3333_3333_3333) +% ((pairs >> 2) & 0x3333_3333_3333_3333)

@@ -76,3 +76,20 @@ test "bouts that are a billion times longer take under twelve more bytes each" {
   expect short < 10_000 * 4
   expect bytes_for(10_000, 30_000_000_000) < short + 10_000 * 12
 }
+
+// A classifier of movement syllables has hundreds of labels, and some never come up.
+test "hundreds of labels are kept apart" {
+  names = List.filled_by(300, code => "syllable {code}")
+  codes = List.filled_by(3000, frame => (frame / 3).pow(2) % 301 - 1)
+  var builder = Builder(names.map(name => name[..]))
+  builder.add_frames(codes)
+  index = builder.finish()
+  for frame, code in codes {
+    expect index.bout_at(frame)?.label == if code == -1 { unscored } else { names[code][..] }
+  }
+
+  totals = index.totals(100, 2900)
+  for code in -1..300 {
+    expect totals[code.floor_mod(301)].frames == codes[100..2900].count(other => other == code)
+  }
+}
