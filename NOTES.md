@@ -14,3 +14,12 @@
 5. A delay that passes through unscored footage is marked unknown, and never enters an average.
 6. A cross-check counts each frame once, and unscored footage is neither agreement nor disagreement.
 7. Space and time depend on the number of bouts, and no call expands them into frames.
+
+## Other rules
+- A cue on a bout's first frame has a known delay of 0, even if the frame before it is unscored, since the delay covers no unscored footage.
+- Unscored footage ends a bout, so grooming on both sides of a gap is two bouts.
+- A frame has one label, so a scoring sheet's rows may not overlap.
+- Names are compared exactly, including their case. A behavior can't be named "unscored", or listed twice.
+- A stretch of no frames adds no bout, and doesn't split one. A window may be empty.
+- A cross-check's window must be inside both recordings. A behavior that only one of them lists counts as a disagreement.
+- Agreement and kappa are of the frames that both labelings scored, and are none if there aren't any. Kappa is also none if both gave all those frames the same label.
