@@ -4,7 +4,6 @@
 // A member's low bits are stored as they are, and its high bits choose a bucket. `highs` has a 0 at
 // the start of each bucket, a 1 for each member in it, and a last 0 after all the buckets.
 
-import hint
 import ./packed { Packed }
 import ./words { Width }
 
@@ -169,8 +168,6 @@ inline fn Sparse.find(self, kind: u64, n: Int) -> Int {
 // The same, for a bit that may follow a long run of the other kind, as the first bout after a week
 // with the camera off does. A binary search of the other kind's samples jumps over the run.
 fn Sparse.find_far(self, kind: u64, n: Int) -> Int {
-  hint.no_inline()
-
   own = if kind == ones { @zeros_before_ones } else { @ones_before_zeros }
   other = if kind == ones { @ones_before_zeros } else { @zeros_before_ones }
   other_count = if kind == ones { zero_count(@largest, @low_width) } else { @size }
