@@ -70,3 +70,18 @@ test "a recording needs no behaviors" {
   builder.add(unscored, 5)
   expect builder.finish().bout_at(4) == Bout { label: unscored, start: 0, end: 5 }
 }
+
+expect Bout { label: "eating", start: 4, end: 7 }.frames() == 3
+
+fn message(problem: Problem) -> Text { "{problem}" }
+
+test message {
+  :duplicate_label("eating")                             => `there's already a label named "eating"`
+  :unknown_label("eatng")                                => `there's no label named "eatng"`
+  :unknown_code(7)                                       => "7 is neither a behavior's position nor -1, for unscored"
+  :negative_length(-2)                                   => "a stretch can't last -2 frames"
+  :out_of_order(5)                                       => "the stretch at frame 5 starts before the recording's end"
+  :too_many_frames                                       => "the recording has more frames than an Int can count"
+  :bad_window(BadWindow { start: 2, end: 9, frames: 5 }) => "2..9 isn't a window of the frames 0..5"
+  :cue_outside_recording(9)                              => "the cue at frame 9 is outside the recording"
+}
