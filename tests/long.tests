@@ -1,0 +1,172 @@
+// Recordings that are too long to expand into frames, compared with a plain list of their bouts.
+
+import random
+import ../bouts { Bout, Builder, Delay, Disagreement, Index, cross_check, disagreements, unscored }
+
+const texts: List<Text> = List.filled_by(40, code => "b".repeat(code % 20) + "{code}")
+
+// A run of stretches that are each up to 2^scale frames, and have some of the labels.
+data Phase { stretches: u8, scale: Int, labels: u8 } where 0 <= scale <= 48
+type Phases = List<Phase> where it.size <= 6
+
+fn plain_video(names: [Str], phases: [Phase], seed: Int) -> List<Bout> {
+  var rng = random.new(seed), video = List<Bout>(), start = 0
+  for phase in phases {
+    for _ in 0..phase.stretches {
+      label = names.get(rng.below(Int(phase.labels) + 2) % (names.size + 1) - 1) else unscored
+      end = start + 1 + rng.below(1 << phase.scale)
+      if video.last()?.label != label { video.push(Bout { label, start, end }) }
+      video[video.size - 1].end = end
+      start = end
+    }
+  }
+
+  video
+}
+
+fn index_of(names: [Str], video: [Bout]) -> Index {
+  var builder = Builder(names)
+  for bout in video { builder.add(bout.label, bout.frames()) }
+  builder.finish()
+}
+
+fn plain_cut(video: [Bout], start: Int, end: Int) -> List<Bout> {
+  cut = video.map(bout => Bout { ..bout, start: max(bout.start, start), end: min(bout.end, end) })
+  cut.filter(bout => bout.start < bout.end)
+}
+
+fn plain_delay(video: [Bout], label: Str, cue: Int) -> Delay {
+  for bout in video {
+    if bout.label == label and bout.start >= cue { return :known(bout.start - cue) }
+    if bout.label == unscored and bout.end > cue { return :unknown }
+  }
+
+  :no_next_bout
+}
+
+// Asks about both ends of every bout.
+fn expect_each_bout(index: Index, video: [Bout]) {
+  expect index.bouts_in(0, index.frames).list() == video and index.bout_count() == video.size
+  for label in index.labels {
+    track = index.track(label)
+    var frames = 0, number = 0
+    for bout in video.filter(bout => bout.label == label) {
+      last = bout.frames() - 1
+      expect index.bout_at(bout.start) == bout and index.bout_at(bout.end - 1) == bout
+      expect track.bout(number) == bout
+      expect track.frame(frames) == bout.start and track.frame(frames + last) == bout.end - 1
+      expect track.frames_before(bout.start) == frames
+      expect track.frames_before(bout.end) == frames + last + 1
+      expect track.bouts_before(bout.start) == number
+      expect track.bouts_before(bout.start + 1) == number + 1
+      frames += bout.frames()
+      number += 1
+    }
+
+    expect track.frames() == frames and track.bout_count() == number
+    expect track.frame(frames) is none and track.bout(number) is none
+  }
+}
+
+// Half of a window's edges are at the edges of bouts.
+fn any_edge(edit rng: random.Rng, video: [Bout]) -> Int {
+  bout = rng.choice(video) else return 0
+  [bout.start, bout.end, bout.end - 1, bout.start + rng.below(bout.frames())][rng.below(4)]
+}
+
+fn expect_window(index: Index, video: [Bout], start: Int, end: Int) {
+  inside = plain_cut(video, start, end)
+  totals = index.totals(start, end)
+  expect index.bouts_in(start, end).list() == inside
+  expect totals.sum(total => total.frames) == end - start
+  for code, label in index.labels {
+    track = index.track(label)
+    own = inside.filter(bout => bout.label == label)
+    frames = own.sum(bout => bout.frames())
+    expect totals[code].frames == frames and track.frames_in(start, end) == frames
+    expect track.bouts_in(start, end).list() == own
+    if start < index.frames {
+      expect track.delay_from(start) == plain_delay(video, label, start)
+    }
+  }
+}
+
+fn expect_matches(behaviors: Size, phases: [Phase], seed: Int) {
+  names = texts[..behaviors].map(text => text[..])
+  video = plain_video(names, phases, seed)
+  index = index_of(names, video)
+  expect_each_bout(index, video)
+  expect_window(index, video, 0, index.frames)
+  var rng = random.new(seed)
+  for _ in 0..8 {
+    (a, b) = (any_edge(edit rng, video), any_edge(edit rng, video))
+    expect_window(index, video, min(a, b), max(a, b))
+  }
+}
+
+// Returns the stretches in which neither labeling changes.
+fn plain_overlay(first: [Bout], second: [Bout]) -> List<Disagreement> {
+  var pieces = List<Disagreement>(), i = 0, j = 0
+  while first.get(i) is some(a) and second.get(j) is some(b) {
+    (start, end) = (max(a.start, b.start), min(a.end, b.end))
+    pieces.push(Disagreement { first: a.label, second: b.label, start, end })
+    if a.end == end { i += 1 }
+    if b.end == end { j += 1 }
+  }
+
+  pieces
+}
+
+fn expect_cross_checks(behaviors: (Size, Size), these: [Phase], those: [Phase], seed: Int) {
+  first_names = texts[..behaviors.0].map(text => text[..])
+  second_names = texts[..behaviors.1].map(text => text[..]).reversed()
+  (a, b) = (plain_video(first_names, these, seed), plain_video(second_names, those, seed + 1))
+  (first, second) = (index_of(first_names, a), index_of(second_names, b))
+  frames = min(first.frames, second.frames)
+  var rng = random.new(seed), edges: List<Int> = [0, frames]
+  for video in [a, b] { edges.push(any_edge(edit rng, plain_cut(video, 0, frames))) }
+  edges.sort()
+  for (from, to) in [(0, 3), (1, 2), (0, 1), (2, 3)] {
+    (start, end) = (edges[from], edges[to])
+    check = cross_check(first, second, start, end)
+    var cells = Map<(Text, Text), Int>(), different = List<Disagreement>()
+    for it in plain_overlay(plain_cut(a, start, end), plain_cut(b, start, end)) {
+      cells.get_or_insert((it.first, it.second), 0) += it.end - it.start
+      if it.first != it.second and it.first != unscored and it.second != unscored {
+        different.push(it)
+      }
+    }
+
+    for (row, column), expected in cells { expect check.frames(row, column) == expected }
+    expect check.agreed + check.disagreed + check.unscored == end - start
+    expect check.disagreed == different.sum(it => it.end - it.start)
+    expect disagreements(first, second, start, end).list() == different
+  }
+}
+
+test "a long recording matches a plain list of bouts" (behaviors: u8, phases: Phases, seed: u32) {
+  expect_matches(behaviors % 24, phases, seed)
+}
+
+test "long labelings are cross-checked" (a: u8, b: u8, these: Phases, those: Phases, seed: u32) {
+  expect_cross_checks((a % 20, b % 20), these, those, seed)
+}
+
+// Thousands of short bouts, with sleeps, an outage, and a while in which most labels are missing.
+fn busy_phases(scale: Int, outage_scale: Int) -> List<Phase> {
+  busy = List.filled(4, Phase { stretches: 255, scale, labels: 200 })
+  sleeps = Phase { stretches: 5, scale: 16, labels: 200 }
+  outage = Phase { stretches: 2, scale: outage_scale, labels: 0 }
+  busy + [sleeps] + List.filled(12, Phase { stretches: 255, scale, labels: 0 }) + [outage] + busy
+}
+
+test "thousands of bouts match a plain list" {
+  (behaviors, scale, outage) = each((8, 6, 24), (15, 0, 0), (16, 6, 24), (3, 11, 0), (8, 6, 40))
+  expect_matches(behaviors, busy_phases(scale, outage), 1)
+}
+
+test "thousands of bouts are cross-checked" {
+  behaviors = each((8, 8), (15, 15), (3, 16))
+  (first, second) = each((6, 6), (0, 0), (1, 7), (7, 1), (16, 16))
+  expect_cross_checks(behaviors, busy_phases(first, 26), busy_phases(second, 26), 1)
+}
