@@ -8,6 +8,7 @@ pub module
 part building, tracks, delays, cross_checks
 
 import leb128
+import ./bits/changes
 import ./bits/packed { Packed }
 import ./bits/runs { Run, Runs, Walk }
 import ./bits/sparse { Cursor, Sparse }

@@ -53,43 +53,25 @@ pub fn Builder.add_at(edit self, label: Str, start: Int, frames: Int) fails Prob
 // Adds a frame for each code, as a classifier gives them. A code is a position in the list of
 // behaviors, or -1 for unscored. A bout can carry on from one call to the next.
 pub fn Builder.add_frames(edit self, codes: [Int]) fails Problem {
-  claim if succeeds { @frames == old @frames + codes.size } else { identical(self, old self) }
+  tested claim if succeeds {
+    @frames == old @frames + codes.size
+  } else {
+    identical(self, old self)
+  }
 
   check_length(@frames, codes.size)
   gap_code = unscored_code(@labels)
-  if first_outside(codes, -1, gap_code) is some(code) { fail :unknown_code(code) }
 
-  var start = 0
-  while start < codes.size {
-    invariant start <= codes.size and @frames == old @frames + start
+  // The rest of a run has the same code as its first frame, so only that one needs checking.
+  starts = changes.run_starts(codes)
+  for start in starts {
+    if not -1 <= codes[start] < gap_code { fail :unknown_code(codes[start]) }
+  }
 
+  for run, start in starts {
     code = codes[start]
-    frames = run_length(codes[start..])
-    @append(if code == -1 { gap_code } else { code }, frames)
-    start += frames
+    @append(if code == -1 { gap_code } else { code }, (starts.get(run + 1) else codes.size) - start)
   }
-}
-
-simd fn first_outside(codes: [Int], low: Int, end: Int) -> Int? {
-  for code in codes {
-    if (code < low) | (code >= end) { return code }
-  }
-
-  none
-}
-
-// Returns how many codes at the start are the same.
-simd fn run_length(codes: [Int]) -> Int {
-  require not codes.is_empty()
-  claim 1 <= result <= codes.size
-  claim every code in codes[..result] { code == codes[0] }
-
-  first = codes[0]
-  for at, code in codes {
-    if code != first { return at }
-  }
-
-  codes.size
 }
 
 pub fn Builder.finish(take self) -> Index {
