@@ -12,6 +12,7 @@ import ./bits/changes
 import ./bits/packed { Packed }
 import ./bits/runs { Run, Runs, Walk }
 import ./bits/sparse { Cursor, Sparse }
+import ./shortcuts { Shortcuts }
 
 // The label of footage that nobody has scored. Every index has it, after its behaviors.
 pub const unscored: Str = "unscored"

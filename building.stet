@@ -7,6 +7,7 @@ part of bouts
 pub type Builder {
   labels: List<Text>,
   codes: Map<Text, Int>,
+  shortcuts: Shortcuts,
   pub readonly frames: Int = 0,
   log: List<u8> = [],
   tallies: List<Tally>,
@@ -26,14 +27,19 @@ pub fn Builder.new(behaviors: [Str]) -> Builder fails Problem {
     labels.push(label)
   }
 
-  Builder { tallies: List.filled(labels.size, Tally {}), labels, codes }
+  Builder {
+    tallies: List.filled(labels.size, Tally {}),
+    shortcuts: Shortcuts(labels),
+    labels,
+    codes,
+  }
 }
 
 // Adds frames to the end of the recording. If they have the last bout's label, they join it.
 pub fn Builder.add(edit self, label: Str, frames: Int) fails Problem {
   claim if succeeds { @frames == old @frames + frames } else { identical(self, old self) }
 
-  code = code_of(@codes, label)
+  code = @code_of(label)
   check_length(@frames, frames)
   @append(code, frames)
 }
@@ -43,7 +49,7 @@ pub fn Builder.add(edit self, label: Str, frames: Int) fails Problem {
 pub fn Builder.add_at(edit self, label: Str, start: Int, frames: Int) fails Problem {
   claim if succeeds { @frames == start + frames } else { identical(self, old self) }
 
-  code = code_of(@codes, label)
+  code = @code_of(label)
   if start < @frames { fail :out_of_order(start) }
   check_length(start, frames)
   @append(unscored_code(@labels), start - @frames)
@@ -101,6 +107,10 @@ pub fn Builder.finish(take self) -> Index {
     bout_codes,
     runs: finished,
   }
+}
+
+inline fn Builder.code_of(self, label: Str) -> Int fails Problem {
+  @shortcuts.get(label) else code_of(@codes, label)
 }
 
 fn code_of(codes: Map<Text, Int>, label: Str) -> Int fails Problem {
