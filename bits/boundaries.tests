@@ -1,0 +1,58 @@
+import random
+
+// Returns the edges of bouts of these lengths, in whole blocks.
+pub fn plain_blocks(lengths: [Int]) -> List<Edges> {
+  var blocks = List<Edges>(), end = 0
+  for chunk in lengths.chunks(block_size) {
+    var edges = [end; block_size + 1]
+    for k in 0..block_size { edges[k + 1] = edges[k] + (chunk.get(k) else 0) }
+    blocks.push(edges)
+    end = edges[block_size]
+  }
+
+  blocks
+}
+
+fn expect_matches(lengths: [Int]) {
+  blocks = plain_blocks(lengths)
+  var boundaries = Boundaries()
+  for edges in blocks { boundaries.push(edges) }
+  boundaries.finish()
+
+  for number, edges in blocks {
+    block = boundaries.block(number)
+    var found = [0; block_size + 1]
+    boundaries.read_edges(block, edit found)
+    expect found == edges
+    for slot in 0..min(block_size, lengths.size - number * block_size) {
+      place = Place { slot, start: edges[slot], end: edges[slot + 1] }
+      for frame in [place.start, place.end - 1] {
+        expect boundaries.block_at(frame) == block
+        expect boundaries.place_at(block, frame) == place
+      }
+    }
+  }
+}
+
+// A stretch of bouts that are each up to 2^scale frames.
+data Cluster { count: u8, scale: Int } where 0 <= scale <= 52
+type Clusters = List<Cluster> where it.size <= 6
+
+test "clustered bouts agree with a plain list" (clusters: Clusters, seed: u32) {
+  var rng = random.new(seed)
+  expect_matches(
+    clusters.flat_map(it => List.filled_by(it.count, _ => 1 + rng.below(1 << it.scale)))
+  )
+}
+
+test "a block's span can be on either side of each width" {
+  short = List.filled(block_size - 1, 1)
+  for bits in 16..=56 by 8 {
+    for span in [(1 << bits) - 1, 1 << bits] {
+      long: List<Int> = [span - short.size]
+      expect_matches(long + short + short + long + [3])
+    }
+  }
+
+  expect_matches([1, Int.max_value() - 2, 1])
+}
