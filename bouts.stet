@@ -7,11 +7,13 @@ pub module
 
 part building, tracks, delays, cross_checks
 
-import leb128
+import hint
+import masks
+import ./bits/boundaries { Boundaries, Codes, Edges, block_size }
 import ./bits/changes
-import ./bits/packed { Packed }
-import ./bits/runs { Run, Runs, Walk }
-import ./bits/sparse { Cursor, Sparse }
+import ./bits/few_labels { FewLabels }
+import ./bits/many_labels { ManyLabels }
+import ./bits/runs { Run }
 import ./shortcuts { Shortcuts }
 
 // The label of footage that nobody has scored. Every index has it, after its behaviors.
@@ -55,35 +57,47 @@ pub type Index {
   pub readonly labels: List<Text>,
   pub readonly frames: Int,
   codes: Map<Text, Int>,
-  // The first frame of each bout, and then the end of the recording.
-  boundaries: Sparse,
-  bout_codes: Packed,
-  // For each code, the frames that have it.
-  runs: List<Runs>,
+  bouts: Size,
+  boundaries: Boundaries,
+  labeling: Labeling,
 }
 
-pub fn Index.bout_count(self) -> Int { @boundaries.size - 1 }
+// Each bout's code, and the running lengths of each label.
+type Labeling = few(FewLabels) | many(ManyLabels)
+
+pub fn Index.bout_count(self) -> Int { @bouts }
 
 // Returns the whole bout that a frame is in, or none if the frame is outside the recording.
 pub simd fn Index.bout_at(self, frame: Int) -> Bout? {
   if not 0 <= frame < @frames { return none }
-  var cursor = @boundaries.seek(frame + 1)
-  label = @labels[@bout_codes.get(cursor.rank - 1)]
-  start = @boundaries.before(cursor)
-  Bout { label, start, end: @boundaries.next(edit cursor) }
+  block = @boundaries.block_at(frame)
+  place = @boundaries.place_at(block, frame)
+  code = match @labeling {
+    :few(labels) => labels.code(block.number, place.slot)
+    :many(labels) => labels.code(block.number, place.slot)
+  }
+
+  Bout { label: @labels[code], start: place.start, end: place.end }
 }
 
 // Returns the bouts of every label in a window, in order, cut down to the part that's inside it.
 pub fn Index.bouts_in(self, start: Int, end: Int) -> Bouts fails Problem {
   check_window(start, end, @frames)
-
-  // The cursor of an empty window is never read, and there may be no frame after it to seek.
-  cursor = @boundaries.seek(if start < end { start + 1 } else { start })
-  Bouts { index: self, cursor, at: start, end }
+  var found = Bouts { index: self, at: start, end }
+  if start < end { found.seek() }
+  found
 }
 
-// The cursor is just before the boundary that ends the bout with the frame `at`.
-pub type Bouts { index: read Index, cursor: Cursor, at: Int, end: Int }
+// It reads a block at a time, and `slot` is that of the bout with the frame `at`.
+pub type Bouts {
+  index: read Index,
+  at: Int,
+  end: Int,
+  block: Size = 0,
+  slot: Int where 0 <= it <= block_size = 0,
+  edges: Edges = [0; block_size + 1],
+  codes: Codes = [0; block_size],
+}
 
 pub Bouts is Iterator {
   fn next(edit self) -> Bout? {
@@ -96,14 +110,35 @@ pub Bouts is Iterator {
 
 // Moves to the end of the current bout or of the window, and returns that bout's code.
 inline fn Bouts.advance(edit self) -> Int {
-  code = @index.bout_codes.get(@cursor.rank - 1)
-  @at = min(@index.boundaries.next(edit @cursor), @end)
+  if @slot == block_size { @read_block(@block + 1) }
+  code = @codes[@slot]
+  @slot += 1
+  @at = min(@edges[@slot], @end)
   code
+}
+
+simd fn Bouts.seek(edit self) {
+  block = @index.boundaries.block_at(@at)
+  @read_block(block.number)
+  @slot = @index.boundaries.place_at(block, @at).slot
+}
+
+simd fn Bouts.read_block(edit self, block: Size) {
+  @index.boundaries.read_edges(@index.boundaries.block(block), edit @edges)
+  match @index.labeling {
+    :few(labels) => labels.read_codes(block, edit @codes)
+    :many(labels) => labels.read_codes(block, edit @codes)
+  }
+
+  (@block, @slot) = (block, 0)
 }
 
 // Returns about how much memory the bouts take, leaving out the labels' names.
 pub fn Index.size_in_bytes(self) -> Int {
-  @boundaries.size_in_bytes() + @bout_codes.size_in_bytes() + @runs.sum(it => it.size_in_bytes())
+  @boundaries.size_in_bytes() + match @labeling {
+    :few(labels) => labels.size_in_bytes()
+    :many(labels) => labels.size_in_bytes()
+  }
 }
 
 fn unscored_code(labels: [Text]) -> Int { labels.size - 1 }

@@ -2,21 +2,20 @@
 
 part of bouts
 
-// A sparse bit vector has to know its size before it's filled, so bouts wait in `log` until then,
-// as a code and a length each, in two or three bytes. The latest bout stays open, so it can grow.
+// Bouts wait in an open block, until it's full and another starts. The latest bout has no end yet,
+// so it can grow.
 pub type Builder {
   labels: List<Text>,
   codes: Map<Text, Int>,
   shortcuts: Shortcuts,
   pub readonly frames: Int = 0,
-  log: List<u8> = [],
-  tallies: List<Tally>,
-  open_code: Int = 0,
-  open_frames: Int = 0,
+  boundaries: Boundaries = Boundaries(),
+  labeling: Labeling,
+  last_code: Int = -1,
+  open_bouts: Int where 0 <= it <= block_size = 0,
+  open_edges: Edges = [0; block_size + 1],
+  open_codes: Codes = [0; block_size],
 }
-
-// How much of one label is in the log.
-data Tally { bouts: Size = 0, frames: Int = 0 }
 
 // Starts an empty recording. The behaviors must have different names, and none may be `unscored`.
 pub fn Builder.new(behaviors: [Str]) -> Builder fails Problem {
@@ -27,12 +26,14 @@ pub fn Builder.new(behaviors: [Str]) -> Builder fails Problem {
     labels.push(label)
   }
 
-  Builder {
-    tallies: List.filled(labels.size, Tally {}),
-    shortcuts: Shortcuts(labels),
-    labels,
-    codes,
+  is_few = labels.size <= few_labels.most_labels
+  labeling: Labeling = if is_few {
+    :few(FewLabels(labels.size))
+  } else {
+    :many(ManyLabels(labels.size))
   }
+
+  Builder { labeling, shortcuts: Shortcuts(labels), labels, codes }
 }
 
 // Adds frames to the end of the recording. If they have the last bout's label, they join it.
@@ -59,11 +60,7 @@ pub fn Builder.add_at(edit self, label: Str, start: Int, frames: Int) fails Prob
 // Adds a frame for each code, as a classifier gives them. A code is a position in the list of
 // behaviors, or -1 for unscored. A bout can carry on from one call to the next.
 pub fn Builder.add_frames(edit self, codes: [Int]) fails Problem {
-  tested claim if succeeds {
-    @frames == old @frames + codes.size
-  } else {
-    identical(self, old self)
-  }
+  claim if succeeds { @frames == old @frames + codes.size } else { identical(self, old self) }
 
   check_length(@frames, codes.size)
   gap_code = unscored_code(@labels)
@@ -74,38 +71,30 @@ pub fn Builder.add_frames(edit self, codes: [Int]) fails Problem {
     if not -1 <= codes[start] < gap_code { fail :unknown_code(codes[start]) }
   }
 
-  for run, start in starts {
+  for start in starts {
     code = codes[start]
-    @append(if code == -1 { gap_code } else { code }, (starts.get(run + 1) else codes.size) - start)
+    @begin(if code == -1 { gap_code } else { code }, @frames + start)
   }
+
+  @frames += codes.size
 }
 
 pub fn Builder.finish(take self) -> Index {
-  @close_bout()
-  bout_count = @tallies.sum(tally => tally.bouts)
-  var boundaries = sparse.Writer(bout_count + 1, @frames)
-  var bout_codes = Packed(bout_count, @labels.size - 1)
-  var writers = @tallies.map(tally => runs.Writer(tally.bouts, tally.frames, @frames))
-  var at = 0, start = 0
-  for bout in 0..bout_count {
-    code = read_logged(@log, edit at)
-    frames = read_logged(@log, edit at)
-    boundaries.push(start)
-    bout_codes.initialize(bout, code)
-    writers[code].push(start, frames)
-    start += frames
+  bout_count = @boundaries.block_count() * block_size + @open_bouts
+  if @open_bouts > 0 { @close_block(@frames) }
+  @boundaries.finish()
+  match edit @labeling {
+    :few(labels) => labels.finish(@boundaries)
+    :many(labels) => labels.finish(@boundaries, @frames)
   }
 
-  boundaries.push(@frames)
-  var finished = List<Runs>()
-  for writer in take writers { finished.push(writer.finish()) }
   Index {
     labels: @labels,
     frames: @frames,
     codes: @codes,
-    boundaries: boundaries.finish(),
-    bout_codes,
-    runs: finished,
+    bouts: bout_count,
+    boundaries: @boundaries,
+    labeling: @labeling,
   }
 }
 
@@ -122,25 +111,33 @@ fn check_length(start: Int, frames: Int) fails Problem {
   if start.checked_add(frames) is none { fail :too_many_frames }
 }
 
-fn Builder.append(edit self, code: Int, frames: Int) {
-  // No frames have no label, so they mustn't split the open bout.
+inline fn Builder.append(edit self, code: Int, frames: Int) {
+  // No frames have no label, so they mustn't split the latest bout.
   if frames == 0 { return }
-  if code != @open_code { @close_bout() }
-  @open_code = code
-  @open_frames += frames
+  @begin(code, @frames)
   @frames += frames
 }
 
-fn Builder.close_bout(edit self) {
-  if @open_frames == 0 { return }
-  leb128.put(edit @log, u64(@open_code))
-  leb128.put(edit @log, u64(@open_frames))
-  edit tally = @tallies[@open_code]
-  tally.bouts += 1
-  tally.frames += @open_frames
-  @open_frames = 0
+// Starts a bout, unless the latest one has the same code.
+inline fn Builder.begin(edit self, code: Int, start: Int) {
+  if code == @last_code { return }
+  if @open_bouts == block_size { @close_block(start) }
+  @open_edges[@open_bouts] = start
+  @open_codes[@open_bouts] = code
+  @open_bouts += 1
+  @last_code = code
 }
 
-inline fn read_logged(log: [u8], edit at: Int) -> Int {
-  Int(leb128.read(log, edit at) else panic("the log has two numbers for each bout"))
+simd fn Builder.close_block(edit self, end: Int) {
+  claim @open_bouts == 0
+
+  hint.no_inline()
+  @open_edges[@open_bouts..].fill(end)
+  @boundaries.push(@open_edges)
+  match edit @labeling {
+    :few(labels) => labels.push(@open_codes, @open_bouts)
+    :many(labels) => labels.push(@open_codes[..@open_bouts])
+  }
+
+  @open_bouts = 0
 }

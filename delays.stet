@@ -12,10 +12,22 @@ pub type Delay =
 
 // Returns the delay from a frame to the first bout of this label that starts there or later. A bout
 // that's already under way doesn't count.
-pub fn Track.delay_from(self, cue: Int) -> Delay fails Problem {
+pub simd fn Track.delay_from(self, cue: Int) -> Delay fails Problem {
   if not 0 <= cue < @index.frames { fail :cue_outside_recording(cue) }
-  gaps = @index.runs[unscored_code(@index.labels)]
-  judge_delay(cue, @runs.next_start(cue), gaps.next_one(cue))
+  gap_code = unscored_code(@index.labels)
+  match @index.labeling {
+    :few(labels) => {
+      boundaries = @index.boundaries
+      block = boundaries.block_at(cue)
+      place = boundaries.place_at(block, cue)
+      onset = labels.next_start(boundaries, @code, block, place.slot + Int(place.start < cue))
+      gap = labels.next_start(boundaries, gap_code, block, place.slot)
+      judge_delay(cue, onset, gap.map(start => max(start, cue)))
+    }
+    :many(labels) => {
+      judge_delay(cue, labels.runs[@code].next_start(cue), labels.runs[gap_code].next_one(cue))
+    }
+  }
 }
 
 // Returns the delay from each cue. The cues can be in any order, and several can share a bout.

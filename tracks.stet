@@ -4,7 +4,13 @@ part of bouts
 
 // One label of an index. Its name is looked up once, and the calls below then take about the same
 // time however long the recording is.
-pub type Track { index: read Index, pub readonly label: Str, runs: read Runs }
+pub type Track {
+  index: read Index,
+  pub readonly label: Str,
+  code: Int,
+  frame_total: Int,
+  bout_total: Int,
+}
 
 // Returns the track of a behavior or of `unscored`. A misspelled name fails, where an empty track
 // would pass for a mouse that never did it.
@@ -12,53 +18,90 @@ pub fn Index.track(self, label: Str) -> Track fails Problem {
   from self
 
   code = code_of(@codes, label)
-  Track { index: self, label: @labels[code], runs: @runs[code] }
+  (frame_total, bout_total) = match @labeling {
+    :few(labels) => (labels.frames(code), labels.bout_count(code))
+    :many(labels) => (labels.runs[code].ones, labels.runs[code].count())
+  }
+
+  Track { index: self, label: @labels[code], code, frame_total, bout_total }
 }
 
 pub data Total { label: Str, frames: Int }
 
 // Returns the frames that each label has in a window, in the order of `labels`. They add up to the
 // window's length.
-pub fn Index.totals(self, start: Int, end: Int) -> List<Total> fails Problem {
+pub simd fn Index.totals(self, start: Int, end: Int) -> List<Total> fails Problem {
   check_window(start, end, @frames)
-  List.filled_by(@labels.size, code => {
-    Total { label: @labels[code], frames: @runs[code].rank(end) - @runs[code].rank(start) }
-  })
+  var totals = @labels.map(label => Total { label, frames: 0 })
+  match @labeling {
+    :few(labels) => {
+      labels.each_total(@boundaries, end, (code, frames) => { totals[code].frames = frames })
+      labels.each_total(@boundaries, start, (code, frames) => { totals[code].frames -= frames })
+    }
+    :many(labels) => {
+      for code, runs in labels.runs { totals[code].frames = runs.rank(end) - runs.rank(start) }
+    }
+  }
+
+  totals
 }
 
 // Returns the frames that have this label in the whole recording.
-pub fn Track.frames(self) -> Int { @runs.ones }
+pub fn Track.frames(self) -> Int { @frame_total }
 
-pub fn Track.bout_count(self) -> Int { @runs.count() }
+pub fn Track.bout_count(self) -> Int { @bout_total }
 
 // Returns the frames that have this label in a window.
-pub fn Track.frames_in(self, start: Int, end: Int) -> Int fails Problem {
+pub simd fn Track.frames_in(self, start: Int, end: Int) -> Int fails Problem {
   check_window(start, end, @index.frames)
-  @runs.rank(end) - @runs.rank(start)
+  @rank(end) - @rank(start)
 }
 
 // Rank, for frames: returns how many have this label in the window `0..end`.
-pub fn Track.frames_before(self, end: Int) -> Int fails Problem {
+pub simd fn Track.frames_before(self, end: Int) -> Int fails Problem {
   check_window(0, end, @index.frames)
-  @runs.rank(end)
+  @rank(end)
+}
+
+inline fn Track.rank(self, end: Int) -> Int {
+  match @index.labeling {
+    :few(labels) => labels.frames_before(@index.boundaries, @code, end)
+    :many(labels) => labels.runs[@code].rank(end)
+  }
 }
 
 // Select, for frames: returns the one of this label that has `number` others before it.
-pub fn Track.frame(self, number: Int) -> Int? {
-  if 0 <= number < @frames() { @runs.select(number) } else { none }
+pub simd fn Track.frame(self, number: Int) -> Int? {
+  if not 0 <= number < @frame_total { return none }
+  match @index.labeling {
+    :few(labels) => labels.frame(@index.boundaries, @code, number)
+    :many(labels) => labels.runs[@code].select(number)
+  }
 }
 
 // Rank, for bouts: returns how many of this label start in the window `0..end`.
-pub fn Track.bouts_before(self, end: Int) -> Int fails Problem {
+pub simd fn Track.bouts_before(self, end: Int) -> Int fails Problem {
   check_window(0, end, @index.frames)
-  @runs.started_before(end)
+  match @index.labeling {
+    :few(labels) => labels.bouts_before(@index.boundaries, @code, end)
+    :many(labels) => labels.runs[@code].started_before(end)
+  }
 }
 
 // Select, for bouts: returns the one of this label that has `number` others before it. So the
 // hundredth is `bout(99)`.
-pub fn Track.bout(self, number: Int) -> Bout? {
-  run = try @runs.get(number)
-  Bout { label: @label, start: run.start, end: run.end }
+pub simd fn Track.bout(self, number: Int) -> Bout? {
+  if not 0 <= number < @bout_total { return none }
+  match @index.labeling {
+    :few(labels) => {
+      place = labels.bout(@index.boundaries, @code, number)
+      Bout { label: @label, start: place.start, end: place.end }
+    }
+    :many(labels) => {
+      run = try labels.runs[@code].get(number)
+      Bout { label: @label, start: run.start, end: run.end }
+    }
+  }
 }
 
 // Returns this label's bouts in a window, in order, cut down to the part that's inside it.
@@ -66,22 +109,59 @@ pub fn Track.bouts_in(self, start: Int, end: Int) -> TrackBouts fails Problem {
   check_window(start, end, @index.frames)
 
   // The last bout that starts before the window may reach into it.
-  first = max(@runs.started_before(start) - 1, 0)
-  TrackBouts { label: @label, walk: @runs.walk_from(first), start, end }
+  TrackBouts { track: self, start, end, unread: max(@bouts_before(start) - 1, 0) }
 }
 
-pub type TrackBouts { label: Str, walk: Walk, start: Int, end: Int }
+// It reads a batch of bouts at a time, and `unread` is the number of the first one after those.
+pub type TrackBouts {
+  track: Track,
+  start: Int,
+  end: Int,
+  unread: Int,
+  edges: Edges = [0; block_size + 1],
+  // A bit for each of the edges that starts a bout which is still to come.
+  chosen: u64 = 0,
+}
 
 pub TrackBouts is Iterator {
   fn next(edit self) -> Bout? {
-    while @walk.next() is some(run) and run.start < @end {
+    loop {
+      if @chosen == 0 {
+        if @unread == @track.bout_total { return none }
+        @read_batch()
+      }
+
+      slot = @chosen.trailing_zeros()
+      run = Run { start: @edges[slot], end: @edges[slot + 1] }
+      if run.start >= @end { return none }
+      @chosen = masks.clear_first_set_bit(@chosen)
       if part_inside(run, @start, @end) is some(inside) {
-        return Bout { label: @label, start: inside.start, end: inside.end }
+        return Bout { label: @track.label, start: inside.start, end: inside.end }
       }
     }
-
-    none
   }
+}
+
+simd fn TrackBouts.read_batch(edit self) {
+  boundaries = @track.index.boundaries
+  match @track.index.labeling {
+    :few(labels) => {
+      (block, chosen) = labels.bouts_from(@track.code, @unread)
+      boundaries.read_edges(boundaries.block(block), edit @edges)
+      @chosen = chosen
+    }
+    :many(labels) => {
+      var walk = labels.runs[@track.code].walk_from(@unread)
+      for slot in 0..block_size by 2 {
+        run = walk.next() else break
+        (@edges[slot], @edges[slot + 1]) = (run.start, run.end)
+        @chosen |= u64(1) << slot
+        if run.end >= @end { break }
+      }
+    }
+  }
+
+  @unread += @chosen.count_ones()
 }
 
 fn part_inside(run: Run, start: Int, end: Int) -> Run? {

@@ -25,4 +25,7 @@ pub inline fn Packed.initialize(edit self, index: Int, value: Int) {
   words.set(edit @bits, index * @width, u64(value))
 }
 
+// Adds zeros, until there are `size` items.
+pub fn Packed.grow_to(edit self, size: Size) { @bits.grow_to(words.bytes_for(size * @width), 0) }
+
 pub fn Packed.size_in_bytes(self) -> Int { @bits.size }

@@ -6,9 +6,11 @@ pub const max_width = 56
 
 pub type Width = Int where 0 <= it <= max_width
 
-// Returns enough zeroed bytes to hold `bits` bits, and to load a word at any position up to and
+// Returns how many bytes it takes to hold `bits` bits, and to load a word at any position up to and
 // including `bits`.
-pub fn zeroed(bits: Size) -> List<u8> { List.filled((bits >> 3) + 8, u8(0)) }
+pub fn bytes_for(bits: Size) -> Size { (bits >> 3) + 8 }
+
+pub fn zeroed(bits: Size) -> List<u8> { List.filled(bytes_for(bits), u8(0)) }
 
 // Returns a word whose lowest `width` bits are set.
 pub inline fn mask(width: Width) -> u64 { (u64(1) << width) - 1 }
