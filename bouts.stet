@@ -9,11 +9,12 @@ part building, tracks, delays, cross_checks
 
 import hint
 import masks
-import ./bits/boundaries { Boundaries, Codes, Edges, block_size }
+import ./bits/blocks { Blocks, Codes, Edges }
+import ./bits/bodies { block_size }
 import ./bits/changes
-import ./bits/few_labels { FewLabels }
 import ./bits/many_labels { ManyLabels }
-import ./bits/runs { Run }
+import ./bits/running { Running }
+import ./bits/runs { Run, Runs }
 import ./shortcuts { Shortcuts }
 
 // The label of footage that nobody has scored. Every index has it, after its behaviors.
@@ -58,25 +59,22 @@ pub type Index {
   pub readonly frames: Int,
   codes: Map<Text, Int>,
   bouts: Size,
-  boundaries: Boundaries,
+  blocks: Blocks,
   labeling: Labeling,
 }
 
-// Each bout's code, and the running lengths of each label.
-type Labeling = few(FewLabels) | many(ManyLabels)
+// The running lengths of each label.
+type Labeling = few(List<Running>) | many(ManyLabels)
 
 pub fn Index.bout_count(self) -> Int { @bouts }
 
 // Returns the whole bout that a frame is in, or none if the frame is outside the recording.
 pub simd fn Index.bout_at(self, frame: Int) -> Bout? {
   if not 0 <= frame < @frames { return none }
-  block = @boundaries.block_at(frame)
-  place = @boundaries.place_at(block, frame)
-  code = match @labeling {
-    :few(labels) => labels.code(block.number, place.slot)
-    :many(labels) => labels.code(block.number, place.slot)
-  }
-
+  block = @blocks.block_at(frame)
+  place = @blocks.place_at(block, frame)
+  var code: Int = @blocks.bodies[block].code(place.slot)
+  if @labeling is :many(labels) { code |= labels.high_part(block, place.slot) }
   Bout { label: @labels[code], start: place.start, end: place.end }
 }
 
@@ -118,25 +116,22 @@ inline fn Bouts.advance(edit self) -> Int {
 }
 
 simd fn Bouts.seek(edit self) {
-  block = @index.boundaries.block_at(@at)
-  @read_block(block.number)
-  @slot = @index.boundaries.place_at(block, @at).slot
+  block = @index.blocks.block_at(@at)
+  @read_block(block)
+  @slot = @index.blocks.place_at(block, @at).slot
 }
 
 simd fn Bouts.read_block(edit self, block: Size) {
-  @index.boundaries.read_edges(@index.boundaries.block(block), edit @edges)
-  match @index.labeling {
-    :few(labels) => labels.read_codes(block, edit @codes)
-    :many(labels) => labels.read_codes(block, edit @codes)
-  }
-
+  @index.blocks.read_edges(block, edit @edges)
+  @index.blocks.bodies[block].read_codes(edit @codes)
+  if @index.labeling is :many(labels) { labels.add_high_bits(block, edit @codes) }
   (@block, @slot) = (block, 0)
 }
 
 // Returns about how much memory the bouts take, leaving out the labels' names.
 pub fn Index.size_in_bytes(self) -> Int {
-  @boundaries.size_in_bytes() + match @labeling {
-    :few(labels) => labels.size_in_bytes()
+  @blocks.size_in_bytes() + match @labeling {
+    :few(labels) => labels.sum(label => label.size_in_bytes())
     :many(labels) => labels.size_in_bytes()
   }
 }

@@ -9,8 +9,8 @@ pub type Builder {
   codes: Map<Text, Int>,
   shortcuts: Shortcuts,
   pub readonly frames: Int = 0,
-  boundaries: Boundaries = Boundaries(),
-  labeling: Labeling,
+  blocks: Blocks = Blocks(),
+  many: ManyLabels?,
   last_code: Int = -1,
   open_bouts: Int where 0 <= it <= block_size = 0,
   open_edges: Edges = [0; block_size + 1],
@@ -26,14 +26,8 @@ pub fn Builder.new(behaviors: [Str]) -> Builder fails Problem {
     labels.push(label)
   }
 
-  is_few = labels.size <= few_labels.most_labels
-  labeling: Labeling = if is_few {
-    :few(FewLabels(labels.size))
-  } else {
-    :many(ManyLabels(labels.size))
-  }
-
-  Builder { labeling, shortcuts: Shortcuts(labels), labels, codes }
+  many = if labels.size > running.most_labels { ManyLabels(labels.size) } else { none }
+  Builder { many, shortcuts: Shortcuts(labels), labels, codes }
 }
 
 // Adds frames to the end of the recording. If they have the last bout's label, they join it.
@@ -80,12 +74,13 @@ pub fn Builder.add_frames(edit self, codes: [Int]) fails Problem {
 }
 
 pub fn Builder.finish(take self) -> Index {
-  bout_count = @boundaries.block_count() * block_size + @open_bouts
+  bout_count = @blocks.bodies.size * block_size + @open_bouts
   if @open_bouts > 0 { @close_block(@frames) }
-  @boundaries.finish()
-  match edit @labeling {
-    :few(labels) => labels.finish(@boundaries)
-    :many(labels) => labels.finish(@boundaries, @frames)
+  @blocks.finish()
+  if edit @many is some(many) { many.finish(@blocks, @frames) }
+  labeling: Labeling = match take @many {
+    some(many) => :many(many)
+    none => :few(running.for_labels(@blocks, @labels.size))
   }
 
   Index {
@@ -93,8 +88,8 @@ pub fn Builder.finish(take self) -> Index {
     frames: @frames,
     codes: @codes,
     bouts: bout_count,
-    boundaries: @boundaries,
-    labeling: @labeling,
+    blocks: @blocks,
+    labeling,
   }
 }
 
@@ -133,11 +128,8 @@ simd fn Builder.close_block(edit self, end: Int) {
 
   hint.no_inline()
   @open_edges[@open_bouts..].fill(end)
-  @boundaries.push(@open_edges)
-  match edit @labeling {
-    :few(labels) => labels.push(@open_codes, @open_bouts)
-    :many(labels) => labels.push(@open_codes[..@open_bouts])
-  }
-
+  @open_codes[@open_bouts..].fill(running.no_bout)
+  @blocks.push(@open_edges, @open_codes)
+  if edit @many is some(many) { many.push(@open_codes[..@open_bouts]) }
   @open_bouts = 0
 }

@@ -17,11 +17,11 @@ pub simd fn Track.delay_from(self, cue: Int) -> Delay fails Problem {
   gap_code = unscored_code(@index.labels)
   match @index.labeling {
     :few(labels) => {
-      boundaries = @index.boundaries
-      block = boundaries.block_at(cue)
-      place = boundaries.place_at(block, cue)
-      onset = labels.next_start(boundaries, @code, block, place.slot + Int(place.start < cue))
-      gap = labels.next_start(boundaries, gap_code, block, place.slot)
+      blocks = @index.blocks
+      block = blocks.block_at(cue)
+      place = blocks.place_at(block, cue)
+      onset = labels[@code].next_start(blocks, block, place.slot + Int(place.start < cue))
+      gap = labels[gap_code].next_start(blocks, block, place.slot)
       judge_delay(cue, onset, gap.map(start => max(start, cue)))
     }
     :many(labels) => {

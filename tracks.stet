@@ -8,9 +8,12 @@ pub type Track {
   index: read Index,
   pub readonly label: Str,
   code: Int,
+  lengths: Lengths,
   frame_total: Int,
   bout_total: Int,
 }
+
+type Lengths = few(read Running) | many(read Runs)
 
 // Returns the track of a behavior or of `unscored`. A misspelled name fails, where an empty track
 // would pass for a mouse that never did it.
@@ -18,12 +21,17 @@ pub fn Index.track(self, label: Str) -> Track fails Problem {
   from self
 
   code = code_of(@codes, label)
-  (frame_total, bout_total) = match @labeling {
-    :few(labels) => (labels.frames(code), labels.bout_count(code))
-    :many(labels) => (labels.runs[code].ones, labels.runs[code].count())
+  lengths: Lengths = match @labeling {
+    :few(labels) => :few(labels[code])
+    :many(labels) => :many(labels.runs[code])
   }
 
-  Track { index: self, label: @labels[code], code, frame_total, bout_total }
+  (frame_total, bout_total) = match lengths {
+    :few(own) => (own.frame_count(), own.bout_count())
+    :many(runs) => (runs.ones, runs.count())
+  }
+
+  Track { index: self, label: @labels[code], code, lengths, frame_total, bout_total }
 }
 
 pub data Total { label: Str, frames: Int }
@@ -33,10 +41,12 @@ pub data Total { label: Str, frames: Int }
 pub simd fn Index.totals(self, start: Int, end: Int) -> List<Total> fails Problem {
   check_window(start, end, @frames)
   var totals = @labels.map(label => Total { label, frames: 0 })
+  if start == end { return totals }
   match @labeling {
     :few(labels) => {
-      labels.each_total(@boundaries, end, (code, frames) => { totals[code].frames = frames })
-      labels.each_total(@boundaries, start, (code, frames) => { totals[code].frames -= frames })
+      running.add_totals(labels, @blocks, start, end, (code, frames) => {
+        totals[code].frames += frames
+      })
     }
     :many(labels) => {
       for code, runs in labels.runs { totals[code].frames = runs.rank(end) - runs.rank(start) }
@@ -54,37 +64,37 @@ pub fn Track.bout_count(self) -> Int { @bout_total }
 // Returns the frames that have this label in a window.
 pub simd fn Track.frames_in(self, start: Int, end: Int) -> Int fails Problem {
   check_window(start, end, @index.frames)
-  @rank(end) - @rank(start)
+  if start == end { return 0 }
+  match @lengths {
+    :few(own) => own.frames_in(@index.blocks, start, end)
+    :many(runs) => runs.rank(end) - runs.rank(start)
+  }
 }
 
 // Rank, for frames: returns how many have this label in the window `0..end`.
 pub simd fn Track.frames_before(self, end: Int) -> Int fails Problem {
   check_window(0, end, @index.frames)
-  @rank(end)
-}
-
-inline fn Track.rank(self, end: Int) -> Int {
-  match @index.labeling {
-    :few(labels) => labels.frames_before(@index.boundaries, @code, end)
-    :many(labels) => labels.runs[@code].rank(end)
+  match @lengths {
+    :few(own) => own.frames_before(@index.blocks, end)
+    :many(runs) => runs.rank(end)
   }
 }
 
 // Select, for frames: returns the one of this label that has `number` others before it.
 pub simd fn Track.frame(self, number: Int) -> Int? {
   if not 0 <= number < @frame_total { return none }
-  match @index.labeling {
-    :few(labels) => labels.frame(@index.boundaries, @code, number)
-    :many(labels) => labels.runs[@code].select(number)
+  match @lengths {
+    :few(own) => own.frame(@index.blocks, number)
+    :many(runs) => runs.select(number)
   }
 }
 
 // Rank, for bouts: returns how many of this label start in the window `0..end`.
 pub simd fn Track.bouts_before(self, end: Int) -> Int fails Problem {
   check_window(0, end, @index.frames)
-  match @index.labeling {
-    :few(labels) => labels.bouts_before(@index.boundaries, @code, end)
-    :many(labels) => labels.runs[@code].started_before(end)
+  match @lengths {
+    :few(own) => own.bouts_before(@index.blocks, end)
+    :many(runs) => runs.started_before(end)
   }
 }
 
@@ -92,13 +102,13 @@ pub simd fn Track.bouts_before(self, end: Int) -> Int fails Problem {
 // hundredth is `bout(99)`.
 pub simd fn Track.bout(self, number: Int) -> Bout? {
   if not 0 <= number < @bout_total { return none }
-  match @index.labeling {
-    :few(labels) => {
-      place = labels.bout(@index.boundaries, @code, number)
+  match @lengths {
+    :few(own) => {
+      place = own.bout(@index.blocks, number)
       Bout { label: @label, start: place.start, end: place.end }
     }
-    :many(labels) => {
-      run = try labels.runs[@code].get(number)
+    :many(runs) => {
+      run = try runs.get(number)
       Bout { label: @label, start: run.start, end: run.end }
     }
   }
@@ -143,15 +153,15 @@ pub TrackBouts is Iterator {
 }
 
 simd fn TrackBouts.read_batch(edit self) {
-  boundaries = @track.index.boundaries
-  match @track.index.labeling {
-    :few(labels) => {
-      (block, chosen) = labels.bouts_from(@track.code, @unread)
-      boundaries.read_edges(boundaries.block(block), edit @edges)
+  blocks = @track.index.blocks
+  match @track.lengths {
+    :few(own) => {
+      (block, chosen) = own.bouts_from(blocks, @unread)
+      blocks.read_edges(block, edit @edges)
       @chosen = chosen
     }
-    :many(labels) => {
-      var walk = labels.runs[@track.code].walk_from(@unread)
+    :many(runs) => {
+      var walk = runs.walk_from(@unread)
       for slot in 0..block_size by 2 {
         run = walk.next() else break
         (@edges[slot], @edges[slot + 1]) = (run.start, run.end)

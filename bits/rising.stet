@@ -28,8 +28,13 @@ pub fn Rising.new(more: Size = 0) -> Rising {
 
 pub inline fn Rising.size(self) -> Int { @narrow.size + @wide.size }
 
-pub inline fn Rising.get(self, position: Int) -> Int {
-  if 0 <= position < @narrow.size { @narrow[position] } else { @wide[position - @narrow.size] }
+pub inline fn Rising.get(self, position: Size) -> Int {
+  if position < @narrow.size { @narrow[position] } else { @wide[position - @narrow.size] }
+}
+
+// Returns a number and the next, if both fit in 32 bits.
+pub inline fn Rising.narrow_pair(self, position: Size) -> (u32, u32)? {
+  if position + 1 < @narrow.size { (@narrow[position], @narrow[position + 1]) } else { none }
 }
 
 pub inline fn Rising.last(self) -> Int { @get(@size() - 1) }

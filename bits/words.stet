@@ -35,9 +35,6 @@ pub inline fn set(edit bytes: List<u8>, position: Int, bits: u64) {
   bytes.store_le64(at, bytes.load_le64(at) | (bits << (position & 7)))
 }
 
-const each_byte: u64 = 0x0101_0101_0101_0101
-const top_of_each_byte: u64 = 0x8080_8080_8080_8080
-
 // Item `n * 256 + byte` is the position of the byte's set bit number n.
 const select_in_byte: List<u8> = List.filled_by(8 * 256, item => {
   var byte = u8.wrap(item)
@@ -45,17 +42,15 @@ const select_in_byte: List<u8> = List.filled_by(8 * 256, item => {
   u8(byte.trailing_zeros())
 })
 
-// Returns the position of the set bit that has `n` set bits below it, without a branch. This is
-// Vigna's broadword selection: it finds the byte by comparing all eight running counts at once.
+// Returns the position of the set bit that has `n` set bits below it, without a branch. It finds
+// the byte by halving the word three times.
 pub inline fn select(word: u64, n: Int) -> Int {
   require 0 <= n < word.count_ones()
   tested claim ((word >> result) & 1) == 1 and (word & ((u64(1) << result) - 1)).count_ones() == n
 
-  pairs = word -% ((word >> 1) & 0x5555_5555_5555_5555)
-  nibbles = (pairs & 0x3333_3333_3333_3333) +% ((pairs >> 2) & 0x3333_3333_3333_3333)
-  running = ((nibbles +% (nibbles >> 4)) & 0x0f0f_0f0f_0f0f_0f0f) *% each_byte
-  passed = (((u64(n) *% each_byte) | top_of_each_byte) -% running) & top_of_each_byte
-  shift = passed.count_ones() * 8
-  left = n - Int(((running <<% 8) >> shift) & 0xff)
+  quad = if (word & mask(32)).count_ones() <= n { 32 } else { 0 }
+  pair = if (word & mask(quad + 16)).count_ones() <= n { quad + 16 } else { quad }
+  shift = if (word & mask(pair + 8)).count_ones() <= n { pair + 8 } else { pair }
+  left = n - (word & mask(shift)).count_ones()
   shift + Int(select_in_byte[left * 256 + Int((word >> shift) & 0xff)])
 }

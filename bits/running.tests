@@ -3,51 +3,49 @@ import random
 // A bout's code and length.
 type Video = List<(Int, Int)>
 
-fn build(video: Video, label_count: Size) -> (Boundaries, FewLabels) {
-  var boundaries = Boundaries(), labels = FewLabels(label_count), end = 0
+fn build(video: Video, label_count: Size) -> (Blocks, List<Running>) {
+  var blocks = Blocks(), end = 0
   for chunk in video.chunks(block_size) {
     var edges = [end; block_size + 1], codes = [0; block_size]
     for k in 0..block_size {
-      (code, length) = chunk.get(k) else (0, 0)
+      (code, length) = chunk.get(k) else (no_bout, 0)
       (codes[k], edges[k + 1]) = (code, edges[k] + length)
     }
 
-    boundaries.push(edges)
-    labels.push(codes, chunk.size)
+    blocks.push(edges, codes)
     end = edges[block_size]
   }
 
-  boundaries.finish()
-  labels.finish(boundaries)
-  (boundaries, labels)
+  blocks.finish()
+  (blocks, for_labels(blocks, label_count))
 }
 
 // Replays the video with running totals, and asks about each bout.
 fn expect_matches(video: Video, label_count: Size) {
-  (boundaries, labels) = build(video, label_count)
+  (blocks, labels) = build(video, label_count)
   var frames = List.filled(label_count, 0), bouts = List.filled(label_count, 0), start = 0
   for number, (code, length) in video {
     (block, slot, end) = (number / block_size, number % block_size, start + length)
-    expect labels.code(block, slot) == code
-    expect labels.bout(boundaries, code, bouts[code]) == Place { slot, start, end }
-    expect labels.bouts_from(code, bouts[code]).1.trailing_zeros() == slot
-    expect labels.next_start(boundaries, code, boundaries.block(block), slot) == start
+    expect blocks.bodies[block].code(slot) == code
+    expect labels[code].bout(blocks, bouts[code]) == Place { slot, start, end }
+    expect labels[code].bouts_from(blocks, bouts[code]).1.trailing_zeros() == slot
+    expect labels[code].next_start(blocks, block, slot) == start
     for inside in [0, length - 1] {
-      expect labels.frame(boundaries, code, frames[code] + inside) == start + inside
-      expect labels.frames_before(boundaries, code, start + inside) == frames[code] + inside
+      expect labels[code].frame(blocks, frames[code] + inside) == start + inside
+      expect labels[code].frames_before(blocks, start + inside) == frames[code] + inside
     }
 
     frames[code] += length
     bouts[code] += 1
-    expect labels.bouts_before(boundaries, code, start + 1) == bouts[code]
-    var totals = List<Int>()
-    labels.each_total(boundaries, end, (_, total) => totals.push(total))
-    expect totals == frames
+    expect labels[code].bouts_before(blocks, start + 1) == bouts[code]
+    var totals = List.filled(label_count, 0)
+    add_totals(labels, blocks, 0, end, (label, more) => { totals[label] += more })
+    expect totals == frames and labels[code].frames_in(blocks, start, end) == length
     start = end
   }
 
   for code in 0..label_count {
-    expect labels.frames(code) == frames[code] and labels.bout_count(code) == bouts[code]
+    expect labels[code].frame_count() == frames[code] and labels[code].bout_count() == bouts[code]
   }
 }
 

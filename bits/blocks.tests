@@ -1,7 +1,7 @@
 import random
 
 // Returns the edges of bouts of these lengths, in whole blocks.
-pub fn plain_blocks(lengths: [Int]) -> List<Edges> {
+fn plain_blocks(lengths: [Int]) -> List<Edges> {
   var blocks = List<Edges>(), end = 0
   for chunk in lengths.chunks(block_size) {
     var edges = [end; block_size + 1]
@@ -14,21 +14,21 @@ pub fn plain_blocks(lengths: [Int]) -> List<Edges> {
 }
 
 fn expect_matches(lengths: [Int]) {
-  blocks = plain_blocks(lengths)
-  var boundaries = Boundaries()
-  for edges in blocks { boundaries.push(edges) }
-  boundaries.finish()
+  plain = plain_blocks(lengths)
+  var blocks = Blocks()
+  for edges in plain { blocks.push(edges, [0; block_size]) }
+  blocks.finish()
 
-  for number, edges in blocks {
-    block = boundaries.block(number)
+  for block, edges in plain {
     var found = [0; block_size + 1]
-    boundaries.read_edges(block, edit found)
+    blocks.read_edges(block, edit found)
     expect found == edges
-    for slot in 0..min(block_size, lengths.size - number * block_size) {
+    for slot in 0..min(block_size, lengths.size - block * block_size) {
       place = Place { slot, start: edges[slot], end: edges[slot + 1] }
+      expect blocks.place(block, slot) == place
       for frame in [place.start, place.end - 1] {
-        expect boundaries.block_at(frame) == block
-        expect boundaries.place_at(block, frame) == place
+        expect blocks.block_at(frame) == block
+        expect blocks.place_at(block, frame) == place
       }
     }
   }
