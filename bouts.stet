@@ -13,6 +13,7 @@ import ./bits/blocks { Blocks, Codes, Edges }
 import ./bits/bodies { block_size }
 import ./bits/changes
 import ./bits/many_labels { ManyLabels }
+import ./bits/pieces { Matching, Pieces }
 import ./bits/running { Running }
 import ./bits/runs { Run, Runs }
 import ./shortcuts { Shortcuts }
@@ -81,51 +82,42 @@ pub simd fn Index.bout_at(self, frame: Int) -> Bout? {
 // Returns the bouts of every label in a window, in order, cut down to the part that's inside it.
 pub fn Index.bouts_in(self, start: Int, end: Int) -> Bouts fails Problem {
   check_window(start, end, @frames)
-  var found = Bouts { index: self, at: start, end }
-  if start < end { found.seek() }
-  found
+  Bouts { index: self, at: start, end }
 }
 
-// It reads a block at a time, and `slot` is that of the bout with the frame `at`.
-pub type Bouts {
-  index: read Index,
-  at: Int,
-  end: Int,
-  block: Size = 0,
-  slot: Int where 0 <= it <= block_size = 0,
-  edges: Edges = [0; block_size + 1],
-  codes: Codes = [0; block_size],
-}
+pub type Bouts { index: read Index, at: Int, end: Int, reader: Reader = Reader {} }
 
 pub Bouts is Iterator {
   fn next(edit self) -> Bout? {
     if @at == @end { return none }
-    start = @at
-    code = @advance()
+    if @reader.slot == block_size { @reader.seek(@index, @at) }
+    (start, code) = (@at, @reader.codes[@reader.slot])
+    @reader.slot += 1
+    @at = min(@reader.edges[@reader.slot], @end)
     Bout { label: @index.labels[code], start, end: @at }
   }
 }
 
-// Moves to the end of the current bout or of the window, and returns that bout's code.
-inline fn Bouts.advance(edit self) -> Int {
-  if @slot == block_size { @read_block(@block + 1) }
-  code = @codes[@slot]
-  @slot += 1
-  @at = min(@edges[@slot], @end)
-  code
+// One block's bouts in full, and a place among them. It starts out past the end of no block.
+type Reader {
+  block: Int = -1,
+  slot: Int where 0 <= it <= block_size = block_size,
+  edges: Edges = [0; block_size + 1],
+  codes: Codes = [0; block_size],
 }
 
-simd fn Bouts.seek(edit self) {
-  block = @index.blocks.block_at(@at)
-  @read_block(block)
-  @slot = @index.blocks.place_at(block, @at).slot
-}
+// Moves to the bout that a frame is in.
+simd fn Reader.seek(edit self, index: Index, frame: Int) {
+  hint.no_inline()
+  if not @edges[0] <= frame < @edges[block_size] {
+    is_next = @block >= 0 and frame == @edges[block_size]
+    @block = if is_next { @block + 1 } else { index.blocks.block_at(frame) }
+    index.blocks.read_edges(@block, edit @edges)
+    index.blocks.bodies[@block].read_codes(edit @codes)
+    if index.labeling is :many(labels) { labels.add_high_bits(@block, edit @codes) }
+  }
 
-simd fn Bouts.read_block(edit self, block: Size) {
-  @index.blocks.read_edges(block, edit @edges)
-  @index.blocks.bodies[block].read_codes(edit @codes)
-  if @index.labeling is :many(labels) { labels.add_high_bits(block, edit @codes) }
-  (@block, @slot) = (block, 0)
+  @slot = masks.bitmask_x64(k => @edges[k + 1] <= frame).count_ones()
 }
 
 // Returns about how much memory the bouts take, leaving out the labels' names.

@@ -18,17 +18,17 @@ pub type CrossCheck {
 // bout in the window, and memory for each pair of labels.
 pub fn cross_check(first: Index, second: Index, start: Int, end: Int) -> CrossCheck fails Problem {
   var overlay = Overlay(first, second, start, end)
-  var confusion = List.filled(first.labels.size, List.filled(second.labels.size, 0))
-  while overlay.at < end {
-    piece_start = overlay.at
-    overlay.advance()
-    confusion[overlay.first_code][overlay.second_code] += overlay.at - piece_start
-  }
+  var cells = List.filled(first.labels.size << overlay.shift, 0)
+  while overlay.advance() { add_pieces(edit cells, overlay.pieces) }
 
   var agreed = 0, disagreed = 0, not_scored = 0
-  for row, cells in confusion {
-    for column, frames in cells {
-      match compare_labels(first.labels[row], second.labels[column]) {
+  confusion = List.filled_by(first.labels.size, row => {
+    copy cells[row << overlay.shift..][..second.labels.size]
+  })
+
+  for row, row_cells in confusion {
+    for column, frames in row_cells {
+      match overlay.compare(row, column) {
         :agreed => agreed += frames
         :disagreed => disagreed += frames
         :unscored => not_scored += frames
@@ -44,6 +44,11 @@ pub fn cross_check(first: Index, second: Index, start: Int, end: Int) -> CrossCh
     second_codes: second.codes,
     confusion,
   }
+}
+
+simd fn add_pieces(edit cells: [Int], pieces: Pieces) {
+  edges = pieces.edges[..pieces.count + 1]
+  for k, pair in pieces.pairs[..pieces.count] { cells[pair] += edges[k + 1] - edges[k] }
 }
 
 // Returns a cell of the confusion matrix: the frames that got one label from the first labeling and
@@ -87,41 +92,111 @@ pub fn disagreements(first: Index, second: Index, start: Int, end: Int) -> Disag
   Disagreements { overlay: Overlay(first, second, start, end) }
 }
 
-pub type Disagreements { overlay: Overlay }
+// `waiting` has a bit for each piece still to come, of the 64 that start at `first_piece`.
+pub type Disagreements { overlay: Overlay, first_piece: Int = 0, waiting: u64 = 0 }
 
 pub Disagreements is Iterator {
   fn next(edit self) -> Disagreement? {
-    while @overlay.at < @overlay.first.end {
-      start = @overlay.at
-      @overlay.advance()
-      first = @overlay.first.index.labels[@overlay.first_code]
-      second = @overlay.second.index.labels[@overlay.second_code]
-      if compare_labels(first, second) is :disagreed {
-        return Disagreement { first, second, start, end: @overlay.at }
+    while @waiting == 0 {
+      @first_piece += 64
+      if @first_piece >= @overlay.pieces.count {
+        if not @overlay.advance() { return none }
+        @first_piece = 0
       }
+
+      @waiting = @overlay.pieces.differing.load_le64(@first_piece >> 3)
     }
 
-    none
+    piece = @first_piece + @waiting.trailing_zeros()
+    @waiting = masks.clear_first_set_bit(@waiting)
+    pair = @overlay.pieces.pairs[piece]
+    Disagreement {
+      first: @overlay.first.labels[pair >> @overlay.shift],
+      second: @overlay.second.labels[pair & @overlay.mask],
+      start: @overlay.pieces.edges[piece],
+      end: @overlay.pieces.edges[piece + 1],
+    }
   }
 }
 
 type Verdict = agreed | disagreed | unscored
 
-fn compare_labels(first: Str, second: Str) -> Verdict {
-  if first == unscored or second == unscored { return :unscored }
-  if first == second { :agreed } else { :disagreed }
+// Goes through the window `at..end`, a batch of pieces at a time.
+type Overlay {
+  first: read Index,
+  second: read Index,
+  at: Int,
+  end: Int,
+  // For each of the second's codes, the first's code for that name, or its number of labels.
+  first_codes: List<Int>,
+  // It's there if both have few labels.
+  matching: Matching?,
+  // A pair of codes has the second in this many bits.
+  shift: Int where 0 <= it < 64,
+  mask: Int,
+  pieces: Pieces = Pieces(),
+  readers: List<Reader> = [],
 }
-
-// Goes through a window in pieces, each of which ends where either labeling changes. The codes are
-// those of the piece that ends at `at`.
-type Overlay { first: Bouts, second: Bouts, at: Int, first_code: Int = 0, second_code: Int = 0 }
 
 fn Overlay.new(first: Index, second: Index, start: Int, end: Int) -> Overlay fails Problem {
-  Overlay { first: first.bouts_in(start, end), second: second.bouts_in(start, end), at: start }
+  check_window(start, end, first.frames)
+  check_window(start, end, second.frames)
+  first_codes = second.labels.map(label => first.codes.get(label) else first.labels.size)
+  var matching: Matching? = none
+  if first.labeling is :few(_) and second.labeling is :few(_) {
+    var codes = [u32(0); 16]
+    for code, first_code in first_codes { codes[code] = u32(first_code) }
+    matching = Matching {
+      first_unscored: unscored_code(first.labels),
+      second_unscored: unscored_code(second.labels),
+      first_codes: codes,
+    }
+  }
+
+  shift = max(second.labels.size.bit_width(), 4)
+  Overlay { first, second, at: start, end, first_codes, matching, shift, mask: (1 << shift) - 1 }
 }
 
-inline fn Overlay.advance(edit self) {
-  if @first.at == @at { @first_code = @first.advance() }
-  if @second.at == @at { @second_code = @second.advance() }
-  @at = min(@first.at, @second.at)
+inline fn Overlay.compare(self, first: Int, second: Int) -> Verdict {
+  if first == unscored_code(@first.labels) or second == unscored_code(@second.labels) {
+    return :unscored
+  }
+
+  if first == @first_codes[second] { :agreed } else { :disagreed }
+}
+
+// Makes the next batch, or returns false at the end of the window.
+fn Overlay.advance(edit self) -> Bool {
+  hint.no_inline()
+  if @at == @end { return false }
+  is_merged = @matching is some(matching)
+    and @pieces.merge(@first.blocks, @second.blocks, matching, @at, @end)
+  if not is_merged { @merge_one_by_one() }
+  @at = @pieces.edges[@pieces.count]
+  true
+}
+
+// Makes a batch of any labels and lengths, up to where either labeling's block ends.
+simd fn Overlay.merge_one_by_one(edit self) {
+  @readers.grow_to(2, Reader {})
+  @readers[0].seek(@first, @at)
+  @readers[1].seek(@second, @at)
+  (these, those) = (@readers[0], @readers[1])
+  stop = min(@end, min(these.edges[block_size], those.edges[block_size]))
+  @pieces.make_room(2 * block_size)
+  var at = @at, i: Int = these.slot, j: Int = those.slot, count = 0
+  while at < stop {
+    (first, second) = (these.codes[i], those.codes[j])
+    @pieces.edges[count] = at
+    @pieces.pairs[count] = (first << @shift) | second
+    @pieces.differing[count >> 3] |= u8(Int(@compare(first, second) is :disagreed)) << (count & 7)
+    (first_end, second_end) = (these.edges[i + 1], those.edges[j + 1])
+    at = min(first_end, second_end)
+    i += Int(first_end <= second_end)
+    j += Int(second_end <= first_end)
+    count += 1
+  }
+
+  @pieces.edges[count] = stop
+  @pieces.count = count
 }

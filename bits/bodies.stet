@@ -32,6 +32,13 @@ pub inline fn Body.code(self, slot: Slot) -> Nibble {
   Int((@codes[slot % half] >> (slot / half * 4)) & 15)
 }
 
+pub inline fn Body.all_codes(self) -> [u8; block_size] {
+  var codes = [u8(0); block_size]
+  for k in 0..half { codes[k] = @codes[k] & 15 }
+  for k in 0..half { codes[k + half] = @codes[k] >> 4 }
+  codes
+}
+
 pub inline fn Body.read_codes(self, edit codes: [Int; block_size]) {
   for k in 0..half { codes[k] = @codes[k] & 15 }
   for k in 0..half { codes[k + half] = @codes[k] >> 4 }
