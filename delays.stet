@@ -12,22 +12,15 @@ pub type Delay =
 
 // Returns the delay from a frame to the first bout of this label that starts there or later. A bout
 // that's already under way doesn't count.
-pub simd fn Track.delay_from(self, cue: Int) -> Delay fails Problem {
+pub fn Track.delay_from(self, cue: Int) -> Delay fails Problem {
   if not 0 <= cue < @index.frames { fail :cue_outside_recording(cue) }
   gap_code = unscored_code(@index.labels)
-  match @index.labeling {
-    :few(labels) => {
-      blocks = @index.blocks
-      block = blocks.block_at(cue)
-      place = blocks.place_at(block, cue)
-      onset = labels[@code].next_start(blocks, block, place.slot + Int(place.start < cue))
-      gap = labels[gap_code].next_start(blocks, block, place.slot)
-      judge_delay(cue, onset, gap.map(start => max(start, cue)))
-    }
-    :many(labels) => {
-      judge_delay(cue, labels.runs[@code].next_start(cue), labels.runs[gap_code].next_one(cue))
-    }
+  (onset, first_unscored) = match @index.labeling {
+    :few(labels) => labels[@code].race(labels[gap_code], @index.blocks, cue)
+    :many(labels) => (labels.runs[@code].next_start(cue), labels.runs[gap_code].next_one(cue))
   }
+
+  judge_delay(cue, onset, first_unscored)
 }
 
 // Returns the delay from each cue. The cues can be in any order, and several can share a bout.
@@ -35,7 +28,8 @@ pub fn Track.delays_from(self, cues: [Int]) -> List<Delay> fails Problem {
   cues.map(cue => @delay_from(cue))
 }
 
-// Takes the first frames, from the cue on, at which a bout starts and which nobody scored.
+// Takes the first frames, from the cue on, at which a bout starts and which nobody scored. The
+// later of the two may be left out.
 fn judge_delay(cue: Int, onset: Int?, first_unscored: Int?) -> Delay {
   require cue >= 0
 

@@ -3,7 +3,7 @@
 part of bouts
 
 // One label of an index. Its name is looked up once, and the calls below then take about the same
-// time however long the recording is.
+// time however long the recording is. They're inline, so that a caller's loop doesn't copy a track.
 pub type Track {
   index: read Index,
   pub readonly label: Str,
@@ -62,7 +62,7 @@ pub fn Track.frames(self) -> Int { @frame_total }
 pub fn Track.bout_count(self) -> Int { @bout_total }
 
 // Returns the frames that have this label in a window.
-pub simd fn Track.frames_in(self, start: Int, end: Int) -> Int fails Problem {
+pub inline fn Track.frames_in(self, start: Int, end: Int) -> Int fails Problem {
   check_window(start, end, @index.frames)
   if start == end { return 0 }
   match @lengths {
@@ -72,7 +72,7 @@ pub simd fn Track.frames_in(self, start: Int, end: Int) -> Int fails Problem {
 }
 
 // Rank, for frames: returns how many have this label in the window `0..end`.
-pub simd fn Track.frames_before(self, end: Int) -> Int fails Problem {
+pub inline fn Track.frames_before(self, end: Int) -> Int fails Problem {
   check_window(0, end, @index.frames)
   match @lengths {
     :few(own) => own.frames_before(@index.blocks, end)
@@ -81,7 +81,7 @@ pub simd fn Track.frames_before(self, end: Int) -> Int fails Problem {
 }
 
 // Select, for frames: returns the one of this label that has `number` others before it.
-pub simd fn Track.frame(self, number: Int) -> Int? {
+pub inline fn Track.frame(self, number: Int) -> Int? {
   if not 0 <= number < @frame_total { return none }
   match @lengths {
     :few(own) => own.frame(@index.blocks, number)
@@ -90,7 +90,7 @@ pub simd fn Track.frame(self, number: Int) -> Int? {
 }
 
 // Rank, for bouts: returns how many of this label start in the window `0..end`.
-pub simd fn Track.bouts_before(self, end: Int) -> Int fails Problem {
+pub inline fn Track.bouts_before(self, end: Int) -> Int fails Problem {
   check_window(0, end, @index.frames)
   match @lengths {
     :few(own) => own.bouts_before(@index.blocks, end)
@@ -100,7 +100,7 @@ pub simd fn Track.bouts_before(self, end: Int) -> Int fails Problem {
 
 // Select, for bouts: returns the one of this label that has `number` others before it. So the
 // hundredth is `bout(99)`.
-pub simd fn Track.bout(self, number: Int) -> Bout? {
+pub inline fn Track.bout(self, number: Int) -> Bout? {
   if not 0 <= number < @bout_total { return none }
   match @lengths {
     :few(own) => {

@@ -83,13 +83,17 @@ simd fn Blocks.read_wide_edges(self, block: Size, edit edges: Edges) {
   (start, body) = (@starts.get(block), @bodies[block])
   var ends = [0; block_size]
   for k in 0..block_size { ends[k] = body.edges[k + 1] }
-  last = @tail_blocks.find(block)
-  for tail in reverse @tails[last - tail_count(@end(block) - start)..last] {
+  for tail in reverse @tails_of(block) {
     for k in 0..block_size { ends[k] = (ends[k] << 8) | Int(tail[k]) }
   }
 
   edges[0] = start
   for k in 0..block_size { edges[k + 1] = start + ends[k] }
+}
+
+inline fn Blocks.tails_of(self, block: Size) -> [[u8; block_size]] {
+  last = @tail_blocks.find(block)
+  @tails[last - tail_count(@end(block) - @starts.get(block))..last]
 }
 
 inline fn Blocks.wide_edges(self, block: Size) -> Edges {
@@ -111,10 +115,16 @@ inline fn narrow_place(body: Body, start: u32, slot: Slot) -> Place {
   Place { slot, start: Int(start) + body.edges[slot], end: Int(start) + body.edges[slot + 1] }
 }
 
-simd fn Blocks.wide_place(self, block: Size, slot: Slot) -> Place {
+fn Blocks.wide_place(self, block: Size, slot: Slot) -> Place {
   hint.no_inline()
-  edges = @wide_edges(block)
-  Place { slot, start: edges[slot], end: edges[slot + 1] }
+  (first, body) = (@starts.get(block), @bodies[block])
+  var start: Int = body.edges[slot], end: Int = body.edges[slot + 1]
+  for tail in reverse @tails_of(block) {
+    start = (start << 8) | Int(if slot > 0 { tail[slot - 1] } else { 0 })
+    end = (end << 8) | Int(tail[slot])
+  }
+
+  Place { slot, start: first + start, end: first + end }
 }
 
 // Rank: returns the bout that a frame of this block is in.

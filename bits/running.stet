@@ -2,7 +2,6 @@
 // looks up one of those, and works out the rest from the block's own codes and boundaries. That
 // takes codes of four bits, so it only suits a recording with few labels.
 
-import hint
 import ./blocks { Blocks, Place }
 import ./bodies { Nibble, block_size }
 import ./rising { Rising }
@@ -45,14 +44,14 @@ pub fn Running.frame_count(self) -> Int { @frames.last() }
 pub inline fn Running.bout_count(self) -> Int { @bouts.last() }
 
 // Returns how many of its frames come before `end`.
-pub inline fn Running.frames_before(self, blocks: Blocks, end: Int) -> Int {
+pub simd fn Running.frames_before(self, blocks: Blocks, end: Int) -> Int {
   if end <= 0 { return 0 }
   block = blocks.block_at(end - 1)
   @frames.get(block) + blocks.frames_before(block, @code, end)
 }
 
 // Returns how many of its frames are in a window.
-pub inline fn Running.frames_in(self, blocks: Blocks, start: Int, end: Int) -> Int {
+pub simd fn Running.frames_in(self, blocks: Blocks, start: Int, end: Int) -> Int {
   require 0 <= start < end
 
   // Both blocks start to load before either is needed.
@@ -78,7 +77,7 @@ pub inline fn add_totals(
 }
 
 // Returns how many of its bouts start before `end`.
-pub inline fn Running.bouts_before(self, blocks: Blocks, end: Int) -> Int {
+pub simd fn Running.bouts_before(self, blocks: Blocks, end: Int) -> Int {
   if end <= 0 { return 0 }
   block = blocks.block_at(end - 1)
   later_slots = block_size - 1 - blocks.place_at(block, end - 1).slot
@@ -86,14 +85,14 @@ pub inline fn Running.bouts_before(self, blocks: Blocks, end: Int) -> Int {
 }
 
 // Returns its frame that has `number` others before it. There must be one.
-pub inline fn Running.frame(self, blocks: Blocks, number: Int) -> Int {
+pub simd fn Running.frame(self, blocks: Blocks, number: Int) -> Int {
   block = @frames.find(number)
   blocks.bodies.prefetch(block)
   blocks.frame(block, @code, number - @frames.get(block))
 }
 
 // Returns its bout that has `number` others before it. There must be one.
-pub inline fn Running.bout(self, blocks: Blocks, number: Int) -> Place {
+pub simd fn Running.bout(self, blocks: Blocks, number: Int) -> Place {
   block = @bouts.find(number)
   blocks.bodies.prefetch(block)
   chosen = blocks.bodies[block].matching(@code)
@@ -108,15 +107,26 @@ pub inline fn Running.bouts_from(self, blocks: Blocks, number: Int) -> (Size, u6
   (block, chosen >> first << first)
 }
 
-// Returns the start of its first bout from a slot of a block on.
-pub inline fn Running.next_start(self, blocks: Blocks, block: Size, slot: Size) -> Int? {
-  later = if slot < block_size { blocks.bodies[block].matching(@code) >> slot } else { 0 }
-  if later == 0 { return @start_after(blocks, block) }
-  blocks.place(block, slot + later.trailing_zeros()).start
+// Returns the first frame, from `frame` on, where one of its bouts starts, and the first that's in
+// one of `other`'s. It leaves out the later of the two, if it doesn't come across it.
+pub simd fn Running.race(self, other: Running, blocks: Blocks, frame: Int) -> (Int?, Int?) {
+  block = blocks.block_at(frame)
+  place = blocks.place_at(block, frame)
+  body = blocks.bodies[block]
+  under_way = u64(Int(place.start < frame))
+  own = (body.matching(@code) >> place.slot) & ~under_way
+  others = body.matching(other.code) >> place.slot
+  if (own | others) == 0 {
+    return (@start_after(blocks, block), other.start_after(blocks, block))
+  }
+
+  ahead = (own | others).trailing_zeros()
+  first = max(blocks.place(block, place.slot + ahead).start, frame)
+  if ((own >> ahead) & 1) == 1 { (first, none) } else { (none, first) }
 }
 
-simd fn Running.start_after(self, blocks: Blocks, block: Size) -> Int? {
-  hint.no_inline()
+// Returns the start of its first bout after a block.
+fn Running.start_after(self, blocks: Blocks, block: Size) -> Int? {
   number = @bouts.get(block + 1)
   if number < @bout_count() { @bout(blocks, number).start } else { none }
 }

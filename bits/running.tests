@@ -29,7 +29,7 @@ fn expect_matches(video: Video, label_count: Size) {
     expect blocks.bodies[block].code(slot) == code
     expect labels[code].bout(blocks, bouts[code]) == Place { slot, start, end }
     expect labels[code].bouts_from(blocks, bouts[code]).1.trailing_zeros() == slot
-    expect labels[code].next_start(blocks, block, slot) == start
+    expect labels[code].race(labels[(code + 1) % label_count], blocks, start).0 == start
     for inside in [0, length - 1] {
       expect labels[code].frame(blocks, frames[code] + inside) == start + inside
       expect labels[code].frames_before(blocks, start + inside) == frames[code] + inside
