@@ -14,7 +14,7 @@ pub type Builder {
   last_code: Int = -1,
   open_bouts: Int where 0 <= it <= block_size = 0,
   open_edges: Edges = [0; block_size + 1],
-  open_codes: Codes = [0; block_size],
+  open_codes: [Int; block_size + 1] = [0; block_size + 1],
 }
 
 // Starts an empty recording. The behaviors must have different names, and none may be `unscored`.
@@ -73,9 +73,11 @@ pub fn Builder.add_frames(edit self, codes: [Int]) fails Problem {
   @frames += codes.size
 }
 
-pub fn Builder.finish(take self) -> Index {
+pub simd fn Builder.finish(take self) -> Index {
   bout_count = @blocks.bodies.size * block_size + @open_bouts
-  if @open_bouts > 0 { @close_block(@frames) }
+  @open_edges[@open_bouts..].fill(@frames)
+  @open_codes[@open_bouts..].fill(running.no_bout)
+  if @open_bouts > 0 { @close_block() }
   @blocks.finish()
   if edit @many is some(many) { many.finish(@blocks, @frames) }
   labeling: Labeling = match take @many {
@@ -113,23 +115,25 @@ inline fn Builder.append(edit self, code: Int, frames: Int) {
   @frames += frames
 }
 
-// Starts a bout, unless the latest one has the same code.
+// Starts a bout, unless the latest one has the same code. That's hard to predict, so it's written
+// down either way, and only counted if it's new.
 inline fn Builder.begin(edit self, code: Int, start: Int) {
-  if code == @last_code { return }
-  if @open_bouts == block_size { @close_block(start) }
   @open_edges[@open_bouts] = start
   @open_codes[@open_bouts] = code
-  @open_bouts += 1
+  bouts = @open_bouts + Int(code != @last_code)
   @last_code = code
+  if bouts <= block_size { @open_bouts = bouts } else { @start_block() }
 }
 
-simd fn Builder.close_block(edit self, end: Int) {
-  claim @open_bouts == 0
-
+// Closes a full block, and moves the bout that follows it to the start of the next.
+simd fn Builder.start_block(edit self) {
   hint.no_inline()
-  @open_edges[@open_bouts..].fill(end)
-  @open_codes[@open_bouts..].fill(running.no_bout)
-  @blocks.push(@open_edges, @open_codes)
+  @close_block()
+  (@open_edges[0], @open_codes[0]) = (@open_edges[block_size], @open_codes[block_size])
+  @open_bouts = 1
+}
+
+inline fn Builder.close_block(edit self) {
+  @blocks.push(@open_edges, @open_codes[..block_size])
   if edit @many is some(many) { many.push(@open_codes[..@open_bouts]) }
-  @open_bouts = 0
 }

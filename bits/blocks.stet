@@ -29,8 +29,8 @@ pub type Blocks {
 pub fn Blocks.new() -> Blocks { Blocks {} }
 
 // Adds a block that starts where the last one ended. One that isn't full repeats its end.
-pub inline fn Blocks.push(edit self, edges: Edges, codes: Codes) {
-  require edges[0] == @starts.last()
+pub inline fn Blocks.push(edit self, edges: Edges, codes: [Int]) {
+  require codes.size == block_size, edges[0] == @starts.last()
 
   cut = tail_count(edges[block_size] - edges[0])
   var offsets = [u16(0); block_size + 1]

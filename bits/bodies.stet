@@ -18,7 +18,9 @@ pub type Body {
   codes: [u8; half],
 } where every k in 0..block_size { edges[k] <= edges[k + 1] }
 
-pub inline fn Body.new(edges: [u16; block_size + 1], codes: [Int; block_size]) -> Body {
+pub inline fn Body.new(edges: [u16; block_size + 1], codes: [Int]) -> Body {
+  require codes.size == block_size
+
   var bytes = [u8(0); half]
   for k in 0..half {
     bytes[k] = u8((codes[k] & 15) | ((codes[k + half] & 15) << 4))
