@@ -3,20 +3,16 @@
 
 import hint
 import masks
+import ./directory { Directory }
 
 // How many numbers a search compares at once.
 const window = 16
-
-// On average, the directory has an entry for at most this many numbers, and at least half as many.
-const numbers_per_entry = 8
 
 pub type Rising {
   // The numbers that fit in 32 bits come first.
   narrow: List<u32> = [0],
   wide: List<Int> = [],
-  // For each `value >> shift`, a position at or before the one that a search will find.
-  directory: List<u32> = [],
-  shift: Int where 0 <= it < 64 = 0,
+  directory: Directory = Directory.empty(),
 }
 
 // Returns a list of just 0, with room for `more` numbers.
@@ -46,30 +42,14 @@ pub inline fn Rising.push(edit self, number: Int) {
 
 // Makes searches quick. They give the same answers without it.
 pub fn Rising.finish(edit self) {
-  if @size() <= window { return }
-  last = @last()
-  shift = (last / (@size() / numbers_per_entry + 1)).bit_width().clamp(1, 64) - 1
-  var directory = List.filled((last >> shift) + 2, u32(0))
-
-  // No entry is so late that a window from it would leave the list.
-  for position in 0..=min(@size() - window, Int(u32.max_value())) {
-    directory[(@get(position) >> shift) + 1] = u32(position)
-  }
-
-  var latest = u32(0)
-  for edit entry in directory {
-    latest = max(latest, entry)
-    entry = latest
-  }
-
-  (@directory, @shift) = (directory, shift)
+  @directory = Directory(@size(), window, position => @get(position))
 }
 
 // Returns the position of the last number that's at most `value`.
 pub inline fn Rising.find(self, value: Int) -> Size {
   require value >= 0
 
-  first = Int(@directory.get(value >> @shift) else 0)
+  first = @directory.first(value) else 0
   if first + window <= @narrow.size and u32.of(value) is some(wanted) {
     passed = masks.bitmask_x16(k => @narrow[first + k] <= wanted).count_ones()
     if 0 < passed < window { return first + passed - 1 }
@@ -78,23 +58,11 @@ pub inline fn Rising.find(self, value: Int) -> Size {
   @find_far(first, value)
 }
 
-// The same, for a search that may end far from `first`. It widens from there.
 fn Rising.find_far(self, first: Size, value: Int) -> Size {
   hint.no_inline()
-  var low = first, reach = window
-  while low + reach < @size() and @get(low + reach) <= value {
-    low += reach
-    reach *= 2
-  }
-
-  var count = min(reach, @size() - low)
-  while count > 1 {
-    half = count >> 1
-    low += Int(@get(low + half) <= value) * half
-    count -= half
-  }
-
-  low
+  directory.find_far(first, @size(), value, position => @get(position))
 }
 
-pub fn Rising.size_in_bytes(self) -> Int { 4 * (@narrow.size + @directory.size) + 8 * @wide.size }
+pub fn Rising.size_in_bytes(self) -> Int {
+  4 * @narrow.size + 8 * @wide.size + @directory.size_in_bytes()
+}

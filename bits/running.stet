@@ -4,6 +4,7 @@
 
 import ./blocks { Blocks, Place }
 import ./bodies { Nibble, block_size }
+import ./counts { Counts }
 import ./rising { Rising }
 import ./words
 
@@ -11,7 +12,7 @@ import ./words
 pub const most_labels = 15
 pub const no_bout = most_labels
 
-pub type Running { code: Nibble, frames: Rising, bouts: Rising }
+pub type Running { code: Nibble, frames: Rising, bouts: Counts }
 
 // Returns one for each label.
 pub simd fn for_labels(blocks: Blocks, count: Size) -> List<Running> {
@@ -19,15 +20,14 @@ pub simd fn for_labels(blocks: Blocks, count: Size) -> List<Running> {
 
   size = blocks.bodies.size
   var labels =
-    List.filled_by(count, code => { Running { code, frames: Rising(size), bouts: Rising(size) } })
+    List.filled_by(count, code => { Running { code, frames: Rising(size), bouts: Counts(size) } })
 
-  var frames = [0; 16], bouts = [0; 16]
+  var frames = [0; 16]
   for block, body in blocks.bodies {
     blocks.tally(block, blocks.end(block), count, (code, length) => {
       frames[code] += length
-      bouts[code] += body.matching(code).count_ones()
       labels[code].frames.push(frames[code])
-      labels[code].bouts.push(bouts[code])
+      labels[code].bouts.add(body.matching(code).count_ones())
     })
   }
 
@@ -41,7 +41,7 @@ pub simd fn for_labels(blocks: Blocks, count: Size) -> List<Running> {
 
 pub fn Running.frame_count(self) -> Int { @frames.last() }
 
-pub inline fn Running.bout_count(self) -> Int { @bouts.last() }
+pub inline fn Running.bout_count(self) -> Int { @bouts.last }
 
 // Returns how many of its frames come before `end`.
 pub simd fn Running.frames_before(self, blocks: Blocks, end: Int) -> Int {
@@ -93,17 +93,17 @@ pub simd fn Running.frame(self, blocks: Blocks, number: Int) -> Int {
 
 // Returns its bout that has `number` others before it. There must be one.
 pub simd fn Running.bout(self, blocks: Blocks, number: Int) -> Place {
-  block = @bouts.find(number)
+  (block, skipped) = @bouts.find(number)
   blocks.bodies.prefetch(block)
   chosen = blocks.bodies[block].matching(@code)
-  blocks.place(block, words.select(chosen, number - @bouts.get(block)))
+  blocks.place(block, words.select(chosen, skipped))
 }
 
 // Returns the block of that bout, and a bit for it and each of its later ones there.
 pub inline fn Running.bouts_from(self, blocks: Blocks, number: Int) -> (Size, u64) {
-  block = @bouts.find(number)
+  (block, skipped) = @bouts.find(number)
   chosen = blocks.bodies[block].matching(@code)
-  first = words.select(chosen, number - @bouts.get(block))
+  first = words.select(chosen, skipped)
   (block, chosen >> first << first)
 }
 
