@@ -153,7 +153,7 @@ fn Overlay.new(first: Index, second: Index, start: Int, end: Int) -> Overlay fai
     }
   }
 
-  shift = max(second.labels.size.bit_width(), 4)
+  shift = max(unscored_code(second.labels).bit_width(), 4)
   Overlay { first, second, at: start, end, first_codes, matching, shift, mask: (1 << shift) - 1 }
 }
 

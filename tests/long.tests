@@ -117,6 +117,10 @@ fn plain_overlay(first: [Bout], second: [Bout]) -> List<Disagreement> {
   pieces
 }
 
+fn is_disagreement(piece: Disagreement) -> Bool {
+  piece.first != piece.second and piece.first != unscored and piece.second != unscored
+}
+
 fn expect_cross_checks(behaviors: (Size, Size), these: [Phase], those: [Phase], seed: Int) {
   first_names = texts[..behaviors.0].map(text => text[..])
   second_names = texts[..behaviors.1].map(text => text[..]).reversed()
@@ -132,9 +136,7 @@ fn expect_cross_checks(behaviors: (Size, Size), these: [Phase], those: [Phase], 
     var cells = Map<(Text, Text), Int>(), different = List<Disagreement>()
     for it in plain_overlay(plain_cut(a, start, end), plain_cut(b, start, end)) {
       cells.get_or_insert((it.first, it.second), 0) += it.end - it.start
-      if it.first != it.second and it.first != unscored and it.second != unscored {
-        different.push(it)
-      }
+      if is_disagreement(it) { different.push(it) }
     }
 
     for (row, column), expected in cells { expect check.frames(row, column) == expected }
@@ -152,6 +154,38 @@ test "long labelings are cross-checked" (a: u8, b: u8, these: Phases, those: Pha
   expect_cross_checks((a % 20, b % 20), these, those, seed)
 }
 
+// With 14 behaviors, every code is in use but the one for a block's empty slots.
+test "a recording can end at a block's end, or on either side of it" {
+  names = texts[..each(1, 14, 15)].map(text => text[..])
+  labels = names + [unscored]
+  video = List.filled_by(each(63, 64, 65, 128, 512, 513), number => {
+    Bout { label: labels[number % labels.size], start: 2 * number, end: 2 * number + 2 }
+  })
+
+  index = index_of(names, video)
+  expect_each_bout(index, video)
+  for start in index.frames - 4..=index.frames { expect_window(index, video, start, index.frames) }
+  expect cross_check(index, index, 0, index.frames).disagreed == 0
+  expect disagreements(index, index, 0, index.frames).count() == 0
+}
+
+test "short bouts can carry on past the last frame that fits in 32 bits" {
+  names = texts[..8].map(text => text[..])
+  pause = (1 << 32) - each(1, 3000)
+  videos = List.filled_by(2, seed => {
+    short = plain_video(names, [Phase { stretches: 255, scale: 6, labels: 200 }], seed)
+    later = short.map(bout => Bout { ..bout, start: bout.start + pause, end: bout.end + pause })
+    label = if later[0].label == unscored { names[0] } else { unscored }
+    [Bout { label, start: 0, end: pause }] + later
+  })
+
+  (first, second) = (index_of(names, videos[0]), index_of(names, videos[1]))
+  expect_each_bout(first, videos[0])
+  expect_window(first, videos[0], pause - 1, first.frames - 1)
+  expected = plain_overlay(videos[0], videos[1]).filter(is_disagreement)
+  expect disagreements(first, second, 0, min(first.frames, second.frames)).list() == expected
+}
+
 // Thousands of short bouts, with sleeps, an outage, and a while in which most labels are missing.
 fn busy_phases(scale: Int, outage_scale: Int) -> List<Phase> {
   busy = List.filled(4, Phase { stretches: 255, scale, labels: 200 })
@@ -161,12 +195,13 @@ fn busy_phases(scale: Int, outage_scale: Int) -> List<Phase> {
 }
 
 test "thousands of bouts match a plain list" {
-  (behaviors, scale, outage) = each((8, 6, 24), (15, 0, 0), (16, 6, 24), (3, 11, 0), (8, 6, 40))
+  (behaviors, scale, outage) =
+    each((8, 6, 24), (14, 0, 0), (15, 0, 0), (16, 6, 24), (3, 11, 0), (8, 6, 40))
   expect_matches(behaviors, busy_phases(scale, outage), 1)
 }
 
 test "thousands of bouts are cross-checked" {
-  behaviors = each((8, 8), (15, 15), (3, 16))
+  behaviors = each((8, 8), (14, 14), (15, 15), (3, 16))
   (first, second) = each((6, 6), (0, 0), (1, 7), (7, 1), (16, 16))
   expect_cross_checks(behaviors, busy_phases(first, 26), busy_phases(second, 26), 1)
 }
