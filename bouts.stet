@@ -7,7 +7,6 @@ pub module
 
 part building, tracks, delays, cross_checks
 
-import hint
 import masks
 import ./bits/blocks { Blocks, Codes, Edges }
 import ./bits/bodies { block_size }
@@ -108,7 +107,6 @@ type Reader {
 
 // Moves to the bout that a frame is in.
 simd fn Reader.seek(edit self, index: Index, frame: Int) {
-  hint.no_inline()
   if not @edges[0] <= frame < @edges[block_size] {
     is_next = @block >= 0 and frame == @edges[block_size]
     @block = if is_next { @block + 1 } else { index.blocks.block_at(frame) }

@@ -127,7 +127,6 @@ inline fn Builder.begin(edit self, code: Int, start: Int) {
 
 // Closes a full block, and moves the bout that follows it to the start of the next.
 simd fn Builder.start_block(edit self) {
-  hint.no_inline()
   @close_block()
   (@open_edges[0], @open_codes[0]) = (@open_edges[block_size], @open_codes[block_size])
   @open_bouts = 1

@@ -167,7 +167,6 @@ inline fn Overlay.compare(self, first: Int, second: Int) -> Verdict {
 
 // Makes the next batch, or returns false at the end of the window.
 fn Overlay.advance(edit self) -> Bool {
-  hint.no_inline()
   if @at == @end { return false }
   is_merged = @matching is some(matching)
     and @pieces.merge(@first.blocks, @second.blocks, matching, @at, @end)

@@ -5,7 +5,6 @@
 // bits from there, so a query compares them all at once. If a block spans more than that, its
 // offsets are cut to their top 16 bits, and the bytes below those go in `tails`.
 
-import hint
 import masks
 import ./bodies { Body, Nibble, Slot, block_size }
 import ./rising { Rising }
@@ -79,7 +78,6 @@ pub inline fn Blocks.read_edges(self, block: Size, edit edges: Edges) {
 }
 
 simd fn Blocks.read_wide_edges(self, block: Size, edit edges: Edges) {
-  hint.no_inline()
   (start, body) = (@starts.get(block), @bodies[block])
   var ends = [0; block_size]
   for k in 0..block_size { ends[k] = body.edges[k + 1] }
@@ -116,7 +114,6 @@ inline fn narrow_place(body: Body, start: u32, slot: Slot) -> Place {
 }
 
 fn Blocks.wide_place(self, block: Size, slot: Slot) -> Place {
-  hint.no_inline()
   (first, body) = (@starts.get(block), @bodies[block])
   var start: Int = body.edges[slot], end: Int = body.edges[slot + 1]
   for tail in reverse @tails_of(block) {
@@ -135,7 +132,6 @@ pub inline fn Blocks.place_at(self, block: Size, frame: Int) -> Place {
 }
 
 simd fn Blocks.wide_place_at(self, block: Size, frame: Int) -> Place {
-  hint.no_inline()
   edges = @wide_edges(block)
   slot = masks.bitmask_x64(k => edges[k + 1] <= frame).count_ones()
   Place { slot, start: edges[slot], end: edges[slot + 1] }
@@ -148,7 +144,6 @@ pub inline fn Blocks.frames_before(self, block: Size, code: Nibble, end: Int) ->
 }
 
 simd fn Blocks.wide_frames_before(self, block: Size, code: Nibble, end: Int) -> Int {
-  hint.no_inline()
   sum_before(@wide_edges(block), @bodies[block].matching(code), end)
 }
 
@@ -185,7 +180,6 @@ pub inline fn Blocks.frame(self, block: Size, code: Nibble, number: Int) -> Int 
 }
 
 simd fn Blocks.wide_frame(self, block: Size, code: Nibble, number: Int) -> Int {
-  hint.no_inline()
   edges = @wide_edges(block)
   var ahead = number, left = @bodies[block].matching(code)
   loop {

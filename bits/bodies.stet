@@ -2,7 +2,6 @@
 // few vector instructions, and none has a branch.
 
 import masks
-import cpu/simd512
 
 pub const block_size = 64
 const half = block_size / 2
@@ -48,15 +47,18 @@ pub inline fn Body.read_codes(self, edit codes: [Int; block_size]) {
 
 // Returns a bit for each bout, which is set if it has this code.
 pub inline fn Body.matching(self, code: Nibble) -> u64 {
-  simd512.enable()
   low = masks.bitmask_x32(k => (@codes[k] & 15) == u8(code))
   u64(low) | (u64(masks.bitmask_x32(k => (@codes[k] >> 4) == u8(code))) << half)
 }
 
 // Returns the bout that an offset is in. There must be one.
 pub inline fn Body.slot_at(self, offset: u16) -> Slot {
-  simd512.enable()
-  masks.bitmask_x64(k => @edges[k + 1] <= offset).count_ones()
+  // Rows of 64 bytes ask for AVX-512.
+  var low = [u16(0); half], high = [u16(0); half]
+  for k in 0..half { low[k] = @edges[k + 1] }
+  for k in 0..half { high[k] = @edges[k + half + 1] }
+  passed = masks.bitmask_x32(k => low[k] <= offset).count_ones()
+  passed + masks.bitmask_x32(k => high[k] <= offset).count_ones()
 }
 
 // A number for each bout in one half of a block.
@@ -64,7 +66,6 @@ type Row = [u16; half]
 
 // Returns how many frames with a code come before an offset.
 pub inline fn Body.frames_before(self, code: Nibble, end: u16) -> Int {
-  simd512.enable()
   low = lengths(@edges[..half + 1], end, k => (@codes[k] & 15) == u8(code))
   high = lengths(@edges[half..], end, k => (@codes[k] >> 4) == u8(code))
   var both = [u16(0); half], sum = u16(0)
@@ -81,7 +82,6 @@ pub inline fn Body.frames_before(self, code: Nibble, end: u16) -> Int {
 // Returns the offset of the frame with a code that has `number` others before it. There must be
 // one.
 pub inline fn Body.frame(self, code: Nibble, number: u16) -> Int {
-  simd512.enable()
   low = running_lengths(@edges[..half + 1], k => (@codes[k] & 15) == u8(code))
   high = running_lengths(@edges[half..], k => (@codes[k] >> 4) == u8(code))
   var sums = [u16(0); block_size]

@@ -1,7 +1,6 @@
 // A running count that starts at 0 and rises by at most 64 at a time, in about two bytes a number.
 // It can be searched by value, as a Rising can.
 
-import hint
 import masks
 import ./directory { Directory }
 
@@ -61,7 +60,6 @@ pub inline fn Counts.find(self, value: Int) -> (Size, Int) {
 }
 
 fn Counts.find_far(self, first: Size, value: Int) -> (Size, Int) {
-  hint.no_inline()
   position = directory.find_far(first, @lows.size, value, at => @get(at))
   (position, value - @get(position))
 }

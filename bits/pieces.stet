@@ -2,7 +2,6 @@
 // makes a batch at a time, and if both have few labels, it merges their bouts 16 at a time.
 
 import masks
-import cpu/simd512
 import ./blocks { Blocks }
 import ./bodies { Nibble, block_size }
 
@@ -125,7 +124,6 @@ inline fn write_keys(
 
 // Merges the keys from a position in each list on.
 inline fn Pieces.merge_keys(edit self, first: Size, second: Size, base: u32, matching: Matching) {
-  simd512.enable()
   var i = first, j = second, carried = [Key(0); lanes]
   for at in 0..@count by lanes {
     // The least keys of both rows are those that are below their opposite in the other, reversed.

@@ -1,7 +1,6 @@
 // A list of numbers that starts at 0 and never falls, such as running totals. It can be searched by
 // value, usually with two reads of memory and no branch that depends on them.
 
-import hint
 import masks
 import ./directory { Directory }
 
@@ -59,7 +58,6 @@ pub inline fn Rising.find(self, value: Int) -> Size {
 }
 
 fn Rising.find_far(self, first: Size, value: Int) -> Size {
-  hint.no_inline()
   directory.find_far(first, @size(), value, position => @get(position))
 }
 

@@ -1,7 +1,6 @@
 // A run-length bit vector with rank and select. One sparse bit vector marks where each run of ones
 // starts, and another marks the running total of their lengths.
 
-import hint
 import ./sparse { Cursor, Sparse }
 
 // `totals` starts with 0, so it has the ones before each run, and then all the ones.
@@ -32,7 +31,6 @@ pub fn Runs.count(self) -> Int { @starts.size }
 
 // Returns the number of ones before a position.
 pub simd fn Runs.rank(self, position: Int) -> Int {
-  hint.no_inline()
   cursor = @starts.seek(position)
   if cursor.rank == 0 { return 0 }
   (before_run, after_run) = @totals_around(cursor.rank - 1)
@@ -50,7 +48,6 @@ inline fn Runs.totals_around(self, number: Int) -> (Int, Int) {
 pub simd fn Runs.select(self, rank: Int) -> Int {
   require 0 <= rank < @ones
 
-  hint.no_inline()
   cursor = @totals.seek(rank + 1)
   @starts.select(cursor.rank - 1) + (rank - @totals.before(cursor))
 }
@@ -60,14 +57,12 @@ pub simd fn Runs.started_before(self, position: Int) -> Int { @starts.seek(posit
 
 // Returns the first position, from this one on, where a run starts.
 pub simd fn Runs.next_start(self, position: Int) -> Int? {
-  hint.no_inline()
   var cursor = @starts.seek(position)
   if cursor.rank == @count() { none } else { @starts.next(edit cursor) }
 }
 
 // Returns the first position, from this one on, that has a one.
 pub simd fn Runs.next_one(self, position: Int) -> Int? {
-  hint.no_inline()
   var cursor = @starts.seek(position)
   if cursor.rank > 0 {
     (before_run, after_run) = @totals_around(cursor.rank - 1)
@@ -79,7 +74,6 @@ pub simd fn Runs.next_one(self, position: Int) -> Int? {
 
 // Returns the run that has `number` runs before it.
 pub simd fn Runs.get(self, number: Int) -> Run? {
-  hint.no_inline()
   if not 0 <= number < @count() { return none }
   var walk = @walk_from(number)
   walk.next()
