@@ -17,7 +17,7 @@ pub type CrossCheck {
 // Counts the frames of a window by the pair of labels that they were given. It takes time for each
 // bout in the window, and memory for each pair of labels.
 pub fn cross_check(first: Index, second: Index, start: Int, end: Int) -> CrossCheck fails Problem {
-  var overlay = Overlay(first, second, start, end)
+  var overlay = Overlay(first, second, start, end, marks_differing: false)
   var cells = List.filled(first.labels.size << overlay.shift, 0)
   while overlay.advance() { add_pieces(edit cells, overlay.pieces) }
 
@@ -89,7 +89,7 @@ pub data Disagreement { first: Str, second: Str, start: Int, end: Int }
 // Returns the disagreements in a window, in order, cut down to the part that's inside it.
 pub fn disagreements(first: Index, second: Index, start: Int, end: Int) -> Disagreements
     fails Problem {
-  Disagreements { overlay: Overlay(first, second, start, end) }
+  Disagreements { overlay: Overlay(first, second, start, end, marks_differing: true) }
 }
 
 // `waiting` has a bit for each piece still to come, of the 64 that start at `first_piece`.
@@ -127,25 +127,29 @@ type Overlay {
   second: read Index,
   at: Int,
   end: Int,
-  // For each of the second's codes, the first's code for that name, or its number of labels.
-  first_codes: List<Int>,
   // It's there if both have few labels.
   matching: Matching?,
   // A pair of codes has the second in this many bits.
   shift: Int where 0 <= it < 64,
   mask: Int,
-  pieces: Pieces = Pieces(),
-  readers: List<Reader> = [],
+  // Whether a batch has to say which of its pieces differ.
+  marks_differing: Bool,
+  pieces: Pieces = Pieces {},
+  these: Reader = Reader {},
+  those: Reader = Reader {},
 }
 
-fn Overlay.new(first: Index, second: Index, start: Int, end: Int) -> Overlay fails Problem {
+fn Overlay.new(first: Index, second: Index, start: Int, end: Int, marks_differing: Bool) -> Overlay
+    fails Problem {
   check_window(start, end, first.frames)
   check_window(start, end, second.frames)
-  first_codes = second.labels.map(label => first.codes.get(label) else first.labels.size)
   var matching: Matching? = none
   if first.labeling is :few(_) and second.labeling is :few(_) {
     var codes = [u32(0); 16]
-    for code, first_code in first_codes { codes[code] = u32(first_code) }
+    for code, label in second.labels {
+      codes[code] = u32(first.codes.get(label) else first.labels.size)
+    }
+
     matching = Matching {
       first_unscored: unscored_code(first.labels),
       second_unscored: unscored_code(second.labels),
@@ -154,7 +158,16 @@ fn Overlay.new(first: Index, second: Index, start: Int, end: Int) -> Overlay fai
   }
 
   shift = max(unscored_code(second.labels).bit_width(), 4)
-  Overlay { first, second, at: start, end, first_codes, matching, shift, mask: (1 << shift) - 1 }
+  Overlay {
+    first,
+    second,
+    at: start,
+    end,
+    matching,
+    shift,
+    mask: (1 << shift) - 1,
+    marks_differing,
+  }
 }
 
 inline fn Overlay.compare(self, first: Int, second: Int) -> Verdict {
@@ -162,7 +175,12 @@ inline fn Overlay.compare(self, first: Int, second: Int) -> Verdict {
     return :unscored
   }
 
-  if first == @first_codes[second] { :agreed } else { :disagreed }
+  is_same = match @matching {
+    some(matching) => first == Int(matching.first_codes[second])
+    none => @first.labels[first] == @second.labels[second]
+  }
+
+  if is_same { :agreed } else { :disagreed }
 }
 
 // Makes the next batch, or returns false at the end of the window.
@@ -177,18 +195,20 @@ fn Overlay.advance(edit self) -> Bool {
 
 // Makes a batch of any labels and lengths, up to where either labeling's block ends.
 simd fn Overlay.merge_one_by_one(edit self) {
-  @readers.grow_to(2, Reader {})
-  @readers[0].seek(@first, @at)
-  @readers[1].seek(@second, @at)
-  (these, those) = (@readers[0], @readers[1])
+  @these.seek(@first, @at)
+  @those.seek(@second, @at)
+  (these, those) = (@these, @those)
   stop = min(@end, min(these.edges[block_size], those.edges[block_size]))
-  @pieces.make_room(2 * block_size)
+  @pieces.differing.fill(0)
   var at = @at, i: Int = these.slot, j: Int = those.slot, count = 0
   while at < stop {
     (first, second) = (these.codes[i], those.codes[j])
     @pieces.edges[count] = at
     @pieces.pairs[count] = (first << @shift) | second
-    @pieces.differing[count >> 3] |= u8(Int(@compare(first, second) is :disagreed)) << (count & 7)
+    if @marks_differing {
+      @pieces.differing[count >> 3] |= u8(Int(@compare(first, second) is :disagreed)) << (count & 7)
+    }
+
     (first_end, second_end) = (these.edges[i + 1], those.edges[j + 1])
     at = min(first_end, second_end)
     i += Int(first_end <= second_end)

@@ -8,7 +8,7 @@ import ./bodies { Nibble, block_size }
 const lanes = 16
 
 // How many blocks of each labeling go into a batch, which should fit in the nearest cache.
-const most_blocks = 8
+const most_blocks = 4
 
 // A bout's start above its lowest byte, and in that byte, the bits of the pair that change there.
 // So sorting keys merges bouts, and a running exclusive-or of them gives each piece's pair.
@@ -18,27 +18,22 @@ type Row = [Key; lanes]
 // How far a block starts from the first one of its batch.
 type Distance = Int where 0 <= it <= most_blocks << 16
 
+const most_pieces = 2 * most_blocks * block_size
+
 // Piece k has the frames `edges[k]..edges[k + 1]`, and may have none. Its pair is the first
-// labeling's code, shifted left, and then the second's. The lists may be longer than `count` needs.
-pub type Pieces {
-  pub count: Size = 0,
-  pub edges: List<Int> = [],
-  pub pairs: List<Int> = [],
-  // A bit for each piece that the two gave different behaviors, in whole words of eight bytes.
-  pub differing: List<u8> = [],
-  first_keys: List<Key> = [],
-  second_keys: List<Key> = [],
+// labeling's code, shifted left, and then the second's.
+//
+// These are arrays, since callers couldn't loop twice over an iterator that owned a List.
+pub data Pieces {
+  count: Int where 0 <= it <= most_pieces = 0,
+  edges: [Int; most_pieces + 1] = [0; most_pieces + 1],
+  pairs: [Int; most_pieces] = [0; most_pieces],
+  // A bit for each piece that the two gave different behaviors.
+  differing: [u8; most_pieces / 8] = [0; most_pieces / 8],
 }
 
-pub fn Pieces.new() -> Pieces { Pieces {} }
-
-// Makes room for a batch of up to `count` pieces, none of which differs yet.
-pub inline fn Pieces.make_room(edit self, count: Size) {
-  @edges.grow_to(count + lanes, 0)
-  @pairs.grow_to(count + lanes, 0)
-  @differing.clear()
-  @differing.grow_to(count.round_up(64) / 8, 0)
-}
+// The keys of one labeling's part of a batch, with room for two rows after them.
+type Keys = [Key; most_blocks * block_size + 2 * lanes]
 
 // How two lists of few labels correspond.
 pub data Matching {
@@ -65,11 +60,12 @@ pub simd fn Pieces.merge(
   second_start = second.narrow_start(second_block) else return false
   base = min(first_start, second_start)
   stop = reach(second, second_block, reach(first, first_block, end))
-  (i, first_count) = write_keys(edit @first_keys, first, first_block, base, start, stop, 4)
-  (j, second_count) = write_keys(edit @second_keys, second, second_block, base, start, stop, 0)
+  var these: Keys = [0; most_blocks * block_size + 2 * lanes], those = copy these
+  (i, first_count) = write_keys(edit these, first, first_block, base, start, stop, 4)
+  (j, second_count) = write_keys(edit those, second, second_block, base, start, stop, 0)
   @count = first_count + second_count
-  @make_room(@count)
-  @merge_keys(i, j, base, matching)
+  @differing.fill(0)
+  @merge_keys(these[i..], those[j..], base, matching)
   @edges[@count] = stop
   true
 }
@@ -88,7 +84,7 @@ inline fn reach(blocks: Blocks, first: Size, end: Int) -> Int {
 // Writes the keys of the bouts in `start..stop`, and then two rows of keys that are above any
 // other. Returns where the first key is, and how many there are.
 inline fn write_keys(
-  edit keys: List<Key>,
+  edit keys: Keys,
   blocks: Blocks,
   first: Size,
   base: u32,
@@ -97,7 +93,6 @@ inline fn write_keys(
   shift: Int,
 ) -> (Size, Size) {
   last = blocks.block_at(stop - 1)
-  keys.grow_to((last - first + 1) * block_size + 2 * lanes, 0)
   var previous: Nibble = 0
   for block in first..=last {
     blocks.bodies.prefetch(block + most_blocks)
@@ -122,12 +117,12 @@ inline fn write_keys(
   (slot, after - slot)
 }
 
-// Merges the keys from a position in each list on.
-inline fn Pieces.merge_keys(edit self, first: Size, second: Size, base: u32, matching: Matching) {
-  var i = first, j = second, carried = [Key(0); lanes]
+// Merges the first `count` keys of two rising lists.
+inline fn Pieces.merge_keys(edit self, first: [Key], second: [Key], base: u32, matching: Matching) {
+  var i: Size = 0, j: Size = 0, carried = [Key(0); lanes]
   for at in 0..@count by lanes {
     // The least keys of both rows are those that are below their opposite in the other, reversed.
-    (these, those) = (@first_keys[i..i + lanes], @second_keys[j..j + lanes])
+    (these, those) = (first[i..i + lanes], second[j..j + lanes])
     var least = [Key(0); lanes], opposite = [Key(0); lanes]
     for k in 0..lanes { opposite[k] = those[lanes - 1 - k] }
     for k in 0..lanes { least[k] = min(these[k], opposite[k]) }
@@ -145,7 +140,7 @@ inline fn Pieces.merge_keys(edit self, first: Size, second: Size, base: u32, mat
     for k in 0..lanes { pair_room[k] = pairs[k] }
 
     // Two bouts that start together make a piece of no frames, as do the keys after the last.
-    next = min(@first_keys[i], @second_keys[j])
+    next = min(first[i], second[j])
     var ends = [Key(0); lanes]
     for k in 0..lanes {
       ends[k] = if k + 1 < lanes { keys[k + 1] } else { next }

@@ -101,6 +101,15 @@ test "the longest recordings can be cross-checked" {
   expect cross_check(first.finish(), second.finish(), 0, 2 * half).kappa() == -1.0
 }
 
+test "disagreements can be looped over twice" {
+  (first, second) = (plain.drawn("rrg"), plain.drawn("grr"))
+  found = disagreements(first, second, 0, 3)
+  var frames = 0
+  for it in found { frames += it.end - it.start }
+  for it in found { frames += it.end - it.start }
+  expect frames == 4
+}
+
 test "the window has to be inside both recordings" {
   (long, short) = (plain.drawn("rrg"), plain.drawn("rr"))
   expect cross_check(long, short, 0, 3) fails :bad_window(_)
