@@ -1,5 +1,5 @@
 # bouts
-An index of what a mouse was doing in each frame of a long video. It totals, locates and cross-checks behavior without expanding it into frames. Each unbroken stretch, or *bout*, takes about four bytes, so six months at 30 frames a second fit in 45 MB.
+An index of what a mouse was doing in each frame of a long video. It totals, locates and cross-checks behavior without expanding it into frames. Each unbroken stretch, or *bout*, takes under four bytes, so six months at 30 frames a second fit in 43 MB.
 
 Add it with `stet add PATH/TO/THIS/FOLDER lab/bouts`, and then:
 
@@ -50,23 +50,31 @@ Frames and bouts are numbered from 0, and a window `start, end` leaves out its e
 | `disagreements(first, second, start, end)` | An iterator of the stretches that the two gave different behaviors. |
 
 ## How it's stored
-One Elias-Fano sparse bit vector marks where bouts start, beside a packed list of their labels. Each label has two more, for its own bouts' starts and their running lengths. So a rank or a select is two lookups, and a very long gap costs at most a binary search. Doubling every bout's length adds three bits to each. An index doesn't change once it's built.
+A sparse bit vector marks where bouts start. It holds them in blocks of 64, as 16-bit offsets from the block's start, with four bits of each bout's label beside them. Each label has its running length and its running count of bouts at the start of every block. So a rank or a select finds one block, and works through it with a few vector instructions. An index doesn't change once it's built.
 
-bench/main.stet simulates 180 days, which is 467 million frames in 11.7 million bouts of nine labels. With random arguments, on one core of a Xeon server:
+Two kinds of recording take slower paths:
+- **Long bouts.** A block that spans over 65,535 frames takes another byte a bout for each 256 times more. A lookup there, or past frame 2^32, takes several times as long.
+- **More than 14 behaviors.** Each label then has two Elias-Fano sparse bit vectors, for its bouts' starts and their running lengths. With 300 labels, a bout takes about six bytes.
+
+study/main.stet simulates four mice for 90 days, and indexes each twice. That's 233 million frames and 5.8 million bouts in an index, and 167 MB for all eight. On one core of a shared Xeon server with AVX-512, its calls take 1.4 s in all:
 
 | Work | Time |
 |-|-|
-| Building | 0.4 s from bouts, or 0.8 s from a code for each frame |
-| `bout`, `frame`, `frames_before`, `delay_from`, `bout_at` | 70 to 170 ns |
-| `frames_in`, for a window of any length | 230 ns |
-| `totals` | 4 µs |
-| `cross_check`, of the whole recording | 0.3 s |
+| Building an index | 50 ms from a code for each frame, or 40 ms from rows |
+| `bout`, `frame` or `bout_at`, at random | 30 to 45 ns |
+| `frames_in`, for a random window of any length | 65 ns |
+| `totals` | 90 ns for each minute in order, or 300 ns at random |
+| `delays_from` | 35 ns a cue |
+| `cross_check` or `disagreements`, of a day | 0.2 ms |
+
+Random lookups mostly wait for memory, so they can take twice as long on a busy machine. bench/main.stet times 180 days, and bench/unusual.stet times tiny recordings, long bouts and many labels.
 
 ## What's proved
-- Given where the next bout and the next unscored frame are, a delay is known exactly when the bout comes no later, and then it ends at that bout. Finding those two frames is only tested.
+- Given where the next bout and the next unscored frame are, a delay is known exactly when the bout comes no later, and then it ends at that bout. Finding those two frames is only tested, and so is leaving out the later one, which the search usually does.
 - A summary counts each delay once, and its mean is the known delays' total over their number.
 - A builder's call that's refused changes nothing. One that's accepted makes the recording longer by just the frames that it was given, and any that `add_at` skipped.
 - When a track's `bouts_in` cuts a bout to a window, it keeps exactly the frames that are in both. Finding the bouts is only tested.
+- Adding up the lengths of a block's bouts never overflows the 16 bits that it's done in.
 
 ## What's only tested
-The bit vectors and every answer that's read from them are tested, and not proved. That includes that totals add up to the window's length, and the cross-checks. The tests compare them with a plain list of frames, for every window of small generated videos, and try long gaps, hundreds of labels and recordings of 2^63 - 1 frames. test/six_months.sh checks rank, select and a delay at every bout of the 180 days. Indexes and sums that aren't proved to be in range are checked at run time.
+The bit vectors and every answer that's read from them are tested, and not proved. That includes that totals add up to the window's length, and the cross-checks. The tests compare them with a plain list of frames, for every window of small generated videos, and with a plain list of bouts for videos of thousands of bouts. They try long gaps, hundreds of labels and recordings of 2^63 - 1 frames. test/six_months.sh checks rank, select and a delay at every bout of the 180 days, and test/study.sh checks all of the study's answers against a checksum from an earlier design. Indexes and sums that aren't proved to be in range are checked at run time.
