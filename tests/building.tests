@@ -55,6 +55,22 @@ test "a bad row or a chunk with a bad code changes nothing" {
   expect index.frames == 3 and index.bout_count() == 1
 }
 
+// A chunk is read 64 frames at a time, and then what's left over one by one.
+test "a bad code is refused wherever it is in a chunk" {
+  (bad, bout_frames) = (each(3, -2, 256, Int.min_value(), Int.max_value()), each(1, 7, 1000))
+  var builder = Builder(plain.behaviors)
+  builder.add("resting", 3)
+  for at in 0..200 {
+    var codes = List.filled_by(200, frame => frame / bout_frames % 4 - 1)
+    codes[at] = bad
+    expect builder.add_frames(codes) fails :unknown_code(bad)
+  }
+
+  expect builder.add_frames(List.filled(5000, 1) + [bad, 4]) fails :unknown_code(bad)
+  index = builder.finish()
+  expect index.frames == 3 and index.bout_count() == 1
+}
+
 test "a full recording takes no more codes" {
   var builder = Builder(plain.behaviors)
   builder.add("resting", Int.max_value() - 1)

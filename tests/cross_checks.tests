@@ -83,6 +83,28 @@ test "footage that neither scored isn't agreement" {
   expect check.unscored == 3 and check.agreement() is none and check.kappa() is none
 }
 
+// With more than 14 behaviors on either side, other code compares the labels.
+test "unscored footage is neither agreement nor disagreement, however many behaviors there are" {
+  extra = List.filled_by(40, number => "behavior {number}")
+  counts = [each(0, 11, 12, 40), each(0, 11, 12, 40)]
+  labelings = [
+    [unscored, unscored, "eating", "eating", "resting"],
+    [unscored, "eating", unscored, "eating", "eating"],
+  ]
+
+  indexes = List.filled_by(2, side => {
+    var builder = Builder(extra[..counts[side]].map(name => name[..]) + plain.behaviors)
+    for at, label in labelings[side] { builder.add(label, 1 << at) }
+    builder.finish()
+  })
+
+  check = cross_check(indexes[0], indexes[1], 0, 31)
+  expect (check.agreed, check.disagreed, check.unscored) == (8, 16, 1 + 2 + 4)
+  expect check.agreement() == 8.0 / 24.0 and check.kappa() == 0.0
+  expect disagreements(indexes[0], indexes[1], 0, 31).list()
+    == [Disagreement { first: "resting", second: "eating", start: 15, end: 31 }]
+}
+
 test "a behavior that only one labeling has is a disagreement" {
   var builder = Builder(["digging", "resting"])
   builder.add("digging", 2)

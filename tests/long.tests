@@ -1,7 +1,9 @@
 // Recordings that are too long to expand into frames, compared with a plain list of their bouts.
 
 import random
-import ../bouts { Bout, Builder, Delay, Disagreement, Index, cross_check, disagreements, unscored }
+import ../bouts {
+  Bout, Builder, CrossCheck, Delay, Disagreement, Index, cross_check, disagreements, unscored,
+}
 
 const texts: List<Text> = List.filled_by(40, code => "b".repeat(code % 20) + "{code}")
 
@@ -121,6 +123,42 @@ fn is_disagreement(piece: Disagreement) -> Bool {
   piece.first != piece.second and piece.first != unscored and piece.second != unscored
 }
 
+// The textbook's formula, on the pieces that both scored.
+fn plain_kappa(pieces: [Disagreement], labels: [Str]) -> F64? {
+  if pieces.all(it => it.first == pieces[0].first and it.second == it.first) { return none }
+
+  // It goes by the shares that differ, since one that's nearly 1 would lose its last digits.
+  total = F64(frames_of(pieces))
+  observed = F64(frames_of(pieces.filter(it => it.first != it.second))) / total
+  var chance = 0.0
+  for label in labels {
+    first_share = F64(frames_of(pieces.filter(it => it.first == label))) / total
+    chance += first_share * F64(frames_of(pieces.filter(it => it.second != label))) / total
+  }
+
+  1.0 - observed / chance
+}
+
+fn frames_of(pieces: [Disagreement]) -> Int { pieces.sum(it => it.end - it.start) }
+
+fn expect_summary(check: CrossCheck, pieces: [Disagreement], first_names: [Str]) {
+  scored = pieces.filter(it => it.first != unscored and it.second != unscored)
+  agreed = frames_of(scored.filter(it => it.first == it.second))
+  expect check.agreed == agreed
+  expect check.unscored == frames_of(pieces) - frames_of(scored)
+  if scored.is_empty() {
+    expect check.agreement() is none
+  } else {
+    expect check.agreement() == F64(agreed) / F64(frames_of(scored))
+  }
+
+  if plain_kappa(scored, first_names) is some(kappa) {
+    expect check.kappa() is some(actual) and (actual - kappa).abs() < 1e-12
+  } else {
+    expect check.kappa() is none
+  }
+}
+
 fn expect_cross_checks(behaviors: (Size, Size), these: [Phase], those: [Phase], seed: Int) {
   first_names = texts[..behaviors.0].map(text => text[..])
   second_names = texts[..behaviors.1].map(text => text[..]).reversed()
@@ -134,7 +172,8 @@ fn expect_cross_checks(behaviors: (Size, Size), these: [Phase], those: [Phase], 
     (start, end) = (edges[from], edges[to])
     check = cross_check(first, second, start, end)
     var cells = Map<(Text, Text), Int>(), different = List<Disagreement>()
-    for it in plain_overlay(plain_cut(a, start, end), plain_cut(b, start, end)) {
+    pieces = plain_overlay(plain_cut(a, start, end), plain_cut(b, start, end))
+    for it in pieces {
       cells.get_or_insert((it.first, it.second), 0) += it.end - it.start
       if is_disagreement(it) { different.push(it) }
     }
@@ -143,6 +182,7 @@ fn expect_cross_checks(behaviors: (Size, Size), these: [Phase], those: [Phase], 
     expect check.agreed + check.disagreed + check.unscored == end - start
     expect check.disagreed == different.sum(it => it.end - it.start)
     expect disagreements(first, second, start, end).list() == different
+    expect_summary(check, pieces, first_names)
   }
 }
 
@@ -201,7 +241,7 @@ test "thousands of bouts match a plain list" {
 }
 
 test "thousands of bouts are cross-checked" {
-  behaviors = each((8, 8), (14, 14), (15, 15), (3, 16))
+  behaviors = each((8, 8), (14, 14), (15, 15), (3, 16), (16, 3))
   (first, second) = each((6, 6), (0, 0), (1, 7), (7, 1), (16, 16))
   expect_cross_checks(behaviors, busy_phases(first, 26), busy_phases(second, 26), 1)
 }
