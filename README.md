@@ -1,5 +1,5 @@
 # bouts
-An index of what a mouse was doing in each frame of a long video. It totals, locates and cross-checks behavior without expanding it into frames. Each unbroken stretch, or *bout*, takes under four bytes, so six months at 30 frames a second fit in 43 MB.
+An index of what a mouse was doing in each frame of a long video. It totals, locates and cross-checks behavior without expanding it into frames. Each unbroken stretch, or *bout*, takes [a few bytes](#how-much-space-it-takes). With eight behaviors and bouts of a second or two that's 3.6, so six months at 30 frames a second fit in 43 MB.
 
 Add it with `stet add PATH/TO/THIS/FOLDER lab/bouts`, and then:
 
@@ -54,8 +54,20 @@ A sparse bit vector marks where bouts start. It holds them in blocks of 64, as 1
 
 Two kinds of recording take slower paths:
 - **Long bouts.** A block that spans over 65,535 frames takes another byte a bout for each 256 times more. A lookup there, or past frame 2^32, takes several times as long.
-- **More than 14 behaviors.** Each label then has two Elias-Fano sparse bit vectors, for its bouts' starts and their running lengths. With 300 labels, a bout takes about six bytes.
+- **More than 14 behaviors.** Each label then has two Elias-Fano sparse bit vectors, for its bouts' starts and their running lengths.
 
+## How much space it takes
+These are the bytes for each bout, in a recording of 100,000 stretches whose labels and lengths are drawn evenly. Each label also has a fixed cost, so a short recording with many labels takes more for each bout.
+
+| Behaviors | Bouts of about 40 frames | Bouts of about 3,000 frames |
+|-:|-:|-:|
+| 3 | 3.1 | 4.1 |
+| 8 | 3.6 | 4.7 |
+| 14 | 4.2 | 5.3 |
+| 15 | 5.1 | 7.7 |
+| 300 | 6.3 | 9.0 |
+
+## How fast it is
 study/main.stet simulates four mice for 90 days, and indexes each twice. That's 233 million frames and 5.8 million bouts in an index, and 167 MB for all eight. On one core of a shared Xeon server with AVX-512, its calls take 1.4 s in all:
 
 | Work | Time |
