@@ -1,6 +1,8 @@
 // Reads and writes bits in a list of bytes, a word at a time. Bit 0 is the lowest bit of the first
 // byte.
 
+part proofs/words
+
 // One unaligned load of eight bytes has at least this many bits from any position on.
 pub const max_width = 56
 
@@ -35,22 +37,56 @@ pub inline fn set(edit bytes: List<u8>, position: Int, bits: u64) {
   bytes.store_le64(at, bytes.load_le64(at) | (bits << (position & 7)))
 }
 
-// Item `n * 256 + byte` is the position of the byte's set bit number n.
-const select_in_byte: List<u8> = List.filled_by(8 * 256, item => {
-  var byte = u8.wrap(item)
-  for _ in 0..item / 256 { byte &= byte -% 1 }
-  u8(byte.trailing_zeros())
-})
+// Item `n * 256 + byte` is the position of the byte's set bit number n. The build checks each.
+type ByteTable { positions: List<u8> }
+  where positions.size == 8 * 256,
+    every item, position in positions { selects(u64(item % 256), item / 256, position) }
+
+fn selects(byte: u64, n: Int, position: u8) -> Bool {
+  n >= byte.count_ones()
+    or position < 8 and ((byte >> position) & 1) == 1 and (byte & mask(position)).count_ones() == n
+}
+
+const select_in_byte = ByteTable {
+  positions: List.filled_by(8 * 256, item => {
+    var byte = u8.wrap(item)
+    for _ in 0..item / 256 { byte &= byte -% 1 }
+    u8(byte.trailing_zeros())
+  }),
+}
+
+// How many of a word's bits below `end` are set.
+pub spec fn ones_below(word: u64, end: Int) -> Int {
+  claim 0 <= result <= max(end, 0)
+
+  if end <= 0 { 0 } else { ones_below(word, end - 1) + Int(has_bit(word, end - 1)) }
+}
 
 // Returns the position of the set bit that has `n` set bits below it, without a branch. It finds
 // the byte by halving the word three times.
 pub inline fn select(word: u64, n: Int) -> Int {
   require 0 <= n < word.count_ones()
-  tested claim ((word >> result) & 1) == 1 and (word & ((u64(1) << result) - 1)).count_ones() == n
+  claim has_bit(word, result) and ones_below(word, result) == n
 
   quad = if (word & mask(32)).count_ones() <= n { 32 } else { 0 }
   pair = if (word & mask(quad + 16)).count_ones() <= n { quad + 16 } else { quad }
   shift = if (word & mask(pair + 8)).count_ones() <= n { pair + 8 } else { pair }
   left = n - (word & mask(shift)).count_ones()
-  shift + Int(select_in_byte[left * 256 + Int((word >> shift) & 0xff)])
+  proof {
+    byte = (word >> shift) & 0xff
+    counts_all(word)
+    counts_all(byte)
+    counts_masked(word, shift)
+    if shift < 56 { counts_masked(word, shift + 8) }
+    prove every k in 0..8 { has_bit(byte, k) == has_bit(word, shift + k) }
+    counts_same(byte, 0, word, shift, 8)
+    counts_none(byte, 8, 64)
+    prove left < 8
+    position = Int(select_in_byte.positions[left * 256 + Int(byte)])
+    prove selects(byte, left, u8(position))
+    counts_masked(byte, position)
+    counts_same(byte, 0, word, shift, position)
+  }
+
+  shift + Int(select_in_byte.positions[left * 256 + Int((word >> shift) & 0xff)])
 }

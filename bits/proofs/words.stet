@@ -1,0 +1,69 @@
+// Lemmas about counting a word's set bits.
+
+part of words
+
+// Shifting out the bits above `last` leaves those up to it.
+pub proof fn counts_through(word: u64, last: Int) {
+  require 0 <= last < 64
+  claim (word <<% (63 - last)).count_ones() == ones_below(word, last + 1)
+
+  prove (word <<% (63 - last)).count_ones()
+      == (if last == 0 { 0 } else { (word <<% (64 - last)).count_ones() })
+        + Int(has_bit(word, last)) by {
+    cases last
+  }
+
+  if last > 0 { counts_through(word, last - 1) }
+}
+
+pub proof fn counts_all(word: u64) {
+  claim word.count_ones() == ones_below(word, 64)
+
+  counts_through(word, 63)
+}
+
+// Two stretches that have the same bits have the same count.
+pub proof fn counts_same(a: u64, a_start: Int, b: u64, b_start: Int, size: Int) {
+  require a_start >= 0, b_start >= 0, size >= 0
+  require every k in a_start..a_start + size { has_bit(a, k) == has_bit(b, b_start + k - a_start) }
+  claim ones_below(a, a_start + size) - ones_below(a, a_start)
+    == ones_below(b, b_start + size) - ones_below(b, b_start)
+
+  if size > 0 { counts_same(a, a_start, b, b_start, size - 1) }
+}
+
+pub proof fn counts_none(word: u64, start: Int, end: Int) {
+  require 0 <= start <= end, every k in start..end { not has_bit(word, k) }
+  claim ones_below(word, end) == ones_below(word, start)
+
+  if start < end { counts_none(word, start, end - 1) }
+}
+
+pub proof fn counts_rise(word: u64, start: Int, end: Int) {
+  require 0 <= start <= end
+  claim ones_below(word, start) <= ones_below(word, end) <= ones_below(word, start) + end - start
+  claim if start < end and has_bit(word, start) { ones_below(word, start) < ones_below(word, end) }
+
+  if start < end { counts_rise(word, start, end - 1) }
+}
+
+pub proof fn counts_masked(word: u64, end: Int) {
+  require 0 <= end < 64
+  claim (word & ((u64(1) << end) - 1)).count_ones() == ones_below(word, end)
+
+  low = word & ((u64(1) << end) - 1)
+  prove every k in 0..64 { has_bit(low, k) == (k < end and has_bit(word, k)) }
+  counts_all(low)
+  counts_same(low, 0, word, 0, end)
+  counts_none(low, end, 64)
+}
+
+// If the set bits all come first, as they do when a rising row is compared with a value, their
+// count says where they stop.
+pub proof fn counts_leading(word: u64) {
+  require every k in 1..64 {
+    if has_bit(word, k) { has_bit(word, k - 1) }
+  }
+
+  claim every k in 0..64 { has_bit(word, k) == (k < word.count_ones()) }
+}
