@@ -3,6 +3,8 @@
 
 part proofs/words
 
+import masks
+
 // One unaligned load of eight bytes has at least this many bits from any position on.
 pub const max_width = 56
 
@@ -60,6 +62,13 @@ pub spec fn ones_below(word: u64, end: Int) -> Int {
   claim 0 <= result <= max(end, 0)
 
   if end <= 0 { 0 } else { ones_below(word, end - 1) + Int(has_bit(word, end - 1)) }
+}
+
+// `left` is `word` without its lowest `count` set bits.
+pub spec fn has_dropped(left: u64, word: u64, count: Int) -> Bool {
+  every k in 0..64 {
+    has_bit(left, k) == (has_bit(word, k) and ones_below(word, k) >= count)
+  }
 }
 
 // Returns the position of the set bit that has `n` set bits below it, without a branch. It finds

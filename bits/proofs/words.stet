@@ -67,3 +67,16 @@ pub proof fn counts_leading(word: u64) {
 
   claim every k in 0..64 { has_bit(word, k) == (k < word.count_ones()) }
 }
+
+// The step of a loop over a word's set bits.
+pub proof fn drops_one(left: u64, word: u64, count: Int) {
+  require count >= 0, has_dropped(left, word, count)
+  claim has_dropped(masks.clear_first_set_bit(left), word, count + 1)
+  claim every k in 0..64 {
+    if has_bit(word, k) and ones_below(word, k) == count { k == left.trailing_zeros() }
+  }
+
+  first = masks.first_set_bit(left)
+  prove every k in 0..=first { ones_below(word, k) <= count }
+  prove every k in first + 1..64 { ones_below(word, k) > count }
+}
