@@ -10,3 +10,10 @@ pub proof fn neighbors_suffice(numbers: [Int]) {
   require every k in 1..numbers.size { numbers[k - 1] <= numbers[k] }
   claim never_falls(numbers)
 }
+
+// This is the position of the last number that's at most `value`.
+pub spec fn is_last_within(numbers: [Int], value: Int, position: Int) -> Bool {
+  0 <= position < numbers.size
+    and numbers[position] <= value
+    and (position + 1 == numbers.size or value < numbers[position + 1])
+}

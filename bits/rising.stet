@@ -3,6 +3,8 @@
 
 import masks
 import ./directory { Directory }
+import ./order { is_last_within, never_falls }
+import ./words
 
 // How many numbers a search compares at once.
 const window = 16
@@ -12,10 +14,20 @@ pub type Rising {
   narrow: List<u32> = [0],
   wide: List<Int> = [],
   directory: Directory = Directory.empty(),
+  pub readonly numbers: ProofOnly<List<Int>> = proof_only([0]),
 }
+  claim @numbers.size == @narrow.size + @wide.size and @narrow.size > 0 and @numbers[0] == 0
+  claim never_falls(@numbers)
+  claim every position, number in @narrow { @numbers[position] == number }
+  claim every position, number in @wide {
+    @numbers[@narrow.size + position] == number and number > u32.max_value()
+  }
+  claim @directory.fits(@numbers, window)
 
 // Returns a list of just 0, with room for `more` numbers.
 pub fn Rising.new(more: Size = 0) -> Rising {
+  claim result.numbers == [0]
+
   var rising = Rising {}
   rising.narrow.reserve_exact(more)
   rising
@@ -24,11 +36,17 @@ pub fn Rising.new(more: Size = 0) -> Rising {
 pub inline fn Rising.size(self) -> Int { @narrow.size + @wide.size }
 
 pub inline fn Rising.get(self, position: Size) -> Int {
+  claim position < @numbers.size and result == @numbers[position]
+
   if position < @narrow.size { @narrow[position] } else { @wide[position - @narrow.size] }
 }
 
 // Returns a number and the next, if both fit in 32 bits.
 pub inline fn Rising.narrow_pair(self, position: Size) -> (u32, u32)? {
+  claim if result is some((number, next)) {
+    position + 1 < @numbers.size and number == @numbers[position] and next == @numbers[position + 1]
+  }
+
   if position + 1 < @narrow.size { (@narrow[position], @narrow[position + 1]) } else { none }
 }
 
@@ -36,21 +54,36 @@ pub inline fn Rising.last(self) -> Int { @get(@size() - 1) }
 
 // Adds a number, which mustn't be below the last.
 pub inline fn Rising.push(edit self, number: Int) {
+  require number >= @last()
+  claim @numbers == old @numbers + [number]
+
+  prove if @wide.size > 0 { @wide[@wide.size - 1] <= number }
   if u32.of(number) is some(narrow) { @narrow.push(narrow) } else { @wide.push(number) }
+  @numbers = proof_only(@numbers + [number])
 }
 
 // Makes searches quick. They give the same answers without it.
 pub fn Rising.finish(edit self) {
-  @directory = Directory(@size(), window, position => @get(position))
+  claim @numbers == old @numbers
+
+  @directory = Directory(@size(), window, position => @get(position), @numbers)
 }
 
 // Returns the position of the last number that's at most `value`.
 pub inline fn Rising.find(self, value: Int) -> Size {
   require value >= 0
+  claim is_last_within(@numbers, value, result)
 
+  proof directory.first_is_near(@directory, @numbers, window, value)
   first = @directory.first(value) else 0
   if first + window <= @narrow.size and u32.of(value) is some(wanted) {
-    passed = masks.bitmask_x16(k => @narrow[first + k] <= wanted).count_ones()
+    within = masks.bitmask_x16(k => @narrow[first + k] <= wanted)
+    prove every k in 0..64 {
+      has_bit(within, k) == (k < window and @numbers[first + k] <= value)
+    }
+
+    proof words.counts_leading(within)
+    passed = within.count_ones()
     if 0 < passed < window { return first + passed - 1 }
   }
 
@@ -58,7 +91,10 @@ pub inline fn Rising.find(self, value: Int) -> Size {
 }
 
 fn Rising.find_far(self, first: Size, value: Int) -> Size {
-  directory.find_far(first, @size(), value, position => @get(position))
+  proved require first < @numbers.size and @numbers[first] <= value
+  claim is_last_within(@numbers, value, result)
+
+  directory.find_far(first, @size(), value, position => @get(position), @numbers)
 }
 
 pub fn Rising.size_in_bytes(self) -> Int {
