@@ -6,7 +6,17 @@ const most_names = 20
 const longest_name = 16
 const attempts = 64
 
-pub type Shortcuts { slots: [Slot; 1 << slot_bits], multiplier: u64 }
+pub type Shortcuts {
+  slots: [Slot; 1 << slot_bits],
+  multiplier: u64,
+  pub readonly names: ProofOnly<List<Text>>,
+}
+  claim every slot in @slots {
+    slot == empty
+      or @names.get(slot.position) is some(name)
+        and name.size <= longest_name
+        and key_of(name) == slot.key
+  }
 
 data Slot { key: Key, position: Size }
 
@@ -17,7 +27,14 @@ const empty = Slot { key: Key { size: -1, head: 0, tail: 0 }, position: 0 }
 
 // Tries a few multipliers, for one that gives each name a slot of its own.
 pub fn Shortcuts.new(names: [Text]) -> Shortcuts {
-  var shortcuts = Shortcuts { slots: [empty; 1 << slot_bits], multiplier: 1 }
+  claim result.names == names
+
+  var shortcuts = Shortcuts {
+    slots: [empty; 1 << slot_bits],
+    multiplier: 1,
+    names: proof_only(names),
+  }
+
   if names.size > most_names { return shortcuts }
   for _ in 0..attempts {
     shortcuts.multiplier = shortcuts.multiplier *% 0x9e37_79b9_7f4a_7c15
@@ -28,6 +45,8 @@ pub fn Shortcuts.new(names: [Text]) -> Shortcuts {
 }
 
 fn Shortcuts.try_to_fill(edit self, names: [Text]) -> Bool {
+  proved require names == @names
+
   @slots.fill(empty)
   for position, name in names {
     key = key_of(name) else continue
@@ -41,8 +60,11 @@ fn Shortcuts.try_to_fill(edit self, names: [Text]) -> Bool {
 
 // Returns a name's position in the list, or none if it has no shortcut or isn't there.
 pub inline fn Shortcuts.get(self, name: Str) -> Size? {
+  claim if result is some(position) { position < @names.size and @names[position] == name }
+
   key = try key_of(name)
   slot = @slots[slot_of(key, @multiplier)]
+  proof if slot.key == key { keys_differ(name, @names[slot.position]) }
   if slot.key == key { slot.position } else { none }
 }
 
@@ -64,4 +86,29 @@ inline fn key_of(name: [u8]) -> Key? {
   } else {
     none
   }
+}
+
+proof fn keys_differ(a: [u8], b: [u8]) {
+  require key_of(a) is some(key) and key_of(b) == key
+  claim a == b
+
+  size = a.size
+  if size >= 4 {
+    inner = (size >> 3) << 2
+    loads_match(a, b, 0)
+    loads_match(a, b, inner)
+    loads_match(a, b, size - 4 - inner)
+    loads_match(a, b, size - 4)
+  } else {
+    prove a[0] == b[0] and a[size >> 1] == b[size >> 1] and a[size - 1] == b[size - 1]
+  }
+}
+
+proof fn loads_match(a: [u8], b: [u8], at: Int) {
+  require 0 <= at <= a.size - 4, b.size == a.size, a.load_le32(at) == b.load_le32(at)
+  claim every k in at..at + 4 { a[k] == b[k] }
+
+  loads_32(a, at)
+  loads_32(b, at)
+  little_endian_same(a[at..at + 4], b[at..at + 4])
 }
