@@ -15,6 +15,8 @@ import ./bits/many_labels { ManyLabels }
 import ./bits/pieces { Matching, Pieces }
 import ./bits/running { Running }
 import ./bits/runs { Run, Runs }
+import ./bits/video { repeated }
+import ./draft { Draft }
 import ./shortcuts { Shortcuts }
 
 // The label of footage that nobody has scored. Every index has it, after its behaviors.
@@ -124,6 +126,16 @@ pub fn Index.size_in_bytes(self) -> Int {
     :few(labels) => labels.sum(label => label.size_in_bytes())
     :many(labels) => labels.size_in_bytes()
   }
+}
+
+// The names are all different, the last is `unscored`, and the map has the position of each.
+spec fn are_labels(labels: [Text], codes: Map<Text, Int>) -> Bool {
+  labels.size > 0 and labels[labels.size - 1] == unscored and are_codes(codes, labels)
+}
+
+spec fn are_codes(codes: Map<Text, Int>, labels: [Text]) -> Bool {
+  (every code, label in labels { codes.get(label) == code })
+    and every label, code in codes { 0 <= code < labels.size and labels[code] == label }
 }
 
 fn unscored_code(labels: [Text]) -> Int { labels.size - 1 }

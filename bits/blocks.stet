@@ -11,6 +11,7 @@ import masks
 import ./bodies { Body, Nibble, Slot, block_size }
 import ./order { is_last_within, never_falls }
 import ./rising { Rising }
+import ./video { is_bout }
 import ./words
 
 // Where each of a block's bouts starts, and then where the last one ends.
@@ -69,6 +70,30 @@ pub spec fn Blocks.is_place(self, block: Int, place: Place) -> Bool {
     and place.end == @edges[block][place.slot + 1]
 }
 
+// The blocks have all of a video's bouts.
+pub spec fn Blocks.shows_all(self, video: [Int]) -> Bool {
+  @start_of(@bodies.size) == video.size and every block in 0..@bodies.size { @shows(block, video) }
+}
+
+pub spec fn Blocks.shows(self, block: Int, video: [Int]) -> Bool {
+  0 <= block < @bodies.size and are_slots(video, @edges[block], @bodies[block])
+}
+
+pub spec fn are_slots(video: [Int], edges: Edges, body: Body) -> Bool {
+  opaque
+
+  every k in 0..block_size { is_slot(video, edges[k], edges[k + 1], body.nibble(k)) }
+}
+
+// A slot has a whole bout and the low bits of its code, unless it comes after the last one.
+pub spec fn is_slot(video: [Int], start: Int, end: Int, nibble: Int) -> Bool {
+  if start == video.size {
+    end == start and nibble == 15
+  } else {
+    is_bout(video, start, end) and nibble == video[start] & 15
+  }
+}
+
 pub fn Blocks.new() -> Blocks {
   claim result.bodies.is_empty()
 
@@ -78,7 +103,7 @@ pub fn Blocks.new() -> Blocks {
 // Adds a block that starts where the last one ended. One that isn't full repeats its end.
 pub inline fn Blocks.push(edit self, edges: Edges, codes: [Int]) {
   require codes.size == block_size, edges[0] == @starts.last()
-  require every k in 0..block_size { edges[k] <= edges[k + 1] }
+  proved require every k in 0..block_size { edges[k] <= edges[k + 1] }
   claim @edges == old @edges + [edges] and @bodies[..@bodies.size - 1] == old @bodies
   claim every k in 0..block_size { @bodies[@bodies.size - 1].nibble(k) == codes[k] & 15 }
 

@@ -51,3 +51,18 @@ spec fn marks_from(left: u64, body: Body, code: Int, from: Int) -> Bool {
   0 <= from <= block_size
     and every k in 0..block_size { has_bit(left, k) == (k >= from and body.nibble(k) == code) }
 }
+
+// A block that ends before the latest bout stays right as the video grows.
+pub proof fn still_shows(blocks: Blocks, block: Int, frames: [Int], more: [Int]) {
+  require blocks.shows(block, frames), blocks.start_of(blocks.bodies.size) < frames.size
+  claim blocks.shows(block, frames + more)
+
+  (edges, body) = (blocks.edges[block], blocks.bodies[block])
+  prove edges[block_size] < frames.size
+  prove every k in 0..block_size {
+    is_slot(frames + more, edges[k], edges[k + 1], body.nibble(k))
+  } by {
+    prove is_slot(frames, edges[k], edges[k + 1], body.nibble(k))
+    video.bout_stays(frames, more, edges[k], edges[k + 1])
+  }
+}
