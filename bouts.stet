@@ -63,7 +63,15 @@ pub type Index {
   bouts: Size,
   blocks: Blocks,
   labeling: Labeling,
+  // The code of each frame.
+  video: ProofOnly<List<Int>>,
 }
+  claim are_labels(@labels, @codes) and every code in @video { 0 <= code < @labels.size }
+  claim @frames == @video.size and @blocks.shows_all(@video)
+  claim match @labeling {
+    :few(labels) => labels.size == @labels.size and running.are_for(labels, @blocks, @video)
+    :many(_) => @labels.size > running.most_labels
+  }
 
 // The running lengths of each label.
 type Labeling = few(List<Running>) | many(ManyLabels)

@@ -10,7 +10,7 @@ pub type Builder {
   draft: Draft,
 }
   claim are_labels(@labels, @codes) and @shortcuts.names == @labels
-  claim @draft.is_valid() and @frames == @draft.video.size
+  claim @draft.is_valid() and @frames == @draft.video.size and @draft.label_count == @labels.size
   claim every code in @draft.video { 0 <= code < @labels.size }
 
 // The label that a frame was given.
@@ -118,14 +118,16 @@ pub fn Builder.add_frames(edit self, codes: [Int]) fails Problem {
 }
 
 pub simd fn Builder.finish(take self) -> Index {
-  bouts = @draft.bout_count()
+  claim result.labels == @labels and result.video == @draft.video
+
+  (bouts, shown) = (@draft.bout_count(), @draft.video)
   (blocks, many) = (take @draft).finish(@frames)
   labeling: Labeling = match take many {
     some(labels) => :many(labels)
-    none => :few(running.for_labels(blocks, @labels.size))
+    none => :few(running.for_labels(blocks, @labels.size, shown))
   }
 
-  Index { labels: @labels, frames: @frames, codes: @codes, bouts, blocks, labeling }
+  Index { labels: @labels, frames: @frames, codes: @codes, bouts, blocks, labeling, video: shown }
 }
 
 inline fn Builder.code_of(self, label: Str) -> Int fails Problem {

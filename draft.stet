@@ -9,6 +9,7 @@ import ./bits/video { is_bout, repeated }
 // Bouts wait in an open block, until it's full and another starts. The latest bout has no end yet,
 // so it can grow.
 pub type Draft {
+  pub readonly label_count: Size,
   blocks: Blocks,
   many: ManyLabels?,
   last_code: Int = -1,
@@ -18,6 +19,7 @@ pub type Draft {
   // The code of each frame so far.
   pub readonly video: ProofOnly<List<Int>> = proof_only([]),
 }
+  claim (@many is none) == (@label_count <= running.most_labels)
 
 // The closed blocks and the open one have the video's bouts. This isn't a claim on the type, since
 // a bout is written down before there's room for it.
@@ -41,7 +43,7 @@ pub fn Draft.new(label_count: Size) -> Draft {
   claim result.is_valid() and result.video.is_empty()
 
   many = if label_count > running.most_labels { ManyLabels(label_count) } else { none }
-  Draft { blocks: Blocks(), many }
+  Draft { label_count, blocks: Blocks(), many }
 }
 
 // Starts a bout, unless the latest one has the same code. That's hard to predict, so it's written
@@ -97,7 +99,7 @@ pub fn Draft.bout_count(self) -> Size { @blocks.bodies.size * block_size + @open
 
 pub inline fn Draft.finish(take self, frames: Int) -> (Blocks, ManyLabels?) {
   proved require @is_valid() and frames == @video.size
-  claim result.0.shows_all(@video)
+  claim result.0.shows_all(@video) and (result.1 is none) == (@label_count <= running.most_labels)
 
   @open_edges[@open_bouts..].fill(frames)
   @open_codes[@open_bouts..].fill(running.no_bout)

@@ -12,6 +12,10 @@ pub type Track {
   frame_total: Int,
   bout_total: Int,
 }
+  claim 0 <= @code < @index.labels.size and @label == @index.labels[@code]
+  claim if @lengths is :few(own) {
+    own.follows(@index.blocks) and own.code == @code and own.video == @index.video
+  }
 
 type Lengths = few(read Running) | many(read Runs)
 
@@ -44,9 +48,8 @@ pub simd fn Index.totals(self, start: Int, end: Int) -> List<Total> fails Proble
   if start == end { return totals }
   match @labeling {
     :few(labels) => {
-      running.add_totals(labels, @blocks, start, end, (code, frames) => {
-        totals[code].frames += frames
-      })
+      frames = running.totals(labels, @blocks, start, end)
+      for code, edit total in totals { total.frames = frames[code] }
     }
     :many(labels) => {
       for code, runs in labels.runs { totals[code].frames = runs.rank(end) - runs.rank(start) }

@@ -299,21 +299,32 @@ simd fn Blocks.wide_frames_before(self, block: Size, code: Nibble, end: Int) -> 
   sum_before(@wide_edges(block), @bodies[block], code, end)
 }
 
-// Calls `visit` with each of the first `count` codes, and its `frames_before`.
-pub inline fn Blocks.tally(self, block: Size, end: Int, count: Size, visit: fn(Nibble, Int)) {
+// Returns the `frames_before` of each of the first `count` codes.
+pub inline fn Blocks.tally(self, block: Size, end: Int, count: Size) -> [Int; 16] {
   require count <= 16
+  claim block < @bodies.size
+    and every code in 0..count { result[code] == @sum_of(block, code, end) }
 
   body = @bodies[block]
+  var sums = [0; 16]
   if @narrow_start(block) is some(start) {
     offset = u16(end - start)
     for code in 0..count {
+      invariant every done in 0..code { sums[done] == @sum_of(block, done, end) }
+
       proof sums_alike(body, @edges[block], code, end, block_size)
-      visit(code, body.frames_before(code, offset))
+      sums[code] = body.frames_before(code, offset)
     }
   } else {
     edges = @wide_edges(block)
-    for code in 0..count { visit(code, sum_before(edges, body, code, end)) }
+    for code in 0..count {
+      invariant every done in 0..code { sums[done] == @sum_of(block, done, end) }
+
+      sums[code] = sum_before(edges, body, code, end)
+    }
   }
+
+  sums
 }
 
 // Adds up the bouts that have a code, one at a time.

@@ -54,7 +54,7 @@ pub inline fn Rising.last(self) -> Int { @get(@size() - 1) }
 
 // Adds a number, which mustn't be below the last.
 pub inline fn Rising.push(edit self, number: Int) {
-  require number >= @last()
+  proved require number >= @numbers[@numbers.size - 1]
   claim @numbers == old @numbers + [number]
 
   prove if @wide.size > 0 { @wide[@wide.size - 1] <= number }

@@ -2,36 +2,91 @@
 // looks up one of those, and works out the rest from the block's own codes and boundaries. That
 // takes codes of four bits, so it only suits a recording with few labels.
 
-import ./blocks { Blocks, Place }
+part proofs/running
+
+import ./blocks { Blocks, Place, is_slot }
 import ./bodies { Nibble, block_size }
 import ./counts { Counts }
 import ./rising { Rising }
+import ./video { bouts_before, frames_before, is_bout, is_nth_bout, is_nth_frame, starts_bout }
 import ./words
 
 // The last code is kept for the empty slots of the last block.
 pub const most_labels = 15
 pub const no_bout = most_labels
 
-pub type Running { code: Nibble, frames: Rising, bouts: Counts }
+pub type Running {
+  pub readonly code: Nibble,
+  frames: Rising,
+  bouts: Counts,
+  pub readonly video: ProofOnly<List<Int>>,
+}
+
+// It has the ranks of its video at the start of every block, and the blocks have that video's
+// bouts.
+pub spec fn Running.follows(self, blocks: Blocks) -> Bool {
+  has_codes(blocks, @video) and @reaches(blocks, blocks.bodies.size)
+}
+
+spec fn Running.reaches(self, blocks: Blocks, last: Int) -> Bool {
+  opaque
+
+  @code < most_labels
+    and 0 <= last
+    and @frames.numbers.size == last + 1
+    and @bouts.numbers.size == last + 1
+    and every block in 0..last + 1 {
+      @frames.numbers[block] == frames_before(@video, @code, blocks.start_of(block))
+        and @bouts.numbers[block] == bouts_before(@video, @code, blocks.start_of(block))
+    }
+}
+
+// There's one for each code of this video.
+pub spec fn are_for(labels: [Running], blocks: Blocks, frames: [Int]) -> Bool {
+  labels.size <= most_labels and has_codes(blocks, frames) and every code, label in labels {
+    label.code == code and label.video == frames and label.follows(blocks)
+  }
+}
 
 // Returns one for each label.
-pub simd fn for_labels(blocks: Blocks, count: Size) -> List<Running> {
+pub simd fn for_labels(blocks: Blocks, count: Size, shown: ProofOnly<List<Int>>) -> List<Running> {
   require count <= most_labels
+  proved require has_codes(blocks, shown)
+  claim result.size == count and are_for(result, blocks, shown)
 
   size = blocks.bodies.size
-  var labels =
-    List.filled_by(count, code => { Running { code, frames: Rising(size), bouts: Counts(size) } })
+  var labels = List.filled_by(count, code => {
+    Running { code, frames: Rising(size), bouts: Counts(size), video: shown }
+  })
 
   var frames = [0; 16]
-  for block, body in blocks.bodies {
-    blocks.tally(block, blocks.end(block), count, (code, length) => {
-      frames[code] += length
-      labels[code].frames.push(frames[code])
-      labels[code].bouts.add(body.matching(code).count_ones())
-    })
+  for block in 0..size {
+    invariant labels.size == count and every each, label in labels {
+      label.code == each
+        and label.video == shown
+        and label.reaches(blocks, block)
+        and frames[each] == frames_before(shown, each, blocks.start_of(block))
+    }
+
+    lengths = blocks.tally(block, blocks.end(block), count)
+    for code in 0..count {
+      invariant labels.size == count and every each, label in labels {
+        reached = if each < code { block + 1 } else { block }
+        label.code == each
+          and label.video == shown
+          and label.reaches(blocks, reached)
+          and frames[each] == frames_before(shown, each, blocks.start_of(reached))
+      }
+
+      proof sum_is_rank(blocks, shown, code, block, blocks.start_of(block + 1), block_size)
+      frames[code] += lengths[code]
+      labels[code].add_block(blocks, block, frames[code])
+    }
   }
 
   for edit label in labels {
+    invariant labels.size == count and are_for(labels, blocks, shown)
+
     label.frames.finish()
     label.bouts.finish()
   }
@@ -39,64 +94,137 @@ pub simd fn for_labels(blocks: Blocks, count: Size) -> List<Running> {
   labels
 }
 
+// Takes its running length at the end of the next block.
+inline fn Running.add_block(edit self, blocks: Blocks, block: Size, frames: Int) {
+  proved require has_codes(blocks, @video)
+    and @reaches(blocks, block)
+    and block < blocks.bodies.size
+  proved require frames == frames_before(@video, @code, blocks.start_of(block + 1))
+  claim @reaches(blocks, block + 1)
+
+  chosen = blocks.bodies[block].matching(@code)
+  proof {
+    video.ranks_rise(@video, @code, blocks.start_of(block), blocks.start_of(block + 1))
+    ones_are_rank(blocks, @video, @code, block, chosen, block_size)
+    words.counts_all(chosen)
+  }
+
+  @frames.push(frames)
+  @bouts.add(chosen.count_ones())
+}
+
 pub fn Running.frame_count(self) -> Int { @frames.last() }
 
 pub inline fn Running.bout_count(self) -> Int { @bouts.last }
 
+pub proof fn counts_are_ranks(label: Running, blocks: Blocks) {
+  require label.follows(blocks)
+  claim label.frame_count() == frames_before(label.video, label.code, label.video.size)
+  claim label.bout_count() == bouts_before(label.video, label.code, label.video.size)
+}
+
 // Returns how many of its frames come before `end`.
 pub simd fn Running.frames_before(self, blocks: Blocks, end: Int) -> Int {
+  proved require @follows(blocks) and end <= @video.size
+  claim result == frames_before(@video, @code, end)
+
   if end <= 0 { return 0 }
   block = blocks.block_at(end - 1)
+  proof sum_is_rank(blocks, @video, @code, block, end, block_size)
   @frames.get(block) + blocks.frames_before(block, @code, end)
 }
 
 // Returns how many of its frames are in a window.
 pub simd fn Running.frames_in(self, blocks: Blocks, start: Int, end: Int) -> Int {
   require 0 <= start < end
+  proved require @follows(blocks) and end <= @video.size
+  claim result == frames_before(@video, @code, end) - frames_before(@video, @code, start)
 
   // Both blocks start to load before either is needed.
   (first, last) = (blocks.block_at(start), blocks.block_at(end - 1))
+  proof sum_is_rank(blocks, @video, @code, first, start, block_size)
+  proof sum_is_rank(blocks, @video, @code, last, end, block_size)
   before = @frames.get(first) + blocks.frames_before(first, @code, start)
   @frames.get(last) - before + blocks.frames_before(last, @code, end)
 }
 
-// Calls `add` twice for each label, with its code and numbers that add up to its `frames_in`.
-pub inline fn add_totals(
-  labels: [Running],
-  blocks: Blocks,
-  start: Int,
-  end: Int,
-  add: fn(Int, Int),
-) {
+// Returns the `frames_in` of each label, by its code.
+pub inline fn totals(labels: [Running], blocks: Blocks, start: Int, end: Int) -> [Int; 16] {
   require 0 <= start < end
+  proved require labels.size > 0
+  spec shown = labels[0].video
+  proved require are_for(labels, blocks, shown) and end <= shown.size
+  claim every code in 0..labels.size {
+    result[code] == frames_before(shown, code, end) - frames_before(shown, code, start)
+  }
 
   (first, last) = (blocks.block_at(start), blocks.block_at(end - 1))
-  for code, label in labels { add(code, label.frames.get(last) - label.frames.get(first)) }
-  blocks.tally(first, start, labels.size, (code, frames) => add(code, -frames))
-  blocks.tally(last, end, labels.size, add)
+  var sums = [0; 16]
+  for code, label in labels {
+    invariant every done in 0..code {
+      sums[done]
+        == frames_before(shown, done, blocks.start_of(last))
+          - frames_before(shown, done, blocks.start_of(first))
+    }
+
+    sums[code] = label.frames.get(last) - label.frames.get(first)
+  }
+
+  (before, within) = (blocks.tally(first, start, labels.size), blocks.tally(last, end, labels.size))
+  for code in 0..labels.size { sums[code] = sums[code] - before[code] + within[code] }
+  prove every code in 0..labels.size {
+    sums[code] == frames_before(shown, code, end) - frames_before(shown, code, start)
+  } by {
+    sum_is_rank(blocks, shown, code, first, start, block_size)
+    sum_is_rank(blocks, shown, code, last, end, block_size)
+  }
+
+  sums
 }
 
 // Returns how many of its bouts start before `end`.
 pub simd fn Running.bouts_before(self, blocks: Blocks, end: Int) -> Int {
+  proved require @follows(blocks) and end <= @video.size
+  claim result == bouts_before(@video, @code, end)
+
   if end <= 0 { return 0 }
   block = blocks.block_at(end - 1)
-  later_slots = block_size - 1 - blocks.place_at(block, end - 1).slot
-  @bouts.get(block) + (blocks.bodies[block].matching(@code) <<% later_slots).count_ones()
+  slot = blocks.place_at(block, end - 1).slot
+  chosen = blocks.bodies[block].matching(@code)
+  proof {
+    ones_are_rank(blocks, @video, @code, block, chosen, slot)
+    slot_ranks(blocks, @video, @code, block, slot, end)
+    words.counts_through(chosen, slot)
+  }
+
+  @bouts.get(block) + (chosen <<% (block_size - 1 - slot)).count_ones()
 }
 
 // Returns its frame that has `number` others before it. There must be one.
 pub simd fn Running.frame(self, blocks: Blocks, number: Int) -> Int {
+  proved require @follows(blocks)
+  claim is_nth_frame(@video, @code, number, result)
+
   block = @frames.find(number)
   blocks.bodies.prefetch(block)
-  blocks.frame(block, @code, number - @frames.get(block))
+  ahead = number - @frames.get(block)
+  frame = blocks.frame(block, @code, ahead)
+  proof frame_is_nth(blocks, @video, @code, block, ahead, frame)
+  frame
 }
 
 // Returns its bout that has `number` others before it. There must be one.
 pub simd fn Running.bout(self, blocks: Blocks, number: Int) -> Place {
+  proved require @follows(blocks)
+  claim is_nth_bout(@video, @code, number, result.start, result.end)
+
   (block, skipped) = @bouts.find(number)
   blocks.bodies.prefetch(block)
   chosen = blocks.bodies[block].matching(@code)
-  blocks.place(block, words.select(chosen, skipped))
+  slot = words.select(chosen, skipped)
+  proof ones_are_rank(blocks, @video, @code, block, chosen, slot)
+  proof slot_ranks(blocks, @video, @code, block, slot, blocks.edges[block][slot])
+  blocks.place(block, slot)
 }
 
 // Returns the block of that bout, and a bit for it and each of its later ones there.
@@ -110,6 +238,8 @@ pub inline fn Running.bouts_from(self, blocks: Blocks, number: Int) -> (Size, u6
 // Returns the first frame, from `frame` on, where one of its bouts starts, and the first that's in
 // one of `other`'s. It leaves out the later of the two, if it doesn't come across it.
 pub simd fn Running.race(self, other: Running, blocks: Blocks, frame: Int) -> (Int?, Int?) {
+  proved require @follows(blocks) and other.follows(blocks)
+
   block = blocks.block_at(frame)
   place = blocks.place_at(block, frame)
   body = blocks.bodies[block]
@@ -127,6 +257,8 @@ pub simd fn Running.race(self, other: Running, blocks: Blocks, frame: Int) -> (I
 
 // Returns the start of its first bout after a block.
 fn Running.start_after(self, blocks: Blocks, block: Size) -> Int? {
+  proved require @follows(blocks)
+
   number = @bouts.get(block + 1)
   if number < @bout_count() { @bout(blocks, number).start } else { none }
 }

@@ -17,7 +17,7 @@ fn build(video: Video, label_count: Size) -> (Blocks, List<Running>) {
   }
 
   blocks.finish()
-  (blocks, for_labels(blocks, label_count))
+  (blocks, for_labels(blocks, label_count, proof_only([])))
 }
 
 // Replays the video with running totals, and asks about each bout.
@@ -38,9 +38,8 @@ fn expect_matches(video: Video, label_count: Size) {
     frames[code] += length
     bouts[code] += 1
     expect labels[code].bouts_before(blocks, start + 1) == bouts[code]
-    var totals = List.filled(label_count, 0)
-    add_totals(labels, blocks, 0, end, (label, more) => { totals[label] += more })
-    expect totals == frames and labels[code].frames_in(blocks, start, end) == length
+    expect totals(labels, blocks, 0, end)[..label_count] == frames
+    expect labels[code].frames_in(blocks, start, end) == length
     start = end
   }
 

@@ -27,3 +27,63 @@ pub proof fn bout_stays(video: [Int], more: [Int], start: Int, end: Int) {
   require is_bout(video, start, end), end < video.size or more.size == 0 or more[0] != video[start]
   claim is_bout(video + more, start, end)
 }
+
+// Rank, for frames: how many before `end` have a code.
+pub spec fn frames_before(video: [Int], code: Int, end: Int) -> Int {
+  claim 0 <= result <= max(end, 0)
+
+  if end <= 0 {
+    0
+  } else {
+    frames_before(video, code, end - 1) + Int(video.get(end - 1) == code)
+  }
+}
+
+pub spec fn starts_bout(video: [Int], code: Int, frame: Int) -> Bool {
+  0 <= frame < video.size and video[frame] == code and (frame == 0 or video[frame - 1] != code)
+}
+
+// Rank, for bouts: how many with a code start before `end`.
+pub spec fn bouts_before(video: [Int], code: Int, end: Int) -> Int {
+  claim 0 <= result <= max(end, 0)
+
+  if end <= 0 { return 0 }
+  bouts_before(video, code, end - 1) + Int(starts_bout(video, code, end - 1))
+}
+
+// Select, for frames: this one has a code, and so do `number` before it.
+pub spec fn is_nth_frame(video: [Int], code: Int, number: Int, frame: Int) -> Bool {
+  0 <= frame < video.size and video[frame] == code and frames_before(video, code, frame) == number
+}
+
+// Select, for bouts: this one has a code, and so do `number` before it.
+pub spec fn is_nth_bout(video: [Int], code: Int, number: Int, start: Int, end: Int) -> Bool {
+  starts_bout(video, code, start)
+    and is_bout(video, start, end)
+    and bouts_before(video, code, start) == number
+}
+
+pub proof fn ranks_rise(video: [Int], code: Int, start: Int, end: Int) {
+  require start <= end
+  decreases end - start
+  claim frames_before(video, code, start) <= frames_before(video, code, end)
+  claim bouts_before(video, code, start) <= bouts_before(video, code, end)
+
+  if start < end { ranks_rise(video, code, start, end - 1) }
+}
+
+// How both ranks change from a bout's start to a frame that's in it, or ends it.
+pub proof fn ranks_in_bout(video: [Int], code: Int, start: Int, end: Int, at: Int) {
+  require is_bout(video, start, end), start <= at <= end
+  claim frames_before(video, code, at)
+    == frames_before(video, code, start) + if video[start] == code { at - start } else { 0 }
+  claim bouts_before(video, code, at)
+    == bouts_before(video, code, start) + Int(video[start] == code and at > start)
+  claim if at < end { video[at] == video[start] }
+  claim if at < end {
+    starts_bout(video, code, at) == (at == start and video[start] == code)
+  }
+
+  unfold is_bout(video, start, end)
+  if at > start { ranks_in_bout(video, code, start, end, at - 1) }
+}
