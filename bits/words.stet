@@ -14,7 +14,18 @@ pub type Width = Int where 0 <= it <= max_width
 // including `bits`.
 pub fn bytes_for(bits: Size) -> Size { (bits >> 3) + 8 }
 
-pub fn zeroed(bits: Size) -> List<u8> { List.filled(bytes_for(bits), u8(0)) }
+// Whether a bit is set. None is outside the list.
+pub spec fn bit_at(bytes: [u8], position: Int) -> Bool {
+  opaque
+
+  0 <= position < 8 * bytes.size and has_bit(bytes[position / 8], position % 8)
+}
+
+pub fn zeroed(bits: Size) -> List<u8> {
+  claim every position: Int { not bit_at(result, position) }
+
+  List.filled(bytes_for(bits), u8(0))
+}
 
 // Returns a word whose lowest `width` bits are set.
 pub inline fn mask(width: Width) -> u64 { (u64(1) << width) - 1 }
@@ -22,21 +33,64 @@ pub inline fn mask(width: Width) -> u64 { (u64(1) << width) - 1 }
 // Returns the bits from `position` up to `window_end(position)`, with zeros above them. Each bit is
 // inverted if it's set in `flip`.
 pub inline fn window(bytes: [u8], position: Int, flip: u64 = 0) -> u64 {
+  claim 0 <= position < 8 * bytes.size
+  claim if is_flip(flip) {
+    every k in 0..64 {
+      has_bit(result, k) == (k < 64 - position % 8 and bit_at(bytes, position + k) == (flip == 0))
+    }
+  }
+
+  proof if is_flip(flip) and 0 <= position >> 3 <= bytes.size - 8 {
+    loads_bits(bytes, position >> 3)
+    shifts_down(bytes.load_le64(position >> 3), flip, position & 7)
+  }
+
   (bytes.load_le64(position >> 3) ^ flip) >> (position & 7)
 }
+
+pub spec fn is_flip(flip: u64) -> Bool { flip == 0 or flip == u64.max_value() }
 
 pub inline fn window_end(position: Int) -> Int { (position & ~7) + 64 }
 
 // Returns up to 64 bits that end with the one at `last`, which is the highest, with zeros below.
 pub inline fn window_ending(bytes: [u8], last: Int) -> u64 {
+  claim last >= 0 and every k in 0..64 {
+    has_bit(result, k) == (k >= 7 - last % 8 and bit_at(bytes, last - 63 + k))
+  }
+
   at = max((last >> 3) - 7, 0)
+  proof if last >= 0 and at <= bytes.size - 8 {
+    loads_bits(bytes, at)
+    shifts_up(bytes.load_le64(at), 63 - (last - at * 8))
+  }
+
   bytes.load_le64(at) <<% (63 - (last - at * 8))
 }
 
 // Sets the bits from `position` on that are set in `bits`, which has at most `max_width` of them.
 pub inline fn set(edit bytes: List<u8>, position: Int, bits: u64) {
+  proved require bits < 1 << max_width
+  claim every other: Int {
+    bit_at(bytes, other) == (bit_at(old bytes, other) or has_bit(bits, other - position))
+  }
+
   at = position >> 3
-  bytes.store_le64(at, bytes.load_le64(at) | (bits << (position & 7)))
+  word = bytes.load_le64(at) | (bits << (position & 7))
+  proof loads_bits(bytes, at)
+  proof shifts_up(bits, position & 7)
+  prove every k in max_width..64 { not has_bit(bits, k) }
+  prove every k in 0..64 {
+    has_bit(word, k) == (bit_at(bytes, 8 * at + k) or has_bit(bits, k - position % 8))
+  }
+
+  bytes.store_le64(at, word)
+  prove bytes.load_le64(at) == word
+  proof loads_bits(bytes, at)
+  prove every other: Int {
+    if not 8 * at <= other < 8 * at + 64 { bit_at(bytes, other) == bit_at(old bytes, other) }
+  }
+
+  prove every other in 8 * at..8 * at + 64 { bit_at(bytes, other) == has_bit(word, other - 8 * at) }
 }
 
 // Item `n * 256 + byte` is the position of the byte's set bit number n. The build checks each.

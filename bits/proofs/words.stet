@@ -80,3 +80,32 @@ pub proof fn drops_one(left: u64, word: u64, count: Int) {
   prove every k in 0..=first { ones_below(word, k) <= count }
   prove every k in first + 1..64 { ones_below(word, k) > count }
 }
+
+proof fn loads_bits(bytes: [u8], at: Int) {
+  require 0 <= at <= bytes.size - 8
+  claim every k in 0..64 { has_bit(bytes.load_le64(at), k) == bit_at(bytes, 8 * at + k) }
+
+  word = bytes.load_le64(at)
+  prove every byte in 0..8 { (word >> (8 * byte)) & 0xff == bytes[at + byte] }
+  prove every k in 0..64 {
+    has_bit(word, k) == has_bit((word >> (8 * (k / 8))) & 0xff, k % 8)
+  }
+}
+
+proof fn shifts_down(word: u64, flip: u64, count: Int) {
+  require 0 <= count < 64, is_flip(flip)
+  claim every k in 0..64 {
+    has_bit((word ^ flip) >> count, k)
+      == (k + count < 64 and has_bit(word, k + count) == (flip == 0))
+  }
+}
+
+proof fn shifts_up(word: u64, count: Int) {
+  require 0 <= count < 64
+  claim every k in 0..64 { has_bit(word <<% count, k) == has_bit(word, k - count) }
+}
+
+pub proof fn same_bits(a: u64, b: u64) {
+  require every k in 0..64 { has_bit(a, k) == has_bit(b, k) }
+  claim a == b by bits
+}
