@@ -81,6 +81,7 @@ pub simd fn Runs.get(self, number: Int) -> Run? {
 
 // Goes through the runs in order.
 pub type Walk { runs: read Runs, starts: Cursor, totals: Cursor, ones_passed: Int }
+  claim @runs.starts.has_cursor(@starts) and @runs.totals.has_cursor(@totals)
 
 // Starts at the run that has `number` runs before it. That run must exist, unless `number` is 0.
 pub inline fn Runs.walk_from(self, number: Int) -> Walk {
