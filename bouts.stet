@@ -70,7 +70,11 @@ pub type Index {
   claim @frames == @video.size and @blocks.shows_all(@video)
   claim match @labeling {
     :few(labels) => labels.size == @labels.size and running.are_for(labels, @blocks, @video)
-    :many(_) => @labels.size > running.most_labels
+    :many(labels) => {
+      labels.label_count == @labels.size
+        and labels.matches(@blocks, @video)
+        and labels.are_runs_of(@video)
+    }
   }
 
 // The running lengths of each label.

@@ -20,6 +20,7 @@ pub type Draft {
   pub readonly video: ProofOnly<List<Int>> = proof_only([]),
 }
   claim (@many is none) == (@label_count <= running.most_labels)
+  claim if @many is some(many) { many.label_count == @label_count }
 
 // The closed blocks and the open one have the video's bouts. This isn't a claim on the type, since
 // a bout is written down before there's room for it.
@@ -28,7 +29,8 @@ pub spec fn Draft.is_valid(self) -> Bool { @has_open(@open_bouts) }
 spec fn Draft.has_open(self, count: Int) -> Bool {
   0 <= count <= block_size + 1
     and @open_edges[0] == @blocks.start_of(@blocks.bodies.size)
-    and (every block in 0..@blocks.bodies.size { @blocks.shows(block, @video) })
+    and @has_closed()
+    and @are_full()
     and if count == 0 {
       @video.is_empty() and @last_code == -1 and @blocks.bodies.is_empty()
     } else {
@@ -37,6 +39,15 @@ spec fn Draft.has_open(self, count: Int) -> Bool {
         is_bout(@video, @open_edges[k], end) and @open_codes[k] == @video[@open_edges[k]]
       }
     }
+}
+
+spec fn Draft.has_closed(self) -> Bool {
+  (every block in 0..@blocks.bodies.size { @blocks.shows(block, @video) })
+    and if @many is some(many) { many.matches(@blocks, @video) }
+}
+
+spec fn Draft.are_full(self) -> Bool {
+  if @many is some(many) { many.bout_count == @blocks.bodies.size * block_size }
 }
 
 pub fn Draft.new(label_count: Size) -> Draft {
@@ -60,6 +71,13 @@ pub inline fn Draft.add(edit self, code: Int, start: Int, frames: ProofOnly<Int>
   @video = proof_only(before + more)
   prove every block in 0..@blocks.bodies.size { @blocks.shows(block, @video) } by {
     blocks.still_shows(@blocks, block, before, more)
+  }
+
+  prove if @many is some(many) {
+    every block in 0..@blocks.bodies.size {
+      @blocks.edges[block][block_size] < before.size
+        and many.matches_block(block, @blocks.edges[block], @video)
+    }
   }
 
   prove every k in 0..bouts - 1 { is_bout(@video, @open_edges[k], @open_edges[k + 1]) } by {
@@ -86,13 +104,28 @@ inline fn Draft.close_block(edit self) {
     blocks.is_slot(@video, @open_edges[k], @open_edges[k + 1], @open_codes[k] & 15)
   }
 
-  proved require every block in 0..@blocks.bodies.size { @blocks.shows(block, @video) }
-  claim every block in 0..@blocks.bodies.size { @blocks.shows(block, @video) }
+  proved require every k in 0..block_size {
+    (k < @open_bouts) == (@open_edges[k] < @video.size)
+      and if 0 <= @open_edges[k] < @video.size { @open_codes[k] == @video[@open_edges[k]] }
+  }
+
+  proved require @has_closed() and @are_full()
+  claim @has_closed() and (@open_bouts < block_size or @are_full())
   claim @blocks.start_of(@blocks.bodies.size) == @open_edges[block_size]
   claim @blocks.bodies.size == old @blocks.bodies.size + 1
 
   @blocks.push(@open_edges, @open_codes[..block_size])
   if edit @many is some(many) { many.push(@open_codes[..@open_bouts]) }
+  prove if @many is some(many) and old @many is some(earlier) {
+    every block in 0..@blocks.bodies.size - 1 {
+      earlier.matches_block(block, @blocks.edges[block], @video)
+        and many.matches_block(block, @blocks.edges[block], @video)
+    }
+  }
+
+  prove if @many is some(many) {
+    many.matches_block(@blocks.bodies.size - 1, @open_edges, @video)
+  }
 }
 
 pub fn Draft.bout_count(self) -> Size { @blocks.bodies.size * block_size + @open_bouts }
@@ -100,12 +133,15 @@ pub fn Draft.bout_count(self) -> Size { @blocks.bodies.size * block_size + @open
 pub inline fn Draft.finish(take self, frames: Int) -> (Blocks, ManyLabels?) {
   proved require @is_valid() and frames == @video.size
   claim result.0.shows_all(@video) and (result.1 is none) == (@label_count <= running.most_labels)
+  claim if result.1 is some(many) {
+    many.label_count == @label_count and many.matches(result.0, @video) and many.are_runs_of(@video)
+  }
 
   @open_edges[@open_bouts..].fill(frames)
   @open_codes[@open_bouts..].fill(running.no_bout)
   if @open_bouts > 0 { @close_block() }
   @blocks.finish()
-  if edit @many is some(many) { many.finish(@blocks, frames) }
+  if edit @many is some(many) { many.finish(@blocks, frames, @video) }
   Draft { blocks, many, .. } = take self
   (blocks, many)
 }

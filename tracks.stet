@@ -13,8 +13,9 @@ pub type Track {
   bout_total: Int,
 }
   claim 0 <= @code < @index.labels.size and @label == @index.labels[@code]
-  claim if @lengths is :few(own) {
-    own.follows(@index.blocks) and own.code == @code and own.video == @index.video
+  claim match @lengths {
+    :few(own) => own.follows(@index.blocks) and own.code == @code and own.video == @index.video
+    :many(runs) => runs.code == @code and runs.video == @index.video
   }
 
 type Lengths = few(read Running) | many(read Runs)

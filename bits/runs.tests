@@ -11,8 +11,8 @@ fn plain_runs(bits: [Bool]) -> List<Run> {
 fn expect_matches(bits: [Bool]) {
   expected = plain_runs(bits)
   var writer = Writer(expected.size, bits.count(bit => bit), bits.size)
-  for run in expected { writer.push(run.start, run.end - run.start) }
-  runs = writer.finish()
+  for run in expected { writer.push(run.start, run.end - run.start, proof_only([])) }
+  runs = writer.finish(proof_only([]), proof_only(1))
 
   for position in 0..=bits.size {
     rank = bits[..position].count(bit => bit)

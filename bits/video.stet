@@ -87,3 +87,19 @@ pub proof fn ranks_in_bout(video: [Int], code: Int, start: Int, end: Int, at: In
   unfold is_bout(video, start, end)
   if at > start { ranks_in_bout(video, code, start, end, at - 1) }
 }
+
+// No bout of a code starts from `from` until this frame, where one does, or ever if it's none.
+pub spec fn is_next_start(video: [Int], code: Int, from: Int, found: Int?) -> Bool {
+  frame = found else video.size
+  from <= frame
+    and bouts_before(video, code, frame) == bouts_before(video, code, from)
+    and (found is none or starts_bout(video, code, frame))
+}
+
+// The same, for any frame with the code.
+pub spec fn is_next_frame(video: [Int], code: Int, from: Int, found: Int?) -> Bool {
+  frame = found else video.size
+  from <= frame
+    and frames_before(video, code, frame) == frames_before(video, code, from)
+    and (found is none or video.get(frame) == code)
+}
