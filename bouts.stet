@@ -5,7 +5,7 @@
 
 pub module
 
-part building, tracks, delays, cross_checks
+part building, tracks, delays, cross_checks, terms, proofs/bouts
 
 import masks
 import ./bits/blocks { Blocks, Codes, Edges }
@@ -15,7 +15,7 @@ import ./bits/many_labels { ManyLabels }
 import ./bits/pieces { Matching, Pieces }
 import ./bits/running { Running }
 import ./bits/runs { Run, Runs }
-import ./bits/video { repeated }
+import ./bits/video { bouts_before, frames_before, is_bout, repeated }
 import ./draft { Draft }
 import ./shortcuts { Shortcuts }
 
@@ -84,12 +84,18 @@ pub fn Index.bout_count(self) -> Int { @bouts }
 
 // Returns the whole bout that a frame is in, or none if the frame is outside the recording.
 pub simd fn Index.bout_at(self, frame: Int) -> Bout? {
+  claim (result is not none) == (0 <= frame < @frames)
+  claim if result is some(bout) { @is_whole(bout) and bout.start <= frame < bout.end }
+
   if not 0 <= frame < @frames { return none }
   block = @blocks.block_at(frame)
   place = @blocks.place_at(block, frame)
   var code: Int = @blocks.bodies[block].code(place.slot)
   if @labeling is :many(labels) { code |= labels.high_part(block, place.slot) }
-  Bout { label: @labels[code], start: place.start, end: place.end }
+  proof has_code(self, block, place.slot)
+  bout = Bout { label: @labels[code], start: place.start, end: place.end }
+  proof cuts_bout(self, place.start, place.end, bout, 0, @frames)
+  bout
 }
 
 // Returns the bouts of every label in a window, in order, cut down to the part that's inside it.

@@ -118,7 +118,8 @@ pub fn Builder.add_frames(edit self, codes: [Int]) fails Problem {
 }
 
 pub simd fn Builder.finish(take self) -> Index {
-  claim result.labels == @labels and result.video == @draft.video
+  claim result.labels == @labels and result.frames == @frames
+  claim every frame in 0..@frames { result.label_at(frame) == @label_at(frame) }
 
   (bouts, shown) = (@draft.bout_count(), @draft.video)
   (blocks, many) = (take @draft).finish(@frames)

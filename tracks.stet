@@ -13,6 +13,8 @@ pub type Track {
   bout_total: Int,
 }
   claim 0 <= @code < @index.labels.size and @label == @index.labels[@code]
+  claim @frame_total == frames_before(@index.video, @code, @index.frames)
+  claim @bout_total == bouts_before(@index.video, @code, @index.frames)
   claim match @lengths {
     :few(own) => own.follows(@index.blocks) and own.code == @code and own.video == @index.video
     :many(runs) => runs.code == @code and runs.video == @index.video
@@ -24,6 +26,8 @@ type Lengths = few(read Running) | many(read Runs)
 // would pass for a mouse that never did it.
 pub fn Index.track(self, label: Str) -> Track fails Problem {
   from self
+  claim succeeds == @labels.has(label)
+  claim if succeeds { identical(result.index, self) and result.label == label }
 
   code = code_of(@codes, label)
   lengths: Lengths = match @labeling {
@@ -31,6 +35,7 @@ pub fn Index.track(self, label: Str) -> Track fails Problem {
     :many(labels) => :many(labels.runs[code])
   }
 
+  proof if lengths is :few(own) { running.counts_are_ranks(own, @blocks) }
   (frame_total, bout_total) = match lengths {
     :few(own) => (own.frame_count(), own.bout_count())
     :many(runs) => (runs.ones, runs.count())
@@ -44,6 +49,15 @@ pub data Total { label: Str, frames: Int }
 // Returns the frames that each label has in a window, in the order of `labels`. They add up to the
 // window's length.
 pub simd fn Index.totals(self, start: Int, end: Int) -> List<Total> fails Problem {
+  claim succeeds == @has_window(start, end)
+  claim if succeeds {
+    result.size == @labels.size and every code, total in result {
+      total.label == @labels[code] and total.frames == @count_frames(total.label, start, end)
+    }
+  }
+
+  claim if succeeds { result.sum(total => total.frames) == end - start }
+
   check_window(start, end, @frames)
   var totals = @labels.map(label => Total { label, frames: 0 })
   if start == end { return totals }
@@ -53,21 +67,50 @@ pub simd fn Index.totals(self, start: Int, end: Int) -> List<Total> fails Proble
       for code, edit total in totals { total.frames = frames[code] }
     }
     :many(labels) => {
-      for code, runs in labels.runs { totals[code].frames = runs.rank(end) - runs.rank(start) }
+      for code, runs in labels.runs {
+        invariant totals.size == @labels.size and are_totals(totals[..code], @video, start, end)
+        invariant every each, total in totals { total.label == @labels[each] }
+
+        totals[code].frames = runs.rank(end) - runs.rank(start)
+      }
     }
+  }
+
+  proof totals_add_up(totals, @video, start, end)
+  proof codes_cover(self, start, end)
+  prove every code, total in totals {
+    total.frames == @count_frames(@labels[code], start, end)
+  } by {
+    frames_are_ranks(self, code, start, end)
   }
 
   totals
 }
 
 // Returns the frames that have this label in the whole recording.
-pub fn Track.frames(self) -> Int { @frame_total }
+pub fn Track.frames(self) -> Int {
+  claim result == @index.count_frames(@label, 0, @index.frames) by {
+    frames_are_ranks(@index, @code, 0, @index.frames)
+  }
 
-pub fn Track.bout_count(self) -> Int { @bout_total }
+  @frame_total
+}
+
+pub fn Track.bout_count(self) -> Int {
+  claim result == @index.count_bouts(@label, @index.frames) by {
+    bouts_are_ranks(@index, @code, @index.frames)
+  }
+
+  @bout_total
+}
 
 // Returns the frames that have this label in a window.
 pub inline fn Track.frames_in(self, start: Int, end: Int) -> Int fails Problem {
+  claim succeeds == @index.has_window(start, end)
+  claim if succeeds { result == @index.count_frames(@label, start, end) }
+
   check_window(start, end, @index.frames)
+  proof frames_are_ranks(@index, @code, start, end)
   if start == end { return 0 }
   match @lengths {
     :few(own) => own.frames_in(@index.blocks, start, end)
@@ -77,7 +120,11 @@ pub inline fn Track.frames_in(self, start: Int, end: Int) -> Int fails Problem {
 
 // Rank, for frames: returns how many have this label in the window `0..end`.
 pub inline fn Track.frames_before(self, end: Int) -> Int fails Problem {
+  claim succeeds == @index.has_window(0, end)
+  claim if succeeds { result == @index.count_frames(@label, 0, end) }
+
   check_window(0, end, @index.frames)
+  proof frames_are_ranks(@index, @code, 0, end)
   match @lengths {
     :few(own) => own.frames_before(@index.blocks, end)
     :many(runs) => runs.rank(end)
@@ -86,16 +133,28 @@ pub inline fn Track.frames_before(self, end: Int) -> Int fails Problem {
 
 // Select, for frames: returns the one of this label that has `number` others before it.
 pub inline fn Track.frame(self, number: Int) -> Int? {
+  claim (result is not none) == (0 <= number < @frames())
+  claim if result is some(frame) {
+    @index.has_label(frame, @label) and @index.count_frames(@label, 0, frame) == number
+  }
+
   if not 0 <= number < @frame_total { return none }
-  match @lengths {
+  frame = match @lengths {
     :few(own) => own.frame(@index.blocks, number)
     :many(runs) => runs.select(number)
   }
+
+  proof frames_are_ranks(@index, @code, 0, frame)
+  frame
 }
 
 // Rank, for bouts: returns how many of this label start in the window `0..end`.
 pub inline fn Track.bouts_before(self, end: Int) -> Int fails Problem {
+  claim succeeds == @index.has_window(0, end)
+  claim if succeeds { result == @index.count_bouts(@label, end) }
+
   check_window(0, end, @index.frames)
+  proof bouts_are_ranks(@index, @code, end)
   match @lengths {
     :few(own) => own.bouts_before(@index.blocks, end)
     :many(runs) => runs.started_before(end)
@@ -105,8 +164,15 @@ pub inline fn Track.bouts_before(self, end: Int) -> Int fails Problem {
 // Select, for bouts: returns the one of this label that has `number` others before it. So the
 // hundredth is `bout(99)`.
 pub inline fn Track.bout(self, number: Int) -> Bout? {
+  claim (result is not none) == (0 <= number < @bout_count())
+  claim if result is some(bout) {
+    bout.label == @label
+      and @index.is_whole(bout)
+      and @index.count_bouts(@label, bout.start) == number
+  }
+
   if not 0 <= number < @bout_total { return none }
-  match @lengths {
+  bout = match @lengths {
     :few(own) => {
       place = own.bout(@index.blocks, number)
       Bout { label: @label, start: place.start, end: place.end }
@@ -116,6 +182,10 @@ pub inline fn Track.bout(self, number: Int) -> Bout? {
       Bout { label: @label, start: run.start, end: run.end }
     }
   }
+
+  proof bouts_are_ranks(@index, @code, bout.start)
+  proof cuts_bout(@index, bout.start, bout.end, bout, 0, @index.frames)
+  bout
 }
 
 // Returns this label's bouts in a window, in order, cut down to the part that's inside it.

@@ -1,0 +1,105 @@
+// Lemmas that turn facts about codes into the terms of the package's claims.
+
+part of bouts
+
+// No two codes have the same label.
+proof fn labels_are_codes(index: Index, code: Int) {
+  require 0 <= code < index.labels.size
+  claim every frame in 0..index.frames {
+    index.has_label(frame, index.labels[code]) == (index.video[frame] == code)
+  }
+}
+
+proof fn frames_are_ranks(index: Index, code: Int, start: Int, end: Int) {
+  require 0 <= code < index.labels.size, index.has_window(start, end)
+  claim index.count_frames(index.labels[code], start, end)
+    == frames_before(index.video, code, end) - frames_before(index.video, code, start)
+
+  labels_are_codes(index, code)
+  if start < end { frames_are_ranks(index, code, start, end - 1) }
+}
+
+proof fn bouts_are_ranks(index: Index, code: Int, end: Int) {
+  require 0 <= code < index.labels.size, index.has_window(0, end)
+  claim index.count_bouts(index.labels[code], end) == bouts_before(index.video, code, end)
+
+  labels_are_codes(index, code)
+  if end > 0 { bouts_are_ranks(index, code, end - 1) }
+}
+
+// Cutting a whole bout to a window leaves the part of it that's inside.
+proof fn cuts_bout(index: Index, from: Int, to: Int, bout: Bout, start: Int, end: Int) {
+  require is_bout(index.video, from, to), bout.label == index.label_at(from)
+  require bout.start == max(from, start), bout.end == min(to, end), bout.start < bout.end
+  claim index.is_part(bout, start, end)
+
+  unfold is_bout(index.video, from, to)
+  labels_are_codes(index, index.video[from])
+}
+
+// The frames before `end` that have any of the first `count` codes.
+spec fn frames_of_codes(shown: [Int], count: Int, end: Int) -> Int {
+  if count <= 0 {
+    0
+  } else {
+    frames_of_codes(shown, count - 1, end) + frames_before(shown, count - 1, end)
+  }
+}
+
+proof fn adds_a_frame(shown: [Int], count: Int, frame: Int) {
+  require 0 <= frame < shown.size, count >= 0
+  claim frames_of_codes(shown, count, frame + 1)
+    == frames_of_codes(shown, count, frame) + Int(0 <= shown[frame] < count)
+
+  if count > 0 { adds_a_frame(shown, count - 1, frame) }
+}
+
+// Each frame is counted under one code.
+proof fn codes_cover(index: Index, start: Int, end: Int) {
+  require index.has_window(start, end)
+
+  spec count = index.labels.size
+  claim frames_of_codes(index.video, count, end) - frames_of_codes(index.video, count, start)
+    == end - start
+
+  if start < end {
+    codes_cover(index, start, end - 1)
+    adds_a_frame(index.video, count, end - 1)
+  }
+}
+
+// Each total is of the code that's its position.
+spec fn are_totals(totals: [Total], shown: [Int], start: Int, end: Int) -> Bool {
+  every code, total in totals {
+    total.frames == frames_before(shown, code, end) - frames_before(shown, code, start)
+  }
+}
+
+proof fn totals_add_up(totals: [Total], shown: [Int], start: Int, end: Int) {
+  require are_totals(totals, shown, start, end)
+  claim totals.sum(total => total.frames)
+    == frames_of_codes(shown, totals.size, end) - frames_of_codes(shown, totals.size, start)
+
+  if totals.size > 0 { totals_add_up(totals[..totals.size - 1], shown, start, end) }
+}
+
+// A slot that starts inside the recording has a whole bout, and the index has its code.
+proof fn has_code(index: Index, block: Int, slot: Int) {
+  require 0 <= block < index.blocks.bodies.size, 0 <= slot < block_size
+
+  spec (edges, nibble) = (index.blocks.edges[block], index.blocks.bodies[block].nibble(slot))
+
+  require edges[slot] < index.frames
+
+  claim is_bout(index.video, edges[slot], edges[slot + 1])
+  claim index.video[edges[slot]] == match index.labeling {
+    :few(_) => nibble
+    :many(labels) => nibble | (labels.high_bits_of(block * block_size + slot) << 4)
+  }
+
+  prove index.blocks.shows(block, index.video)
+  prove blocks.is_slot(index.video, edges[slot], edges[slot + 1], nibble)
+  if index.labeling is :many(labels) {
+    many_labels.has_code(labels, index.blocks, index.video, block, slot)
+  }
+}

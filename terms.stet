@@ -1,0 +1,41 @@
+// The terms in which the package's calls make their claims. Each looks at a recording frame by
+// frame, as a viewer would. None is ever built or run.
+
+part of bouts
+
+// The label that a frame was given.
+pub spec fn Index.label_at(self, frame: Int) -> Text {
+  require 0 <= frame < @frames
+
+  @labels[@video[frame]]
+}
+
+pub spec fn Index.has_label(self, frame: Int, label: [u8]) -> Bool {
+  0 <= frame < @frames and @label_at(frame) == label
+}
+
+pub spec fn Index.has_window(self, start: Int, end: Int) -> Bool { 0 <= start <= end <= @frames }
+
+// How many of a window's frames have a label.
+pub spec fn Index.count_frames(self, label: [u8], start: Int, end: Int) -> Int {
+  range_list(start, end).count(frame => @has_label(frame, label))
+}
+
+pub spec fn Index.starts_bout(self, frame: Int, label: [u8]) -> Bool {
+  @has_label(frame, label) and not @has_label(frame - 1, label)
+}
+
+// How many bouts of a label start before a frame.
+pub spec fn Index.count_bouts(self, label: [u8], end: Int) -> Int {
+  range_list(0, end).count(frame => @starts_bout(frame, label))
+}
+
+// This is all of a bout that's inside a window, and nothing else.
+pub spec fn Index.is_part(self, bout: Bout, start: Int, end: Int) -> Bool {
+  start <= bout.start < bout.end <= end
+    and (every frame in bout.start..bout.end { @has_label(frame, bout.label) })
+    and (bout.start == start or not @has_label(bout.start - 1, bout.label))
+    and (bout.end == end or not @has_label(bout.end, bout.label))
+}
+
+pub spec fn Index.is_whole(self, bout: Bout) -> Bool { @is_part(bout, 0, @frames) }
