@@ -13,6 +13,14 @@ pub type Delay =
 // Returns the delay from a frame to the first bout of this label that starts there or later. A bout
 // that's already under way doesn't count.
 pub fn Track.delay_from(self, cue: Int) -> Delay fails Problem {
+  claim succeeds == (0 <= cue < @index.frames)
+  claim if succeeds { @index.is_delay(@label, cue, result) }
+
+  // A delay that's given a length is never negative, and never covers unscored footage.
+  claim if succeeds and result is :known(frames) {
+    frames >= 0 and every frame in cue..cue + frames { not @index.has_label(frame, unscored) }
+  }
+
   if not 0 <= cue < @index.frames { fail :cue_outside_recording(cue) }
   gap_code = unscored_code(@index.labels)
   (onset, first_unscored) = match @index.labeling {
@@ -20,11 +28,21 @@ pub fn Track.delay_from(self, cue: Int) -> Delay fails Problem {
     :many(labels) => (labels.runs[@code].next_start(cue), labels.runs[gap_code].next_one(cue))
   }
 
+  proof if @index.labeling is :many(_) {
+    video.finds_race(@index.video, (@code, gap_code), cue, cue, onset, first_unscored)
+  }
+
+  proof race_is_watched(@index, @code, cue, onset, first_unscored)
   judge_delay(cue, onset, first_unscored)
 }
 
 // Returns the delay from each cue. The cues can be in any order, and several can share a bout.
 pub fn Track.delays_from(self, cues: [Int]) -> List<Delay> fails Problem {
+  claim succeeds == every cue in cues { 0 <= cue < @index.frames }
+  claim if succeeds {
+    result.size == cues.size and every at, cue in cues { @index.is_delay(@label, cue, result[at]) }
+  }
+
   cues.map(cue => @delay_from(cue))
 }
 

@@ -39,3 +39,21 @@ pub spec fn Index.is_part(self, bout: Bout, start: Int, end: Int) -> Bool {
 }
 
 pub spec fn Index.is_whole(self, bout: Bout) -> Bool { @is_part(bout, 0, @frames) }
+
+// All of a window was scored, and no bout of this label starts in it.
+pub spec fn Index.is_quiet(self, label: [u8], start: Int, end: Int) -> Bool {
+  @has_window(start, end) and every frame in start..end {
+    not @has_label(frame, unscored) and not @starts_bout(frame, label)
+  }
+}
+
+// This is what a viewer finds, who watches from a cue until a bout starts or a frame is unscored.
+pub spec fn Index.is_delay(self, label: [u8], cue: Int, delay: Delay) -> Bool {
+  match delay {
+    :known(frames) => @is_quiet(label, cue, cue + frames) and @starts_bout(cue + frames, label)
+    :unknown => any gap in cue..@frames {
+      @is_quiet(label, cue, gap) and @has_label(gap, unscored) and not @starts_bout(gap, label)
+    }
+    :no_next_bout => @is_quiet(label, cue, @frames)
+  }
+}

@@ -238,7 +238,9 @@ pub inline fn Running.bouts_from(self, blocks: Blocks, number: Int) -> (Size, u6
 // Returns the first frame, from `frame` on, where one of its bouts starts, and the first that's in
 // one of `other`'s. It leaves out the later of the two, if it doesn't come across it.
 pub simd fn Running.race(self, other: Running, blocks: Blocks, frame: Int) -> (Int?, Int?) {
-  proved require @follows(blocks) and other.follows(blocks)
+  proved require @follows(blocks) and other.follows(blocks) and other.video == @video
+  proved require frame < @video.size
+  claim video.is_race(@video, (@code, other.code), frame, result.0, result.1)
 
   block = blocks.block_at(frame)
   place = blocks.place_at(block, frame)
@@ -246,21 +248,56 @@ pub simd fn Running.race(self, other: Running, blocks: Blocks, frame: Int) -> (I
   under_way = u64(Int(place.start < frame))
   own = (body.matching(@code) >> place.slot) & ~under_way
   others = body.matching(other.code) >> place.slot
+  prove every slot in place.slot..block_size {
+    has_bit(others, slot - place.slot) == (body.nibble(slot) == other.code)
+      and has_bit(own, slot - place.slot)
+        == (body.nibble(slot) == @code and blocks.edges[block][slot] >= frame)
+  }
+
   if (own | others) == 0 {
-    return (@start_after(blocks, block), other.start_after(blocks, block))
+    (onset, other_onset) = (@start_after(blocks, block), other.start_after(blocks, block))
+    proof {
+      end = blocks.start_of(block + 1)
+      passes_slots(blocks, @video, (@code, other.code), block, place.slot, frame, block_size)
+      video.level_means_none(@video, other.code, frame, end)
+      video.no_bouts(@video, other.code, end, other_onset else @video.size)
+      video.finds_race(@video, (@code, other.code), frame, end, onset, other_onset)
+    }
+
+    return (onset, other_onset)
   }
 
   ahead = (own | others).trailing_zeros()
   first = max(blocks.place(block, place.slot + ahead).start, frame)
+  proof {
+    slot = place.slot + ahead
+    prove has_bit(own, ahead) or has_bit(others, ahead)
+    prove every k in 0..ahead { not has_bit(own, k) and not has_bit(others, k) }
+    if ahead > 0 {
+      passes_slots(blocks, @video, (@code, other.code), block, place.slot, frame, slot)
+    }
+
+    slot_ranks(blocks, @video, @code, block, slot, first)
+    slot_ranks(blocks, @video, other.code, block, slot, first)
+  }
+
   if ((own >> ahead) & 1) == 1 { (first, none) } else { (none, first) }
 }
 
 // Returns the start of its first bout after a block.
 fn Running.start_after(self, blocks: Blocks, block: Size) -> Int? {
-  proved require @follows(blocks)
+  proved require @follows(blocks) and block < blocks.bodies.size
+  claim video.is_next_start(@video, @code, blocks.start_of(block + 1), result)
 
   number = @bouts.get(block + 1)
-  if number < @bout_count() { @bout(blocks, number).start } else { none }
+  proof video.ranks_rise(@video, @code, blocks.start_of(block + 1), @video.size)
+  if number >= @bout_count() { return none }
+  start = @bout(blocks, number).start
+  proof if start < blocks.start_of(block + 1) {
+    video.ranks_rise(@video, @code, start + 1, blocks.start_of(block + 1))
+  }
+
+  start
 }
 
 pub fn Running.size_in_bytes(self) -> Int { @frames.size_in_bytes() + @bouts.size_in_bytes() }

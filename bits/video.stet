@@ -103,3 +103,74 @@ pub spec fn is_next_frame(video: [Int], code: Int, from: Int, found: Int?) -> Bo
     and frames_before(video, code, frame) == frames_before(video, code, from)
     and (found is none or video.get(frame) == code)
 }
+
+// From a cue on, `onset` is the first start of a bout of one code, and `other` is the first frame
+// of another. The later of the two may be left out, or `other` if they're the same.
+pub spec fn is_race(video: [Int], codes: (Int, Int), cue: Int, onset: Int?, other: Int?) -> Bool {
+  first = min(onset else video.size, other else video.size)
+  cue <= first
+    and bouts_before(video, codes.0, first) == bouts_before(video, codes.0, cue)
+    and frames_before(video, codes.1, first) == frames_before(video, codes.1, cue)
+    and (if onset is some(frame) { starts_bout(video, codes.0, frame) })
+    and (if other is some(frame) { video.get(frame) == codes.1 })
+    and (if starts_bout(video, codes.0, first) { onset == first })
+}
+
+// It's enough to find each of the two by itself, from a frame that neither comes before.
+pub proof fn finds_race(
+  video: [Int],
+  codes: (Int, Int),
+  cue: Int,
+  from: Int,
+  onset: Int?,
+  other: Int?,
+) {
+  require is_next_start(video, codes.0, from, onset), is_next_frame(video, codes.1, from, other)
+  require cue <= from, bouts_before(video, codes.0, from) == bouts_before(video, codes.0, cue)
+  require frames_before(video, codes.1, from) == frames_before(video, codes.1, cue)
+  claim is_race(video, codes, cue, onset, other)
+
+  first = min(onset else video.size, other else video.size)
+  ranks_rise(video, codes.0, from, first)
+  ranks_rise(video, codes.1, from, first)
+  ranks_rise(video, codes.0, first, onset else video.size)
+  ranks_rise(video, codes.1, first, other else video.size)
+  if first < (onset else video.size) {
+    ranks_rise(video, codes.0, first + 1, onset else video.size)
+  }
+}
+
+// Where a rank doesn't rise, there's nothing for it to count.
+pub proof fn level_means_none(video: [Int], code: Int, start: Int, end: Int) {
+  require 0 <= start <= end <= video.size
+  claim if frames_before(video, code, end) == frames_before(video, code, start) {
+    every frame in start..end { video[frame] != code }
+  }
+
+  claim if bouts_before(video, code, end) == bouts_before(video, code, start) {
+    every frame in start..end { not starts_bout(video, code, frame) }
+  }
+
+  if start < end {
+    level_means_none(video, code, start, end - 1)
+    ranks_rise(video, code, start, end - 1)
+  }
+}
+
+// A bout of this code starts before the frame, and carries on into it.
+pub spec fn is_under_way(video: [Int], code: Int, frame: Int) -> Bool {
+  0 < frame < video.size and video[frame - 1] == code and video[frame] == code
+}
+
+// If no bout is under way and none starts, no frame has the code.
+pub proof fn no_bouts(video: [Int], code: Int, start: Int, end: Int) {
+  require 0 <= start <= end <= video.size, not is_under_way(video, code, start)
+  require bouts_before(video, code, end) == bouts_before(video, code, start)
+  claim frames_before(video, code, end) == frames_before(video, code, start)
+  claim every frame in start..end { video[frame] != code }
+
+  if start < end {
+    ranks_rise(video, code, start, end - 1)
+    no_bouts(video, code, start, end - 1)
+  }
+}

@@ -103,3 +103,20 @@ proof fn has_code(index: Index, block: Int, slot: Int) {
     many_labels.has_code(labels, index.blocks, index.video, block, slot)
   }
 }
+
+// A viewer sees nothing until the frame at which a race ends.
+proof fn race_is_watched(index: Index, code: Int, cue: Int, onset: Int?, gap: Int?) {
+  require 0 <= code < index.labels.size, 0 <= cue < index.frames
+  require video.is_race(index.video, (code, index.labels.size - 1), cue, onset, gap)
+
+  spec (label, first) = (index.labels[code], min(onset else index.frames, gap else index.frames))
+  claim index.is_quiet(label, cue, first)
+  claim index.starts_bout(first, label) == (onset == first)
+  claim if gap is some(frame) { index.has_label(frame, unscored) }
+  claim if onset is some(frame) { frame < index.frames }
+
+  labels_are_codes(index, code)
+  labels_are_codes(index, index.labels.size - 1)
+  video.level_means_none(index.video, code, cue, first)
+  video.level_means_none(index.video, index.labels.size - 1, cue, first)
+}

@@ -108,3 +108,36 @@ proof fn frame_is_nth(
     slot_ranks(blocks, frames, code, block, slot, frame)
   }
 }
+
+// Nothing that a race looks for comes between a frame and a later slot of its block.
+proof fn passes_slots(
+  blocks: Blocks,
+  frames: [Int],
+  codes: (Int, Int),
+  block: Int,
+  from: Int,
+  cue: Int,
+  to: Int,
+) {
+  require has_codes(blocks, frames), 0 <= codes.0 < most_labels, 0 <= codes.1 < most_labels
+  require 0 <= block < blocks.bodies.size, 0 <= from < to <= block_size
+
+  spec (edges, body) = (blocks.edges[block], blocks.bodies[block])
+
+  require edges[from] <= cue < edges[from + 1]
+  require every slot in from..to {
+    body.nibble(slot) != codes.1 and (body.nibble(slot) != codes.0 or edges[slot] < cue)
+  }
+
+  claim bouts_before(frames, codes.0, edges[to]) == bouts_before(frames, codes.0, cue)
+  claim frames_before(frames, codes.1, edges[to]) == frames_before(frames, codes.1, cue)
+
+  slot_ranks(blocks, frames, codes.0, block, to - 1, edges[to])
+  slot_ranks(blocks, frames, codes.1, block, to - 1, edges[to])
+  if to == from + 1 {
+    slot_ranks(blocks, frames, codes.0, block, from, cue)
+    slot_ranks(blocks, frames, codes.1, block, from, cue)
+  } else {
+    passes_slots(blocks, frames, codes, block, from, cue, to - 1)
+  }
+}
