@@ -16,6 +16,7 @@ import ./bits/pieces { Matching, Pieces }
 import ./bits/running { Running }
 import ./bits/runs { Run, Runs }
 import ./bits/video { bouts_before, frames_before, is_bout, repeated }
+import ./bits/words
 import ./draft { Draft }
 import ./shortcuts { Shortcuts }
 
@@ -100,20 +101,41 @@ pub simd fn Index.bout_at(self, frame: Int) -> Bout? {
 
 // Returns the bouts of every label in a window, in order, cut down to the part that's inside it.
 pub fn Index.bouts_in(self, start: Int, end: Int) -> Bouts fails Problem {
+  claim succeeds == @has_window(start, end)
+  claim if succeeds {
+    identical(result.index, self) and result.at == start and result.end == end
+  }
+
   check_window(start, end, @frames)
   Bouts { index: self, at: start, end }
 }
 
+// The frames `at..end` are still to come.
 pub type Bouts { index: read Index, at: Int, end: Int, reader: Reader = Reader {} }
+  claim @index.has_window(@at, @end) and @reader.is_for(@index)
+  claim @at == @end
+    or @reader.slot == block_size
+    or @reader.block >= 0 and @reader.edges[@reader.slot] == @at
 
 pub Bouts is Iterator {
   fn next(edit self) -> Bout? {
+    claim identical(@index, old @index) and @end == old @end
+    claim (result is none) == (old @at == @end)
+    claim match result {
+      some(bout) =>
+        bout.start == old @at and bout.end == @at and @index.is_part(bout, old @at, @end)
+      none => @at == @end
+    }
+
     if @at == @end { return none }
     if @reader.slot == block_size { @reader.seek(@index, @at) }
+    spec (from, to) = (@reader.edges[@reader.slot], @reader.edges[@reader.slot + 1])
     (start, code) = (@at, @reader.codes[@reader.slot])
     @reader.slot += 1
     @at = min(@reader.edges[@reader.slot], @end)
-    Bout { label: @index.labels[code], start, end: @at }
+    bout = Bout { label: @index.labels[code], start, end: @at }
+    proof cuts_bout(@index, from, to, bout, start, @end)
+    bout
   }
 }
 
@@ -125,17 +147,45 @@ type Reader {
   codes: Codes = [0; block_size],
 }
 
+spec fn Reader.is_for(self, index: Index) -> Bool {
+  if @block == -1 { return @edges[0] == @edges[block_size] }
+  0 <= @block < index.blocks.bodies.size
+    and @edges == index.blocks.edges[@block]
+    and every slot in 0..block_size {
+      if @edges[slot] < index.frames {
+        is_bout(index.video, @edges[slot], @edges[slot + 1])
+          and @codes[slot] == index.video[@edges[slot]]
+      }
+    }
+}
+
 // Moves to the bout that a frame is in.
 simd fn Reader.seek(edit self, index: Index, frame: Int) {
+  proved require @is_for(index) and 0 <= frame < index.frames
+  claim @is_for(index) and @block >= 0
+  claim @slot < block_size and @edges[@slot] <= frame < @edges[@slot + 1]
+
   if not @edges[0] <= frame < @edges[block_size] {
     is_next = @block >= 0 and frame == @edges[block_size]
     @block = if is_next { @block + 1 } else { index.blocks.block_at(frame) }
     index.blocks.read_edges(@block, edit @edges)
     index.blocks.bodies[@block].read_codes(edit @codes)
     if index.labeling is :many(labels) { labels.add_high_bits(@block, edit @codes) }
+    prove every slot in 0..block_size {
+      if @edges[slot] < index.frames {
+        is_bout(index.video, @edges[slot], @edges[slot + 1])
+          and @codes[slot] == index.video[@edges[slot]]
+      }
+    } by {
+      has_code(index, @block, slot)
+    }
+
+    prove @edges[0] <= frame < @edges[block_size] by { has_code(index, @block, 0) }
   }
 
-  @slot = masks.bitmask_x64(k => @edges[k + 1] <= frame).count_ones()
+  passed = masks.bitmask_x64(k => @edges[k + 1] <= frame)
+  proof words.counts_leading(passed)
+  @slot = passed.count_ones()
 }
 
 // Returns about how much memory the bouts take, leaving out the labels' names.

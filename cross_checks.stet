@@ -138,6 +138,8 @@ type Overlay {
   these: Reader = Reader {},
   those: Reader = Reader {},
 }
+  claim @these.is_for(@first) and @those.is_for(@second)
+  claim @end <= @first.frames and @end <= @second.frames
 
 fn Overlay.new(first: Index, second: Index, start: Int, end: Int, marks_differing: Bool) -> Overlay
     fails Problem {
@@ -195,6 +197,8 @@ fn Overlay.advance(edit self) -> Bool {
 
 // Makes a batch of any labels and lengths, up to where either labeling's block ends.
 simd fn Overlay.merge_one_by_one(edit self) {
+  require 0 <= @at < @end
+
   @these.seek(@first, @at)
   @those.seek(@second, @at)
   (these, those) = (@these, @those)

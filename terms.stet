@@ -57,3 +57,7 @@ pub spec fn Index.is_delay(self, label: [u8], cue: Int, delay: Delay) -> Bool {
     :no_next_bout => @is_quiet(label, cue, @frames)
   }
 }
+
+pub spec fn Index.lacks(self, label: [u8], start: Int, end: Int) -> Bool {
+  every frame in start..end { not @has_label(frame, label) }
+}

@@ -190,10 +190,25 @@ pub inline fn Track.bout(self, number: Int) -> Bout? {
 
 // Returns this label's bouts in a window, in order, cut down to the part that's inside it.
 pub fn Track.bouts_in(self, start: Int, end: Int) -> TrackBouts fails Problem {
+  claim succeeds == @index.has_window(start, end)
+  claim if succeeds {
+    identical(result.track, self)
+      and result.start == start
+      and result.at() == start
+      and result.end == end
+  }
+
   check_window(start, end, @index.frames)
+  proof bouts_are_ranks(@index, @code, start)
 
   // The last bout that starts before the window may reach into it.
-  TrackBouts { track: self, start, end, unread: max(@bouts_before(start) - 1, 0) }
+  TrackBouts {
+    track: self,
+    start,
+    end,
+    unread: max(@bouts_before(start) - 1, 0),
+    passed: proof_only(last_start(@index.video, @code, start)),
+  }
 }
 
 // It reads a batch of bouts at a time, and `unread` is the number of the first one after those.
@@ -205,28 +220,68 @@ pub type TrackBouts {
   edges: Edges = [0; block_size + 1],
   // A bit for each of the edges that starts a bout which is still to come.
   chosen: u64 = 0,
+  // A frame between the bouts that have been dealt with and the rest.
+  passed: ProofOnly<Int>,
 }
+  claim @track.index.has_window(@start, @end) and 0 <= @passed <= @track.index.frames
+  claim not video.is_under_way(@track.index.video, @track.code, @passed)
+  claim bouts_before(@track.index.video, @track.code, @passed) == @unread - @chosen.count_ones()
+  claim video.are_bouts_from(
+    @track.index.video,
+    @track.code,
+    @unread - @chosen.count_ones(),
+    @edges,
+    @chosen,
+  )
+
+// The frames from here to the window's end are still to come.
+spec fn TrackBouts.at(self) -> Int { min(max(@passed, @start), @end) }
 
 pub TrackBouts is Iterator {
   fn next(edit self) -> Bout? {
+    claim identical(@track, old @track) and @start == old @start and @end == old @end
+    claim if result is some(bout) {
+      bout.label == @track.label
+        and @track.index.is_part(bout, @start, @end)
+        and (old self).at() <= bout.start
+        and bout.end == @at()
+    }
+
+    claim @at() >= (old self).at()
+
+    // None of the label's frames is skipped.
+    claim @track.index.lacks(@track.label, (old self).at(), result?.start else @end)
+
+    spec (shown, code) = (@track.index.video, @track.code)
+    proof labels_are_codes(@track.index, code)
     loop {
+      invariant @at() >= (old self).at()
+      invariant every frame in (old self).at()..@at() { shown[frame] != code }
+
       if @chosen == 0 {
+        proof if @unread == @track.bout_total { video.no_bouts(shown, code, @passed, shown.size) }
         if @unread == @track.bout_total { return none }
         @read_batch()
       }
 
       slot = @chosen.trailing_zeros()
       run = Run { start: @edges[slot], end: @edges[slot + 1] }
+      proof takes_first(shown, code, @passed, @edges, @chosen)
       if run.start >= @end { return none }
       @chosen = masks.clear_first_set_bit(@chosen)
+      @passed = proof_only(run.end)
       if part_inside(run, @start, @end) is some(inside) {
-        return Bout { label: @track.label, start: inside.start, end: inside.end }
+        bout = Bout { label: @track.label, start: inside.start, end: inside.end }
+        proof cuts_bout(@track.index, run.start, run.end, bout, @start, @end)
+        return bout
       }
     }
   }
 }
 
 simd fn TrackBouts.read_batch(edit self) {
+  proved require @chosen == 0
+
   blocks = @track.index.blocks
   match @track.lengths {
     :few(own) => {
@@ -236,12 +291,22 @@ simd fn TrackBouts.read_batch(edit self) {
     }
     :many(runs) => {
       var walk = runs.walk_from(@unread)
+      spec var filled = 0
       for slot in 0..block_size by 2 {
+        invariant filled == slot
+          and identical(walk.runs, runs)
+          and walk.number() == @unread + slot / 2
+        invariant are_spaced(runs.video, runs.code, @unread, @edges, @chosen, filled)
+
         run = walk.next() else break
         (@edges[slot], @edges[slot + 1]) = (run.start, run.end)
         @chosen |= u64(1) << slot
+        spec filled = slot + 2
+        prove are_spaced(runs.video, runs.code, @unread, @edges, @chosen, filled)
         if run.end >= @end { break }
       }
+
+      proof spaced_are_in_order(runs.video, runs.code, @unread, @edges, @chosen, filled)
     }
   }
 

@@ -229,10 +229,32 @@ pub simd fn Running.bout(self, blocks: Blocks, number: Int) -> Place {
 
 // Returns the block of that bout, and a bit for it and each of its later ones there.
 pub inline fn Running.bouts_from(self, blocks: Blocks, number: Int) -> (Size, u64) {
+  proved require @follows(blocks)
+  claim result.0 < blocks.edges.size
+  claim video.are_bouts_from(@video, @code, number, blocks.edges[result.0], result.1)
+
   (block, skipped) = @bouts.find(number)
   chosen = blocks.bodies[block].matching(@code)
   first = words.select(chosen, skipped)
-  (block, chosen >> first << first)
+  later = chosen >> first << first
+  proof words.counts_from(later, chosen, first)
+  spec edges = blocks.edges[block]
+  prove every slot in 0..block_size {
+    if has_bit(later, slot) {
+      is_nth_bout(
+        @video,
+        @code,
+        number + words.ones_below(later, slot),
+        edges[slot],
+        edges[slot + 1],
+      )
+    }
+  } by {
+    ones_are_rank(blocks, @video, @code, block, chosen, slot)
+    slot_ranks(blocks, @video, @code, block, slot, edges[slot])
+  }
+
+  (block, later)
 }
 
 // Returns the first frame, from `frame` on, where one of its bouts starts, and the first that's in

@@ -1,6 +1,8 @@
 // What the index stands for: a list with a code for each frame. Only claims use it, so it's never
 // built, and may be as long as an Int can count.
 
+import ./words { ones_below }
+
 pub spec fn repeated(code: Int, frames: Int) -> [Int] {
   claim result.size == max(frames, 0) and every each in result { each == code }
 
@@ -172,5 +174,20 @@ pub proof fn no_bouts(video: [Int], code: Int, start: Int, end: Int) {
   if start < end {
     ranks_rise(video, code, start, end - 1)
     no_bouts(video, code, start, end - 1)
+  }
+}
+
+// Each bit marks an edge at which a bout of a code starts. They're its bouts from `number` on.
+pub spec fn are_bouts_from(
+  video: [Int],
+  code: Int,
+  number: Int,
+  edges: [Int],
+  chosen: u64,
+) -> Bool {
+  edges.size == 65 and every slot in 0..64 {
+    if has_bit(chosen, slot) {
+      is_nth_bout(video, code, number + ones_below(chosen, slot), edges[slot], edges[slot + 1])
+    }
   }
 }

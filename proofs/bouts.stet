@@ -120,3 +120,68 @@ proof fn race_is_watched(index: Index, code: Int, cue: Int, onset: Int?, gap: In
   video.level_means_none(index.video, code, cue, first)
   video.level_means_none(index.video, index.labels.size - 1, cue, first)
 }
+
+// Where the last bout of a code before `end` starts, or 0 if there's none.
+spec fn last_start(shown: [Int], code: Int, end: Int) -> Int {
+  claim 0 <= result <= max(end, 0) and not video.is_under_way(shown, code, result)
+  claim bouts_before(shown, code, result) == max(bouts_before(shown, code, end) - 1, 0)
+
+  if end <= 0 { return 0 }
+  if video.starts_bout(shown, code, end - 1) { end - 1 } else { last_start(shown, code, end - 1) }
+}
+
+// The first of a batch is the next bout after `passed`, and the rest follow it.
+proof fn takes_first(shown: [Int], code: Int, passed: Int, edges: [Int], chosen: u64) {
+  spec (number, slot) = (bouts_before(shown, code, passed), chosen.trailing_zeros())
+  spec rest = masks.clear_first_set_bit(chosen)
+
+  require 0 <= passed <= shown.size, not video.is_under_way(shown, code, passed)
+  require chosen != 0, video.are_bouts_from(shown, code, number, edges, chosen)
+
+  claim video.is_nth_bout(shown, code, number, edges[slot], edges[slot + 1])
+  claim passed <= edges[slot] and every frame in passed..edges[slot] { shown[frame] != code }
+  claim bouts_before(shown, code, edges[slot + 1]) == number + 1
+  claim not video.is_under_way(shown, code, edges[slot + 1])
+  claim rest.count_ones() == chosen.count_ones() - 1
+  claim video.are_bouts_from(shown, code, number + 1, edges, rest)
+
+  (start, end) = (edges[slot], edges[slot + 1])
+  prove has_bit(chosen, slot)
+  words.counts_none(chosen, 0, slot)
+  words.counts_from(rest, chosen, slot + 1)
+  if start < passed { video.ranks_rise(shown, code, start + 1, passed) }
+  video.no_bouts(shown, code, passed, start)
+  video.ranks_in_bout(shown, code, start, end, end)
+  unfold is_bout(shown, start, end)
+}
+
+// The bouts from `number` on are at every other edge before `filled`.
+spec fn are_spaced(
+  shown: [Int],
+  code: Int,
+  number: Int,
+  edges: Edges,
+  chosen: u64,
+  filled: Int,
+) -> Bool {
+  0 <= filled <= block_size and every slot in 0..block_size {
+    has_bit(chosen, slot) == (slot < filled and slot % 2 == 0)
+      and if has_bit(chosen, slot) {
+        video.is_nth_bout(shown, code, number + slot / 2, edges[slot], edges[slot + 1])
+      }
+  }
+}
+
+proof fn spaced_are_in_order(
+  shown: [Int],
+  code: Int,
+  number: Int,
+  edges: Edges,
+  chosen: u64,
+  filled: Int,
+) {
+  require are_spaced(shown, code, number, edges, chosen, filled)
+  claim video.are_bouts_from(shown, code, number, edges, chosen)
+
+  prove every slot in 0..filled { words.ones_below(chosen, slot) == (slot + 1) / 2 }
+}

@@ -109,3 +109,22 @@ pub proof fn same_bits(a: u64, b: u64) {
   require every k in 0..64 { has_bit(a, k) == has_bit(b, k) }
   claim a == b by bits
 }
+
+// Clearing the bits below `first` takes their count from every later count.
+pub proof fn counts_from(rest: u64, word: u64, first: Int) {
+  require 0 <= first <= 64,
+    every k in 0..64 { has_bit(rest, k) == (k >= first and has_bit(word, k)) }
+  claim every k in first..65 {
+    ones_below(rest, k) == ones_below(word, k) - ones_below(word, first)
+  }
+
+  claim rest.count_ones() == word.count_ones() - ones_below(word, first)
+
+  counts_none(rest, 0, first)
+  prove every k in first..65 {
+    ones_below(rest, k) == ones_below(word, k) - ones_below(word, first)
+  }
+
+  counts_all(rest)
+  counts_all(word)
+}
