@@ -140,6 +140,7 @@ type Overlay {
 }
   claim @these.is_for(@first) and @those.is_for(@second)
   claim @end <= @first.frames and @end <= @second.frames
+  claim if @matching is not none { @first.labeling is :few(_) and @second.labeling is :few(_) }
 
 fn Overlay.new(first: Index, second: Index, start: Int, end: Int, marks_differing: Bool) -> Overlay
     fails Problem {
@@ -189,7 +190,9 @@ inline fn Overlay.compare(self, first: Int, second: Int) -> Verdict {
 fn Overlay.advance(edit self) -> Bool {
   if @at == @end { return false }
   is_merged = @matching is some(matching)
-    and @pieces.merge(@first.blocks, @second.blocks, matching, @at, @end)
+    and @pieces.merge(
+      @first.blocks, @second.blocks, matching, @at, @end, @first.video, @second.video,
+    )
   if not is_merged { @merge_one_by_one() }
   @at = @pieces.edges[@pieces.count]
   true

@@ -68,6 +68,8 @@ pub inline fn Body.code(self, slot: Slot) -> Nibble {
 }
 
 pub inline fn Body.all_codes(self) -> [u8; block_size] {
+  claim every k in 0..block_size { result[k] == @nibble(k) }
+
   var codes = [u8(0); block_size]
   for k in 0..half { codes[k] = @codes[k] & 15 }
   for k in 0..half { codes[k + half] = @codes[k] >> 4 }

@@ -191,3 +191,7 @@ pub spec fn are_bouts_from(
     }
   }
 }
+
+pub spec fn changes_at(video: [Int], frame: Int) -> Bool {
+  0 < frame < video.size and video[frame - 1] != video[frame]
+}

@@ -128,3 +128,18 @@ pub proof fn counts_from(rest: u64, word: u64, first: Int) {
   counts_all(rest)
   counts_all(word)
 }
+
+// Storing 16 bits changes just those.
+pub proof fn stores_bits(before: [u8], after: [u8], at: Int, bits: u16) {
+  require 0 <= at <= before.size - 2, after.size == before.size, after.load_le16(at) == bits
+  require every other in 0..before.size { at <= other < at + 2 or after[other] == before[other] }
+  claim every k in 0..8 * before.size {
+    bit_at(after, k)
+      == if 8 * at <= k < 8 * at + 16 { has_bit(bits, k - 8 * at) } else { bit_at(before, k) }
+  }
+
+  prove every byte in 0..2 { (u64(bits) >> (8 * byte)) & 0xff == after[at + byte] }
+  prove every k in 0..16 {
+    has_bit(bits, k) == has_bit((u64(bits) >> (8 * (k / 8))) & 0xff, k % 8)
+  }
+}
