@@ -5,18 +5,18 @@
 
 pub module
 
-part building, tracks, delays, cross_checks, terms, proofs/bouts
+part building, tracks, delays, cross_checks, terms, proofs/bouts, proofs/cross_checks
 
 import masks
 import ./bits/blocks { Blocks, Codes, Edges }
 import ./bits/bodies { block_size }
 import ./bits/changes
 import ./bits/many_labels { ManyLabels }
-import ./bits/pieces { Matching, Pieces }
+import ./bits/pieces { Matching, Pieces, Shift, is_piece, most_pieces }
 import ./bits/running { Running }
 import ./bits/runs { Run, Runs }
 import ./bits/video { bouts_before, frames_before, is_bout, repeated }
-import ./bits/words
+import ./bits/words { bit_at }
 import ./draft { Draft }
 import ./shortcuts { Shortcuts }
 

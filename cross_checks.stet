@@ -13,27 +13,52 @@ pub type CrossCheck {
   // A row for each of the first labeling's codes, with a column for each of the second's.
   confusion: List<List<Int>>,
 }
+  claim every _, row in @first_codes { 0 <= row < @confusion.size }
+  claim every cells in @confusion {
+    every _, column in @second_codes { 0 <= column < cells.size }
+  }
 
 // Counts the frames of a window by the pair of labels that they were given. It takes time for each
 // bout in the window, and memory for each pair of labels.
 pub fn cross_check(first: Index, second: Index, start: Int, end: Int) -> CrossCheck fails Problem {
+  claim succeeds == (first.has_window(start, end) and second.has_window(start, end))
+  claim if succeeds {
+    result.agreed == count_verdict(first, second, :agreed, start, end)
+      and result.disagreed == count_verdict(first, second, :disagreed, start, end)
+      and result.unscored == count_verdict(first, second, :unscored, start, end)
+  }
+
+  claim if succeeds {
+    result.agreed + result.disagreed + result.unscored == end - start
+  }
+
+  claim if succeeds {
+    every a in first.labels {
+      every b in second.labels {
+        result.frames(a, b) == count_labeled(first, second, a, b, start, end)
+      }
+    }
+  }
+
   var overlay = Overlay(first, second, start, end, marks_differing: false)
-  var cells = List.filled(first.labels.size << overlay.shift, 0)
-  while overlay.advance() { add_pieces(edit cells, overlay.pieces) }
-
+  confusion = overlay.count_all()
   var agreed = 0, disagreed = 0, not_scored = 0
-  confusion = List.filled_by(first.labels.size, row => {
-    copy cells[row << overlay.shift..][..second.labels.size]
-  })
-
+  proof tallies_all(first, second, start, end)
   for row, row_cells in confusion {
+    invariant are_tallied(first, second, (agreed, disagreed, not_scored), row, 0, start, end)
+
     for column, frames in row_cells {
+      invariant are_tallied(first, second, (agreed, disagreed, not_scored), row, column, start, end)
+
+      proof tallies_cell(first, second, row, column, start, end)
       match overlay.compare(row, column) {
         :agreed => agreed += frames
         :disagreed => disagreed += frames
         :unscored => not_scored += frames
       }
     }
+
+    proof tallies_row(first, second, row, start, end)
   }
 
   CrossCheck {
@@ -46,19 +71,79 @@ pub fn cross_check(first: Index, second: Index, start: Int, end: Int) -> CrossCh
   }
 }
 
+// Goes through the rest of the window, and returns its confusion matrix.
+inline fn Overlay.count_all(edit self) -> List<List<Int>> {
+  claim @is_of(old @first, old @second, old @end) and result.size == @first.labels.size
+  claim every row, a in @first.labels {
+    result[row].size == @second.labels.size and every column, b in @second.labels {
+      result[row][column] == count_labeled(@first, @second, a, b, old @at, @end)
+    }
+  }
+
+  spec start = @at
+  var cells = List.filled(@first.labels.size << @shift, 0)
+  loop {
+    invariant @is_of(old @first, old @second, old @end) and @shift == old @shift and start <= @at
+    invariant every pair, frames in cells { frames == @count_pair(pair, start, @at) }
+
+    spec from = @at
+    if not @advance() { break }
+    add_pieces(edit cells, @pieces)
+    prove every pair, frames in cells { frames == @count_pair(pair, start, @at) } by {
+      pieces_add_up(self, from, pair, @pieces.count)
+    }
+  }
+
+  var confusion = List<List<Int>>()
+  confusion.reserve_exact(@first.labels.size)
+  for row in 0..@first.labels.size {
+    invariant confusion.size == row and every done in 0..row {
+      confusion[done].size == @second.labels.size and every column, b in @second.labels {
+        confusion[done][column]
+          == count_labeled(@first, @second, @first.labels[done], b, start, @end)
+      }
+    }
+
+    confusion.push(copy cells[row << @shift..][..@second.labels.size])
+    prove every column, b in @second.labels {
+      confusion[row][column] == count_labeled(@first, @second, @first.labels[row], b, start, @end)
+    } by {
+      pairs_are_labels(self, row, column, start, @end)
+    }
+  }
+
+  confusion
+}
+
 simd fn add_pieces(edit cells: [Int], pieces: Pieces) {
+  claim every pair, frames in cells {
+    frames == (old cells)[pair] + frames_with(pieces, pair, pieces.count)
+  }
+
   edges = pieces.edges[..pieces.count + 1]
-  for k, pair in pieces.pairs[..pieces.count] { cells[pair] += edges[k + 1] - edges[k] }
+  for k, pair in pieces.pairs[..pieces.count] {
+    invariant every each, frames in cells {
+      frames == (old cells)[each] + frames_with(pieces, each, k)
+    }
+
+    cells[pair] += edges[k + 1] - edges[k]
+  }
 }
 
 // Returns a cell of the confusion matrix: the frames that got one label from the first labeling and
 // another from the second. Either can be `unscored`.
 pub fn CrossCheck.frames(self, first: Str, second: Str) -> Int fails Problem {
+  claim never panics
+  claim succeeds == (@first_codes.has(first) and @second_codes.has(second))
+
   @confusion[code_of(@first_codes, first)][code_of(@second_codes, second)]
 }
 
 // Returns the share of the frames that both scored on which they agree, or none if there are none.
 pub fn CrossCheck.agreement(self) -> F64? {
+  claim (result is none) == (@agreed + @disagreed == 0)
+  claim if result is some(share) { identical(share, F64(@agreed) / F64(@agreed + @disagreed)) }
+
   scored = @agreed + @disagreed
   if scored == 0 { none } else { F64(@agreed) / F64(scored) }
 }
@@ -130,7 +215,7 @@ type Overlay {
   // It's there if both have few labels.
   matching: Matching?,
   // A pair of codes has the second in this many bits.
-  shift: Int where 0 <= it < 64,
+  shift: Shift,
   mask: Int,
   // Whether a batch has to say which of its pieces differ.
   marks_differing: Bool,
@@ -139,17 +224,63 @@ type Overlay {
   those: Reader = Reader {},
 }
   claim @these.is_for(@first) and @those.is_for(@second)
-  claim @end <= @first.frames and @end <= @second.frames
-  claim if @matching is not none { @first.labeling is :few(_) and @second.labeling is :few(_) }
+  claim @first.has_window(@at, @end) and @second.has_window(@at, @end)
+  claim @second.labels.size <= 1 << @shift and @mask == (1 << @shift) - 1
+  claim if @matching is some(matching) {
+    @first.labeling is :few(_)
+      and @second.labeling is :few(_)
+      and @shift == 4
+      and are_matched(@first.labels, @second.labels, matching)
+  }
+
+spec fn are_matched(first: [Text], second: [Text], matching: Matching) -> Bool {
+  matching.first_unscored == first.size - 1
+    and matching.second_unscored == second.size - 1
+    and every column, b in second {
+      every row, a in first { (matching.first_codes[column] == row) == (a == b) }
+    }
+}
+
+spec fn Overlay.is_of(self, first: Index, second: Index, end: Int) -> Bool {
+  identical(@first, first) and identical(@second, second) and @end == end
+}
+
+// The batch has the pieces from `start` on, and marks those that differ if it has to.
+spec fn Overlay.has_batch(self, start: Int) -> Bool {
+  @pieces.cuts(@first.video, @second.video, @shift, start, @end)
+    and if @marks_differing {
+      every piece in 0..most_pieces {
+        bit_at(@pieces.differing, piece) == differs(@first, @second, @pieces, piece)
+      }
+    }
+}
+
+spec fn differs(first: Index, second: Index, pieces: Pieces, piece: Int) -> Bool {
+  0 <= piece < pieces.count
+    and pieces.edges[piece] < pieces.edges[piece + 1]
+    and has_verdict(first, second, pieces.edges[piece], :disagreed)
+}
 
 fn Overlay.new(first: Index, second: Index, start: Int, end: Int, marks_differing: Bool) -> Overlay
     fails Problem {
+  claim succeeds == (first.has_window(start, end) and second.has_window(start, end))
+  claim if succeeds {
+    result.is_of(first, second, end)
+      and result.at == start
+      and result.pieces.count == 0
+      and result.marks_differing == marks_differing
+  }
+
   check_window(start, end, first.frames)
   check_window(start, end, second.frames)
   var matching: Matching? = none
   if first.labeling is :few(_) and second.labeling is :few(_) {
     var codes = [u32(0); 16]
     for code, label in second.labels {
+      invariant every column, b in second.labels[..code] {
+        every row, a in first.labels { (codes[column] == row) == (a == b) }
+      }
+
       codes[code] = u32(first.codes.get(label) else first.labels.size)
     }
 
@@ -174,6 +305,9 @@ fn Overlay.new(first: Index, second: Index, start: Int, end: Int, marks_differin
 }
 
 inline fn Overlay.compare(self, first: Int, second: Int) -> Verdict {
+  proved require 0 <= first < @first.labels.size and 0 <= second < @second.labels.size
+  claim result == verdict_of(@first.labels[first], @second.labels[second])
+
   if first == unscored_code(@first.labels) or second == unscored_code(@second.labels) {
     return :unscored
   }
@@ -188,11 +322,26 @@ inline fn Overlay.compare(self, first: Int, second: Int) -> Verdict {
 
 // Makes the next batch, or returns false at the end of the window.
 fn Overlay.advance(edit self) -> Bool {
+  claim @is_of(old @first, old @second, old @end) and result == (old @at < @end)
+  claim if result {
+    @has_batch(old @at) and @at == @pieces.edges[@pieces.count]
+  } else {
+    identical(self, old self)
+  }
+
   if @at == @end { return false }
   is_merged = @matching is some(matching)
     and @pieces.merge(
       @first.blocks, @second.blocks, matching, @at, @end, @first.video, @second.video,
     )
+  proof if is_merged and @matching is some(matching) {
+    prove every piece in 0..most_pieces {
+      bit_at(@pieces.differing, piece) == differs(@first, @second, @pieces, piece)
+    } by {
+      marks_verdict(self, matching, piece)
+    }
+  }
+
   if not is_merged { @merge_one_by_one() }
   @at = @pieces.edges[@pieces.count]
   true
@@ -200,7 +349,8 @@ fn Overlay.advance(edit self) -> Bool {
 
 // Makes a batch of any labels and lengths, up to where either labeling's block ends.
 simd fn Overlay.merge_one_by_one(edit self) {
-  require 0 <= @at < @end
+  proved require @at < @end
+  claim @has_batch(@at)
 
   @these.seek(@first, @at)
   @those.seek(@second, @at)
@@ -209,11 +359,31 @@ simd fn Overlay.merge_one_by_one(edit self) {
   @pieces.differing.fill(0)
   var at = @at, i: Int = these.slot, j: Int = those.slot, count = 0
   while at < stop {
+    invariant at >= @at and 0 <= count <= most_pieces and (count > 0 or at == @at)
+    invariant at >= stop or these.is_at(i, at) and those.is_at(j, at)
+    invariant count == 0 or @pieces.edges[0] == @at
+    invariant every k in 0..count {
+      (from, to) =
+        (@pieces.edges[k], if k + 1 < count { @pieces.edges[k + 1] } else { min(at, stop) })
+      @at <= from < to
+        and is_piece(@first.video, @second.video, @shift, @pieces.pairs[k], from, to, @end)
+    }
+
+    invariant every k in 0..most_pieces {
+      bit_at(@pieces.differing, k)
+        == (@marks_differing
+          and k < count
+          and has_verdict(@first, @second, @pieces.edges[k], :disagreed))
+    }
+
     (first, second) = (these.codes[i], those.codes[j])
+    proof overlap_is_piece(self, i, j, at)
+    proof unpacks(first, second, @shift)
     @pieces.edges[count] = at
     @pieces.pairs[count] = (first << @shift) | second
     if @marks_differing {
-      @pieces.differing[count >> 3] |= u8(Int(@compare(first, second) is :disagreed)) << (count & 7)
+      is_differing = @compare(first, second) is :disagreed
+      words.set_if(edit @pieces.differing, count, is_differing)
     }
 
     (first_end, second_end) = (these.edges[i + 1], those.edges[j + 1])

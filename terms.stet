@@ -61,3 +61,21 @@ pub spec fn Index.is_delay(self, label: [u8], cue: Int, delay: Delay) -> Bool {
 pub spec fn Index.lacks(self, label: [u8], start: Int, end: Int) -> Bool {
   every frame in start..end { not @has_label(frame, label) }
 }
+
+// How many of a window's frames got label `a` from one labeling, and `b` from the other.
+spec fn count_labeled(first: Index, second: Index, a: [u8], b: [u8], start: Int, end: Int) -> Int {
+  range_list(start, end).count(frame => first.has_label(frame, a) and second.has_label(frame, b))
+}
+
+spec fn verdict_of(a: [u8], b: [u8]) -> Verdict {
+  if a == unscored or b == unscored { :unscored } else if a == b { :agreed } else { :disagreed }
+}
+
+spec fn has_verdict(first: Index, second: Index, frame: Int, verdict: Verdict) -> Bool {
+  0 <= frame < min(first.frames, second.frames)
+    and verdict_of(first.label_at(frame), second.label_at(frame)) == verdict
+}
+
+spec fn count_verdict(first: Index, second: Index, verdict: Verdict, start: Int, end: Int) -> Int {
+  range_list(start, end).count(frame => has_verdict(first, second, frame, verdict))
+}

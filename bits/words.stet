@@ -93,6 +93,15 @@ pub inline fn set(edit bytes: List<u8>, position: Int, bits: u64) {
   prove every other in 8 * at..8 * at + 64 { bit_at(bytes, other) == has_bit(word, other - 8 * at) }
 }
 
+// Sets one bit if a condition holds, without a branch.
+pub inline fn set_if(edit bytes: [u8], position: Int, is_set: Bool) {
+  claim every other in 0..8 * bytes.size {
+    bit_at(bytes, other) == (bit_at(old bytes, other) or other == position and is_set)
+  }
+
+  bytes[position >> 3] |= u8(Int(is_set)) << (position & 7)
+}
+
 // Item `n * 256 + byte` is the position of the byte's set bit number n. The build checks each.
 type ByteTable { positions: List<u8> }
   where positions.size == 8 * 256,
