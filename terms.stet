@@ -79,3 +79,19 @@ spec fn has_verdict(first: Index, second: Index, frame: Int, verdict: Verdict) -
 spec fn count_verdict(first: Index, second: Index, verdict: Verdict, start: Int, end: Int) -> Int {
   range_list(start, end).count(frame => has_verdict(first, second, frame, verdict))
 }
+
+spec fn never_disagree(first: Index, second: Index, start: Int, end: Int) -> Bool {
+  every frame in start..end { not has_verdict(first, second, frame, :disagreed) }
+}
+
+// These frames all got two different behaviors, and the next didn't get both, or ends the window.
+spec fn is_disagreement(first: Index, second: Index, found: Disagreement, end: Int) -> Bool {
+  found.start < found.end <= end
+    and verdict_of(found.first, found.second) == :disagreed
+    and (every frame in found.start..found.end {
+      first.has_label(frame, found.first) and second.has_label(frame, found.second)
+    })
+    and (found.end == end
+      or not first.has_label(found.end, found.first)
+      or not second.has_label(found.end, found.second))
+}

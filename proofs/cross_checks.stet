@@ -227,3 +227,61 @@ proof fn overlap_is_piece(overlay: Overlay, i: Int, j: Int, at: Int) {
   unfold is_bout(first, these.edges[i], these.edges[i + 1])
   unfold is_bout(second, those.edges[j], those.edges[j + 1])
 }
+
+// Where one of the batch's pieces starts. Those after the last start where the next batch will.
+spec fn Overlay.start_of(self, piece: Int) -> Int {
+  if 0 <= piece < @pieces.count { @pieces.edges[piece] } else { @at }
+}
+
+proof fn skips_pieces(overlay: Overlay, from: Int, to: Int) {
+  spec (first, second, batch) = (overlay.first, overlay.second, overlay.pieces)
+
+  require batch.count == 0
+    or overlay.has_batch(batch.edges[0]) and overlay.at == batch.edges[batch.count]
+  require 0 <= from <= to, every piece in from..to { not differs(first, second, batch, piece) }
+
+  claim overlay.start_of(from) <= overlay.start_of(to)
+  claim never_disagree(first, second, overlay.start_of(from), overlay.start_of(to))
+
+  if from < to {
+    skips_pieces(overlay, from, to - 1)
+    if to <= batch.count {
+      (start, end) = (batch.edges[to - 1], batch.edges[to])
+      prove is_piece(
+        first.video,
+        second.video,
+        overlay.shift,
+        batch.pairs[to - 1],
+        start,
+        end,
+        overlay.end,
+      )
+      prove not differs(first, second, batch, to - 1)
+      prove never_disagree(first, second, start, end)
+    }
+  }
+}
+
+proof fn piece_disagrees(overlay: Overlay, piece: Int, found: Disagreement) {
+  spec (first, second, batch) = (overlay.first, overlay.second, overlay.pieces)
+
+  require overlay.has_batch(batch.edges[0]), differs(first, second, batch, piece)
+  require found.start == batch.edges[piece], found.end == batch.edges[piece + 1]
+  require first.labels.get(batch.pairs[piece] >> overlay.shift) == found.first
+  require second.labels.get(batch.pairs[piece] & overlay.mask) == found.second
+
+  claim is_disagreement(first, second, found, overlay.end)
+
+  prove is_piece(
+    first.video,
+    second.video,
+    overlay.shift,
+    batch.pairs[piece],
+    found.start,
+    found.end,
+    overlay.end,
+  )
+  unpacks(first.video[found.start], second.video[found.start], overlay.shift)
+  labels_are_codes(first, first.video[found.start])
+  labels_are_codes(second, second.video[found.start])
+}

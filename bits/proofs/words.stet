@@ -81,7 +81,7 @@ pub proof fn drops_one(left: u64, word: u64, count: Int) {
   prove every k in first + 1..64 { ones_below(word, k) > count }
 }
 
-proof fn loads_bits(bytes: [u8], at: Int) {
+pub proof fn loads_bits(bytes: [u8], at: Int) {
   require 0 <= at <= bytes.size - 8
   claim every k in 0..64 { has_bit(bytes.load_le64(at), k) == bit_at(bytes, 8 * at + k) }
 
