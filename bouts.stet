@@ -69,6 +69,7 @@ pub type Index {
 }
   claim are_labels(@labels, @codes) and every code in @video { 0 <= code < @labels.size }
   claim @frames == @video.size and @blocks.shows_all(@video)
+  claim @bouts == video.all_bouts_before(@video, @frames)
   claim match @labeling {
     :few(labels) => labels.size == @labels.size and running.are_for(labels, @blocks, @video)
     :many(labels) => {
@@ -81,7 +82,11 @@ pub type Index {
 // The running lengths of each label.
 type Labeling = few(List<Running>) | many(ManyLabels)
 
-pub fn Index.bout_count(self) -> Int { @bouts }
+pub fn Index.bout_count(self) -> Int {
+  claim result == @count_all_bouts(@frames) by { all_bouts_are_changes(self, @frames) }
+
+  @bouts
+}
 
 // Returns the whole bout that a frame is in, or none if the frame is outside the recording.
 pub simd fn Index.bout_at(self, frame: Int) -> Bout? {

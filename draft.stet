@@ -31,6 +31,7 @@ spec fn Draft.has_open(self, count: Int) -> Bool {
     and @open_edges[0] == @blocks.start_of(@blocks.bodies.size)
     and @has_closed()
     and @are_full()
+    and video.all_bouts_before(@video, @video.size) == @blocks.bodies.size * block_size + count
     and if count == 0 {
       @video.is_empty() and @last_code == -1 and @blocks.bodies.is_empty()
     } else {
@@ -85,6 +86,7 @@ pub inline fn Draft.add(edit self, code: Int, start: Int, frames: ProofOnly<Int>
   }
 
   prove is_bout(@video, @open_edges[bouts - 1], @video.size)
+  proof video.adds_bout(before, code, frames, @video.size)
   prove @has_open(bouts)
   if bouts <= block_size { @open_bouts = bouts } else { @start_block() }
 }

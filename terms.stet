@@ -30,6 +30,11 @@ pub spec fn Index.count_bouts(self, label: [u8], end: Int) -> Int {
   range_list(0, end).count(frame => @starts_bout(frame, label))
 }
 
+// How many bouts of any label start before a frame.
+pub spec fn Index.count_all_bouts(self, end: Int) -> Int {
+  range_list(0, end).count(frame => 0 <= frame < @frames and @starts_bout(frame, @label_at(frame)))
+}
+
 // This is all of a bout that's inside a window, and nothing else.
 pub spec fn Index.is_part(self, bout: Bout, start: Int, end: Int) -> Bool {
   start <= bout.start < bout.end <= end

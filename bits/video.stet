@@ -195,3 +195,23 @@ pub spec fn are_bouts_from(
 pub spec fn changes_at(video: [Int], frame: Int) -> Bool {
   0 < frame < video.size and video[frame - 1] != video[frame]
 }
+
+// How many bouts of any code start before `end`.
+pub spec fn all_bouts_before(video: [Int], end: Int) -> Int {
+  if end <= 0 {
+    0
+  } else {
+    all_bouts_before(video, end - 1) + Int(end == 1 or changes_at(video, end - 1))
+  }
+}
+
+// More frames of one code add a bout, unless they carry on the last.
+pub proof fn adds_bout(video: [Int], code: Int, frames: Int, end: Int) {
+  require 0 <= end <= video.size + frames, frames >= 0
+
+  spec is_new = end > video.size and (video.is_empty() or video[video.size - 1] != code)
+  claim all_bouts_before(video + repeated(code, frames), end)
+    == all_bouts_before(video, min(end, video.size)) + Int(is_new)
+
+  if end > 0 { adds_bout(video, code, frames, end - 1) }
+}

@@ -27,6 +27,16 @@ proof fn bouts_are_ranks(index: Index, code: Int, end: Int) {
   if end > 0 { bouts_are_ranks(index, code, end - 1) }
 }
 
+proof fn all_bouts_are_changes(index: Index, end: Int) {
+  require index.has_window(0, end)
+  claim index.count_all_bouts(end) == video.all_bouts_before(index.video, end)
+
+  if end > 0 {
+    all_bouts_are_changes(index, end - 1)
+    labels_are_codes(index, index.video[end - 1])
+  }
+}
+
 // Cutting a whole bout to a window leaves the part of it that's inside.
 proof fn cuts_bout(index: Index, from: Int, to: Int, bout: Bout, start: Int, end: Int) {
   require is_bout(index.video, from, to), bout.label == index.label_at(from)
