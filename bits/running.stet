@@ -60,7 +60,7 @@ pub simd fn for_labels(blocks: Blocks, count: Size, shown: ProofOnly<List<Int>>)
   })
 
   var frames = [0; 16]
-  for block in 0..size {
+  for block, body in blocks.bodies {
     invariant labels.size == count and every each, label in labels {
       label.code == each
         and label.video == shown
@@ -80,7 +80,12 @@ pub simd fn for_labels(blocks: Blocks, count: Size, shown: ProofOnly<List<Int>>)
 
       proof sum_is_rank(blocks, shown, code, block, blocks.start_of(block + 1), block_size)
       frames[code] += lengths[code]
-      labels[code].add_block(blocks, block, frames[code])
+      labels[code].add_block(
+        frames[code],
+        body.matching(code),
+        proof_only(blocks),
+        proof_only(block),
+      )
     }
   }
 
@@ -94,15 +99,24 @@ pub simd fn for_labels(blocks: Blocks, count: Size, shown: ProofOnly<List<Int>>)
   labels
 }
 
-// Takes its running length at the end of the next block.
-inline fn Running.add_block(edit self, blocks: Blocks, block: Size, frames: Int) {
+// Takes its running length at the end of the next block, and a bit for each of its bouts there.
+inline fn Running.add_block(
+  edit self,
+  frames: Int,
+  chosen: u64,
+  blocks: ProofOnly<Blocks>,
+  block: ProofOnly<Size>,
+) {
   proved require has_codes(blocks, @video)
     and @reaches(blocks, block)
     and block < blocks.bodies.size
   proved require frames == frames_before(@video, @code, blocks.start_of(block + 1))
+  proved require every k in 0..block_size {
+    has_bit(chosen, k) == (blocks.bodies[block].nibble(k) == @code)
+  }
+
   claim @reaches(blocks, block + 1)
 
-  chosen = blocks.bodies[block].matching(@code)
   proof {
     video.ranks_rise(@video, @code, blocks.start_of(block), blocks.start_of(block + 1))
     ones_are_rank(blocks, @video, @code, block, chosen, block_size)
