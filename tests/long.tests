@@ -226,6 +226,31 @@ test "short bouts can carry on past the last frame that fits in 32 bits" {
   expect disagreements(first, second, 0, min(first.frames, second.frames)).list() == expected
 }
 
+// Nothing is proved about a call that panics or never ends, as one that overflowed or went through
+// the frames would.
+test "every call answers on a recording of no frames, or as many as an Int can count" {
+  names = texts[..each(2, 14, 15, 40)].map(text => text[..])
+  (last, count) = (Int.max_value(), each(0, 1, 2, 64, 65, 200))
+  labels = [names[0], unscored, names[names.size - 1]]
+
+  // One bout takes all the frames that the others leave.
+  long = each(0, count / 2, count - 1)
+  edges = List.filled_by(count + 1, at => if at <= max(long, 0) { at } else { last - count + at })
+  video = List.filled_by(count, at => {
+    Bout { label: labels[at % 3], start: edges[at], end: edges[at + 1] }
+  })
+
+  index = index_of(names, video)
+  expect_each_bout(index, video)
+  for start in [0, index.frames / 2, max(index.frames - 1, 0), index.frames] {
+    expect_window(index, video, start, index.frames)
+  }
+
+  check = cross_check(index, index, 0, index.frames)
+  expect_summary(check, plain_overlay(video, video), names)
+  expect disagreements(index, index, 0, index.frames).count() == 0
+}
+
 // Thousands of short bouts, with sleeps, an outage, and a while in which most labels are missing.
 fn busy_phases(scale: Int, outage_scale: Int) -> List<Phase> {
   busy = List.filled(4, Phase { stretches: 255, scale, labels: 200 })
