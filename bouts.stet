@@ -99,9 +99,7 @@ pub simd fn Index.bout_at(self, frame: Int) -> Bout? {
   var code: Int = @blocks.bodies[block].code(place.slot)
   if @labeling is :many(labels) { code |= labels.high_part(block, place.slot) }
   proof has_code(self, block, place.slot)
-  bout = Bout { label: @labels[code], start: place.start, end: place.end }
-  proof cuts_bout(self, place.start, place.end, bout, 0, @frames)
-  bout
+  Bout { label: @labels[code], start: place.start, end: place.end }
 }
 
 // Returns the bouts of every label in a window, in order, cut down to the part that's inside it.
@@ -185,7 +183,7 @@ simd fn Reader.seek(edit self, index: Index, frame: Int) {
       has_code(index, @block, slot)
     }
 
-    prove @edges[0] <= frame < @edges[block_size] by { has_code(index, @block, 0) }
+    prove @edges[0] <= frame < @edges[block_size]
   }
 
   passed = masks.bitmask_x64(k => @edges[k + 1] <= frame)

@@ -45,8 +45,6 @@ pub fn cross_check(first: Index, second: Index, start: Int, end: Int) -> CrossCh
   var agreed = 0, disagreed = 0, not_scored = 0
   proof tallies_all(first, second, start, end)
   for row, row_cells in confusion {
-    invariant are_tallied(first, second, (agreed, disagreed, not_scored), row, 0, start, end)
-
     for column, frames in row_cells {
       invariant are_tallied(first, second, (agreed, disagreed, not_scored), row, column, start, end)
 
@@ -83,7 +81,7 @@ inline fn Overlay.count_all(edit self) -> List<List<Int>> {
   spec start = @at
   var cells = List.filled(@first.labels.size << @shift, 0)
   loop {
-    invariant @is_of(old @first, old @second, old @end) and @shift == old @shift and start <= @at
+    // Each cell has its pair's frames so far.
     invariant every pair, frames in cells { frames == @count_pair(pair, start, @at) }
 
     spec from = @at
@@ -121,13 +119,7 @@ simd fn add_pieces(edit cells: [Int], pieces: Pieces) {
   }
 
   edges = pieces.edges[..pieces.count + 1]
-  for k, pair in pieces.pairs[..pieces.count] {
-    invariant every each, frames in cells {
-      frames == (old cells)[each] + frames_with(pieces, each, k)
-    }
-
-    cells[pair] += edges[k + 1] - edges[k]
-  }
+  for k, pair in pieces.pairs[..pieces.count] { cells[pair] += edges[k + 1] - edges[k] }
 }
 
 // Returns a cell of the confusion matrix: the frames that got one label from the first labeling and
@@ -220,7 +212,6 @@ pub Disagreements is Iterator {
     claim never_disagree(first, second, (old self).at(), result?.start else end)
 
     while @waiting == 0 {
-      invariant @overlay.is_of(first, second, end) and @at() >= (old self).at()
       invariant never_disagree(first, second, (old self).at(), @at())
 
       proof skips_pieces(@overlay, @passed, @first_piece + 64)
@@ -387,8 +378,6 @@ fn Overlay.advance(edit self) -> Bool {
   proof if is_merged and @matching is some(matching) {
     prove every piece in 0..most_pieces {
       bit_at(@pieces.differing, piece) == differs(@first, @second, @pieces, piece)
-    } by {
-      marks_verdict(self, matching, piece)
     }
   }
 

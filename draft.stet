@@ -81,13 +81,10 @@ pub inline fn Draft.add(edit self, code: Int, start: Int, frames: ProofOnly<Int>
     }
   }
 
-  prove every k in 0..bouts - 1 { is_bout(@video, @open_edges[k], @open_edges[k + 1]) } by {
-    video.bout_stays(before, more, @open_edges[k], @open_edges[k + 1])
-  }
+  prove every k in 0..bouts - 1 { is_bout(@video, @open_edges[k], @open_edges[k + 1]) }
 
   prove is_bout(@video, @open_edges[bouts - 1], @video.size)
   proof video.adds_bout(before, code, frames, @video.size)
-  prove @has_open(bouts)
   if bouts <= block_size { @open_bouts = bouts } else { @start_block() }
 }
 

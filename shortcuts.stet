@@ -91,24 +91,4 @@ inline fn key_of(name: [u8]) -> Key? {
 proof fn keys_differ(a: [u8], b: [u8]) {
   require key_of(a) is some(key) and key_of(b) == key
   claim a == b
-
-  size = a.size
-  if size >= 4 {
-    inner = (size >> 3) << 2
-    loads_match(a, b, 0)
-    loads_match(a, b, inner)
-    loads_match(a, b, size - 4 - inner)
-    loads_match(a, b, size - 4)
-  } else {
-    prove a[0] == b[0] and a[size >> 1] == b[size >> 1] and a[size - 1] == b[size - 1]
-  }
-}
-
-proof fn loads_match(a: [u8], b: [u8], at: Int) {
-  require 0 <= at <= a.size - 4, b.size == a.size, a.load_le32(at) == b.load_le32(at)
-  claim every k in at..at + 4 { a[k] == b[k] }
-
-  loads_32(a, at)
-  loads_32(b, at)
-  little_endian_same(a[at..at + 4], b[at..at + 4])
 }

@@ -63,6 +63,7 @@ pub spec fn Index.is_delay(self, label: [u8], cue: Int, delay: Delay) -> Bool {
   }
 }
 
+// None of a window's frames has this label.
 pub spec fn Index.lacks(self, label: [u8], start: Int, end: Int) -> Bool {
   every frame in start..end { not @has_label(frame, label) }
 }

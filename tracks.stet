@@ -67,12 +67,7 @@ pub simd fn Index.totals(self, start: Int, end: Int) -> List<Total> fails Proble
       for code, edit total in totals { total.frames = frames[code] }
     }
     :many(labels) => {
-      for code, runs in labels.runs {
-        invariant totals.size == @labels.size and are_totals(totals[..code], @video, start, end)
-        invariant every each, total in totals { total.label == @labels[each] }
-
-        totals[code].frames = runs.rank(end) - runs.rank(start)
-      }
+      for code, runs in labels.runs { totals[code].frames = runs.rank(end) - runs.rank(start) }
     }
   }
 
@@ -89,9 +84,7 @@ pub simd fn Index.totals(self, start: Int, end: Int) -> List<Total> fails Proble
 
 // Returns the frames that have this label in the whole recording.
 pub fn Track.frames(self) -> Int {
-  claim result == @index.count_frames(@label, 0, @index.frames) by {
-    frames_are_ranks(@index, @code, 0, @index.frames)
-  }
+  claim result == @index.count_frames(@label, 0, @index.frames)
 
   @frame_total
 }

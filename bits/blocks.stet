@@ -111,18 +111,12 @@ pub inline fn Blocks.push(edit self, edges: Edges, codes: [Int]) {
   cut = tail_count(edges[block_size] - edges[0])
   var offsets = [u16(0); block_size + 1]
   for k in 0..block_size { offsets[k + 1] = u16((edges[k + 1] - edges[0]) >> (8 * cut)) }
-  prove every k in 0..block_size + 1 { offsets[k] == (edges[k] - edges[0]) >> (8 * cut) }
   spec first = @tails.size
   for byte in 0..cut {
     invariant @tails.size == first + byte and @tails[..first] == old @tails
     invariant @tail_blocks.numbers.size == @tails.size + 1
     invariant @tail_blocks.numbers[..first + 1] == old @tail_blocks.numbers
     invariant every at in first + 1..@tails.size + 1 { @tail_blocks.numbers[at] == @bodies.size }
-    invariant every done in 0..byte {
-      every k in 0..block_size {
-        @tails[first + done][k] == ((edges[k + 1] - edges[0]) >> (8 * done)) & 0xff
-      }
-    }
 
     var tail = [u8(0); block_size]
     for k in 0..block_size { tail[k] = u8.wrap((edges[k + 1] - edges[0]) >> (8 * byte)) }
@@ -135,10 +129,6 @@ pub inline fn Blocks.push(edit self, edges: Edges, codes: [Int]) {
   @edges = proof_only(@edges + [edges])
   @tail_starts = proof_only(@tail_starts + [@tails.size])
   prove is_stored(edges, @bodies[@bodies.size - 1], @tails[first..@tails.size])
-  prove every block in 0..@bodies.size - 1 {
-    (from, to) = (@tail_starts[block], @tail_starts[block + 1])
-    @tails[from..to] == (old @tails)[from..to]
-  }
 }
 
 inline fn tail_count(span: Int) -> Int {
@@ -220,7 +210,6 @@ inline fn Blocks.tails_of(self, block: Size) -> [[u8; block_size]] {
   claim block < @edges.size and is_stored(@edges[block], @bodies[block], result)
 
   last = @tail_blocks.find(block)
-  prove if block < @edges.size { last == @tail_starts[block + 1] }
   @tails[last - tail_count(@end(block) - @starts.get(block))..last]
 }
 
@@ -289,7 +278,6 @@ pub inline fn Blocks.frames_before(self, block: Size, code: Nibble, end: Int) ->
   claim block < @bodies.size and result == @sum_of(block, code, end)
 
   start = @narrow_start(block) else return @wide_frames_before(block, code, end)
-  proof sums_alike(@bodies[block], @edges[block], code, end, block_size)
   @bodies[block].frames_before(code, u16(end - start))
 }
 
@@ -309,19 +297,10 @@ pub inline fn Blocks.tally(self, block: Size, end: Int, count: Size) -> [Int; 16
   var sums = [0; 16]
   if @narrow_start(block) is some(start) {
     offset = u16(end - start)
-    for code in 0..count {
-      invariant every done in 0..code { sums[done] == @sum_of(block, done, end) }
-
-      proof sums_alike(body, @edges[block], code, end, block_size)
-      sums[code] = body.frames_before(code, offset)
-    }
+    for code in 0..count { sums[code] = body.frames_before(code, offset) }
   } else {
     edges = @wide_edges(block)
-    for code in 0..count {
-      invariant every done in 0..code { sums[done] == @sum_of(block, done, end) }
-
-      sums[code] = sum_before(edges, body, code, end)
-    }
+    for code in 0..count { sums[code] = sum_before(edges, body, code, end) }
   }
 
   sums
@@ -353,14 +332,6 @@ pub inline fn Blocks.frame(self, block: Size, code: Nibble, number: Int) -> Int 
   claim if number >= 0 { @bodies[block].is_frame(@edges[block], code, number, result) }
 
   start = @narrow_start(block) else return @wide_frame(block, code, number)
-  spec (body, edges) = (@bodies[block], @edges[block])
-  prove every slot in 0..block_size {
-    body.sum_of(edges, code, edges[block_size], slot)
-      == body.sum_of(body.edges, code, body.edges[block_size], slot)
-  } by {
-    sums_alike(body, edges, code, edges[block_size], slot)
-  }
-
   start + @bodies[block].frame(code, u16(number))
 }
 

@@ -88,13 +88,7 @@ pub inline fn Body.matching(self, code: Nibble) -> u64 {
   claim every k in 0..block_size { has_bit(result, k) == (@nibble(k) == code) }
 
   low = masks.bitmask_x32(k => (@codes[k] & 15) == u8(code))
-  high = masks.bitmask_x32(k => (@codes[k] >> 4) == u8(code))
-  prove every k in 0..block_size {
-    has_bit(u64(low) | (u64(high) << half), k)
-      == if k < half { has_bit(low, k) } else { has_bit(high, k - half) }
-  }
-
-  u64(low) | (u64(high) << half)
+  u64(low) | (u64(masks.bitmask_x32(k => (@codes[k] >> 4) == u8(code))) << half)
 }
 
 // Returns the bout that an offset is in. There must be one.
@@ -196,12 +190,10 @@ inline fn running_lengths(edges: [u16], is_chosen: fn(masks.Lane32) -> Bool) -> 
   eights = double_sums(fours, 4, edges)
   sixteens = double_sums(eights, 8, edges)
   sums = double_sums(sixteens, 16, edges)
-  prove are_sums(ones, 1, ones)
-  prove are_sums(twos, 2, ones)
-  prove are_sums(fours, 4, ones)
-  prove are_sums(eights, 8, ones)
-  prove are_sums(sixteens, 16, ones)
-  prove are_sums(sums, 32, ones)
+
+  // Each stage adds up twice as many lengths, so the last has all those up to its own.
+  prove are_sums(ones, 1, ones), are_sums(twos, 2, ones), are_sums(fours, 4, ones)
+  prove are_sums(eights, 8, ones), are_sums(sixteens, 16, ones), are_sums(sums, 32, ones)
   sums
 }
 

@@ -39,16 +39,11 @@ pub simd fn run_starts(numbers: [Int]) -> List<Int> {
   if numbers.is_empty() { return [] }
   var starts: List<Int> = [0], found: Size = 1, at: Size = 1
   while at + 64 <= numbers.size {
-    invariant found <= starts.size and 1 <= at <= numbers.size
     invariant starts[..found] == starts_before(numbers, at)
 
     if starts.size < found + 64 { starts.grow_to(found + min(numbers.size - at, 1024), 0) }
     for line in 0..8 { numbers.prefetch(at + read_ahead + line * 8) }
     changed = changes_in(numbers[at - 1..at + 64])
-    prove every k in 0..64 {
-      has_bit(changed, k) == (numbers[at + k] != numbers[at + k - 1])
-    }
-
     write_positions(edit starts[found..found + 64], changed, at)
     proof words.counts_all(changed)
     proof adds_starts(numbers, at, changed, starts, found, 64)
@@ -73,8 +68,6 @@ inline fn write_positions(edit room: [Int], bits: u64, at: Size) {
 
   var left = bits
   for slot in 0..usual_changes {
-    invariant words.has_dropped(left, bits, slot) and has_positions(room, bits, at, slot)
-
     proof words.drops_one(left, bits, slot)
     room[slot] = at + left.trailing_zeros()
     left = masks.clear_first_set_bit(left)
@@ -131,18 +124,12 @@ inline fn changes_in(numbers: [Int]) -> u64 {
 
     var row = [0; 8], bits: u8 = 0
     for k in 0..8 { row[k] = numbers[part * 8 + k] }
-    prove every k in 0..8 { row[k] == numbers[part * 8 + k] }
     for k in 0..8 {
       invariant every j in 0..64 {
         has_bit(bits, j) == (j < k and numbers[part * 8 + j + 1] != numbers[part * 8 + j])
       }
 
       bits |= if row[k] != numbers[part * 8 + k + 1] { u8(1) << k } else { 0 }
-    }
-
-    prove every k in 0..64 {
-      has_bit(changed | (u64(bits) << (part * 8)), k)
-        == (has_bit(changed, k) or has_bit(bits, k - part * 8))
     }
 
     changed |= u64(bits) << (part * 8)

@@ -49,7 +49,6 @@ pub inline fn Counts.get(self, position: Size) -> Int {
   claim position < @numbers.size and result == @numbers[position]
 
   mark = @marks[position / group_size]
-  prove if position < @numbers.size { 0 <= @numbers[position] - mark <= 64 * group_size }
   mark + (@lows[position] -% u16.wrap(mark))
 }
 
@@ -67,8 +66,6 @@ pub inline fn Counts.add(edit self, step: Step) {
 pub fn Counts.finish(edit self) {
   claim @numbers == old @numbers
 
-  prove @last <= 64 * @lows.size
-  prove if @lows.size > window { @last / (2 * @lows.size / window) < 2048 }
   @directory = Directory(@lows.size, window, position => @get(position), @numbers)
 }
 

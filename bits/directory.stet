@@ -65,13 +65,9 @@ pub inline fn Directory.new(
     entries[(get(position) >> shift) + 1] = u32(position)
   }
 
-  spec marked = entries
   var latest = u32(0)
   for bucket, edit entry in entries {
-    invariant entries.size == marked.size
-      and every later in bucket..entries.size { entries[later] == marked[later] }
     invariant latest + window <= size and (latest == 0 or numbers[latest] >> shift < bucket)
-    invariant every earlier in 0..bucket { marked[earlier] <= latest }
     invariant every done in 0..bucket {
       entries[done] + window <= size
         and (entries[done] == 0 or numbers[entries[done]] >> shift < done)
@@ -80,8 +76,6 @@ pub inline fn Directory.new(
 
     latest = max(latest, entry)
     prove if latest + window < size { bucket <= numbers[latest + 1] >> shift }
-    prove if latest + window < size { numbers[latest + 1] <= numbers[latest + window - 1] }
-    prove bucket - 1 <= numbers[latest + window - 1] >> shift
     entry = latest
   }
 
@@ -109,8 +103,6 @@ pub inline fn find_far(
 
   var low = first, reach = 16
   while low + reach < size and get(low + reach) <= value {
-    invariant 0 <= low < size and reach > 0 and numbers[low] <= value
-
     low += reach
     reach *= 2
   }

@@ -90,9 +90,6 @@ pub simd fn ManyLabels.finish(edit self, blocks: Blocks, frames: Int, shown: Pro
   }
 
   var writers = tallies.map(tally => runs.Writer(tally.bouts, tally.frames, frames))
-  prove every code, writer in writers { writer.reaches(shown, code, 0) } by {
-    runs.starts_empty(writer, shown, code)
-  }
 
   for block in 0..blocks.bodies.size {
     invariant writers.size == @label_count and all_reach(writers, shown, blocks.start_of(block))
@@ -153,8 +150,6 @@ inline fn ManyLabels.read_block(
     has_code(self, blocks, shown, block, slot)
   }
 
-  prove edges[block_size] <= shown.size
-  prove if count < block_size { edges[count] >= shown.size }
   count
 }
 

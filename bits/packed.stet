@@ -44,9 +44,6 @@ pub inline fn Packed.get(self, index: Int) -> Int {
   claim result == @item(index)
 
   word = words.window(@bits, index * @width)
-  prove every k in 0..64 {
-    has_bit(word & @mask, k) == (k < @width and has_bit(word, k))
-  }
 
   proof words.same_bits(word & @mask, field(@bits, index * @width, @width))
   Int(word & @mask)
@@ -66,7 +63,6 @@ pub inline fn Packed.initialize(edit self, index: Int, value: Int) {
   words.set(edit @bits, index * @width, u64(value))
   prove every k in @width..64 { not has_bit(u64(value), k) }
   prove if (old self).item(index) == 0 { @item(index) == value } by {
-    prove field(before, start, @width) == 0
     prove every k in 0..@width {
       not has_bit(field(before, start, @width), k) and not bit_at(before, start + k)
     }

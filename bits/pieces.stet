@@ -133,7 +133,6 @@ pub simd fn Pieces.merge(
     write_keys(edit those, second, second_block, base, start, stop, 0, second_shown)
   spec lists = Lists { first: these[i..i + first_count], second: those[j..j + second_count] }
   proof keys_can_merge(one, lists.first)
-  proof keys_can_merge(other, lists.second)
   @count = first_count + second_count
   @differing.fill(0)
   @merge_keys(these[i..], those[j..], base, matching, proof_only(lists))
@@ -164,9 +163,7 @@ inline fn reach(blocks: Blocks, first: Size, end: Int, shown: ProofOnly<List<Int
 
   proof if last < blocks.bodies.size {
     (from, to) = (blocks.edges[last][block_size - 1], blocks.edges[last][block_size])
-    prove blocks.shows(last, shown)
     prove is_slot(shown, from, to, blocks.bodies[last].nibble(block_size - 1))
-    unfold is_bout(shown, from, to)
   }
 
   min(blocks.end(last), end)
@@ -204,7 +201,6 @@ inline fn write_keys(
 
     blocks.bodies.prefetch(block + most_blocks)
     block_start = blocks.narrow_start(block) else panic("a batch stops before any other block")
-    spec before = keys
     write_block(
       edit keys.chunk(block - first, block_size),
       blocks.bodies[block],
@@ -221,14 +217,7 @@ inline fn write_keys(
     } by {
       slot_has_code(side, blocks, block, k)
       if k > 0 { slot_has_code(side, blocks, block, k - 1) }
-      prove side.code(edges[k]) == body.nibble(k)
-      prove side.code(edges[k] - 1) == if k == 0 { previous } else { body.nibble(k - 1) }
       packs_key(side, u32(edges[k] - base), side.code(edges[k] - 1), edges[k])
-    }
-
-    prove every done in first..block {
-      side.has_block(before, (done - first) * block_size, blocks.edges[done])
-        and side.has_block(keys, (done - first) * block_size, blocks.edges[done])
     }
 
     proof if edges[block_size] < stop { slot_has_code(side, blocks, block, block_size - 1) }
@@ -244,10 +233,8 @@ inline fn write_keys(
   proof {
     slot_has_code(side, blocks, first, slot)
     packs_key(side, u32(start - base), 0, start)
-    edges_rise(blocks, first, slot, slot)
     edges_rise(blocks, first, after - 1, after - 1)
     prove slot < after
-    prove side.is_key(keys[slot], start, 0)
     prove every bout in slot + 1..after {
       frame = edge_of(blocks, first, bout)
       side.is_key(keys[bout], frame, side.code(frame - 1))
@@ -255,7 +242,6 @@ inline fn write_keys(
       block = first + bout / block_size
       edges_rise(blocks, first, bout - 1, after - 1)
       prove side.has_block(written, (block - first) * block_size, blocks.edges[block])
-      unfold side.has_block(written, (block - first) * block_size, blocks.edges[block])
       prove keys[bout] == written[(block - first) * block_size + bout % block_size]
     }
 
@@ -309,7 +295,6 @@ inline fn Pieces.merge_keys(
     invariant carried[lanes - 1] == lists.pair_after(at)
       and @has_merged(lists, base, matching, min(at, @count))
 
-    proof splits(lists, at)
     proof splits(lists, at + lanes)
     (keys, taken) = merge_row(first[i..i + lanes], second[j..j + lanes], lists, proof_only(at))
     (i, j) = (i + taken, j + lanes - taken)
@@ -358,7 +343,6 @@ inline fn merge_row(
   for k in 0..lanes { least[k] = min(these[k], opposite[k]) }
   taken = masks.bitmask_x16(k => these[k] <= opposite[k])
   proof takes_row(lists, at, these, those)
-  proof words.counts_leading(taken)
   keys = sort_bitonic(least)
   prove every k in 0..lanes { keys[k] == lists.merged(at + k) } by {
     row_is_merged(lists, at, these, those, least, keys, k)
@@ -413,8 +397,6 @@ inline fn sort_bitonic(row: Row) -> Row {
     every left in 0..lanes + 1 {
       every bound in 0..1 << 32 { is_bounded(sorted, row, k, left, bound) }
     }
-  } by {
-    sort_is_bounded(row, halves, quarters, eighths, sorted, k, left, bound)
   }
 
   sorted

@@ -57,7 +57,6 @@ pub inline fn Rising.push(edit self, number: Int) {
   proved require number >= @numbers[@numbers.size - 1]
   claim @numbers == old @numbers + [number]
 
-  prove if @wide.size > 0 { @wide[@wide.size - 1] <= number }
   if u32.of(number) is some(narrow) { @narrow.push(narrow) } else { @wide.push(number) }
   @numbers = proof_only(@numbers + [number])
 }
@@ -74,16 +73,9 @@ pub inline fn Rising.find(self, value: Int) -> Size {
   require value >= 0
   claim is_last_within(@numbers, value, result)
 
-  proof directory.first_is_near(@directory, @numbers, window, value)
   first = @directory.first(value) else 0
   if first + window <= @narrow.size and u32.of(value) is some(wanted) {
-    within = masks.bitmask_x16(k => @narrow[first + k] <= wanted)
-    prove every k in 0..64 {
-      has_bit(within, k) == (k < window and @numbers[first + k] <= value)
-    }
-
-    proof words.counts_leading(within)
-    passed = within.count_ones()
+    passed = masks.bitmask_x16(k => @narrow[first + k] <= wanted).count_ones()
     if 0 < passed < window { return first + passed - 1 }
   }
 

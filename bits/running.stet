@@ -118,7 +118,6 @@ inline fn Running.add_block(
   claim @reaches(blocks, block + 1)
 
   proof {
-    video.ranks_rise(@video, @code, blocks.start_of(block), blocks.start_of(block + 1))
     ones_are_rank(blocks, @video, @code, block, chosen, block_size)
     words.counts_all(chosen)
   }
@@ -284,11 +283,6 @@ pub simd fn Running.race(self, other: Running, blocks: Blocks, frame: Int) -> (I
   under_way = u64(Int(place.start < frame))
   own = (body.matching(@code) >> place.slot) & ~under_way
   others = body.matching(other.code) >> place.slot
-  prove every slot in place.slot..block_size {
-    has_bit(others, slot - place.slot) == (body.nibble(slot) == other.code)
-      and has_bit(own, slot - place.slot)
-        == (body.nibble(slot) == @code and blocks.edges[block][slot] >= frame)
-  }
 
   if (own | others) == 0 {
     (onset, other_onset) = (@start_after(blocks, block), other.start_after(blocks, block))
@@ -307,7 +301,6 @@ pub simd fn Running.race(self, other: Running, blocks: Blocks, frame: Int) -> (I
   first = max(blocks.place(block, place.slot + ahead).start, frame)
   proof {
     slot = place.slot + ahead
-    prove has_bit(own, ahead) or has_bit(others, ahead)
     prove every k in 0..ahead { not has_bit(own, k) and not has_bit(others, k) }
     if ahead > 0 {
       passes_slots(blocks, @video, (@code, other.code), block, place.slot, frame, slot)
@@ -326,7 +319,6 @@ fn Running.start_after(self, blocks: Blocks, block: Size) -> Int? {
   claim video.is_next_start(@video, @code, blocks.start_of(block + 1), result)
 
   number = @bouts.get(block + 1)
-  proof video.ranks_rise(@video, @code, blocks.start_of(block + 1), @video.size)
   if number >= @bout_count() { return none }
   start = @bout(blocks, number).start
   proof if start < blocks.start_of(block + 1) {

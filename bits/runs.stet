@@ -32,11 +32,6 @@ pub spec fn Writer.reaches(self, shown: [Int], code: Int, end: Int) -> Bool {
     and @starts.members.size == bouts_before(shown, code, end)
 }
 
-pub proof fn starts_empty(writer: Writer, shown: [Int], code: Int) {
-  require writer.is_empty()
-  claim writer.reaches(shown, code, 0)
-}
-
 pub spec fn Writer.is_empty(self) -> Bool {
   @ones == 0 and @starts.members.is_empty() and @totals.members.is_empty()
 }
@@ -51,13 +46,10 @@ pub inline fn Writer.push(edit self, start: Int, length: Int, shown: ProofOnly<L
   proved require is_bout(shown, start, start + length) and @reaches(shown, shown[start], start)
   claim @reaches(shown, shown[start], start + length)
 
-  spec (starts, totals) = (@starts.members, @totals.members + [@ones])
-  proof video.ranks_in_bout(shown, shown[start], start, start + length, start)
   proof video.ranks_in_bout(shown, shown[start], start, start + length, start + length)
   @starts.push(start)
   @totals.push(@ones)
   @ones += length
-  prove are_runs(shown, shown[start], starts + [start], totals + [@ones])
 }
 
 pub fn Writer.finish(take self, shown: ProofOnly<List<Int>>, code: ProofOnly<Int>) -> Runs {
@@ -118,7 +110,6 @@ pub simd fn Runs.next_start(self, position: Int) -> Int? {
 
   var cursor = @starts.seek(position)
   proof ranks_at(self, cursor.rank, position)
-  proof if cursor.rank < @starts.size { run_ranks(self, cursor.rank, position) }
   if cursor.rank == @count() { none } else { @starts.next(edit cursor) }
 }
 
@@ -128,14 +119,12 @@ pub simd fn Runs.next_one(self, position: Int) -> Int? {
   claim video.is_next_frame(@video, @code, position, result)
 
   var cursor = @starts.seek(position)
-  proof ranks_at(self, cursor.rank, position)
   if cursor.rank > 0 {
     proof run_ranks(self, cursor.rank - 1, position)
     (before_run, after_run) = @totals_around(cursor.rank - 1)
     if position - @starts.before(cursor) < after_run - before_run { return position }
   }
 
-  prove @totals.members[0] == 0
   proof if cursor.rank < @starts.size { run_ranks(self, cursor.rank, @starts.members[cursor.rank]) }
   if cursor.rank == @count() { none } else { @starts.next(edit cursor) }
 }
@@ -176,7 +165,6 @@ pub inline fn Walk.next(edit self) -> Run? {
   }
 
   if @starts.rank == @runs.count() { return none }
-  proof run_ranks(@runs, @starts.rank, 0)
   start = @runs.starts.next(edit @starts)
   ones_before = @ones_passed
   @ones_passed = @runs.totals.next(edit @totals)

@@ -84,11 +84,9 @@ pub inline fn Writer.push(edit self, member: Int) {
   require @last < member <= @largest, @written < @size
   claim @members == old @members + [member]
 
-  proof splits(member, @low_width)
   @lows.initialize(@written, Int(u64(member) & words.mask(@low_width)))
   bit = (member >> @low_width) + 1 + @written
   @highs[bit >> 3] |= u8(1) << (bit & 7)
-  prove bit_at(@highs, bit)
   prove every other in 0..8 * @highs.size {
     other == bit or bit_at(@highs, other) == bit_at(old @highs, other)
   }
@@ -139,7 +137,6 @@ fn sample(highs: [u8], kind: u64, count: Size, other_count: Size) -> Packed {
     start += 64
   }
 
-  proof counts_rise(highs, kind, count + other_count, start)
   samples
 }
 
@@ -185,10 +182,6 @@ pub inline fn Sparse.seek(self, position: Int) -> Cursor {
     splits(position, @low_width)
   }
 
-  prove every at in first..last { @members[at] >> @low_width == bucket } by {
-    prove @members[first] <= @members[at] <= @members[last - 1]
-  }
-
   // Most buckets hold a member or two, but one long gap can crowd all the members into a few.
   low = Int(u64(position) & words.mask(@low_width))
   while count > 0 {
@@ -198,7 +191,6 @@ pub inline fn Sparse.seek(self, position: Int) -> Cursor {
 
     half = count >> 1
     prove @lows.item(rank + half) == low_part(@members[rank + half], @low_width)
-    prove (@lows.item(rank + half) < low) == (@members[rank + half] < position)
     is_below = Int(@lows.get(rank + half) < low)
     rank += is_below * (half + 1)
     count = (count - is_below) >> 1
@@ -238,11 +230,7 @@ pub inline fn Sparse.before(self, cursor: Cursor) -> Int {
   proof if behind != 0 {
     top = 63 - behind.leading_zeros()
     prove has_bit(behind, top) and every k in top + 1..64 { not has_bit(behind, k) }
-    prove every later in last - 62 + top..last + 1 {
-      not has_bit(behind, later - last + 63) and not bit_at(@highs, later)
-    }
 
-    prove bit_at(@highs, last - 63 + top) and last - 63 + top >= 0
     counts_none(@highs, ones, last - 62 + top, last + 1)
   }
 
@@ -294,7 +282,6 @@ fn Sparse.find_far(self, kind: u64, n: Int) -> Int {
     invariant count_of(@highs, kind, passed + others_passed) == passed
 
     probe = low + min(reach, (high - low) >> 1)
-    prove is_nth(@highs, ~kind, probe * sample_step, probe * sample_step + other.item(probe))
     proof kinds_add_up(@highs, probe * sample_step + other.item(probe))
     if other.get(probe) <= n {
       (passed, others_passed) = (other.get(probe), probe << sample_shift)

@@ -1,5 +1,6 @@
 // What the index stands for: a list with a code for each frame. Only claims use it, so it's never
-// built, and may be as long as an Int can count.
+// built, and may be as long as an Int can count. A `ProofOnly` parameter named `shown` passes it
+// to a function's proof. A test can pass an empty one, since nothing reads it as the code runs.
 
 import ./words { ones_below }
 
@@ -22,12 +23,6 @@ pub spec fn is_bout(video: [Int], start: Int, end: Int) -> Bool {
 pub proof fn bout_is_inside(video: [Int], start: Int, end: Int) {
   about is_bout(video, start, end)
   claim if is_bout(video, start, end) { 0 <= start < end <= video.size }
-}
-
-// Only the latest bout can change as a video grows.
-pub proof fn bout_stays(video: [Int], more: [Int], start: Int, end: Int) {
-  require is_bout(video, start, end), end < video.size or more.size == 0 or more[0] != video[start]
-  claim is_bout(video + more, start, end)
 }
 
 // Rank, for frames: how many before `end` have a code.
@@ -86,7 +81,6 @@ pub proof fn ranks_in_bout(video: [Int], code: Int, start: Int, end: Int, at: In
     starts_bout(video, code, at) == (at == start and video[start] == code)
   }
 
-  unfold is_bout(video, start, end)
   if at > start { ranks_in_bout(video, code, start, end, at - 1) }
 }
 
@@ -133,13 +127,7 @@ pub proof fn finds_race(
   claim is_race(video, codes, cue, onset, other)
 
   first = min(onset else video.size, other else video.size)
-  ranks_rise(video, codes.0, from, first)
-  ranks_rise(video, codes.1, from, first)
   ranks_rise(video, codes.0, first, onset else video.size)
-  ranks_rise(video, codes.1, first, other else video.size)
-  if first < (onset else video.size) {
-    ranks_rise(video, codes.0, first + 1, onset else video.size)
-  }
 }
 
 // Where a rank doesn't rise, there's nothing for it to count.
@@ -153,10 +141,7 @@ pub proof fn level_means_none(video: [Int], code: Int, start: Int, end: Int) {
     every frame in start..end { not starts_bout(video, code, frame) }
   }
 
-  if start < end {
-    level_means_none(video, code, start, end - 1)
-    ranks_rise(video, code, start, end - 1)
-  }
+  if start < end { level_means_none(video, code, start, end - 1) }
 }
 
 // A bout of this code starts before the frame, and carries on into it.
@@ -171,10 +156,7 @@ pub proof fn no_bouts(video: [Int], code: Int, start: Int, end: Int) {
   claim frames_before(video, code, end) == frames_before(video, code, start)
   claim every frame in start..end { video[frame] != code }
 
-  if start < end {
-    ranks_rise(video, code, start, end - 1)
-    no_bouts(video, code, start, end - 1)
-  }
+  if start < end { no_bouts(video, code, start, end - 1) }
 }
 
 // Each bit marks an edge at which a bout of a code starts. They're its bouts from `number` on.

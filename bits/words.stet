@@ -77,20 +77,10 @@ pub inline fn set(edit bytes: List<u8>, position: Int, bits: u64) {
   at = position >> 3
   word = bytes.load_le64(at) | (bits << (position & 7))
   proof loads_bits(bytes, at)
-  proof shifts_up(bits, position & 7)
   prove every k in max_width..64 { not has_bit(bits, k) }
-  prove every k in 0..64 {
-    has_bit(word, k) == (bit_at(bytes, 8 * at + k) or has_bit(bits, k - position % 8))
-  }
 
   bytes.store_le64(at, word)
-  prove bytes.load_le64(at) == word
   proof loads_bits(bytes, at)
-  prove every other: Int {
-    if not 8 * at <= other < 8 * at + 64 { bit_at(bytes, other) == bit_at(old bytes, other) }
-  }
-
-  prove every other in 8 * at..8 * at + 64 { bit_at(bytes, other) == has_bit(word, other - 8 * at) }
 }
 
 // Sets one bit if a condition holds, without a branch.
@@ -150,10 +140,8 @@ pub inline fn select(word: u64, n: Int) -> Int {
     counts_all(byte)
     counts_masked(word, shift)
     if shift < 56 { counts_masked(word, shift + 8) }
-    prove every k in 0..8 { has_bit(byte, k) == has_bit(word, shift + k) }
     counts_same(byte, 0, word, shift, 8)
     counts_none(byte, 8, 64)
-    prove left < 8
     position = Int(select_in_byte.positions[left * 256 + Int(byte)])
     prove selects(byte, left, u8(position))
     counts_masked(byte, position)

@@ -15,7 +15,6 @@ proof fn frames_are_ranks(index: Index, code: Int, start: Int, end: Int) {
   claim index.count_frames(index.labels[code], start, end)
     == frames_before(index.video, code, end) - frames_before(index.video, code, start)
 
-  labels_are_codes(index, code)
   if start < end { frames_are_ranks(index, code, start, end - 1) }
 }
 
@@ -23,7 +22,6 @@ proof fn bouts_are_ranks(index: Index, code: Int, end: Int) {
   require 0 <= code < index.labels.size, index.has_window(0, end)
   claim index.count_bouts(index.labels[code], end) == bouts_before(index.video, code, end)
 
-  labels_are_codes(index, code)
   if end > 0 { bouts_are_ranks(index, code, end - 1) }
 }
 
@@ -31,10 +29,7 @@ proof fn all_bouts_are_changes(index: Index, end: Int) {
   require index.has_window(0, end)
   claim index.count_all_bouts(end) == video.all_bouts_before(index.video, end)
 
-  if end > 0 {
-    all_bouts_are_changes(index, end - 1)
-    labels_are_codes(index, index.video[end - 1])
-  }
+  if end > 0 { all_bouts_are_changes(index, end - 1) }
 }
 
 // Cutting a whole bout to a window leaves the part of it that's inside.
@@ -42,9 +37,6 @@ proof fn cuts_bout(index: Index, from: Int, to: Int, bout: Bout, start: Int, end
   require is_bout(index.video, from, to), bout.label == index.label_at(from)
   require bout.start == max(from, start), bout.end == min(to, end), bout.start < bout.end
   claim index.is_part(bout, start, end)
-
-  unfold is_bout(index.video, from, to)
-  labels_are_codes(index, index.video[from])
 }
 
 // The frames before `end` that have any of the first `count` codes.
@@ -108,7 +100,6 @@ proof fn has_code(index: Index, block: Int, slot: Int) {
   }
 
   prove index.blocks.shows(block, index.video)
-  prove blocks.is_slot(index.video, edges[slot], edges[slot + 1], nibble)
   if index.labeling is :many(labels) {
     many_labels.has_code(labels, index.blocks, index.video, block, slot)
   }
@@ -125,8 +116,6 @@ proof fn race_is_watched(index: Index, code: Int, cue: Int, onset: Int?, gap: In
   claim if gap is some(frame) { index.has_label(frame, unscored) }
   claim if onset is some(frame) { frame < index.frames }
 
-  labels_are_codes(index, code)
-  labels_are_codes(index, index.labels.size - 1)
   video.level_means_none(index.video, code, cue, first)
   video.level_means_none(index.video, index.labels.size - 1, cue, first)
 }
@@ -156,13 +145,11 @@ proof fn takes_first(shown: [Int], code: Int, passed: Int, edges: [Int], chosen:
   claim video.are_bouts_from(shown, code, number + 1, edges, rest)
 
   (start, end) = (edges[slot], edges[slot + 1])
-  prove has_bit(chosen, slot)
   words.counts_none(chosen, 0, slot)
   words.counts_from(rest, chosen, slot + 1)
   if start < passed { video.ranks_rise(shown, code, start + 1, passed) }
   video.no_bouts(shown, code, passed, start)
   video.ranks_in_bout(shown, code, start, end, end)
-  unfold is_bout(shown, start, end)
 }
 
 // The bouts from `number` on are at every other edge before `filled`.
@@ -192,6 +179,4 @@ proof fn spaced_are_in_order(
 ) {
   require are_spaced(shown, code, number, edges, chosen, filled)
   claim video.are_bouts_from(shown, code, number, edges, chosen)
-
-  prove every slot in 0..filled { words.ones_below(chosen, slot) == (slot + 1) / 2 }
 }

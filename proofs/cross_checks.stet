@@ -53,7 +53,6 @@ proof fn pieces_add_up(overlay: Overlay, start: Int, pair: Int, count: Int) {
   if count > 0 {
     pieces_add_up(overlay, start, pair, count - 1)
     (own, from, to) = (batch.pairs[count - 1], batch.edges[count - 1], batch.edges[count])
-    prove is_piece(first, second, overlay.shift, own, from, to, overlay.end)
     piece_has_pair(first, second, overlay.shift, own, pair, from, to)
   }
 }
@@ -85,7 +84,6 @@ proof fn pairs_are_labels(overlay: Overlay, row: Int, column: Int, start: Int, e
     pairs_are_labels(overlay, row, column, start, end - 1)
     labels_are_codes(first, row)
     labels_are_codes(second, column)
-    unpacks(row, column, overlay.shift)
     unpacks(first.video[end - 1], second.video[end - 1], overlay.shift)
   }
 }
@@ -141,11 +139,7 @@ proof fn tallies_cell(first: Index, second: Index, row: Int, column: Int, start:
         }
   }
 
-  if start < end {
-    tallies_cell(first, second, row, column, start, end - 1)
-    labels_are_codes(first, row)
-    labels_are_codes(second, column)
-  }
+  if start < end { tallies_cell(first, second, row, column, start, end - 1) }
 }
 
 proof fn tallies_row(first: Index, second: Index, row: Int, start: Int, end: Int) {
@@ -174,33 +168,6 @@ proof fn tallies_all(first: Index, second: Index, start: Int, end: Int) {
   if start < end { tallies_all(first, second, start, end - 1) }
 }
 
-// Codes that don't match are labels that disagree.
-proof fn marks_verdict(overlay: Overlay, matching: Matching, piece: Int) {
-  spec (first, second, batch) = (overlay.first, overlay.second, overlay.pieces)
-
-  require overlay.matching == matching, batch.marks(matching), 0 <= piece < most_pieces
-  require batch.cuts(first.video, second.video, 4, overlay.at, overlay.end)
-
-  claim bit_at(batch.differing, piece) == differs(first, second, batch, piece)
-
-  if piece < batch.count and batch.edges[piece] < batch.edges[piece + 1] {
-    from = batch.edges[piece]
-    prove is_piece(
-      first.video,
-      second.video,
-      4,
-      batch.pairs[piece],
-      from,
-      batch.edges[piece + 1],
-      overlay.end,
-    )
-    prove batch.pairs[piece] / 16 == first.video[from]
-      and batch.pairs[piece] % 16 == second.video[from]
-    prove overlay.compare(first.video[from], second.video[from])
-      == verdict_of(first.label_at(from), second.label_at(from))
-  }
-}
-
 spec fn Reader.is_at(self, slot: Int, frame: Int) -> Bool {
   @block >= 0 and 0 <= slot < block_size and @edges[slot] <= frame < @edges[slot + 1]
 }
@@ -223,9 +190,6 @@ proof fn overlap_is_piece(overlay: Overlay, i: Int, j: Int, at: Int) {
     to,
     overlay.end,
   )
-
-  unfold is_bout(first, these.edges[i], these.edges[i + 1])
-  unfold is_bout(second, those.edges[j], those.edges[j + 1])
 }
 
 // Where one of the batch's pieces starts. Those after the last start where the next batch will.
@@ -243,23 +207,7 @@ proof fn skips_pieces(overlay: Overlay, from: Int, to: Int) {
   claim overlay.start_of(from) <= overlay.start_of(to)
   claim never_disagree(first, second, overlay.start_of(from), overlay.start_of(to))
 
-  if from < to {
-    skips_pieces(overlay, from, to - 1)
-    if to <= batch.count {
-      (start, end) = (batch.edges[to - 1], batch.edges[to])
-      prove is_piece(
-        first.video,
-        second.video,
-        overlay.shift,
-        batch.pairs[to - 1],
-        start,
-        end,
-        overlay.end,
-      )
-      prove not differs(first, second, batch, to - 1)
-      prove never_disagree(first, second, start, end)
-    }
-  }
+  if from < to { skips_pieces(overlay, from, to - 1) }
 }
 
 proof fn piece_disagrees(overlay: Overlay, piece: Int, found: Disagreement) {
@@ -272,16 +220,5 @@ proof fn piece_disagrees(overlay: Overlay, piece: Int, found: Disagreement) {
 
   claim is_disagreement(first, second, found, overlay.end)
 
-  prove is_piece(
-    first.video,
-    second.video,
-    overlay.shift,
-    batch.pairs[piece],
-    found.start,
-    found.end,
-    overlay.end,
-  )
   unpacks(first.video[found.start], second.video[found.start], overlay.shift)
-  labels_are_codes(first, first.video[found.start])
-  labels_are_codes(second, second.video[found.start])
 }

@@ -19,17 +19,7 @@ spec fn is_stored(edges: [Int], body: Body, tails: [[u8; block_size]]) -> Bool {
 proof fn puts_byte_back(offset: Int, byte: Int) {
   require 0 <= offset <= Int.max_value(), 0 <= byte < 6
   claim ((offset >> (8 * (byte + 1))) << 8) | ((offset >> (8 * byte)) & 0xff)
-      == offset >> (8 * byte) by {
-    cases byte
-  }
-}
-
-// It makes no difference to a sum whether its edges are frames or offsets.
-proof fn sums_alike(body: Body, edges: [Int], code: Int, end: Int, count: Int) {
-  require has_offsets(body, edges), 0 <= count <= block_size
-  claim body.sum_of(edges, code, end, count) == body.sum_of(body.edges, code, end - edges[0], count)
-
-  if count > 0 { sums_alike(body, edges, code, end, count - 1) }
+    == offset >> (8 * byte)
 }
 
 spec fn has_offsets(body: Body, edges: [Int]) -> Bool {
@@ -58,11 +48,7 @@ pub proof fn still_shows(blocks: Blocks, block: Int, frames: [Int], more: [Int])
   claim blocks.shows(block, frames + more)
 
   (edges, body) = (blocks.edges[block], blocks.bodies[block])
-  prove edges[block_size] < frames.size
   prove every k in 0..block_size {
     is_slot(frames + more, edges[k], edges[k + 1], body.nibble(k))
-  } by {
-    prove is_slot(frames, edges[k], edges[k + 1], body.nibble(k))
-    video.bout_stays(frames, more, edges[k], edges[k + 1])
   }
 }

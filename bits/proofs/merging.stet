@@ -113,21 +113,6 @@ spec fn is_ordered(ordered: Row, row: Row, distance: Int) -> Bool {
   }
 }
 
-proof fn sort_is_bounded(
-  row: Row,
-  a: Row,
-  b: Row,
-  c: Row,
-  sorted: Row,
-  k: Int,
-  left: Int,
-  bound: Int,
-) {
-  require is_ordered(a, row, 8), is_ordered(b, a, 4), is_ordered(c, b, 2), is_ordered(sorted, c, 1)
-  require 0 <= k < lanes, 0 <= left <= lanes
-  claim is_bounded(sorted, row, k, left, bound) by { cases k }
-}
-
 proof fn row_is_merged(
   lists: Lists,
   count: Int,
@@ -147,12 +132,8 @@ proof fn row_is_merged(
     (lists.taken(count + k) - lists.taken(count), lists.taken(count + k + 1) - lists.taken(count))
   takes_more(lists, count, count + k)
   splits(lists, count + k + 1)
-  prove 0 <= key <= Key.max_value()
   prove every at in 0..lanes { after <= at < after + lanes - 1 - k or least[at] <= key }
-  prove every at in 0..lanes { not before <= at < before + lanes - k or least[at] >= key }
   prove is_bounded(sorted, least, k, before, key) and is_bounded(sorted, least, k, after, key)
-  unfold is_bounded(sorted, least, k, before, key)
-  unfold is_bounded(sorted, least, k, after, key)
 }
 
 spec fn is_sort_of(sorted: Row, row: Row) -> Bool {

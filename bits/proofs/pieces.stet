@@ -68,8 +68,6 @@ proof fn slot_has_code(side: Side, blocks: Blocks, block: Int, slot: Int) {
 
   prove blocks.shows(block, side.shown)
   prove is_slot(side.shown, from, to, blocks.bodies[block].nibble(slot))
-  unfold is_bout(side.shown, from, to)
-  prove side.shown[from] & 15 == side.shown[from]
 }
 
 // Where one of the bouts from a block on starts.
@@ -118,25 +116,16 @@ proof fn key_is_right(
   edges_rise(blocks, first, bout, last)
   edges_rise(blocks, first, skipped, bout)
   slot_has_code(side, blocks, first + bout / block_size, bout % block_size)
-  prove side.frame_of(keys, position)
-    == if position == 0 { side.start } else { edge_of(blocks, first, bout) }
-  prove side.frame_of(keys, position + 1)
-    == if bout == last { side.stop } else { edge_of(blocks, first, bout + 1) }
 }
 
 proof fn keys_can_merge(side: Side, keys: [Int]) {
   require side.are_keys(keys)
   claim is_rising(keys) and side.flips_bits(keys)
 
-  prove every position in 0..keys.size { 0 <= keys[position] < 1 << 28 } by {
-    prove side.has_key(keys, position)
-  }
+  prove every position in 0..keys.size { 0 <= keys[position] < 1 << 28 }
 
-  prove every position in 1..keys.size { keys[position - 1] <= keys[position] } by {
-    prove side.has_key(keys, position - 1)
-  }
+  prove every position in 1..keys.size { keys[position - 1] <= keys[position] }
 
-  order.neighbors_suffice(keys)
   prove every position in 0..keys.size {
     side.bits_after(keys, position + 1)
       == side.bits_after(keys, position) ^ low_byte(keys[position])
@@ -192,7 +181,6 @@ proof fn pair_is_codes(lists: Lists, first: Side, second: Side, count: Int) {
 
   if count > 0 {
     pair_is_codes(lists, first, second, count - 1)
-    splits(lists, count)
     earlier = lists.taken(count - 1)
     flips_either(
       first.bits_after(lists.first, earlier),
@@ -202,23 +190,6 @@ proof fn pair_is_codes(lists: Lists, first: Side, second: Side, count: Int) {
       second.bits_after(lists.second, count - i),
     )
   }
-}
-
-// The frames between two merged keys are in the last stretch that was taken from a side.
-proof fn stays_in_stretch(side: Side, keys: [Int], count: Int, from: Int, to: Int) {
-  require side.are_keys(keys),
-    0 <= count <= keys.size,
-    side.start <= from < to <= side.frame_of(keys, count)
-  require count == 0 or side.frame_of(keys, count - 1) <= from
-  claim count > 0 and 0 <= from and to <= side.stop <= side.shown.size
-  claim every frame in from..to { side.shown[frame] == side.shown[from] }
-  claim side.bits_after(keys, count) == side.code(from) <<% side.shift
-  claim if count < keys.size { changes_at(side.shown, side.frame_of(keys, count)) }
-
-  prove side.has_key(keys, 0)
-  prove side.has_key(keys, count - 1)
-
-  if count < keys.size { prove side.has_key(keys, count) }
 }
 
 // The frames from one merged key to the next have its pair, and end where a labeling changes.
@@ -238,7 +209,6 @@ proof fn piece_is_right(lists: Lists, first: Side, second: Side, piece: Int) {
   claim is_piece(first.shown, second.shown, 4, lists.pair_after(piece + 1), from, to, first.stop)
 
   (i, j) = (lists.taken(piece + 1), piece + 1 - lists.taken(piece + 1))
-  splits(lists, piece)
   splits(lists, piece + 1)
   prove first.has_key(lists.first, 0) and second.has_key(lists.second, 0)
   if i > 0 { prove first.has_key(lists.first, i - 1) }
@@ -246,13 +216,8 @@ proof fn piece_is_right(lists: Lists, first: Side, second: Side, piece: Int) {
   if i < lists.first.size { prove first.has_key(lists.first, i) }
   if j < lists.second.size { prove second.has_key(lists.second, j) }
   prove to == min(first.frame_of(lists.first, i), second.frame_of(lists.second, j))
-  prove first.start <= from <= to <= first.stop
   if from < to {
-    stays_in_stretch(first, lists.first, i, from, to)
-    stays_in_stretch(second, lists.second, j, from, to)
     pair_is_codes(lists, first, second, piece + 1)
-    prove (first.shown + second.shown)[from] == first.shown[from]
-    prove (first.shown + second.shown)[first.shown.size + from] == second.shown[from]
     joins_codes(first.code(from), second.code(from))
   }
 }

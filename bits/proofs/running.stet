@@ -32,12 +32,7 @@ proof fn slot_ranks(blocks: Blocks, frames: [Int], code: Int, block: Int, slot: 
   }
 
   prove blocks.shows(block, frames)
-  prove is_slot(frames, start, end, blocks.bodies[block].nibble(slot))
-  if start != frames.size {
-    prove frames[start] & 15 == frames[start]
-    video.ranks_in_bout(frames, code, start, end, at)
-    video.ranks_in_bout(frames, code, start, end, start)
-  }
+  if start != frames.size { prove frames[start] & 15 == frames[start] }
 }
 
 // A sum over a block's first slots is a count of frames.
@@ -136,7 +131,6 @@ proof fn passes_slots(
   slot_ranks(blocks, frames, codes.1, block, to - 1, edges[to])
   if to == from + 1 {
     slot_ranks(blocks, frames, codes.0, block, from, cue)
-    slot_ranks(blocks, frames, codes.1, block, from, cue)
   } else {
     passes_slots(blocks, frames, codes, block, from, cue, to - 1)
   }

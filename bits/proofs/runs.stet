@@ -32,13 +32,6 @@ proof fn run_ranks(runs: Runs, number: Int, position: Int) {
   }
 
   claim if start <= position < end { shown[position] == code }
-
-  prove is_nth_bout(shown, code, number, start, end) and before == frames_before(shown, code, start)
-  video.ranks_in_bout(shown, code, start, end, end)
-  if position <= start { video.ranks_rise(shown, code, position, start) }
-  if position > start { video.ranks_rise(shown, code, start + 1, position) }
-  if position >= end { video.ranks_rise(shown, code, end, position) }
-  if start <= position <= end { video.ranks_in_bout(shown, code, start, end, position) }
 }
 
 // Both ranks at a position, given how many runs start before it.
@@ -57,8 +50,6 @@ proof fn ranks_at(runs: Runs, count: Int, position: Int) {
       min(totals[count - 1] + position - starts[count - 1], totals[count])
     }
 
-  prove totals[0] == 0
-  video.ranks_rise(runs.video, runs.code, position, runs.video.size)
   if count > 0 { run_ranks(runs, count - 1, position) }
   if count < starts.size { run_ranks(runs, count, position) }
 }

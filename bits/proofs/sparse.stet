@@ -72,24 +72,11 @@ proof fn counts_none(highs: [u8], kind: u64, start: Int, end: Int) {
   if start < end { counts_none(highs, kind, start, end - 1) }
 }
 
-proof fn counts_same(a: [u8], b: [u8], end: Int) {
-  require every bit in 0..end { bit_at(a, bit) == bit_at(b, bit) }
-  claim count_of(a, ones, end) == count_of(b, ones, end)
-
-  if end > 0 { counts_same(a, b, end - 1) }
-}
-
 // Which side of the nth bit of a kind a position is on, by its count.
 proof fn compares(highs: [u8], kind: u64, n: Int, bit: Int, other: Int) {
   require is_nth(highs, kind, n, bit), other >= 0
   claim (other <= bit) == (count_of(highs, kind, other) <= n)
   claim if is_nth(highs, kind, n, other) { other == bit }
-
-  if other <= bit {
-    counts_rise(highs, kind, other, bit)
-  } else {
-    counts_rise(highs, kind, bit, other)
-  }
 }
 
 spec fn is_window(word: u64, highs: [u8], kind: u64, at: Int) -> Bool {
@@ -110,7 +97,6 @@ proof fn counts_word(word: u64, highs: [u8], kind: u64, at: Int) {
   claim count_of(highs, kind, at + 64 - at % 8) == count_of(highs, kind, at) + word.count_ones()
 
   counts_in_word(word, highs, kind, at, 64 - at % 8)
-  words.counts_none(word, 64 - at % 8, 64)
   words.counts_all(word)
 }
 
@@ -121,7 +107,6 @@ proof fn finds_first(word: u64, highs: [u8], kind: u64, at: Int) {
   first = word.trailing_zeros()
   prove has_bit(word, first) and every k in 0..first { not has_bit(word, k) }
   counts_in_word(word, highs, kind, at, first)
-  words.counts_none(word, 0, first)
 }
 
 // All of the ones are the members'.
@@ -129,13 +114,6 @@ proof fn counts_members(members: [Int], width: Width, lows: Packed, highs: [u8],
   require is_encoded(members, width, lows, highs), end >= 0, end_of_ones(members, width) >= 0
   claim count_of(highs, ones, end) <= members.size
   claim if end >= end_of_ones(members, width) { count_of(highs, ones, end) == members.size }
-
-  last = end_of_ones(members, width)
-  if end <= last {
-    counts_rise(highs, ones, end, last)
-  } else {
-    counts_none(highs, ones, last, end)
-  }
 }
 
 // The ones before a bucket's zero are the members of the earlier buckets.
@@ -149,10 +127,6 @@ proof fn starts_bucket(sparse: Sparse, bucket: Int, bit: Int) {
 
   (members, width, highs) = (sparse.members, sparse.low_width, sparse.highs)
   kinds_add_up(highs, bit)
-  counts_members(members, width, sparse.lows, highs, bit)
-  if rank > 0 {
-    compares(highs, ones, rank - 1, (members[rank - 1] >> width) + rank, bit)
-  }
 
   if rank < sparse.size {
     compares(highs, ones, rank, (members[rank] >> width) + 1 + rank, bit + 1)
@@ -187,17 +161,7 @@ proof fn encodes_one_more(
     prove (members + [member])[rank] <= (members + [member])[members.size]
   }
 
-  prove every rank, earlier in members {
-    is_nth(highs, ones, rank, (earlier >> width) + 1 + rank)
-  } by {
-    counts_same(highs, old_highs, (earlier >> width) + 1 + rank)
-  }
-
-  prove end_of_ones(members, width) <= bit
-  counts_same(highs, old_highs, bit)
   counts_members(members, width, old_lows, old_highs, bit)
-  prove end_of_ones(members + [member], width) == bit + 1
-  prove is_nth(highs, ones, members.size, bit)
 }
 
 // The samples before the `wanted` bit are there, and the rest are still 0.

@@ -7,20 +7,10 @@ pub proof fn counts_through(word: u64, last: Int) {
   require 0 <= last < 64
   claim (word <<% (63 - last)).count_ones() == ones_below(word, last + 1)
 
-  prove (word <<% (63 - last)).count_ones()
-      == (if last == 0 { 0 } else { (word <<% (64 - last)).count_ones() })
-        + Int(has_bit(word, last)) by {
-    cases last
-  }
-
   if last > 0 { counts_through(word, last - 1) }
 }
 
-pub proof fn counts_all(word: u64) {
-  claim word.count_ones() == ones_below(word, 64)
-
-  counts_through(word, 63)
-}
+pub proof fn counts_all(word: u64) { claim word.count_ones() == ones_below(word, 64) }
 
 // Two stretches that have the same bits have the same count.
 pub proof fn counts_same(a: u64, a_start: Int, b: u64, b_start: Int, size: Int) {
@@ -87,9 +77,6 @@ pub proof fn loads_bits(bytes: [u8], at: Int) {
 
   word = bytes.load_le64(at)
   prove every byte in 0..8 { (word >> (8 * byte)) & 0xff == bytes[at + byte] }
-  prove every k in 0..64 {
-    has_bit(word, k) == has_bit((word >> (8 * (k / 8))) & 0xff, k % 8)
-  }
 }
 
 proof fn shifts_down(word: u64, flip: u64, count: Int) {
@@ -121,12 +108,8 @@ pub proof fn counts_from(rest: u64, word: u64, first: Int) {
   claim rest.count_ones() == word.count_ones() - ones_below(word, first)
 
   counts_none(rest, 0, first)
-  prove every k in first..65 {
-    ones_below(rest, k) == ones_below(word, k) - ones_below(word, first)
-  }
 
   counts_all(rest)
-  counts_all(word)
 }
 
 // Storing 16 bits changes just those.
@@ -139,7 +122,4 @@ pub proof fn stores_bits(before: [u8], after: [u8], at: Int, bits: u16) {
   }
 
   prove every byte in 0..2 { (u64(bits) >> (8 * byte)) & 0xff == after[at + byte] }
-  prove every k in 0..16 {
-    has_bit(bits, k) == has_bit((u64(bits) >> (8 * (k / 8))) & 0xff, k % 8)
-  }
 }
