@@ -82,11 +82,20 @@ study/main.stet simulates four mice for 90 days, and indexes each twice. That's 
 Random lookups mostly wait for memory, so they can take twice as long on a busy machine. bench/main.stet times 180 days, and bench/unusual.stet times tiny recordings, long bouts and many labels.
 
 ## What's proved
-- Given where the next bout and the next unscored frame are, a delay is known exactly when the bout comes no later, and then it ends at that bout. Finding those two frames is only tested, and so is leaving out the later one, which the search usually does.
-- A summary counts each delay once, and its mean is the known delays' total over their number.
-- A builder's call that's refused changes nothing. One that's accepted makes the recording longer by just the frames that it was given, and any that `add_at` skipped.
-- When a track's `bouts_in` cuts a bout to a window, it keeps exactly the frames that are in both. Finding the bouts is only tested.
-- Adding up the lengths of a block's bouts never overflows the 16 bits that it's done in.
+The claims compare each call with a plain list that has a label for every frame, in the terms that terms.stet defines. Only the proofs have that list, so it's never built. They hold for any number of behaviors, and any length of bout or recording.
+
+- **Building.** A call is accepted exactly when its label or all its codes are known, its row is in order, its length isn't negative and the recording still fits in an Int. A list of behaviors is accepted exactly when it has no name twice, and not `unscored`. Each new frame gets the label that it was given, or `unscored` if `add_at` skipped it. Earlier frames keep theirs, and so does the finished index. A call that's refused changes nothing.
+- **Totals.** `totals` and `frames_in` count exactly the window's frames that have each label, so a bout across an edge gives only the part inside. A window's totals add up to its length.
+- **Rank and select.** `frames_before`, `bouts_before`, a track's `frames` and both `bout_count`s are exact counts. `bout(99)` is a whole bout of its label with exactly 99 before it, the same goes for `frame`, and they're none only if there's no such one. `bout_at` gives the whole bout that a frame is in.
+- **Listing.** Each step of either `bouts_in` gives the next bout's part inside the window, and they skip none.
+- **Delays.** A delay is what a viewer would find, who watched from the cue until a bout started or a frame was unscored. So a known one never covers unscored footage, and one is unknown only if such footage comes first. A summary counts each delay once, and its mean is the known delays' total over their number.
+- **Cross-checks.** Each cell counts exactly the frames that got its two labels. `agreed`, `disagreed` and `unscored` count each frame once, and a frame that either labeling left unscored is only in `unscored`. `agreement` is the agreed frames over those that both scored. Each step of `disagreements` gives the next stretch that differs, to its end, and none is skipped.
+- **Refusals.** A window or a cue is refused exactly when it isn't inside the recording or runs backward, and a track exactly when its label isn't listed.
 
 ## What's only tested
-The bit vectors and every answer that's read from them are tested, and not proved. That includes that totals add up to the window's length, and the cross-checks. The tests compare them with a plain list of frames, for every window of small generated videos, and with a plain list of bouts for videos of thousands of bouts. They try long gaps, hundreds of labels and recordings of 2^63 - 1 frames. test/six_months.sh checks rank, select and a delay at every bout of the 180 days, and test/study.sh checks all of the study's answers against a checksum from an earlier design. Indexes and sums that aren't proved to be in range are checked at run time.
+- **That a call returns.** The proofs say nothing about one that panics or never ends. Indexes and sums that aren't proved to be in range are checked at run time. The tests try long gaps, hundreds of labels, and recordings of no frames and of 2^63 - 1.
+- **Space and time,** including that no call expands bouts into frames. tests/space.tests checks the table of sizes above, and the longest recordings couldn't be answered frame by frame. No test checks the table of times.
+- **Cohen's kappa,** which is compared with the textbook's formula, with few behaviors and with many.
+- **Which `Problem` a refused call fails with,** and its message.
+
+The tests also compare the proved answers with a plain list of frames, for every window of small generated videos, and with a plain list of bouts for videos of thousands of bouts. Two scripts check optimized builds at full size: test/six_months.sh checks rank, select and a delay at every bout of the 180 days, and test/study.sh checks all of the study's answers against a checksum from an earlier design.
