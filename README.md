@@ -92,6 +92,8 @@ The claims compare each call with a plain list that has a label for every frame,
 - **Cross-checks.** Each cell counts exactly the frames that got its two labels. `agreed`, `disagreed` and `unscored` count each frame once, and a frame that either labeling left unscored is only in `unscored`. `agreement` is the agreed frames over those that both scored. Each step of `disagreements` gives the next stretch that differs, to its end, and none is skipped.
 - **Refusals.** A window or a cue is refused exactly when it isn't inside the recording or runs backward, and a track exactly when its label isn't listed.
 
+A program that imports the package proves many of these claims again in its first release, which takes about half a minute on four cores. After you change a proof, run slow/importer.sh, which checks that such programs can still be released.
+
 ## What's only tested
 - **That a call returns.** The proofs say nothing about one that panics or never ends. Indexes and sums that aren't proved to be in range are checked at run time. The tests try long gaps, hundreds of labels, and recordings of no frames and of 2^63 - 1.
 - **Space and time,** including that no call expands bouts into frames. tests/space.tests checks the table of sizes above, and the longest recordings couldn't be answered frame by frame. No test checks the table of times.

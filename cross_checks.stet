@@ -212,6 +212,8 @@ pub Disagreements is Iterator {
     claim never_disagree(first, second, (old self).at(), result?.start else end)
 
     while @waiting == 0 {
+      // The pieces that it has passed over had no disagreement.
+      invariant @overlay.is_of(first, second, end) and @at() >= (old self).at()
       invariant never_disagree(first, second, (old self).at(), @at())
 
       proof skips_pieces(@overlay, @passed, @first_piece + 64)
@@ -225,6 +227,11 @@ pub Disagreements is Iterator {
 
       @waiting = @overlay.pieces.differing.load_le64(@first_piece >> 3)
       proof words.loads_bits(@overlay.pieces.differing, @first_piece >> 3)
+
+      // The word has the marks of the next 64 pieces.
+      prove every later in @first_piece..@first_piece + 64 {
+        has_bit(@waiting, later - @first_piece) == bit_at(@overlay.pieces.differing, later)
+      }
     }
 
     piece = @first_piece + @waiting.trailing_zeros()

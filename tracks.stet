@@ -292,10 +292,11 @@ simd fn TrackBouts.read_batch(edit self) {
         invariant are_spaced(runs.video, runs.code, @unread, @edges, @chosen, filled)
 
         run = walk.next() else break
+        spec earlier = @edges
         (@edges[slot], @edges[slot + 1]) = (run.start, run.end)
+        proof spaces_one_more(runs.video, runs.code, @unread, earlier, @edges, @chosen, slot)
         @chosen |= u64(1) << slot
         spec filled = slot + 2
-        prove are_spaced(runs.video, runs.code, @unread, @edges, @chosen, filled)
         if run.end >= @end { break }
       }
 

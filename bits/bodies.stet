@@ -120,13 +120,30 @@ pub inline fn Body.frames_before(self, code: Nibble, end: u16) -> Int {
   for k in 0..half { both[k] = add(low[k], high[k]) }
   for k in 0..half {
     invariant Int(sum) + @edges[half] <= Int(@edges[k]) + @edges[k + half]
-    invariant Int(sum) + @sum_of(@edges, code, end, half)
-      == @sum_of(@edges, code, end, k) + @sum_of(@edges, code, end, k + half)
+    invariant sum == total(low, k) + total(high, k)
 
     sum = add(sum, both[k])
   }
 
+  proof half_adds_up(self, code, end, low, 0, half)
+  proof half_adds_up(self, code, end, high, half, half)
   sum
+}
+
+// A row of lengths adds up to its half's part of the sum.
+proof fn half_adds_up(body: Body, code: Int, end: u16, row: Row, first: Int, count: Int) {
+  spec edges = body.edges
+
+  require 0 <= first <= half, 0 <= count <= half
+  require every k in 0..half {
+    length = Int(min(edges[first + k + 1], end)) - min(edges[first + k], end)
+    row[k] == if body.nibble(first + k) == code { length } else { 0 }
+  }
+
+  claim body.sum_of(edges, code, end, first + count)
+    == body.sum_of(edges, code, end, first) + total(row, count)
+
+  if count > 0 { half_adds_up(body, code, end, row, first, count - 1) }
 }
 
 // Returns the offset of the frame with a code that has `number` others before it. There must be

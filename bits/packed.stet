@@ -14,6 +14,13 @@ pub spec fn Packed.item(self, index: Int) -> Int {
   Int(field(@bits, index * @width, @width))
 }
 
+// No item from this one on has been given a value.
+pub spec fn Packed.is_blank_from(self, first: Int) -> Bool {
+  opaque
+
+  every index in first..Int.max_value() { @item(index) == 0 }
+}
+
 // The number that `width` bits from a position on make.
 spec fn field(bytes: [u8], position: Int, width: Int) -> u64 {
   require 0 <= width <= words.max_width
@@ -29,7 +36,7 @@ spec fn field(bytes: [u8], position: Int, width: Int) -> u64 {
 // Returns `size` zeros, each of which has room for any number from 0 to `largest`.
 pub fn Packed.new(size: Size, largest: Int) -> Packed {
   require 0 <= largest < 1 << words.max_width
-  claim every index in 0..Int.max_value() { result.item(index) == 0 }
+  claim result.is_blank_from(0)
 
   width = largest.bit_width()
   packed = Packed { bits: words.zeroed(size * width), width, mask: words.mask(width) }

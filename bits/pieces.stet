@@ -375,10 +375,18 @@ inline fn mark_differing(keys: Row, next: Key, pairs: Row, matching: Matching) -
     ends[k] = if k + 1 < lanes { keys[k + 1] } else { next }
   }
 
+  prove every k in 0..lanes {
+    ((keys[k] ^ ends[k]) > 0xff) == (keys[k] / 256 != ends[k] / 256)
+  } by {
+    starts_differ(keys[k], ends[k])
+  }
+
   masks.bitmask_x16(k => matching.differs(pairs[k]) & ((keys[k] ^ ends[k]) > 0xff))
 }
 
 inline fn Matching.differs(self, pair: u32) -> Bool {
+  claim result == @is_mismatch(pair)
+
   (first, second) = (pair >> 4, pair & 15)
   (first != u32(@first_unscored))
     & (second != u32(@second_unscored))

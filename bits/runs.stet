@@ -27,7 +27,9 @@ pub type Writer { starts: sparse.Writer, totals: sparse.Writer, ones: Int = 0 }
 
 // It has all of a code's bouts that come before `end`.
 pub spec fn Writer.reaches(self, shown: [Int], code: Int, end: Int) -> Bool {
-  are_runs(shown, code, @starts.members, @totals.members + [@ones])
+  @starts.is_valid()
+    and @totals.is_valid()
+    and are_runs(shown, code, @starts.members, @totals.members + [@ones])
     and @ones == frames_before(shown, code, end)
     and @starts.members.size == bouts_before(shown, code, end)
 }
@@ -37,7 +39,7 @@ pub spec fn Writer.is_empty(self) -> Bool {
 }
 
 pub fn Writer.new(runs: Size, ones: Int, bits: Int) -> Writer {
-  claim result.is_empty()
+  claim result.is_empty() and result.starts.is_valid() and result.totals.is_valid()
 
   Writer { starts: sparse.Writer(runs, bits), totals: sparse.Writer(runs + 1, ones) }
 }

@@ -56,7 +56,7 @@ spec fn Sparse.has_nth(self, kind: u64, n: Int) -> Bool {
 // Collects a known number of members, in rising order.
 pub type Writer {
   size: Size,
-  largest: Int,
+  largest: Int where it >= 0,
   low_width: Width,
   lows: Packed,
   highs: List<u8>,
@@ -64,25 +64,37 @@ pub type Writer {
   last: Int = -1,
   pub readonly members: ProofOnly<List<Int>> = proof_only([]),
 }
-  claim @members.size == @written and never_falls(@members) and @largest >= 0 and @last >= -1
-  claim every member in @members { 0 <= member <= @last <= @largest }
-  claim is_encoded(@members, @low_width, @lows, @highs)
-  claim every rank in @written..Int.max_value() { @lows.item(rank) == 0 }
+
+// As claims on the type, these were proved here but not in a program that imports the package.
+pub spec fn Writer.is_valid(self) -> Bool {
+  @members.size == @written
+    and never_falls(@members)
+    and @last >= -1
+    and (every member in @members { 0 <= member <= @last <= @largest })
+    and is_encoded(@members, @low_width, @lows, @highs)
+    and @lows.is_blank_from(@written)
+}
 
 pub fn Writer.new(size: Size, largest: Int) -> Writer {
   require largest >= 0
-  claim result.members.is_empty()
+  claim result.is_valid() and result.members.is_empty()
 
-  // Any width gives the right answers, and holding it to the widest costs at most 128 buckets.
-  low_width = ((largest / max(size, 1)).bit_width() - 1).clamp(0, words.max_width)
+  low_width = low_width_for(size, largest)
   lows = Packed(size, Int(words.mask(low_width)))
   highs = words.zeroed(size + zero_count(largest, low_width))
+  proof encodes_none(low_width, lows, highs)
   Writer { size, largest, low_width, lows, highs }
+}
+
+// Any width gives the right answers, and holding it to the widest costs at most 128 buckets.
+fn low_width_for(size: Size, largest: Int) -> Width {
+  ((largest / max(size, 1)).bit_width() - 1).clamp(0, words.max_width)
 }
 
 pub inline fn Writer.push(edit self, member: Int) {
   require @last < member <= @largest, @written < @size
-  claim @members == old @members + [member]
+  proved require @is_valid()
+  claim @is_valid() and @members == old @members + [member]
 
   @lows.initialize(@written, Int(u64(member) & words.mask(@low_width)))
   bit = (member >> @low_width) + 1 + @written
@@ -99,6 +111,7 @@ pub inline fn Writer.push(edit self, member: Int) {
 
 pub fn Writer.finish(take self) -> Sparse {
   require @written == @size
+  proved require @is_valid()
   claim result.members == @members
 
   Writer { size, largest, low_width, lows, highs, members, .. } = take self

@@ -102,6 +102,23 @@ fn selects(byte: u64, n: Int, position: u8) -> Bool {
     or position < 8 and ((byte >> position) & 1) == 1 and (byte & mask(position)).count_ones() == n
 }
 
+// Select, within a byte.
+inline fn ByteTable.select(self, byte: u64, n: Int) -> Int {
+  proved require byte < 256 and 0 <= n < ones_below(byte, 8)
+  claim result < 8 and has_bit(byte, result) and ones_below(byte, result) == n
+
+  position = @positions[n * 256 + Int(byte)]
+  proof {
+    counts_all(byte)
+    counts_none(byte, 8, 64)
+    prove (n * 256 + byte) % 256 == byte and (n * 256 + byte) / 256 == n
+    prove selects(byte, n, position)
+    counts_masked(byte, position)
+  }
+
+  position
+}
+
 const select_in_byte = ByteTable {
   positions: List.filled_by(8 * 256, item => {
     var byte = u8.wrap(item)
@@ -130,23 +147,28 @@ pub inline fn select(word: u64, n: Int) -> Int {
   require 0 <= n < word.count_ones()
   claim has_bit(word, result) and ones_below(word, result) == n
 
+  shift = byte_with(word, n)
+  byte = (word >> shift) & 0xff
+  proof counts_masked(word, shift)
+  proof counts_in_byte(word, shift, 8)
+  position = select_in_byte.select(byte, n - (word & mask(shift)).count_ones())
+  proof counts_in_byte(word, shift, position)
+  shift + position
+}
+
+// Returns the lowest bit of the byte that has set bit number n.
+inline fn byte_with(word: u64, n: Int) -> Width {
+  proved require 0 <= n < word.count_ones()
+  claim ones_below(word, result) <= n < ones_below(word, result + 8)
+
   quad = if (word & mask(32)).count_ones() <= n { 32 } else { 0 }
   pair = if (word & mask(quad + 16)).count_ones() <= n { quad + 16 } else { quad }
-  shift = if (word & mask(pair + 8)).count_ones() <= n { pair + 8 } else { pair }
-  left = n - (word & mask(shift)).count_ones()
   proof {
-    byte = (word >> shift) & 0xff
     counts_all(word)
-    counts_all(byte)
-    counts_masked(word, shift)
-    if shift < 56 { counts_masked(word, shift + 8) }
-    counts_same(byte, 0, word, shift, 8)
-    counts_none(byte, 8, 64)
-    position = Int(select_in_byte.positions[left * 256 + Int(byte)])
-    prove selects(byte, left, u8(position))
-    counts_masked(byte, position)
-    counts_same(byte, 0, word, shift, position)
+    counts_masked(word, 32)
+    counts_masked(word, quad + 16)
+    counts_masked(word, pair + 8)
   }
 
-  shift + Int(select_in_byte.positions[left * 256 + Int((word >> shift) & 0xff)])
+  if (word & mask(pair + 8)).count_ones() <= n { pair + 8 } else { pair }
 }

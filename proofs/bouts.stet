@@ -169,6 +169,24 @@ spec fn are_spaced(
   }
 }
 
+proof fn spaces_one_more(
+  shown: [Int],
+  code: Int,
+  number: Int,
+  earlier: Edges,
+  edges: Edges,
+  chosen: u64,
+  slot: Int,
+) {
+  require are_spaced(shown, code, number, earlier, chosen, slot), slot % 2 == 0, slot < block_size
+  require every k in 0..slot { edges[k] == earlier[k] }
+  require video.is_nth_bout(shown, code, number + slot / 2, edges[slot], edges[slot + 1])
+
+  claim are_spaced(shown, code, number, edges, chosen | (u64(1) <<% slot), slot + 2)
+
+  set_bit_if(chosen, slot, true)
+}
+
 proof fn spaced_are_in_order(
   shown: [Int],
   code: Int,

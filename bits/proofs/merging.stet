@@ -177,3 +177,5 @@ proof fn flips_low_byte(pair: Key, key: Key) {
   require pair < 256
   claim (pair ^ key) & 0xff == u8(pair) ^ low_byte(key)
 }
+
+proof fn starts_differ(a: Key, b: Key) { claim ((a ^ b) > 0xff) == (a / 256 != b / 256) }

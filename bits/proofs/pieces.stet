@@ -158,6 +158,19 @@ proof fn key_flips_bits(side: Side, keys: [Int], position: Int) {
     prove side.code(side.frame_of(keys, position) - 1)
       == side.code(side.frame_of(keys, position - 1))
   }
+
+  // The key's low byte is the change of code, shifted as the codes are.
+  frame = side.frame_of(keys, position)
+  before = if position == 0 { u8(0) } else { side.code(frame - 1) }
+  prove low_byte(keys[position]) == (side.code(frame) ^ before) <<% side.shift
+  prove side.bits_after(keys, position) == before <<% side.shift
+  shifts_flip(before, side.code(frame), side.shift)
+}
+
+proof fn shifts_flip(before: u8, code: u8, shift: Int) {
+  require shift == 0 or shift == 4
+
+  claim code <<% shift == (before <<% shift) ^ ((code ^ before) <<% shift)
 }
 
 spec fn Lists.are_of(self, first: Side, second: Side) -> Bool {

@@ -123,3 +123,16 @@ pub proof fn stores_bits(before: [u8], after: [u8], at: Int, bits: u16) {
 
   prove every byte in 0..2 { (u64(bits) >> (8 * byte)) & 0xff == after[at + byte] }
 }
+
+// A byte's bits and counts are its word's, from where the byte starts.
+proof fn counts_in_byte(word: u64, shift: Int, end: Int) {
+  spec byte = (word >> shift) & 0xff
+
+  require 0 <= shift <= 56, 0 <= end <= 8
+
+  claim ones_below(word, shift + end) == ones_below(word, shift) + ones_below(byte, end)
+  claim if end < 8 { has_bit(word, shift + end) == has_bit(byte, end) }
+
+  prove every k in 0..8 { has_bit(byte, k) == has_bit(word, shift + k) }
+  counts_same(byte, 0, word, shift, end)
+}
