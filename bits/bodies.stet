@@ -125,8 +125,12 @@ pub inline fn Body.frames_before(self, code: Nibble, end: u16) -> Int {
     sum = add(sum, both[k])
   }
 
-  proof half_adds_up(self, code, end, low, 0, half)
-  proof half_adds_up(self, code, end, high, half, half)
+  // Each row adds up to its half of the sum.
+  proof {
+    half_adds_up(self, code, end, low, 0, half)
+    half_adds_up(self, code, end, high, half, half)
+  }
+
   sum
 }
 

@@ -375,6 +375,7 @@ inline fn mark_differing(keys: Row, next: Key, pairs: Row, matching: Matching) -
     ends[k] = if k + 1 < lanes { keys[k + 1] } else { next }
   }
 
+  // Two keys differ above their low bytes just when their starts do.
   prove every k in 0..lanes {
     ((keys[k] ^ ends[k]) > 0xff) == (keys[k] / 256 != ends[k] / 256)
   } by {

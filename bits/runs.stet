@@ -127,7 +127,6 @@ pub simd fn Runs.next_one(self, position: Int) -> Int? {
     if position - @starts.before(cursor) < after_run - before_run { return position }
   }
 
-  proof if cursor.rank < @starts.size { run_ranks(self, cursor.rank, @starts.members[cursor.rank]) }
   if cursor.rank == @count() { none } else { @starts.next(edit cursor) }
 }
 

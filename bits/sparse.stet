@@ -82,7 +82,6 @@ pub fn Writer.new(size: Size, largest: Int) -> Writer {
   low_width = low_width_for(size, largest)
   lows = Packed(size, Int(words.mask(low_width)))
   highs = words.zeroed(size + zero_count(largest, low_width))
-  proof encodes_none(low_width, lows, highs)
   Writer { size, largest, low_width, lows, highs }
 }
 
@@ -191,8 +190,6 @@ pub inline fn Sparse.seek(self, position: Int) -> Cursor {
     if ahead != 0 { finds_first(ahead, @highs, zeros, bit) }
     starts_bucket(self, bucket, bit - 1)
     starts_bucket(self, bucket + 1, bit + count)
-    compares(@highs, zeros, bucket + 1, bit + count, bit)
-    splits(position, @low_width)
   }
 
   // Most buckets hold a member or two, but one long gap can crowd all the members into a few.

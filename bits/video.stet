@@ -125,9 +125,6 @@ pub proof fn finds_race(
   require cue <= from, bouts_before(video, codes.0, from) == bouts_before(video, codes.0, cue)
   require frames_before(video, codes.1, from) == frames_before(video, codes.1, cue)
   claim is_race(video, codes, cue, onset, other)
-
-  first = min(onset else video.size, other else video.size)
-  ranks_rise(video, codes.0, first, onset else video.size)
 }
 
 // Where a rank doesn't rise, there's nothing for it to count.

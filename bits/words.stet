@@ -111,7 +111,6 @@ inline fn ByteTable.select(self, byte: u64, n: Int) -> Int {
   proof {
     counts_all(byte)
     counts_none(byte, 8, 64)
-    prove (n * 256 + byte) % 256 == byte and (n * 256 + byte) / 256 == n
     prove selects(byte, n, position)
     counts_masked(byte, position)
   }
@@ -167,7 +166,6 @@ inline fn byte_with(word: u64, n: Int) -> Width {
     counts_all(word)
     counts_masked(word, 32)
     counts_masked(word, quad + 16)
-    counts_masked(word, pair + 8)
   }
 
   if (word & mask(pair + 8)).count_ones() <= n { pair + 8 } else { pair }

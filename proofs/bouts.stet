@@ -184,6 +184,7 @@ proof fn spaces_one_more(
 
   claim are_spaced(shown, code, number, edges, chosen | (u64(1) <<% slot), slot + 2)
 
+  // The new bit leaves the others as they were.
   set_bit_if(chosen, slot, true)
 }
 

@@ -84,7 +84,6 @@ proof fn pairs_are_labels(overlay: Overlay, row: Int, column: Int, start: Int, e
     pairs_are_labels(overlay, row, column, start, end - 1)
     labels_are_codes(first, row)
     labels_are_codes(second, column)
-    unpacks(first.video[end - 1], second.video[end - 1], overlay.shift)
   }
 }
 

@@ -46,9 +46,4 @@ spec fn marks_from(left: u64, body: Body, code: Int, from: Int) -> Bool {
 pub proof fn still_shows(blocks: Blocks, block: Int, frames: [Int], more: [Int]) {
   require blocks.shows(block, frames), blocks.start_of(blocks.bodies.size) < frames.size
   claim blocks.shows(block, frames + more)
-
-  (edges, body) = (blocks.edges[block], blocks.bodies[block])
-  prove every k in 0..block_size {
-    is_slot(frames + more, edges[k], edges[k + 1], body.nibble(k))
-  }
 }

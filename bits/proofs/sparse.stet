@@ -133,12 +133,6 @@ proof fn starts_bucket(sparse: Sparse, bucket: Int, bit: Int) {
   }
 }
 
-proof fn encodes_none(width: Width, lows: Packed, highs: [u8]) {
-  require every bit in 0..8 * highs.size { not bit_at(highs, bit) }
-
-  claim is_encoded([], width, lows, highs)
-}
-
 // A new last member leaves the others' bits as they were.
 proof fn encodes_one_more(
   members: [Int],

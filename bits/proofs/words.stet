@@ -134,5 +134,4 @@ proof fn counts_in_byte(word: u64, shift: Int, end: Int) {
   claim if end < 8 { has_bit(word, shift + end) == has_bit(byte, end) }
 
   prove every k in 0..8 { has_bit(byte, k) == has_bit(word, shift + k) }
-  counts_same(byte, 0, word, shift, end)
 }
