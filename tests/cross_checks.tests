@@ -1,3 +1,4 @@
+import sim
 import ../bouts { Builder, Disagreement, cross_check, disagreements, unscored }
 import ./plain { Label, Stretch, Stretches }
 
@@ -136,4 +137,13 @@ test "the window has to be inside both recordings" {
   (long, short) = (plain.drawn("rrg"), plain.drawn("rr"))
   expect cross_check(long, short, 0, 3) fails :bad_window(_)
   expect disagreements(short, long, 0, 3) fails :bad_window(_)
+}
+
+test "a minute's cross-check doesn't pay for a million pairs of labels that aren't in it" {
+  names = List.filled_by(1000, number => "syllable {number}")
+  var builder = Builder(names.map(name => name[..]))
+  for name in names[..45] { builder.add(name, 40) }
+  index = builder.finish()
+  bytes = sim.bytes_allocated(() => { expect cross_check(index, index, 0, 1800).kappa() == 1.0 })
+  expect bytes < 500_000
 }
