@@ -1,7 +1,8 @@
-// The sizes that README.md gives.
+// The sizes that README.md gives, and the memory that each call asks for.
 
 import random
-import ../bouts { Builder, unscored }
+import sim
+import ../bouts { Builder, Index, cross_check, disagreements, unscored }
 
 // Labels and lengths are drawn evenly. The answer is to one decimal place.
 fn bytes_a_bout(behaviors: Size, mean_frames: Int) -> Text {
@@ -28,4 +29,60 @@ test bytes_a_bout {
   15, 3000  => "7.7"
   300, 40   => "6.3"
   300, 3000 => "9.0"
+}
+
+// Each frame is a bout, whose label is drawn evenly from the others.
+fn flickering(names: [Str], frames: Int, seed: Int) -> Index {
+  var builder = Builder(names), rng = random.new(seed), code = 0
+  for _ in 0..frames {
+    code = (code + 1 + rng.below(names.size)) % (names.size + 1)
+    builder.add(names.get(code) else unscored, 1)
+  }
+
+  builder.finish()
+}
+
+// Building asks for the most, which is about 1,300 bytes a label.
+fn expect_linear<E>(labels: Int, bouts: Int, work: fn() fails E) fails E {
+  expect sim.bytes_allocated(work) <= 8000 + 1500 * labels + 200 * bouts
+}
+
+fn expect_linear_calls(behaviors: (Size, Size), frames: Int, start: Int, end: Int) {
+  texts = List.filled_by(max(behaviors.0, behaviors.1), code => "behavior {code}")
+  names = texts.map(text => text[..])
+  expect_linear(names.size, frames, () => { _ = flickering(names, frames, 0) })
+
+  first = flickering(names[..behaviors.0], frames, 1)
+  expect_linear(behaviors.0, 0, () => { _ = first.totals(start, end) })
+  expect_linear(0, 0, () => {
+    track = first.track(names[0])
+    _ = (first.bout_at(start), first.bouts_in(start, end).count())
+    _ = (track.frames_in(start, end), track.bouts_in(start, end).count())
+    _ = (track.frame(track.frames_before(start)), track.bout(track.bouts_before(start)))
+    if start < frames { _ = track.delay_from(start) }
+  })
+
+  second = flickering(names[..behaviors.1], frames, 2)
+  expect_linear(0, 0, () => { _ = disagreements(first, second, start, end).count() })
+  expect_linear(behaviors.0 + behaviors.1, 2 * (end - start), () => {
+    _ = cross_check(first, second, start, end).kappa()
+  })
+}
+
+// Sizes are drawn as powers of two, so that large ones come up often.
+type Power = Int where 0 <= it <= 11
+
+test "a call's memory grows no faster than its labels and bouts" (
+  a: Power,
+  b: Power,
+  lead: Power,
+  length: Power,
+) {
+  (start, end) = ((1 << lead) - 1, (1 << lead) + (1 << length) - 2)
+  expect_linear_calls((1 << a, 1 << b), end + start, start, end)
+}
+
+// A call that visited each pair of labels would run out of time, even if it kept none of them.
+test "every call answers with 50,000 behaviors" {
+  expect_linear_calls((50_000, 50_000), 1000, 100, 900)
 }
