@@ -13,7 +13,7 @@
 4. The hundredth grooming bout has exactly 99 grooming bouts before it, and the same goes for frames.
 5. A delay that passes through unscored footage is marked unknown, and never enters an average.
 6. A cross-check counts each frame once, and unscored footage is neither agreement nor disagreement.
-7. Space and time depend on the number of bouts, and no call expands them into frames.
+7. Space and time depend on the number of bouts, and no call expands them into frames. Each label may add a fixed cost, but a pair of labels may not.
 
 ## Other rules
 - A cue on a bout's first frame has a known delay of 0, even if the frame before it is unscored, since the delay covers no unscored footage.

@@ -11,15 +11,13 @@ pub type CrossCheck {
   first_codes: Map<Text, Int>,
   second_codes: Map<Text, Int>,
   // A row for each of the first labeling's codes, with a column for each of the second's.
-  confusion: List<List<Int>>,
+  confusion: Confusion,
 }
-  claim every _, row in @first_codes { 0 <= row < @confusion.size }
-  claim every cells in @confusion {
-    every _, column in @second_codes { 0 <= column < cells.size }
-  }
+  claim every _, row in @first_codes { 0 <= row < @confusion.rows }
+  claim every _, column in @second_codes { 0 <= column < 1 << @confusion.shift }
 
-// Counts the frames of a window by the pair of labels that they were given. It takes time for each
-// bout in the window, and memory for each pair of labels.
+// Counts the frames of a window by the pair of labels that they were given. It takes time and
+// memory for each bout in the window, and for each label.
 pub fn cross_check(first: Index, second: Index, start: Int, end: Int) -> CrossCheck fails Problem {
   claim succeeds == (first.has_window(start, end) and second.has_window(start, end))
   claim if succeeds {
@@ -42,26 +40,28 @@ pub fn cross_check(first: Index, second: Index, start: Int, end: Int) -> CrossCh
 
   var overlay = Overlay(first, second, start, end, marks_differing: false)
   confusion = overlay.count_all()
-  var agreed = 0, disagreed = 0, not_scored = 0
+  (gap_row, gap_column) = (unscored_code(first.labels), unscored_code(second.labels))
+  var agreed = 0, not_scored = 0
   proof tallies_all(first, second, start, end)
-  for row, row_cells in confusion {
-    for column, frames in row_cells {
-      invariant are_tallied(first, second, (agreed, disagreed, not_scored), row, column, start, end)
+  for row, label in first.labels[..gap_row] {
+    invariant are_tallied(first, second, agreed, not_scored, row, 0, start, end)
 
-      proof tallies_cell(first, second, row, column, start, end)
-      match overlay.compare(row, column) {
-        :agreed => agreed += frames
-        :disagreed => disagreed += frames
-        :unscored => not_scored += frames
-      }
-    }
-
-    proof tallies_row(first, second, row, start, end)
+    proof tallies_behavior(first, second, row, start, end)
+    if second.codes.get(label) is some(column) { agreed += confusion.get(row, column) }
+    not_scored += confusion.get(row, gap_column)
   }
 
+  for column in 0..second.labels.size {
+    invariant are_tallied(first, second, agreed, not_scored, gap_row, column, start, end)
+
+    proof tallies_cell(first, second, gap_row, column, start, end)
+    not_scored += confusion.get(gap_row, column)
+  }
+
+  proof tallies_row(first, second, gap_row, start, end)
   CrossCheck {
     agreed,
-    disagreed,
+    disagreed: end - start - agreed - not_scored,
     unscored: not_scored,
     first_codes: first.codes,
     second_codes: second.codes,
@@ -70,56 +70,44 @@ pub fn cross_check(first: Index, second: Index, start: Int, end: Int) -> CrossCh
 }
 
 // Goes through the rest of the window, and returns its confusion matrix.
-inline fn Overlay.count_all(edit self) -> List<List<Int>> {
-  claim @is_of(old @first, old @second, old @end) and result.size == @first.labels.size
+inline fn Overlay.count_all(edit self) -> Confusion {
+  claim @is_of(old @first, old @second, old @end)
+  claim result.rows == @first.labels.size and @second.labels.size <= 1 << result.shift
   claim every row, a in @first.labels {
-    result[row].size == @second.labels.size and every column, b in @second.labels {
-      result[row][column] == count_labeled(@first, @second, a, b, old @at, @end)
+    every column, b in @second.labels {
+      result.get(row, column) == count_labeled(@first, @second, a, b, old @at, @end)
     }
   }
 
   spec start = @at
-  var cells = List.filled(@first.labels.size << @shift, 0)
+  expected_pieces = @first.blocks.most_bouts_in(@at, @end) + @second.blocks.most_bouts_in(@at, @end)
+  var confusion = Confusion(@first.labels.size, @shift, expected_pieces)
   loop {
     // Each cell has its pair's frames so far.
-    invariant every pair, frames in cells { frames == @count_pair(pair, start, @at) }
+    invariant confusion.rows == @first.labels.size and confusion.shift == @shift
+    invariant every pair in 0..confusion.rows << @shift {
+      confusion.frames_of(pair) == @count_pair(pair, start, @at)
+    }
 
     spec from = @at
     if not @advance() { break }
-    add_pieces(edit cells, @pieces)
-    prove every pair, frames in cells { frames == @count_pair(pair, start, @at) } by {
+    confusion.add(@pieces)
+    prove every pair in 0..confusion.rows << @shift {
+      confusion.frames_of(pair) == @count_pair(pair, start, @at)
+    } by {
       pieces_add_up(self, from, pair, @pieces.count)
     }
   }
 
-  var confusion = List<List<Int>>()
-  confusion.reserve_exact(@first.labels.size)
-  for row in 0..@first.labels.size {
-    invariant confusion.size == row and every done in 0..row {
-      confusion[done].size == @second.labels.size and every column, b in @second.labels {
-        confusion[done][column]
-          == count_labeled(@first, @second, @first.labels[done], b, start, @end)
-      }
+  prove every row, a in @first.labels {
+    every column, b in @second.labels {
+      confusion.get(row, column) == count_labeled(@first, @second, a, b, start, @end)
     }
-
-    confusion.push(copy cells[row << @shift..][..@second.labels.size])
-    prove every column, b in @second.labels {
-      confusion[row][column] == count_labeled(@first, @second, @first.labels[row], b, start, @end)
-    } by {
-      pairs_are_labels(self, row, column, start, @end)
-    }
+  } by {
+    pairs_are_labels(self, row, column, start, @end)
   }
 
   confusion
-}
-
-simd fn add_pieces(edit cells: [Int], pieces: Pieces) {
-  claim every pair, frames in cells {
-    frames == (old cells)[pair] + frames_with(pieces, pair, pieces.count)
-  }
-
-  edges = pieces.edges[..pieces.count + 1]
-  for k, pair in pieces.pairs[..pieces.count] { cells[pair] += edges[k + 1] - edges[k] }
 }
 
 // Returns a cell of the confusion matrix: the frames that got one label from the first labeling and
@@ -128,7 +116,7 @@ pub fn CrossCheck.frames(self, first: Str, second: Str) -> Int fails Problem {
   claim never panics
   claim succeeds == (@first_codes.has(first) and @second_codes.has(second))
 
-  @confusion[code_of(@first_codes, first)][code_of(@second_codes, second)]
+  @confusion.get(code_of(@first_codes, first), code_of(@second_codes, second))
 }
 
 // Returns the share of the frames that both scored on which they agree, or none if there are none.
@@ -144,14 +132,12 @@ pub fn CrossCheck.agreement(self) -> F64? {
 // chance would give. It's none if there are no such frames, or both gave them all the same label.
 pub fn CrossCheck.kappa(self) -> F64? {
   // The unscored row and column come last.
-  rows = @confusion[..@confusion.size - 1]
+  (first_frames, second_frames) = @confusion.margins(@first_codes.size - 1, @second_codes.size - 1)
   var by_chance = i128(0)
   for label, row in @first_codes {
     column = @second_codes.get(label) else continue
     if label == unscored { continue }
-    first_frames = rows[row][..@second_codes.size - 1].sum()
-    second_frames = rows.sum(cells => cells[column])
-    by_chance += i128(first_frames) * i128(second_frames)
+    by_chance += i128(first_frames[row]) * i128(second_frames[column])
   }
 
   // Both shares are scaled by the square of `scored`, so nothing is rounded before the division.

@@ -155,6 +155,11 @@ pub inline fn Blocks.block_at(self, frame: Int) -> Size {
   block
 }
 
+// Returns how many bouts there's room for in the blocks that a window touches.
+pub fn Blocks.most_bouts_in(self, start: Int, end: Int) -> Int {
+  if start == end { 0 } else { (@block_at(end - 1) - @block_at(start) + 1) * block_size }
+}
+
 pub inline fn Blocks.end(self, block: Size) -> Int {
   claim block < @bodies.size and result == @start_of(block + 1)
 

@@ -56,3 +56,15 @@ test "a block's span can be on either side of each width" {
 
   expect_matches([1, Int.max_value() - 2, 1])
 }
+
+test "a window's bouts are estimated by the blocks that it touches" {
+  var blocks = Blocks()
+  for block in 0..3 {
+    var edges = [0; block_size + 1]
+    for k in 0..=block_size { edges[k] = block * block_size + k }
+    blocks.push(edges, List.filled_by(block_size, k => k % 2))
+  }
+
+  expect blocks.most_bouts_in(64, 128) == 64 and blocks.most_bouts_in(63, 129) == 192
+  expect blocks.most_bouts_in(0, 0) == 0 and blocks.most_bouts_in(192, 192) == 0
+}

@@ -15,15 +15,6 @@ spec fn pairs_before(first: [Int], second: [Int], shift: Shift, pair: Int, end: 
   pairs_before(first, second, shift, pair, end - 1) + Int(has_pair)
 }
 
-// The frames of those of the first `count` pieces that have a pair.
-spec fn frames_with(pieces: Pieces, pair: Int, count: Int) -> Int {
-  require 0 <= count <= pieces.count
-
-  if count == 0 { return 0 }
-  frames = pieces.edges[count] - pieces.edges[count - 1]
-  frames_with(pieces, pair, count - 1) + if pieces.pairs[count - 1] == pair { frames } else { 0 }
-}
-
 proof fn piece_has_pair(
   first: [Int],
   second: [Int],
@@ -106,11 +97,12 @@ spec fn tallied(
   tallied(first, second, verdict, row, column, start, end - 1) + Int(is_tallied)
 }
 
-// The agreed, disagreed and unscored frames of the cells before this one.
+// The agreed and unscored frames of the cells before this one.
 spec fn are_tallied(
   first: Index,
   second: Index,
-  sums: (Int, Int, Int),
+  agreed: Int,
+  not_scored: Int,
   row: Int,
   column: Int,
   start: Int,
@@ -118,9 +110,8 @@ spec fn are_tallied(
 ) -> Bool {
   require first.has_window(start, end), second.has_window(start, end)
 
-  sums.0 == tallied(first, second, :agreed, row, column, start, end)
-    and sums.1 == tallied(first, second, :disagreed, row, column, start, end)
-    and sums.2 == tallied(first, second, :unscored, row, column, start, end)
+  agreed == tallied(first, second, :agreed, row, column, start, end)
+    and not_scored == tallied(first, second, :unscored, row, column, start, end)
 }
 
 proof fn tallies_cell(first: Index, second: Index, row: Int, column: Int, start: Int, end: Int) {
@@ -141,6 +132,23 @@ proof fn tallies_cell(first: Index, second: Index, row: Int, column: Int, start:
   if start < end { tallies_cell(first, second, row, column, start, end - 1) }
 }
 
+// A behavior's row has at most one cell that's agreed, and one that's unscored.
+proof fn tallies_behavior(first: Index, second: Index, row: Int, start: Int, end: Int) {
+  require first.has_window(start, end), second.has_window(start, end)
+  require 0 <= row < first.labels.size - 1
+
+  spec label = first.labels[row]
+  claim tallied(first, second, :agreed, row + 1, 0, start, end)
+    == tallied(first, second, :agreed, row, 0, start, end)
+      + count_labeled(first, second, label, label, start, end)
+  claim tallied(first, second, :unscored, row + 1, 0, start, end)
+    == tallied(first, second, :unscored, row, 0, start, end)
+      + count_labeled(first, second, label, unscored, start, end)
+  claim second.codes.has(label) or count_labeled(first, second, label, label, start, end) == 0
+
+  if start < end { tallies_behavior(first, second, row, start, end - 1) }
+}
+
 proof fn tallies_row(first: Index, second: Index, row: Int, start: Int, end: Int) {
   require first.has_window(start, end), second.has_window(start, end)
   claim every verdict: Verdict {
@@ -153,7 +161,7 @@ proof fn tallies_row(first: Index, second: Index, row: Int, start: Int, end: Int
 
 proof fn tallies_all(first: Index, second: Index, start: Int, end: Int) {
   require first.has_window(start, end), second.has_window(start, end)
-  claim are_tallied(first, second, (0, 0, 0), 0, 0, start, end)
+  claim are_tallied(first, second, 0, 0, 0, 0, start, end)
   claim every verdict: Verdict {
     tallied(first, second, verdict, first.labels.size, 0, start, end)
       == count_verdict(first, second, verdict, start, end)
