@@ -38,6 +38,11 @@ pub fn cross_check(first: Index, second: Index, start: Int, end: Int) -> CrossCh
     }
   }
 
+  // A name that a labeling doesn't list has no cell, so `frames` refuses it.
+  claim if succeeds {
+    result.first_codes == first.codes and result.second_codes == second.codes
+  }
+
   var overlay = Overlay(first, second, start, end, marks_differing: false)
   confusion = overlay.count_all()
   (gap_row, gap_column) = (unscored_code(first.labels), unscored_code(second.labels))
