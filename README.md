@@ -34,7 +34,7 @@ Frames and bouts are numbered from 0, and a window `start, end` leaves out its e
 |-|-|
 | `Builder(behaviors)` | Starts a recording. Its labels are those behaviors and `unscored`. |
 | `builder.add(label, frames)` | Adds a stretch. Neighbors with the same label become one bout. |
-| `builder.add_at(label, start, frames)` | Adds a row of a scoring sheet. Rows go in order, and skipped frames are unscored. |
+| `builder.add_at(label, start, frames)` | Adds a row of a scoring sheet. Rows go in order, and skipped frames are unscored. The recording ends with the last row, so if the video goes on, end with `add_at(unscored, video_frames, 0)`. |
 | `builder.add_frames(codes)` | Adds a chunk of a classifier's output: for each frame, a position in `behaviors`, or -1 for unscored. |
 | `builder.finish()` | Returns the `Index`, which has `labels`, `frames`, `bout_count()` and `size_in_bytes()`. |
 | `index.totals(start, end)` | The frames of each label in a window. |
@@ -55,6 +55,8 @@ A sparse bit vector marks where bouts start. It holds them in blocks of 64, as 1
 Two kinds of recording take slower paths:
 - **Long bouts.** A block that spans over 65,535 frames takes another byte a bout for each 256 times more. A lookup there, or past frame 2^32, takes several times as long.
 - **More than 14 behaviors.** Each label then has two Elias-Fano sparse bit vectors, for its bouts' starts and their running lengths.
+
+A cross-check takes time and memory for each bout in its window, and for each label. If the window has few bouts for so many labels, its confusion matrix keeps only the pairs that occur.
 
 ## How much space it takes
 These are the bytes for each bout, in a recording of 100,000 stretches whose labels and lengths are drawn evenly. Each label also has a fixed cost, so a short recording with many labels takes more for each bout.
@@ -90,14 +92,15 @@ The claims compare each call with a plain list that has a label for every frame,
 - **Listing.** Each step of either `bouts_in` gives the next bout's part inside the window, and they skip none.
 - **Delays.** A delay is what a viewer would find, who watched from the cue until a bout started or a frame was unscored. So a known one never covers unscored footage, and one is unknown only if such footage comes first. A summary counts each delay once, and its mean is the known delays' total over their number.
 - **Cross-checks.** Each cell counts exactly the frames that got its two labels. `agreed`, `disagreed` and `unscored` count each frame once, and a frame that either labeling left unscored is only in `unscored`. `agreement` is the agreed frames over those that both scored. Each step of `disagreements` gives the next stretch that differs, to its end, and none is skipped.
-- **Refusals.** A window or a cue is refused exactly when it isn't inside the recording or runs backward, and a track exactly when its label isn't listed.
+- **Refusals.** A window or a cue is refused exactly when it isn't inside the recording or runs backward, and a track or a cross-check's cell exactly when a label isn't listed.
 
 A program that imports the package proves many of these claims again in its first release, which takes about half a minute on four cores. After you change a proof, run slow/importer.sh, which checks that such programs can still be released.
 
 ## What's only tested
-- **That a call returns.** The proofs say nothing about one that panics or never ends. Indexes and sums that aren't proved to be in range are checked at run time. The tests try long gaps, hundreds of labels, and recordings of no frames and of 2^63 - 1.
-- **Space and time,** including that no call expands bouts into frames. tests/space.tests checks the table of sizes above, and the longest recordings couldn't be answered frame by frame. No test checks the table of times.
+- **That a call returns.** The proofs say nothing about one that panics or never ends. Indexes and sums that aren't proved to be in range are checked at run time. The tests try long gaps, 50,000 labels, and recordings of no frames and of 2^63 - 1.
+- **Space and time,** including that no call expands bouts into frames. tests/space.tests checks the table of sizes above, and that memory grows no faster than the labels and bouts. The longest recordings in the tests couldn't be answered frame by frame. No test checks the table of times.
 - **Cohen's kappa,** which is compared with the textbook's formula, with few behaviors and with many.
+- **A bout's own `frames()`,** which is its end less its start.
 - **Which `Problem` a refused call fails with,** and its message.
 
 The tests also compare the proved answers with a plain list of frames, for every window of small generated videos, and with a plain list of bouts for videos of thousands of bouts. Two scripts check optimized builds at full size: test/six_months.sh checks rank, select and a delay at every bout of the 180 days, and test/study.sh checks all of the study's answers against a checksum from an earlier design.
