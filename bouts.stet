@@ -5,7 +5,7 @@
 
 pub module
 
-part building, tracks, delays, cross_checks, terms, proofs/bouts, proofs/cross_checks
+part building, tracks, delays, cross_checks, cleaning, terms, proofs/bouts, proofs/cross_checks
 
 import masks
 import ./bits/blocks { Blocks, Codes, Edges }
@@ -38,6 +38,9 @@ pub type Problem =
   | too_many_frames
   | bad_window(BadWindow)
   | cue_outside_recording(Int)
+  | not_a_behavior(Text)
+  | duplicate_criterion(Text)
+  | negative_criterion(Text)
 
 // A window that runs backward, or isn't inside a recording of this many frames.
 pub data BadWindow { start: Int, end: Int, frames: Int }
@@ -53,6 +56,9 @@ pub Problem is Shown {
       :too_many_frames => "the recording has more frames than an Int can count"
       :bad_window(bad) => "{bad.start}..{bad.end} isn't a window of the frames 0..{bad.frames}"
       :cue_outside_recording(cue) => "the cue at frame {cue} is outside the recording"
+      :not_a_behavior(label) => "\"{label}\" isn't a behavior, so it can't have criteria"
+      :duplicate_criterion(label) => "the criteria name \"{label}\" twice"
+      :negative_criterion(label) => "the criteria give \"{label}\" a negative number of frames"
     }
   }
 }
