@@ -29,7 +29,13 @@ pub fn Index.track(self, label: Str) -> Track fails Problem {
   claim succeeds == @labels.has(label)
   claim if succeeds { identical(result.index, self) and result.label == label }
 
-  code = code_of(@codes, label)
+  @track_of(code_of(@codes, label))
+}
+
+inline fn Index.track_of(self, code: Int) -> Track {
+  proved require 0 <= code < @labels.size
+  claim identical(result.index, self) and result.label == @labels[code]
+
   lengths: Lengths = match @labeling {
     :few(labels) => :few(labels[code])
     :many(labels) => :many(labels.runs[code])

@@ -34,18 +34,48 @@ fn without_short_bouts(video: [Bout], criteria: [Criterion]) -> List<Bout> {
   joined(relabeled)
 }
 
-// Cleans an index both ways, compares them, and returns the package's result.
-pub fn expect_same_cleaning(index: Index, criteria: [Criterion]) -> Index {
+// It also returns the behavior of each pause that it bridged.
+fn with_pauses_bridged(video: [Bout], criteria: [Criterion]) -> (List<Bout>, List<Str>) {
+  var bouts = copy video, bridged = List<Str>(), at = 0
+  while at < bouts.size {
+    if far_side_of_bridge(bouts, at, criteria) is some(next) {
+      bridged.push(bouts[at].label)
+      bouts[at].end = bouts[next].end
+      bouts.remove_range(at + 1, next + 1)
+    } else {
+      at += 1
+    }
+  }
+
+  (bouts, bridged)
+}
+
+// The next bout of the same behavior, if the pause before it can be bridged.
+fn far_side_of_bridge(video: [Bout], at: Int, criteria: [Criterion]) -> Int? {
+  label = video[at].label
+  if label == unscored { return none }
+  next = at + 1 + try video[at + 1..].find_where(it => it.label == label)
+  pause = video[at + 1..next]
+  is_brief = pause.sum(it => it.end - it.start) <= criterion_for(criteria, label).longest_pause
+  if is_brief and pause.all(it => it.label != unscored) { next } else { none }
+}
+
+// Cleans an index both ways, and compares them. Cleaning the result again must change nothing.
+pub fn expect_same_cleaning(index: Index, criteria: [Criterion]) {
   video = index.bouts_in(0, index.frames).list()
-  expected = without_short_bouts(video, criteria)
+  (expected, bridged) = with_pauses_bridged(without_short_bouts(video, criteria), criteria)
   report = index.labels.filter(label => label != unscored).map(behavior => ReportRow {
     behavior,
     short_bouts: video.count(bout => bout.label == behavior and is_short(bout, criteria)),
+    bridged_pauses: bridged.count(label => label == behavior),
   })
 
   cleaned = index.clean(criteria)
   expect cleaned.index.labels == index.labels and cleaned.index.frames == index.frames
   expect cleaned.index.bouts_in(0, index.frames).list() == expected
   expect cleaned.report == report
-  cleaned.index
+
+  again = cleaned.index.clean(criteria.reversed())
+  expect again.index.bouts_in(0, index.frames).list() == expected
+  expect again.report.all(row => row.short_bouts == 0 and row.bridged_pauses == 0)
 }
