@@ -138,6 +138,31 @@ fn time_all_queries(index: Index) -> Int {
   checksums.sum(checksum => checksum & 0xffff)
 }
 
+// Cleans with criteria for every behavior, and checks that no bout or pause that's left breaks
+// them.
+fn time_cleaning(index: Index) {
+  (shortest_bout, longest_pause) = (5, 30)
+  criteria = behaviors.map(behavior => bouts.Criterion { behavior, shortest_bout, longest_pause })
+  started = Clock.monotonic()
+  cleaned = index.clean(criteria).index
+  report("clean", Clock.monotonic() - started, index.bout_count(), "bout")
+
+  // Where each behavior last ended, if no footage has been unscored since.
+  var ends = Map<Text, Int>()
+  for bout in cleaned.bouts_in(0, index.frames) {
+    if bout.label == unscored {
+      ends.clear()
+    } else {
+      confirm("short bout", bout.frames() >= shortest_bout)
+      if ends.get(bout.label) is some(end) { confirm("pause", bout.start - end > longest_pause) }
+      ends[bout.label] = bout.end
+    }
+  }
+
+  check = bouts.cross_check(index, cleaned, 0, index.frames)
+  confirm("still unscored", check.frames(unscored, unscored) == index.track(unscored).frames())
+}
+
 fn main() -> u8 {
   args = Env.args()
   asked: Int? = if args is [arg] { arg.to_int() } else if args.is_empty() { 180 } else { none }
@@ -171,6 +196,8 @@ fn run(frames: Int) {
   check = bouts.cross_check(index, other, 0, frames)
   report("cross_check", Clock.monotonic() - started, video.size + other.bout_count(), "bout")
   confirm("cross_check", check.agreed + check.disagreed + check.unscored == frames)
+
+  time_cleaning(index)
 
   bytes = index.size_in_bytes()
   Console.print("{bytes.with_commas()} bytes, {(F64(bytes) / F64(video.size)).to_fixed(2)} a bout")

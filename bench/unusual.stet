@@ -91,6 +91,11 @@ fn time_shape(shape: Shape) {
     bouts.disagreements(index, other, 0, end).count()
   })
 
+  criteria = names.map(behavior => {
+    bouts.Criterion { behavior, shortest_bout: shape.longest / 10, longest_pause: shape.longest }
+  })
+
+  time("clean", passes, size, edit checksum, _ => index.clean(criteria).index.bout_count())
   Console.print("  {index.size_in_bytes().with_commas()} bytes, checksum {checksum}")
 }
 

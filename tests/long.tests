@@ -2,8 +2,10 @@
 
 import random
 import ../bouts {
-  Bout, Builder, CrossCheck, Delay, Disagreement, Index, cross_check, disagreements, unscored,
+  Bout, Builder, Criterion, CrossCheck, Delay, Disagreement, Index, cross_check, disagreements,
+  unscored,
 }
+import ./plain_cleaning { expect_same_cleaning }
 
 const texts: List<Text> = List.filled_by(40, code => "b".repeat(code % 20) + "{code}")
 
@@ -194,6 +196,27 @@ test "long labelings are cross-checked" (a: u8, b: u8, these: Phases, those: Pha
   expect_cross_checks((a % 20, b % 20), these, those, seed)
 }
 
+test "a long recording is cleaned into an ordinary index" (count: u8, phases: Phases, seed: u32) {
+  names = texts[..count % 24].map(text => text[..])
+  video = plain_video(names, phases, seed)
+  var rng = random.new(seed)
+  criteria = names.map(behavior => {
+    frames = rng.choice(video)?.frames() else 0
+    Criterion {
+      behavior,
+      shortest_bout: rng.below(2) * frames,
+      longest_pause: rng.below(20) * frames,
+    }
+  })
+
+  index = index_of(names, video)
+  expect_same_cleaning(index, criteria)
+  cleaned = index.clean(criteria).index
+  bouts = cleaned.bouts_in(0, cleaned.frames).list()
+  expect_each_bout(cleaned, bouts)
+  expect_window(cleaned, bouts, any_edge(edit rng, video), cleaned.frames)
+}
+
 // With 14 behaviors, every code is in use but the one for a block's empty slots.
 test "a recording can end at a block's end, or on either side of it" {
   names = texts[..each(1, 14, 15)].map(text => text[..])
@@ -249,6 +272,13 @@ test "every call answers on a recording of no frames, or as many as an Int can c
   check = cross_check(index, index, 0, index.frames)
   expect_summary(check, plain_overlay(video, video), names)
   expect disagreements(index, index, 0, index.frames).count() == 0
+  for (shortest_bout, longest_pause) in [(0, last), (2, last), (last, 0)] {
+    expect_same_cleaning(index, names.map(behavior => Criterion {
+      behavior,
+      shortest_bout,
+      longest_pause,
+    }))
+  }
 }
 
 // Thousands of short bouts, with sleeps, an outage, and a while in which most labels are missing.

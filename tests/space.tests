@@ -2,7 +2,7 @@
 
 import random
 import sim
-import ../bouts { Builder, Index, cross_check, disagreements, unscored }
+import ../bouts { Builder, Criterion, Index, cross_check, disagreements, unscored }
 
 // Labels and lengths are drawn evenly. The answer is to one decimal place.
 fn bytes_a_bout(behaviors: Size, mean_frames: Int) -> Text {
@@ -62,6 +62,9 @@ fn expect_linear_calls(behaviors: (Size, Size), frames: Int, start: Int, end: In
     if start < frames { _ = track.delay_from(start) }
   })
 
+  criteria = names[..behaviors.0].map(behavior => Criterion { behavior, longest_pause: 1 })
+  expect_linear(2 * behaviors.0, frames, () => { _ = first.clean(criteria) })
+
   second = flickering(names[..behaviors.1], frames, 2)
   expect_linear(0, 0, () => { _ = disagreements(first, second, start, end).count() })
   expect_linear(behaviors.0 + behaviors.1, 2 * (end - start), () => {
@@ -85,4 +88,25 @@ test "a call's memory grows no faster than its labels and bouts" (
 // A call that visited each pair of labels would run out of time, even if it kept none of them.
 test "every call answers with 50,000 behaviors" {
   expect_linear_calls((50_000, 50_000), 1000, 100, 900)
+}
+
+// Reading ahead from each bout for the next of its behavior would take billions of steps here.
+test "cleaning is quick when 50,000 behaviors each have a pause that's just too long" {
+  texts = List.filled_by(50_000, code => "behavior {code}")
+  names = texts.map(text => text[..])
+  var builder = Builder(names)
+  for name in names + names + names { builder.add(name, 1) }
+  criteria = names.map(behavior => Criterion { behavior, longest_pause: names.size - 2 })
+  expect builder.finish().clean(criteria).index.bout_count() == 150_000
+}
+
+// It builds an index for each of its two steps. A plain list of the bouts would take far more.
+test "cleaning asks for hardly more memory than building twice" {
+  names: List<Str> = ["resting", "grooming", "eating"]
+  building = sim.bytes_allocated(() => { _ = flickering(names, 100_000, 1) })
+  index = flickering(names, 100_000, 1)
+  criteria = names.map(behavior => Criterion { behavior, shortest_bout: 1, longest_pause: 1 })
+  for given in [criteria, []] {
+    expect sim.bytes_allocated(() => { _ = index.clean(given) }) <= 2 * building + 1000
+  }
 }
