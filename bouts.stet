@@ -17,6 +17,7 @@ import ./bits/running { Running }
 import ./bits/runs { Run, Runs }
 import ./bits/video { bouts_before, frames_before, is_bout, repeated }
 import ./bits/words { bit_at }
+import ./cleaning_rules as rules
 import ./confusion { Confusion, frames_with }
 import ./draft { Draft }
 import ./shortcuts { Shortcuts }

@@ -14,6 +14,8 @@ pub data ReportRow { behavior: Text, short_bouts: Int, bridged_pauses: Int }
 // bridged. A behavior that the criteria don't name has 0 for both numbers. It takes time and memory
 // for each bout and each label.
 pub fn Index.clean(self, criteria: [Criterion]) -> Cleaned fails Problem {
+  claim succeeds == @accepts(criteria)
+
   (shortest, longest) = @limits_by_code(criteria)
   (smoothed, short_bouts) = @without_short_bouts(shortest)
   (index, pauses) = smoothed.with_pauses_bridged(longest)
@@ -30,9 +32,22 @@ pub fn Index.clean(self, criteria: [Criterion]) -> Cleaned fails Problem {
 
 // Returns each code's shortest bout, and its longest pause.
 fn Index.limits_by_code(self, criteria: [Criterion]) -> (List<Int>, List<Int>) fails Problem {
+  claim succeeds == @accepts(criteria)
+  claim if succeeds {
+    result.0 == shortest_bouts(@labels, criteria) and result.1 == longest_pauses(@labels, criteria)
+  }
+
+  claim if succeeds { @has_limits(result.0) and @has_limits(result.1) }
+
   var shortest = List.filled(@labels.size, 0), longest = List.filled(@labels.size, 0)
   var is_named = List.filled(@labels.size, false)
-  for criterion in criteria {
+  for at, criterion in criteria {
+    invariant @accepts(criteria[..at]) and @has_limits(shortest) and @has_limits(longest)
+    invariant every code, label in @labels {
+      (shortest[code], longest[code]) == limits_of(label, criteria, at)
+        and is_named[code] == any earlier in 0..at { criteria[earlier].behavior == label }
+    }
+
     name = criterion.behavior
     code = code_of(@codes, name)
     if name == unscored { fail :not_a_behavior(name) }
@@ -46,17 +61,44 @@ fn Index.limits_by_code(self, criteria: [Criterion]) -> (List<Int>, List<Int>) f
   (shortest, longest)
 }
 
+spec fn Index.has_limits(self, limits: [Int]) -> Bool {
+  limits.size == @labels.size and limits[@labels.size - 1] == 0
+}
+
 // Gives each series of short bouts to a neighbor, and counts each code's short bouts.
 simd fn Index.without_short_bouts(self, shortest: [Int]) -> (Index, List<Int>) {
+  proved require @has_limits(shortest)
+  claim result.0.labels == @labels and result.0.video == rules.smoothed(@video, shortest)
+  claim result.1.size == @labels.size and every code, count in result.1 {
+    count == rules.count_short(@video, shortest, code, @frames)
+  }
+
   gap_code = unscored_code(@labels)
   var builder = @new_builder(), counts = List.filled(@labels.size, 0)
   var reader = Reader {}, start = 0, last_kept = gap_code
   while start < @frames {
+    invariant reader.is_for(self) and builder.labels == @labels
+    invariant builder.frames <= start and rules.is_edge(@video, start)
+    invariant every frame, code in builder.draft.video {
+      code == rules.smoothed_code(@video, shortest, frame)
+    }
+
+    invariant every frame in builder.frames..start {
+      rules.is_in_short_bout(@video, shortest, frame)
+    }
+
+    invariant 0 <= last_kept <= gap_code
+    invariant last_kept == rules.code_before(@video, shortest, builder.frames - 1)
+    invariant counts.size == @labels.size
+      and every code, count in counts { count == rules.count_short(@video, shortest, code, start) }
+
     (code, end) = reader.bout_from(self, start)
+    proof rules.judges_bout(@video, shortest, start, end, end)
     if end - start < shortest[code] {
       counts[code] += 1
     } else {
       // The frames that the builder is behind by are a series of short bouts.
+      proof rules.relabels_series(@video, shortest, builder.frames, start)
       builder.append(if last_kept == gap_code { code } else { last_kept }, start - builder.frames)
       builder.append(code, end - start)
       last_kept = code
@@ -65,6 +107,7 @@ simd fn Index.without_short_bouts(self, shortest: [Int]) -> (Index, List<Int>) {
     start = end
   }
 
+  proof rules.relabels_series(@video, shortest, builder.frames, @frames)
   builder.append(last_kept, @frames - builder.frames)
   (builder.finish(), counts)
 }
@@ -73,6 +116,9 @@ simd fn Index.without_short_bouts(self, shortest: [Int]) -> (Index, List<Int>) {
 simd fn Index.with_pauses_bridged(self, longest: [Int]) -> (Index, List<Int>) {
   var builder = @new_builder(), counts = List.filled(@labels.size, 0), reader = Reader {}
   while builder.frames < @frames {
+    invariant reader.is_for(self) and builder.labels == @labels
+    invariant rules.is_edge(@video, builder.frames)
+
     (code, end) = reader.bout_from(self, builder.frames)
     builder.append(code, end - builder.frames)
     if @pause_to_bridge(code, end, longest[code]) is some(frames) {
@@ -88,6 +134,9 @@ simd fn Index.with_pauses_bridged(self, longest: [Int]) -> (Index, List<Int>) {
 // Returns the length of the pause that starts where a bout ends, if it can be bridged. That's the
 // delay to the code's next bout. Reading ahead for it would take time for every label at each bout.
 fn Index.pause_to_bridge(self, code: Int, start: Int, longest: Int) -> Int? {
+  proved require 0 <= code < @labels.size
+  claim if result is some(frames) { frames >= 0 and rules.is_edge(@video, start + frames) }
+
   if longest == 0 or start == @frames { return none }
   delay = @track_of(code).delay_from(start) catch _ { panic("a pause starts inside the recording") }
   if delay is :known(frames) and frames <= longest { frames } else { none }
@@ -95,6 +144,8 @@ fn Index.pause_to_bridge(self, code: Int, start: Int, longest: Int) -> Int? {
 
 // Starts an empty recording with the same labels.
 fn Index.new_builder(self) -> Builder {
+  claim result.labels == @labels and result.frames == 0
+
   Builder {
     draft: Draft(@labels.size),
     shortcuts: Shortcuts(@labels),
@@ -105,7 +156,9 @@ fn Index.new_builder(self) -> Builder {
 
 // Returns the code and the end of the bout that starts at a frame.
 inline fn Reader.bout_from(edit self, index: Index, start: Int) -> (Int, Int) {
-  proved require @is_for(index) and 0 <= start < index.frames
+  proved require @is_for(index) and 0 <= start < index.frames and rules.is_edge(index.video, start)
+  claim @is_for(index) and is_bout(index.video, start, result.1) and result.0 == index.video[start]
+  claim rules.is_edge(index.video, result.1)
 
   @seek(index, start)
   (@codes[@slot], @edges[@slot + 1])

@@ -101,3 +101,30 @@ spec fn is_disagreement(first: Index, second: Index, found: Disagreement, end: I
       or not first.has_label(found.end, found.first)
       or not second.has_label(found.end, found.second))
 }
+
+// Each criterion names a different one of the behaviors, and has no negative number.
+pub spec fn Index.accepts(self, criteria: [Criterion]) -> Bool {
+  every at, it in criteria {
+    @labels.has(it.behavior)
+      and it.behavior != unscored
+      and it.shortest_bout >= 0
+      and it.longest_pause >= 0
+      and every earlier in 0..at { criteria[earlier].behavior != it.behavior }
+  }
+}
+
+// A label's shortest bout and longest pause, by the first `count` criteria.
+spec fn limits_of(label: [u8], criteria: [Criterion], count: Int) -> (Int, Int) {
+  if not 0 < count <= criteria.size { return (0, 0) }
+  last = criteria[count - 1]
+  if last.behavior == label { return (last.shortest_bout, last.longest_pause) }
+  limits_of(label, criteria, count - 1)
+}
+
+spec fn shortest_bouts(labels: [Text], criteria: [Criterion]) -> [Int] {
+  labels.map(label => limits_of(label, criteria, criteria.size).0)
+}
+
+spec fn longest_pauses(labels: [Text], criteria: [Criterion]) -> [Int] {
+  labels.map(label => limits_of(label, criteria, criteria.size).1)
+}

@@ -1,0 +1,87 @@
+// The rules of cleaning, on a list with a code for each frame. Only claims use them.
+//
+// `shortest` has each code's shortest bout, and `longest` its longest pause. The last code is
+// that of unscored footage.
+
+part proofs/cleaning_rules
+
+import ./bits/video { is_bout, starts_bout }
+
+pub spec fn gap_code(limits: [Int]) -> Int { limits.size - 1 }
+
+// Each of the video's codes has a limit, which is 0 for unscored footage.
+pub spec fn are_limits(video: [Int], limits: [Int]) -> Bool {
+  limits.size > 0
+    and limits[gap_code(limits)] == 0
+    and every code in video { 0 <= code < limits.size }
+}
+
+// A bout starts here, or the video ends.
+pub spec fn is_edge(video: [Int], frame: Int) -> Bool {
+  frame == 0 or frame == video.size or 0 < frame < video.size and video[frame - 1] != video[frame]
+}
+
+spec fn bout_start(video: [Int], frame: Int) -> Int {
+  claim result <= frame
+
+  if frame <= 0 or is_edge(video, frame) { frame } else { bout_start(video, frame - 1) }
+}
+
+spec fn bout_end(video: [Int], frame: Int) -> Int {
+  decreases video.size - frame
+  claim result > frame
+
+  next = frame + 1
+  if next >= video.size or is_edge(video, next) { next } else { bout_end(video, next) }
+}
+
+pub spec fn is_in_short_bout(video: [Int], shortest: [Int], frame: Int) -> Bool {
+  opaque
+
+  0 <= frame < video.size
+    and 0 <= video[frame] < shortest.size
+    and bout_end(video, frame) - bout_start(video, frame) < shortest[video[frame]]
+}
+
+// The code just before the series of short bouts that a frame is in, or its own if it isn't in one.
+// What's outside the video counts as unscored.
+pub spec fn code_before(video: [Int], shortest: [Int], frame: Int) -> Int {
+  decreases frame + 1
+
+  if not 0 <= frame < video.size { return gap_code(shortest) }
+  if not is_in_short_bout(video, shortest, frame) { return video[frame] }
+  code_before(video, shortest, frame - 1)
+}
+
+// The same, for the code just after the series.
+pub spec fn code_after(video: [Int], shortest: [Int], frame: Int) -> Int {
+  decreases video.size - frame
+
+  if not 0 <= frame < video.size { return gap_code(shortest) }
+  if not is_in_short_bout(video, shortest, frame) { return video[frame] }
+  code_after(video, shortest, frame + 1)
+}
+
+// A frame's code once the short bouts have gone.
+pub spec fn smoothed_code(video: [Int], shortest: [Int], frame: Int) -> Int {
+  opaque
+
+  before = code_before(video, shortest, frame)
+  if before != gap_code(shortest) { before } else { code_after(video, shortest, frame) }
+}
+
+pub spec fn smoothed(video: [Int], shortest: [Int]) -> [Int] {
+  opaque
+
+  claim result.size == video.size
+  claim every frame, code in result { code == smoothed_code(video, shortest, frame) }
+
+  range_list(0, video.size).map(frame => smoothed_code(video, shortest, frame))
+}
+
+// How many short bouts of a code start before `end`.
+pub spec fn count_short(video: [Int], shortest: [Int], code: Int, end: Int) -> Int {
+  if end <= 0 { return 0 }
+  is_one = starts_bout(video, code, end - 1) and is_in_short_bout(video, shortest, end - 1)
+  count_short(video, shortest, code, end - 1) + Int(is_one)
+}
