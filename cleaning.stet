@@ -15,6 +15,9 @@ pub data ReportRow { behavior: Text, short_bouts: Int, bridged_pauses: Int }
 // for each bout and each label.
 pub fn Index.clean(self, criteria: [Criterion]) -> Cleaned fails Problem {
   claim succeeds == @accepts(criteria)
+  claim if succeeds {
+    @cleans_to(criteria, result.index) and @is_report(criteria, result.report)
+  }
 
   (shortest, longest) = @limits_by_code(criteria)
   (smoothed, short_bouts) = @without_short_bouts(shortest)
@@ -114,14 +117,29 @@ simd fn Index.without_short_bouts(self, shortest: [Int]) -> (Index, List<Int>) {
 
 // Bridges pauses from the recording's start on, and counts each code's.
 simd fn Index.with_pauses_bridged(self, longest: [Int]) -> (Index, List<Int>) {
+  proved require @has_limits(longest)
+  claim result.0.labels == @labels and result.0.video == rules.bridged(@video, longest)
+  claim result.1.size == @labels.size and every code, count in result.1 {
+    count == rules.count_bridged(@video, longest, code, @frames)
+  }
+
   var builder = @new_builder(), counts = List.filled(@labels.size, 0), reader = Reader {}
   while builder.frames < @frames {
     invariant reader.is_for(self) and builder.labels == @labels
     invariant rules.is_edge(@video, builder.frames)
+    invariant not rules.is_bridged(@video, longest, builder.frames)
+    invariant every frame, code in builder.draft.video {
+      code == rules.bridged(@video, longest)[frame]
+    }
+
+    invariant counts.size == @labels.size and every code, count in counts {
+      count == rules.count_bridged(@video, longest, code, builder.frames)
+    }
 
     (code, end) = reader.bout_from(self, builder.frames)
+    proof rules.bridges_from(@video, longest, builder.frames, end)
     builder.append(code, end - builder.frames)
-    if @pause_to_bridge(code, end, longest[code]) is some(frames) {
+    if @pause_to_bridge(code, end, longest) is some(frames) {
       // This skips the bouts in the pause, so they bridge nothing.
       builder.append(code, frames)
       counts[code] += 1
@@ -133,13 +151,18 @@ simd fn Index.with_pauses_bridged(self, longest: [Int]) -> (Index, List<Int>) {
 
 // Returns the length of the pause that starts where a bout ends, if it can be bridged. That's the
 // delay to the code's next bout. Reading ahead for it would take time for every label at each bout.
-fn Index.pause_to_bridge(self, code: Int, start: Int, longest: Int) -> Int? {
-  proved require 0 <= code < @labels.size
-  claim if result is some(frames) { frames >= 0 and rules.is_edge(@video, start + frames) }
+fn Index.pause_to_bridge(self, code: Int, start: Int, longest: [Int]) -> Int? {
+  proved require @has_limits(longest)
+  proved require start > 0 and rules.is_edge(@video, start) and @video[start - 1] == code
+  claim match result {
+    some(frames) => rules.can_bridge(@video, longest, start, start + frames)
+    none => every end: Int { not rules.can_bridge(@video, longest, start, end) }
+  }
 
-  if longest == 0 or start == @frames { return none }
+  if longest[code] == 0 or start == @frames { return none }
   delay = @track_of(code).delay_from(start) catch _ { panic("a pause starts inside the recording") }
-  if delay is :known(frames) and frames <= longest { frames } else { none }
+  proof delay_is_pause(self, longest, start, delay)
+  if delay is :known(frames) and frames <= longest[code] { frames } else { none }
 }
 
 // Starts an empty recording with the same labels.

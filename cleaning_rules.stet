@@ -85,3 +85,64 @@ pub spec fn count_short(video: [Int], shortest: [Int], code: Int, end: Int) -> I
   is_one = starts_bout(video, code, end - 1) and is_in_short_bout(video, shortest, end - 1)
   count_short(video, shortest, code, end - 1) + Int(is_one)
 }
+
+// These frames are all that's between two bouts of one behavior. They're no more than its longest
+// pause, and none is unscored.
+pub spec fn can_bridge(video: [Int], longest: [Int], start: Int, end: Int) -> Bool {
+  opaque
+
+  0 < start < end < video.size
+    and video[start - 1] == video[end]
+    and 0 <= video[end] < gap_code(longest)
+    and end - start <= longest[video[end]]
+    and every frame in start..end {
+      video[frame] != video[end] and video[frame] != gap_code(longest)
+    }
+}
+
+// The first frame with a code from this one on, or the video's end.
+spec fn next_with(video: [Int], code: Int, frame: Int) -> Int {
+  require frame >= 0
+  decreases video.size - frame
+  claim frame <= result <= max(frame, video.size)
+    and (result >= video.size or video[result] == code)
+  claim every passed in frame..result { video[passed] != code }
+
+  if frame >= video.size or video[frame] == code {
+    frame
+  } else {
+    next_with(video, code, frame + 1)
+  }
+}
+
+// The end of the bridged pause that a frame is in, or the frame itself if it's in none. A pause is
+// bridged if it can be, and doesn't start inside an earlier one that was.
+pub spec fn bridge_end(video: [Int], longest: [Int], frame: Int) -> Int {
+  claim result == frame or 0 < frame < result < video.size
+
+  if not 0 < frame < video.size { return frame }
+  earlier = bridge_end(video, longest, frame - 1)
+  if earlier >= frame { return earlier }
+  end = next_with(video, video[frame - 1], frame)
+  if can_bridge(video, longest, frame, end) { end } else { frame }
+}
+
+pub spec fn is_bridged(video: [Int], longest: [Int], frame: Int) -> Bool {
+  bridge_end(video, longest, frame) > frame
+}
+
+pub spec fn bridged(video: [Int], longest: [Int]) -> [Int] {
+  opaque
+
+  claim result.size == video.size
+  claim every frame, code in result { code == video[bridge_end(video, longest, frame)] }
+
+  range_list(0, video.size).map(frame => video[bridge_end(video, longest, frame)])
+}
+
+// How many bridged pauses follow a bout of a code, and start no later than `last`.
+pub spec fn count_bridged(video: [Int], longest: [Int], code: Int, last: Int) -> Int {
+  if last <= 0 { return 0 }
+  starts = is_bridged(video, longest, last) and not is_bridged(video, longest, last - 1)
+  count_bridged(video, longest, code, last - 1) + Int(starts and video.get(last - 1) == code)
+}

@@ -128,3 +128,24 @@ spec fn shortest_bouts(labels: [Text], criteria: [Criterion]) -> [Int] {
 spec fn longest_pauses(labels: [Text], criteria: [Criterion]) -> [Int] {
   labels.map(label => limits_of(label, criteria, criteria.size).1)
 }
+
+// The code of each frame once the short bouts have gone, and before any pause is bridged.
+spec fn Index.smoothed(self, criteria: [Criterion]) -> [Int] {
+  rules.smoothed(@video, shortest_bouts(@labels, criteria))
+}
+
+// The other index has the same labels, and each frame has the one that the rules give it.
+pub spec fn Index.cleans_to(self, criteria: [Criterion], other: Index) -> Bool {
+  other.labels == @labels
+    and other.frames == @frames
+    and other.video == rules.bridged(@smoothed(criteria), longest_pauses(@labels, criteria))
+}
+
+pub spec fn Index.is_report(self, criteria: [Criterion], report: [ReportRow]) -> Bool {
+  (shortest, longest) = (shortest_bouts(@labels, criteria), longest_pauses(@labels, criteria))
+  report.size == @labels.size - 1 and every code, row in report {
+    row.behavior == @labels[code]
+      and row.short_bouts == rules.count_short(@video, shortest, code, @frames)
+      and row.bridged_pauses == rules.count_bridged(@smoothed(criteria), longest, code, @frames)
+  }
+}

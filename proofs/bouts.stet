@@ -199,3 +199,46 @@ proof fn spaced_are_in_order(
   require are_spaced(shown, code, number, edges, chosen, filled)
   claim video.are_bouts_from(shown, code, number, edges, chosen)
 }
+
+// From the end of a bout, a viewer who sees no other start sees none of its frames.
+proof fn quiet_is_pause(index: Index, start: Int, end: Int) {
+  require video.changes_at(index.video, start), index.has_window(start, end)
+
+  spec (code, gap_code) = (index.video[start - 1], index.labels.size - 1)
+  claim if index.is_quiet(index.labels[code], start, end) {
+    every frame in start..end {
+      index.video[frame] != code and index.video[frame] != gap_code
+    }
+  }
+
+  if start < end { quiet_is_pause(index, start, end - 1) }
+}
+
+// The delay from the end of a bout to the next of its behavior is known if their pause is scored.
+proof fn delay_is_pause(index: Index, longest: [Int], start: Int, delay: Delay) {
+  require index.has_limits(longest), video.changes_at(index.video, start)
+
+  spec code = index.video[start - 1]
+
+  require index.is_delay(index.labels[code], start, delay)
+
+  claim if delay is :known(frames) and frames <= longest[code] {
+    rules.can_bridge(index.video, longest, start, start + frames)
+  }
+
+  claim every end: Int {
+    if rules.can_bridge(index.video, longest, start, end) {
+      delay is :known(frames) and frames <= longest[code]
+    }
+  } by {
+    prove index.starts_bout(end, index.labels[code])
+    prove every frame in start..end + 1 { not index.has_label(frame, unscored) }
+  }
+
+  labels_are_codes(index, code)
+  labels_are_codes(index, index.labels.size - 1)
+  if delay is :known(frames) {
+    quiet_is_pause(index, start, start + frames)
+    prove index.video[start + frames] == code
+  }
+}
