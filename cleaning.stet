@@ -19,6 +19,26 @@ pub fn Index.clean(self, criteria: [Criterion]) -> Cleaned fails Problem {
     @cleans_to(criteria, result.index) and @is_report(criteria, result.report)
   }
 
+  // Unscored footage never gets a behavior, and only a stranded series becomes unscored.
+  claim if succeeds {
+    every frame in 0..@frames {
+      result.index.has_label(frame, unscored)
+        == (@has_label(frame, unscored) or @is_stranded(criteria, frame))
+    }
+  }
+
+  // Nothing is left to clean, and an index that had nothing is left as it was.
+  claim if succeeds { result.index.is_clean(criteria) }
+  claim if succeeds and @is_clean(criteria) { result.index.video == @video }
+
+  claim if succeeds {
+    every frame in 0..@frames {
+      result.index.has_label(frame, @label_at(frame))
+        or @is_in_short_bout(criteria, frame)
+        or @is_in_bridged_pause(criteria, frame)
+    }
+  }
+
   (shortest, longest) = @limits_by_code(criteria)
   (smoothed, short_bouts) = @without_short_bouts(shortest)
   (index, pauses) = smoothed.with_pauses_bridged(longest)
@@ -30,7 +50,16 @@ pub fn Index.clean(self, criteria: [Criterion]) -> Cleaned fails Problem {
     }
   })
 
+  proof changes_few_frames(self, index, shortest, longest)
+  proof rules.leaves_nothing_to_clean(@video, shortest, longest)
+  proof if @is_clean(criteria) { rules.leaves_clean_alone(@video, shortest, longest) }
   Cleaned { index, report }
+}
+
+pub proof fn cleaning_again_changes_nothing(index: Index, criteria: [Criterion]) {
+  claim if index.clean(criteria) returns once {
+    if once.index.clean(criteria) returns twice { twice.index.video == once.index.video }
+  }
 }
 
 // Returns each code's shortest bout, and its longest pause.

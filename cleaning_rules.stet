@@ -3,7 +3,7 @@
 // `shortest` has each code's shortest bout, and `longest` its longest pause. The last code is
 // that of unscored footage.
 
-part proofs/cleaning_rules
+part proofs/cleaning_rules, proofs/cleaning_results
 
 import ./bits/video { is_bout, starts_bout }
 
@@ -145,4 +145,29 @@ pub spec fn count_bridged(video: [Int], longest: [Int], code: Int, last: Int) ->
   if last <= 0 { return 0 }
   starts = is_bridged(video, longest, last) and not is_bridged(video, longest, last - 1)
   count_bridged(video, longest, code, last - 1) + Int(starts and video.get(last - 1) == code)
+}
+
+// The frame is in a series of short bouts that has a behavior on neither side.
+pub spec fn is_stranded(video: [Int], shortest: [Int], frame: Int) -> Bool {
+  is_in_short_bout(video, shortest, frame)
+    and code_before(video, shortest, frame) == gap_code(shortest)
+    and code_after(video, shortest, frame) == gap_code(shortest)
+}
+
+pub spec fn has_no_short_bout(video: [Int], shortest: [Int]) -> Bool {
+  opaque
+
+  every start in 0..video.size {
+    every end in 0..video.size + 1 {
+      if is_bout(video, start, end) { end - start >= (shortest.get(video[start]) else 0) }
+    }
+  }
+}
+
+pub spec fn has_nothing_to_bridge(video: [Int], longest: [Int]) -> Bool {
+  opaque
+
+  every start in 0..video.size {
+    every end in 0..video.size { not can_bridge(video, longest, start, end) }
+  }
 }

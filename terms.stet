@@ -149,3 +149,22 @@ pub spec fn Index.is_report(self, criteria: [Criterion], report: [ReportRow]) ->
       and row.bridged_pauses == rules.count_bridged(@smoothed(criteria), longest, code, @frames)
   }
 }
+
+// It has no short bout, and no pause that could be bridged.
+pub spec fn Index.is_clean(self, criteria: [Criterion]) -> Bool {
+  rules.has_no_short_bout(@video, shortest_bouts(@labels, criteria))
+    and rules.has_nothing_to_bridge(@video, longest_pauses(@labels, criteria))
+}
+
+pub spec fn Index.is_in_short_bout(self, criteria: [Criterion], frame: Int) -> Bool {
+  rules.is_in_short_bout(@video, shortest_bouts(@labels, criteria), frame)
+}
+
+// The frame is in a series of short bouts that has a behavior on neither side.
+pub spec fn Index.is_stranded(self, criteria: [Criterion], frame: Int) -> Bool {
+  rules.is_stranded(@video, shortest_bouts(@labels, criteria), frame)
+}
+
+pub spec fn Index.is_in_bridged_pause(self, criteria: [Criterion], frame: Int) -> Bool {
+  rules.is_bridged(@smoothed(criteria), longest_pauses(@labels, criteria), frame)
+}

@@ -242,3 +242,28 @@ proof fn delay_is_pause(index: Index, longest: [Int], start: Int, delay: Delay) 
     prove index.video[start + frames] == code
   }
 }
+
+proof fn changes_few_frames(index: Index, cleaned: Index, shortest: [Int], longest: [Int]) {
+  spec smoothed = rules.smoothed(index.video, shortest)
+
+  require index.has_limits(shortest), index.has_limits(longest)
+  require cleaned.labels == index.labels, cleaned.video == rules.bridged(smoothed, longest)
+
+  claim every frame in 0..index.frames {
+    cleaned.has_label(frame, unscored)
+      == (index.has_label(frame, unscored) or rules.is_stranded(index.video, shortest, frame))
+  } by {
+    labels_are_codes(index, index.labels.size - 1)
+    labels_are_codes(cleaned, index.labels.size - 1)
+    rules.smooths_frame(index.video, shortest, frame)
+    rules.bridges_frame(smoothed, longest, frame)
+  }
+
+  claim every frame in 0..index.frames {
+    cleaned.has_label(frame, index.label_at(frame))
+      or rules.is_in_short_bout(index.video, shortest, frame)
+      or rules.is_bridged(smoothed, longest, frame)
+  } by {
+    rules.smooths_frame(index.video, shortest, frame)
+  }
+}
