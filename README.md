@@ -1,5 +1,5 @@
 # bouts
-An index of what a mouse was doing in each frame of a long video. It totals, locates and cross-checks behavior without expanding it into frames. Each unbroken stretch, or *bout*, takes [a few bytes](#how-much-space-it-takes). With eight behaviors and bouts of a second or two that's 3.6, so six months at 30 frames a second fit in 43 MB.
+An index of what a mouse was doing in each frame of a long video. It totals, locates, cross-checks and [cleans](#cleaning-by-bout-criteria) behavior without expanding it into frames. Each unbroken stretch, or *bout*, takes [a few bytes](#how-much-space-it-takes). With eight behaviors and bouts of a second or two that's 3.6, so six months at 30 frames a second fit in 43 MB.
 
 Add it with `stet add PATH/TO/THIS/FOLDER lab/bouts`, and then:
 
@@ -48,6 +48,52 @@ Frames and bouts are numbered from 0, and a window `start, end` leaves out its e
 | `summarize(delays)` | Counts each kind of delay. Its `mean()?` is of the known ones. |
 | `cross_check(first, second, start, end)` | Compares two labelings of a video. It has the `agreed`, `disagreed` and `unscored` frames, a confusion matrix as `frames(label, label)`, `agreement()?` and Cohen's `kappa()?`. |
 | `disagreements(first, second, start, end)` | An iterator of the stretches that the two gave different behaviors. |
+| `index.clean(criteria)` | A new `index` without short bouts or brief pauses, and a `report` of how many there were. |
+
+## Cleaning by bout criteria
+Classifiers flicker, and mice pause in their meals, so one meal can look like dozens. Before you count, give any behavior a shortest bout and a longest pause, in frames. Each is 0 if you leave it out. The result is an ordinary index with the same labels and length, and the original is unchanged.
+
+```stet
+import lab/bouts
+
+fn main() {
+  var builder = bouts.Builder(["resting", "grooming", "eating"])
+  builder.add("resting", 900)
+  builder.add("eating", 2)
+  builder.add("resting", 300)
+  builder.add("eating", 200)
+  builder.add("grooming", 40)
+  builder.add("eating", 100)
+  original = builder.finish()
+
+  meals = bouts.Criterion { behavior: "eating", shortest_bout: 10, longest_pause: 60 }
+  cleaned = original.clean([meals])
+  Console.print("{original.track("eating").bout_count()}")  // 3
+  Console.print("{cleaned.index.track("eating").bout_count()}")  // 1
+
+  // The report has a row for each behavior, in the order that they were listed.
+  row = cleaned.report[2]
+  Console.print("{row.behavior}: {row.short_bouts}, {row.bridged_pauses}")  // eating: 1, 1
+
+  // A cross-check with the original tells how many frames changed, and from what to what.
+  changes = bouts.cross_check(original, cleaned.index, 0, original.frames)
+  Console.print("{changes.disagreed}")  // 42
+  Console.print("{changes.frames("eating", "resting")}")  // 2
+  Console.print("{changes.frames("grooming", "eating")}")  // 40
+
+  // Frames that became unscored aren't in `disagreed`, so ask for them too.
+  Console.print("{changes.frames("eating", bouts.unscored)}")  // 0
+}
+```
+
+1. **Short bouts go.** A bout is short if it has fewer frames than its behavior's shortest bout, even at the recording's edge or beside unscored footage. Each whole series of adjacent short bouts takes the behavior just before it. If it starts the recording or follows unscored footage, it takes the one just after it. With a behavior on neither side, it becomes unscored.
+2. **Then pauses are bridged.** A pause is everything between a bout and the next of the same behavior. It all takes that behavior, if it has no more frames than the longest pause and none is unscored. Where pauses overlap, the earlier one that can be bridged wins, and a bout that it swallows bridges nothing.
+
+Two things can mislead you:
+- **Bridged pauses count in a behavior's totals.** Above, eating goes from 302 frames to 340, and the grooming is gone. For the time that was labeled eating, ask the original.
+- **A long spell of flicker all goes to one neighbor.** An hour of nothing but short bouts becomes an hour of whatever came before it, even if none of them had that behavior.
+
+Criteria are refused, with the name at fault, for a name that isn't listed, `unscored`, a name given twice or a negative number. Their order doesn't matter, and they have no upper limit.
 
 ## How it's stored
 A sparse bit vector marks where bouts start. It holds them in blocks of 64, as 16-bit offsets from the block's start, with four bits of each bout's label beside them. Each label has its running length and its running count of bouts at the start of every block. So a rank or a select finds one block, and works through it with a few vector instructions. An index doesn't change once it's built.
@@ -57,6 +103,8 @@ Two kinds of recording take slower paths:
 - **More than 14 behaviors.** Each label then has two Elias-Fano sparse bit vectors, for its bouts' starts and their running lengths.
 
 A cross-check takes time and memory for each bout in its window, and for each label. If the window has few bouts for so many labels, its confusion matrix keeps only the pairs that occur.
+
+Cleaning takes time and memory for each bout and each label, however long the limits are. Each of its two steps builds an index, and the first is dropped when the call returns.
 
 ## How much space it takes
 These are the bytes for each bout, in a recording of 100,000 stretches whose labels and lengths are drawn evenly. Each label also has a fixed cost, so a short recording with many labels takes more for each bout.
@@ -81,6 +129,8 @@ study/main.stet simulates four mice for 90 days, and indexes each twice. That's 
 | `delays_from` | 35 ns a cue |
 | `cross_check` or `disagreements`, of a day | 0.2 ms |
 
+Cleaning isn't in the study. With criteria for all eight behaviors it takes about 60 ns a bout, or 0.7 s for 180 days.
+
 Random lookups mostly wait for memory, so they can take twice as long on a busy machine. bench/main.stet times 180 days, and bench/unusual.stet times tiny recordings, long bouts and many labels.
 
 ## What's proved
@@ -92,7 +142,8 @@ The claims compare each call with a plain list that has a label for every frame,
 - **Listing.** Each step of either `bouts_in` gives the next bout's part inside the window, and they skip none.
 - **Delays.** A delay is what a viewer would find, who watched from the cue until a bout started or a frame was unscored. So a known one never covers unscored footage, and one is unknown only if such footage comes first. A summary counts each delay once, and its mean is the known delays' total over their number.
 - **Cross-checks.** Each cell counts exactly the frames that got its two labels. `agreed`, `disagreed` and `unscored` count each frame once, and a frame that either labeling left unscored is only in `unscored`. `agreement` is the agreed frames over those that both scored. Each step of `disagreements` gives the next stretch that differs, to its end, and none is skipped.
-- **Refusals.** A window or a cue is refused exactly when it isn't inside the recording or runs backward, and a track or a cross-check's cell exactly when a label isn't listed.
+- **Cleaning.** The result has the same labels and length, each frame gets the label that the two steps give it, and the report's counts are exact. An unscored frame never gets a behavior, and a scored one becomes unscored exactly when it's in a series of short bouts with a behavior on neither side. A frame changes only if it was in a short bout or a bridged pause. The result has no short bout and no pause that could be bridged, and an index that has neither keeps every frame's label, so cleaning again changes nothing.
+- **Refusals.** A window or a cue is refused exactly when it isn't inside the recording or runs backward, and a track or a cross-check's cell exactly when a label isn't listed. Criteria are refused for exactly the four reasons above.
 
 A program that imports the package proves many of these claims again in its first release, which takes about half a minute on four cores. After you change a proof, run slow/importer.sh, which checks that such programs can still be released.
 
@@ -103,4 +154,4 @@ A program that imports the package proves many of these claims again in its firs
 - **A bout's own `frames()`,** which is its end less its start.
 - **Which `Problem` a refused call fails with,** and its message.
 
-The tests also compare the proved answers with a plain list of frames, for every window of small generated videos, and with a plain list of bouts for videos of thousands of bouts. Two scripts check optimized builds at full size: test/six_months.sh checks rank, select and a delay at every bout of the 180 days, and test/study.sh checks all of the study's answers against a checksum from an earlier design.
+The tests also compare the proved answers with a plain list of frames, for every window of small generated videos, and with a plain list of bouts for videos of thousands of bouts. Cleaning is compared with a plain version that follows its rules on a list of bouts, and test/readme.sh runs its example. Two scripts check optimized builds at full size: test/six_months.sh checks rank, select and a delay at every bout of the 180 days, and that cleaning them leaves nothing to clean, and test/study.sh checks all of the study's answers against a checksum from an earlier design.

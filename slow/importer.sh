@@ -22,4 +22,6 @@ release() {
 release < "$package/study/main.stet"
 rm src/mice.stet
 for program in demo/main bench/main bench/unusual; do release < "$package/$program.stet"; done
-sed -n '/^```stet/,/^```$/p' "$package/README.md" | grep -v '^```' | release
+for example in 1 2; do
+  awk -v n=$example '/^```/ { fences++; next } fences == 2 * n - 1' "$package/README.md" | release
+done
