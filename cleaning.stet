@@ -109,27 +109,24 @@ simd fn Index.without_short_bouts(self, shortest: [Int]) -> (Index, List<Int>) {
   var builder = @new_builder(), counts = List.filled(@labels.size, 0)
   var reader = Reader {}, start = 0, last_kept = gap_code
   while start < @frames {
-    invariant reader.is_for(self) and builder.labels == @labels
     invariant builder.frames <= start and rules.is_edge(@video, start)
     invariant every frame, code in builder.draft.video {
       code == rules.smoothed_code(@video, shortest, frame)
     }
 
+    // The frames that the builder is behind by are a series of short bouts.
     invariant every frame in builder.frames..start {
       rules.is_in_short_bout(@video, shortest, frame)
     }
 
     invariant 0 <= last_kept <= gap_code
     invariant last_kept == rules.code_before(@video, shortest, builder.frames - 1)
-    invariant counts.size == @labels.size
-      and every code, count in counts { count == rules.count_short(@video, shortest, code, start) }
 
     (code, end) = reader.bout_from(self, start)
     proof rules.judges_bout(@video, shortest, start, end, end)
     if end - start < shortest[code] {
       counts[code] += 1
     } else {
-      // The frames that the builder is behind by are a series of short bouts.
       proof rules.relabels_series(@video, shortest, builder.frames, start)
       builder.append(if last_kept == gap_code { code } else { last_kept }, start - builder.frames)
       builder.append(code, end - start)
@@ -154,7 +151,6 @@ simd fn Index.with_pauses_bridged(self, longest: [Int]) -> (Index, List<Int>) {
 
   var builder = @new_builder(), counts = List.filled(@labels.size, 0), reader = Reader {}
   while builder.frames < @frames {
-    invariant reader.is_for(self) and builder.labels == @labels
     invariant rules.is_edge(@video, builder.frames)
     invariant not rules.is_bridged(@video, longest, builder.frames)
     invariant every frame, code in builder.draft.video {

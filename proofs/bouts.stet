@@ -230,17 +230,9 @@ proof fn delay_is_pause(index: Index, longest: [Int], start: Int, delay: Delay) 
     if rules.can_bridge(index.video, longest, start, end) {
       delay is :known(frames) and frames <= longest[code]
     }
-  } by {
-    prove index.starts_bout(end, index.labels[code])
-    prove every frame in start..end + 1 { not index.has_label(frame, unscored) }
   }
 
-  labels_are_codes(index, code)
-  labels_are_codes(index, index.labels.size - 1)
-  if delay is :known(frames) {
-    quiet_is_pause(index, start, start + frames)
-    prove index.video[start + frames] == code
-  }
+  if delay is :known(frames) { quiet_is_pause(index, start, start + frames) }
 }
 
 proof fn changes_few_frames(index: Index, cleaned: Index, shortest: [Int], longest: [Int]) {
@@ -253,8 +245,6 @@ proof fn changes_few_frames(index: Index, cleaned: Index, shortest: [Int], longe
     cleaned.has_label(frame, unscored)
       == (index.has_label(frame, unscored) or rules.is_stranded(index.video, shortest, frame))
   } by {
-    labels_are_codes(index, index.labels.size - 1)
-    labels_are_codes(cleaned, index.labels.size - 1)
     rules.smooths_frame(index.video, shortest, frame)
     rules.bridges_frame(smoothed, longest, frame)
   }
@@ -263,7 +253,5 @@ proof fn changes_few_frames(index: Index, cleaned: Index, shortest: [Int], longe
     cleaned.has_label(frame, index.label_at(frame))
       or rules.is_in_short_bout(index.video, shortest, frame)
       or rules.is_bridged(smoothed, longest, frame)
-  } by {
-    rules.smooths_frame(index.video, shortest, frame)
   }
 }

@@ -11,17 +11,7 @@ proof fn finds_bout(video: [Int], frame: Int) {
   require 0 <= frame < video.size
   claim is_bout(video, bout_start(video, frame), bout_end(video, frame))
 
-  reaches_start(video, frame)
   reaches_end(video, frame)
-}
-
-proof fn reaches_start(video: [Int], frame: Int) {
-  require 0 <= frame < video.size
-
-  spec start = bout_start(video, frame)
-  claim is_edge(video, start) and every at in start..frame { video[at] == video[frame] }
-
-  if not is_edge(video, frame) { reaches_start(video, frame - 1) }
 }
 
 proof fn reaches_end(video: [Int], frame: Int) {
@@ -35,28 +25,13 @@ proof fn reaches_end(video: [Int], frame: Int) {
 }
 
 proof fn short_frames_are_short_bouts(video: [Int], shortest: [Int]) {
-  claim if no_frame_is_short(video, shortest) { has_no_short_bout(video, shortest) } by {
-    prove every start in 0..video.size {
-      every end in 0..video.size + 1 {
-        if is_bout(video, start, end) { end - start >= (shortest.get(video[start]) else 0) }
-      }
-    } by {
-      finds_edges(video, start, end, start)
-      prove not is_in_short_bout(video, shortest, start)
-    }
-  }
+  claim if no_frame_is_short(video, shortest) { has_no_short_bout(video, shortest) }
 
   claim every frame in 0..video.size {
     if has_no_short_bout(video, shortest) { not is_in_short_bout(video, shortest, frame) }
   } by {
     finds_bout(video, frame)
   }
-}
-
-// Two frames of one bout are both short, or neither is.
-proof fn neighbors_are_alike(video: [Int], shortest: [Int], frame: Int) {
-  require 0 < frame < video.size, video[frame - 1] == video[frame]
-  claim is_in_short_bout(video, shortest, frame - 1) == is_in_short_bout(video, shortest, frame)
 }
 
 // A bout whose frames all keep their code can only grow.
@@ -68,11 +43,6 @@ proof fn stays_long(video: [Int], changed: [Int], shortest: [Int], frame: Int) {
   }
 
   claim not is_in_short_bout(changed, shortest, frame)
-
-  finds_bout(video, frame)
-  finds_bout(changed, frame)
-  prove bout_start(changed, frame) <= bout_start(video, frame)
-  prove bout_end(changed, frame) >= bout_end(video, frame)
 }
 
 // The first step only changes short bouts, and only leaves them unscored if they're stranded.
@@ -103,7 +73,6 @@ proof fn joins_earlier_bout(video: [Int], shortest: [Int], frame: Int) {
 
   if is_in_short_bout(video, shortest, frame) {
     joins_earlier_bout(video, shortest, frame - 1)
-    neighbors_are_alike(smoothed(video, shortest), shortest, frame)
   } else {
     kept_bout_is_long(video, shortest, frame)
   }
@@ -118,7 +87,6 @@ proof fn joins_later_bout(video: [Int], shortest: [Int], frame: Int) {
 
   if is_in_short_bout(video, shortest, frame) {
     joins_later_bout(video, shortest, frame + 1)
-    neighbors_are_alike(smoothed(video, shortest), shortest, frame + 1)
   } else {
     kept_bout_is_long(video, shortest, frame)
   }
@@ -151,10 +119,7 @@ proof fn swallows_bout(video: [Int], longest: [Int], frame: Int) {
   require 0 <= frame < video.size, not is_bridged(video, longest, frame)
   claim not is_bridged(video, longest, bout_start(video, frame))
 
-  if not is_edge(video, frame) {
-    bridges_frame(video, longest, frame - 1)
-    swallows_bout(video, longest, frame - 1)
-  }
+  if not is_edge(video, frame) { swallows_bout(video, longest, frame - 1) }
 }
 
 proof fn bridging_leaves_nothing_short(video: [Int], shortest: [Int], longest: [Int], frame: Int) {
@@ -164,12 +129,9 @@ proof fn bridging_leaves_nothing_short(video: [Int], shortest: [Int], longest: [
 
   if is_bridged(video, longest, frame) {
     bridging_leaves_nothing_short(video, shortest, longest, frame + 1)
-    neighbors_are_alike(bridged(video, longest), shortest, frame + 1)
   } else {
     finds_bout(video, frame)
     swallows_bout(video, longest, frame)
-    end = bout_end(video, frame)
-    keeps_bout(video, longest, bout_start(video, frame), end, end - 1)
     stays_long(video, bridged(video, longest), shortest, frame)
   }
 }
@@ -181,25 +143,10 @@ proof fn bridging_leaves_no_pause(video: [Int], longest: [Int], start: Int, end:
 
   cleaned = bridged(video, longest)
   if can_bridge(cleaned, longest, start, end) {
-    prove cleaned[start - 1] != cleaned[start] and cleaned[end - 1] != cleaned[end]
-    edge_is_kept(video, longest, start)
-    edge_is_kept(video, longest, end)
     prove every frame in start..end { video[frame] != gap_code(longest) } by {
       bridges_frame(video, longest, frame)
-      prove cleaned[frame] != gap_code(longest)
     }
-
-    prove can_bridge(video, longest, start, next_with(video, video[start - 1], start))
   }
-}
-
-// A bridged pause has its behavior on both sides, so it's never at the edge of a bout.
-proof fn edge_is_kept(video: [Int], longest: [Int], frame: Int) {
-  spec cleaned = bridged(video, longest)
-
-  require 0 < frame < video.size, cleaned[frame - 1] != cleaned[frame]
-
-  claim not is_bridged(video, longest, frame - 1) and not is_bridged(video, longest, frame)
 }
 
 pub proof fn leaves_nothing_to_clean(video: [Int], shortest: [Int], longest: [Int]) {
@@ -225,20 +172,10 @@ pub proof fn leaves_nothing_to_clean(video: [Int], shortest: [Int], longest: [In
   }
 }
 
-proof fn bridges_nothing(video: [Int], longest: [Int], frame: Int) {
-  require has_nothing_to_bridge(video, longest)
-  claim not is_bridged(video, longest, frame)
-
-  if frame > 0 { bridges_nothing(video, longest, frame - 1) }
-}
-
 pub proof fn leaves_clean_alone(video: [Int], shortest: [Int], longest: [Int]) {
   require has_no_short_bout(video, shortest), has_nothing_to_bridge(video, longest)
   claim bridged(smoothed(video, shortest), longest) == video
 
   short_frames_are_short_bouts(video, shortest)
   prove smoothed(video, shortest) == video
-  prove every frame, code in bridged(video, longest) { code == video[frame] } by {
-    bridges_nothing(video, longest, frame)
-  }
 }
