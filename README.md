@@ -104,7 +104,7 @@ Two kinds of recording take slower paths:
 
 A cross-check takes time and memory for each bout in its window, and for each label. If the window has few bouts for so many labels, its confusion matrix keeps only the pairs that occur.
 
-Cleaning takes time and memory for each bout and each label, however long the limits are. Each of its two steps builds an index, and the first is dropped when the call returns.
+Cleaning takes time and memory for each bout and each label, however long the limits are. Each of its two steps builds an index, and the first is dropped when the call returns, so until then it needs room for two besides the original. It finds each pause by one `delay_from`, so the slower paths slow it too.
 
 ## How much space it takes
 These are the bytes for each bout, in a recording of 100,000 stretches whose labels and lengths are drawn evenly. Each label also has a fixed cost, so a short recording with many labels takes more for each bout.
