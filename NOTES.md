@@ -8,18 +8,26 @@ None.
 2. The frames for all labels in a window, including unscored ones, add up to its length.
 3. A bout that crosses a window's edge contributes only the part inside.
 4. The hundredth grooming bout has exactly 99 grooming bouts before it, and the same goes for frames.
-5. A delay that passes through unscored footage is marked unknown, and never enters an average.
+5. A delay that passes through unscored footage is marked unknown, and never enters an average. So a trial with unscored footage in it is never a miss.
 6. A cross-check counts each frame once, and unscored footage is neither agreement nor disagreement.
 7. Space and time depend on the number of bouts, and no call expands them into frames. Each label may add a fixed cost, but a pair of labels may not. That goes for cleaning too, however long the limits are and however many behaviors have criteria.
 8. Cleaning never gives a behavior to an unscored frame, and a scored frame becomes unscored only in a series of short bouts with a behavior on neither side.
 9. A cleaned index has no short bout and no pause that could be bridged. An index that has neither is left just as it is, so cleaning again by the same criteria changes nothing.
 10. Cleaning changes a frame's label only if it was in a short bout or a bridged pause.
+11. Nothing after a trial's last frame changes its answer, not even unscored footage or the recording's end.
+12. A known delay in a trial is less than the trial's length, and is the same as the delay without one.
+13. A summary counts each delay once.
 
 ## Other rules
 - A meal that's under way at a cue isn't the next meal. A delay runs to the first bout that starts at or after the cue.
 - A bout starts at frame 0, and when the footage comes back, though the mouse may already have been doing it.
-- If no bout follows a cue, the delay is unknown if any later footage is unscored, and otherwise has no next bout. Both are left out of averages, and counted apart.
+- If no bout follows a cue that has no trial, the delay is unknown if any later footage is unscored, and otherwise has no next bout. Both are left out of averages, and counted apart.
 - A cue on a bout's first frame has a known delay of 0, even if the frame before it is unscored, since the delay covers no unscored footage.
+- A trial is a length in frames, and the cue's is the first. Trials may overlap, and may reach past the recording's end.
+- A trial is a miss, which carries its length, if all of it was recorded and scored and no bout starts in it. A delay without a trial is never a miss.
+- A trial is unknown if it has an unscored frame before any bout starts, even if it also reaches past the recording's end. Otherwise, if the recording ends before the trial does and before a bout starts, there's no next bout.
+- A trial's length is refused if it's below 1, even with no cues, and has no upper limit. If a cue is at fault too, the refusal names the length.
+- A summary's mean is of the known delays. Its mean with misses also has each miss, at its own trial's length, and is none if there are neither.
 - Unscored footage ends a bout, so grooming on both sides of a gap is two bouts.
 - A frame has one label, so a scoring sheet's rows may not overlap. Even a row of no frames can't be inside an earlier one.
 - A scoring sheet's recording ends at its last row. If the video goes on, the caller adds the rest as unscored.
