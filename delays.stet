@@ -1,4 +1,4 @@
-// Delays from cues to the next bout of a behavior, and their average.
+// Delays from cues to the next bout of a behavior, and their averages.
 
 part of bouts
 
@@ -9,6 +9,8 @@ pub type Delay =
   | unknown
   // The rest of the recording was scored, and no bout starts in it.
   | no_next_bout
+  // All of a trial of this many frames was scored, and no bout starts in it.
+  | miss(Int)
 
 // Returns the delay from a frame to the first bout of this label that starts there or later. A bout
 // that's already under way doesn't count.
@@ -65,18 +67,28 @@ fn judge_delay(cue: Int, onset: Int?, first_unscored: Int?) -> Delay {
   if first_unscored is some(gap) and gap < start { :unknown } else { :known(start - cue) }
 }
 
-// How many delays there were of each kind, and the total length of the known ones.
-pub data DelaySummary { known: Int, unknown: Int, no_next_bout: Int, known_frames: i128 }
+// How many delays there were of each kind, and the total lengths of the known ones and the misses.
+pub data DelaySummary {
+  known: Int,
+  unknown: Int,
+  no_next_bout: Int,
+  misses: Int = 0,
+  known_frames: i128,
+  miss_frames: i128 = 0,
+}
 
-// Sums up delays, which can come from several recordings.
+// Sums up delays, which can come from several recordings, and from trials of different lengths.
 pub fn summarize(delays: [Delay]) -> DelaySummary {
   claim result.known == delays.count(delay => delay is :known(_))
   claim result.unknown == delays.count(delay => delay is :unknown)
   claim result.no_next_bout == delays.count(delay => delay is :no_next_bout)
+  claim result.misses == delays.count(delay => delay is :miss(_))
   claim result.known_frames == delays.sum(delay => if delay is :known(frames) { frames } else { 0 })
-  claim result.known + result.unknown + result.no_next_bout == delays.size
+  claim result.miss_frames == delays.sum(delay => if delay is :miss(frames) { frames } else { 0 })
+  claim result.known + result.unknown + result.no_next_bout + result.misses == delays.size
 
-  var known = 0, unknown = 0, no_next_bout = 0, known_frames = i128(0)
+  var known = 0, unknown = 0, no_next_bout = 0, misses = 0
+  var known_frames = i128(0), miss_frames = i128(0)
   for delay in delays {
     match delay {
       :known(frames) => {
@@ -85,10 +97,14 @@ pub fn summarize(delays: [Delay]) -> DelaySummary {
       }
       :unknown => unknown += 1
       :no_next_bout => no_next_bout += 1
+      :miss(frames) => {
+        misses += 1
+        miss_frames += frames
+      }
     }
   }
 
-  DelaySummary { known, unknown, no_next_bout, known_frames }
+  DelaySummary { known, unknown, no_next_bout, misses, known_frames, miss_frames }
 }
 
 // Returns the mean of the known delays, in frames, or none if there weren't any.
@@ -97,4 +113,16 @@ pub fn DelaySummary.mean(self) -> F64? {
   claim if result is some(mean) { identical(mean, F64(@known_frames) / F64(@known)) }
 
   if @known == 0 { none } else { F64(@known_frames) / F64(@known) }
+}
+
+// Returns the mean of the known delays and the misses together, with each miss at its own trial's
+// length, or none if there were neither.
+pub fn DelaySummary.mean_with_misses(self) -> F64? {
+  claim (result is none) == (@known + @misses == 0)
+  claim if result is some(mean) {
+    identical(mean, F64(@known_frames + @miss_frames) / F64(@known + @misses))
+  }
+
+  count = @known + @misses
+  if count == 0 { none } else { F64(@known_frames + @miss_frames) / F64(count) }
 }

@@ -60,6 +60,7 @@ pub spec fn Index.is_delay(self, label: [u8], cue: Int, delay: Delay) -> Bool {
       @is_quiet(label, cue, gap) and @has_label(gap, unscored) and not @starts_bout(gap, label)
     }
     :no_next_bout => @is_quiet(label, cue, @frames)
+    :miss(_) => false
   }
 }
 

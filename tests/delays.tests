@@ -58,6 +58,16 @@ test "the average leaves out delays that are unknown or have no end" {
 expect summarize([]).mean() is none
 expect summarize([:unknown, :no_next_bout]).mean() is none
 
+test "misses enter only the second mean, each at its own length" {
+  summary = summarize([:miss(60), :known(50), :unknown, :miss(280), :no_next_bout, :known(0)])
+  expect (summary.known, summary.unknown, summary.no_next_bout, summary.misses) == (2, 1, 1, 2)
+  expect summary.mean() == 25.0 and summary.mean_with_misses() == 97.5
+}
+
+expect summarize([:miss(60)]).mean() is none
+expect summarize([:known(7)]).mean_with_misses() == 7.0
+expect summarize([:unknown, :no_next_bout]).mean_with_misses() is none
+
 test "the longest delays can be averaged" {
   var builder = Builder(plain.behaviors)
   builder.add("resting", Int.max_value() - 1)
