@@ -42,6 +42,7 @@ pub type Problem =
   | not_a_behavior(Text)
   | duplicate_criterion(Text)
   | negative_criterion(Text)
+  | trial_too_short(Int)
 
 // A window that runs backward, or isn't inside a recording of this many frames.
 pub data BadWindow { start: Int, end: Int, frames: Int }
@@ -60,6 +61,7 @@ pub Problem is Shown {
       :not_a_behavior(label) => "\"{label}\" isn't a behavior, so it can't have criteria"
       :duplicate_criterion(label) => "the criteria name \"{label}\" twice"
       :negative_criterion(label) => "the criteria give \"{label}\" a negative number of frames"
+      :trial_too_short(length) => "a trial can't last {length} frames, since the cue's is its first"
     }
   }
 }

@@ -23,17 +23,7 @@ pub fn Track.delay_from(self, cue: Int) -> Delay fails Problem {
     frames >= 0 and every frame in cue..cue + frames { not @index.has_label(frame, unscored) }
   }
 
-  if not 0 <= cue < @index.frames { fail :cue_outside_recording(cue) }
-  gap_code = unscored_code(@index.labels)
-  (onset, first_unscored) = match @index.labeling {
-    :few(labels) => labels[@code].race(labels[gap_code], @index.blocks, cue)
-    :many(labels) => (labels.runs[@code].next_start(cue), labels.runs[gap_code].next_one(cue))
-  }
-
-  proof if @index.labeling is :many(_) {
-    video.finds_race(@index.video, (@code, gap_code), cue, cue, onset, first_unscored)
-  }
-
+  (onset, first_unscored) = @race_from(cue)
   proof race_is_watched(@index, @code, cue, onset, first_unscored)
   judge_delay(cue, onset, first_unscored)
 }
@@ -48,8 +38,45 @@ pub fn Track.delays_from(self, cues: [Int]) -> List<Delay> fails Problem {
   cues.map(cue => @delay_from(cue))
 }
 
-// Takes the first frames, from the cue on, at which a bout starts and which nobody scored. The
+// Returns the delay in a trial of `length` frames, of which the cue's is the first. The trial may
+// reach past the recording's end.
+pub fn Track.delay_in_trial(self, cue: Int, length: Int) -> Delay fails Problem {
+  check_trial_length(length)
+  (onset, first_unscored) = @race_from(cue)
+
+  // The trial's own end might not fit in an Int, so this compares lengths.
+  quiet_frames = min(onset else @index.frames, first_unscored else @index.frames) - cue
+  if quiet_frames >= length { :miss(length) } else { judge_delay(cue, onset, first_unscored) }
+}
+
+// Returns the delay in each cue's trial. The cues can be in any order, and trials can overlap.
+pub fn Track.delays_in_trials(self, cues: [Int], length: Int) -> List<Delay> fails Problem {
+  check_trial_length(length)
+  cues.map(cue => @delay_in_trial(cue, length))
+}
+
+fn check_trial_length(length: Int) fails Problem {
+  if length < 1 { fail :trial_too_short(length) }
+}
+
+// Returns the first frames, from the cue on, at which a bout starts and which nobody scored. The
 // later of the two may be left out.
+inline fn Track.race_from(self, cue: Int) -> (Int?, Int?) fails Problem {
+  if not 0 <= cue < @index.frames { fail :cue_outside_recording(cue) }
+  gap_code = unscored_code(@index.labels)
+  (onset, first_unscored) = match @index.labeling {
+    :few(labels) => labels[@code].race(labels[gap_code], @index.blocks, cue)
+    :many(labels) => (labels.runs[@code].next_start(cue), labels.runs[gap_code].next_one(cue))
+  }
+
+  proof if @index.labeling is :many(_) {
+    video.finds_race(@index.video, (@code, gap_code), cue, cue, onset, first_unscored)
+  }
+
+  (onset, first_unscored)
+}
+
+// Takes the two frames that `race_from` found.
 fn judge_delay(cue: Int, onset: Int?, first_unscored: Int?) -> Delay {
   require cue >= 0
 

@@ -48,6 +48,12 @@ fn plain_delay(video: [Bout], label: Str, cue: Int) -> Delay {
   :no_next_bout
 }
 
+// Ends the recording with the trial, and asks for an ordinary delay.
+fn plain_trial(video: [Bout], label: Str, cue: Int, end: Int) -> Delay {
+  delay = plain_delay(video[..video.count(bout => bout.start < end)], label, cue)
+  if delay is :no_next_bout { :miss(end - cue) } else { delay }
+}
+
 // Asks about both ends of every bout.
 fn expect_each_bout(index: Index, video: [Bout]) {
   expect index.bouts_in(0, index.frames).list() == video and index.bout_count() == video.size
@@ -91,6 +97,10 @@ fn expect_window(index: Index, video: [Bout], start: Int, end: Int) {
     expect track.bouts_in(start, end).list() == own
     if start < index.frames {
       expect track.delay_from(start) == plain_delay(video, label, start)
+    }
+
+    if start < end {
+      expect track.delay_in_trial(start, end - start) == plain_trial(video, label, start, end)
     }
   }
 }

@@ -55,6 +55,17 @@ pub fn delay_from(video: [Label], cue: Int, label: Label) -> Delay {
   :no_next_bout
 }
 
+// Watches each frame of the trial, and no others.
+pub fn delay_in_trial(video: [Label], cue: Int, length: Int, label: Label) -> Delay {
+  for frame in cue..cue + length {
+    shown = video.get(frame) else return :no_next_bout
+    if shown == label and video.get(frame - 1) != label { return :known(frame - cue) }
+    if shown == :unscored { return :unknown }
+  }
+
+  :miss(length)
+}
+
 pub fn all_windows(frames: Int) -> List<(Int, Int)> {
   var windows = List<(Int, Int)>()
   for end in 0..=frames {

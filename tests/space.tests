@@ -59,7 +59,9 @@ fn expect_linear_calls(behaviors: (Size, Size), frames: Int, start: Int, end: In
     _ = (first.bout_at(start), first.bouts_in(start, end).count())
     _ = (track.frames_in(start, end), track.bouts_in(start, end).count())
     _ = (track.frame(track.frames_before(start)), track.bout(track.bouts_before(start)))
-    if start < frames { _ = track.delay_from(start) }
+    if start < frames {
+      _ = (track.delay_from(start), track.delay_in_trial(start, frames))
+    }
   })
 
   criteria = names[..behaviors.0].map(behavior => Criterion { behavior, longest_pause: 1 })
