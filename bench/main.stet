@@ -6,6 +6,7 @@ import random
 
 const frames_per_day = 30 * 60 * 60 * 24
 const query_count = 1_000_000
+const trial_length = 150
 
 const behaviors: List<Str> = [
   "resting", "grooming", "eating", "drinking", "walking", "rearing", "digging", "climbing",
@@ -119,6 +120,9 @@ fn check_answers(index: Index, video: [Stretch]) {
     }
 
     confirm("delay_from", eating.delay_from(stretch.start) == expected)
+    is_miss = (ahead?.start else index.frames) >= stretch.start + trial_length
+    in_trial = eating.delay_in_trial(stretch.start, trial_length)
+    confirm("delay_in_trial", in_trial == if is_miss { :miss(trial_length) } else { expected })
   }
 }
 
@@ -133,6 +137,12 @@ fn time_all_queries(index: Index) -> Int {
     time_queries("frame", grooming.frames(), number => grooming.frame(number) else 0),
     time_queries("bout", grooming.bout_count(), number => grooming.bout(number)?.end else 0),
     time_queries("delay_from", index.frames, cue => Int(grooming.delay_from(cue) is :unknown)),
+    time_queries("shortest trial", index.frames, cue => {
+      Int(grooming.delay_in_trial(cue, 1) is :unknown)
+    }),
+    time_queries("longest trial", index.frames, cue => {
+      Int(grooming.delay_in_trial(cue, Int.max_value()) is :unknown)
+    }),
   ]
 
   checksums.sum(checksum => checksum & 0xffff)
