@@ -41,8 +41,19 @@ pub fn Track.delays_from(self, cues: [Int]) -> List<Delay> fails Problem {
 // Returns the delay in a trial of `length` frames, of which the cue's is the first. The trial may
 // reach past the recording's end.
 pub fn Track.delay_in_trial(self, cue: Int, length: Int) -> Delay fails Problem {
+  claim succeeds == (length >= 1 and 0 <= cue < @index.frames)
+  claim if succeeds { @index.is_trial_delay(@label, cue, length, result) }
+
+  // A mouse is never given a miss if it responded, or may have while nobody was watching.
+  claim if succeeds and result is :miss(_) {
+    cue + length <= @index.frames and every frame in cue..cue + length {
+      not @index.has_label(frame, unscored) and not @index.starts_bout(frame, @label)
+    }
+  }
+
   check_trial_length(length)
   (onset, first_unscored) = @race_from(cue)
+  proof race_is_watched(@index, @code, cue, onset, first_unscored)
 
   // The trial's own end might not fit in an Int, so this compares lengths.
   quiet_frames = min(onset else @index.frames, first_unscored else @index.frames) - cue
@@ -51,8 +62,37 @@ pub fn Track.delay_in_trial(self, cue: Int, length: Int) -> Delay fails Problem 
 
 // Returns the delay in each cue's trial. The cues can be in any order, and trials can overlap.
 pub fn Track.delays_in_trials(self, cues: [Int], length: Int) -> List<Delay> fails Problem {
+  claim succeeds == (length >= 1 and every cue in cues { 0 <= cue < @index.frames })
+  claim if succeeds {
+    result.size == cues.size
+      and every at, cue in cues { @index.is_trial_delay(@label, cue, length, result[at]) }
+  }
+
   check_trial_length(length)
   cues.map(cue => @delay_in_trial(cue, length))
+}
+
+pub proof fn nothing_after_a_trial_changes_it(first: Track, second: Track, cue: Int, length: Int) {
+  require first.label == second.label, first.index.is_same_before(second.index, cue + length)
+
+  claim if first.delay_in_trial(cue, length) returns delay {
+    if second.delay_in_trial(cue, length) returns other { other == delay }
+  }
+
+  trial_has_one_delay(first.index, second.index, first.label, cue, length)
+}
+
+// A trial's known delays are exactly the ordinary ones that are less than its length.
+pub proof fn a_trial_keeps_known_delays(track: Track, cue: Int, length: Int) {
+  claim if track.delay_in_trial(cue, length) returns in_trial {
+    if track.delay_from(cue) returns ordinary {
+      if ordinary is :known(frames) and frames < length {
+        in_trial == ordinary
+      } else {
+        in_trial is not :known(_)
+      }
+    }
+  }
 }
 
 fn check_trial_length(length: Int) fails Problem {
@@ -62,6 +102,11 @@ fn check_trial_length(length: Int) fails Problem {
 // Returns the first frames, from the cue on, at which a bout starts and which nobody scored. The
 // later of the two may be left out.
 inline fn Track.race_from(self, cue: Int) -> (Int?, Int?) fails Problem {
+  claim succeeds == (0 <= cue < @index.frames)
+  claim if succeeds {
+    video.is_race(@index.video, (@code, @index.labels.size - 1), cue, result.0, result.1)
+  }
+
   if not 0 <= cue < @index.frames { fail :cue_outside_recording(cue) }
   gap_code = unscored_code(@index.labels)
   (onset, first_unscored) = match @index.labeling {
@@ -85,6 +130,7 @@ fn judge_delay(cue: Int, onset: Int?, first_unscored: Int?) -> Delay {
   claim if result is :known(frames) and first_unscored is some(gap) { cue + frames <= gap }
 
   // No delay is thrown away without a reason.
+  claim result is not :miss(_)
   claim (result is :no_next_bout) == (onset is none and first_unscored is none)
   claim if result is :unknown {
     first_unscored is some(gap) and (if onset is some(start) { gap < start })

@@ -64,6 +64,24 @@ pub spec fn Index.is_delay(self, label: [u8], cue: Int, delay: Delay) -> Bool {
   }
 }
 
+// This is what that viewer finds, who also stops after `length` frames.
+pub spec fn Index.is_trial_delay(self, label: [u8], cue: Int, length: Int, delay: Delay) -> Bool {
+  match delay {
+    :known(frames) => frames < length and @is_delay(label, cue, delay)
+    :unknown => any gap in cue..cue + length {
+      @is_quiet(label, cue, gap) and @has_label(gap, unscored) and not @starts_bout(gap, label)
+    }
+    :no_next_bout => @frames < cue + length and @is_quiet(label, cue, @frames)
+    :miss(frames) => frames == length and @is_quiet(label, cue, cue + length)
+  }
+}
+
+// The two recordings are the same before a frame. From there on, either may differ or have ended.
+pub spec fn Index.is_same_before(self, other: Index, end: Int) -> Bool {
+  min(@frames, end) == min(other.frames, end)
+    and every frame in 0..min(@frames, end) { other.has_label(frame, @label_at(frame)) }
+}
+
 // None of a window's frames has this label.
 pub spec fn Index.lacks(self, label: [u8], start: Int, end: Int) -> Bool {
   every frame in start..end { not @has_label(frame, label) }

@@ -120,6 +120,29 @@ proof fn race_is_watched(index: Index, code: Int, cue: Int, onset: Int?, gap: In
   video.level_means_none(index.video, index.labels.size - 1, cue, first)
 }
 
+// Only one delay fits what a viewer sees up to a trial's end.
+proof fn trial_has_one_delay(first: Index, second: Index, label: [u8], cue: Int, length: Int) {
+  require first.is_same_before(second, cue + length)
+
+  claim every delay: Delay {
+    every other: Delay {
+      if first.is_trial_delay(label, cue, length, delay)
+          and second.is_trial_delay(label, cue, length, other) {
+        delay == other
+      }
+    }
+  }
+
+  prove every frame in -1..cue + length {
+    first.has_label(frame, label) == second.has_label(frame, label)
+      and first.has_label(frame, unscored) == second.has_label(frame, unscored)
+  }
+
+  prove every frame in 0..cue + length {
+    first.starts_bout(frame, label) == second.starts_bout(frame, label)
+  }
+}
+
 // Where the last bout of a code before `end` starts, or 0 if there's none.
 spec fn last_start(shown: [Int], code: Int, end: Int) -> Int {
   claim 0 <= result <= max(end, 0) and not video.is_under_way(shown, code, result)
