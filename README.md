@@ -28,7 +28,7 @@ fn main() {
 demo/main.stet is a longer example. Build and run it with `stet build demo/main.stet -o tmp/demo && tmp/demo`.
 
 ## Calls
-Frames and bouts are numbered from 0, and a window `start, end` leaves out its end. A call fails with a `Problem` if it's given an unknown label, or a window or cue outside the recording. `?` marks an optional result.
+Frames and bouts are numbered from 0, and a window `start, end` leaves out its end. A call fails with a `Problem` if it's given an unknown label, a window or cue outside the recording, or a trial's length below 1. `?` marks an optional result.
 
 | Call | What it does |
 |-|-|
@@ -45,7 +45,8 @@ Frames and bouts are numbered from 0, and a window `start, end` leaves out its e
 | `track.frames_before(end)`, `track.bouts_before(end)` | Rank: how many of its frames come before a frame, or how many of its bouts start before it. |
 | `track.frame(number)?`, `track.bout(number)?` | Select: the hundredth bout is `bout(99)`. |
 | `track.delay_from(cue)`, `track.delays_from(cues)` | The frames until its next bout starts: `:known(frames)`, `:unknown` if unscored footage comes first, or `:no_next_bout`. A bout that's under way doesn't count. |
-| `summarize(delays)` | Counts each kind of delay. Its `mean()?` is of the known ones. |
+| `track.delay_in_trial(cue, length)`, `track.delays_in_trials(cues, length)` | The same within a [trial](#trials) of that many frames, or `:miss(length)` if it was all scored and no bout starts in it. |
+| `summarize(delays)` | Counts each kind of delay. Its `mean()?` is of the known ones, and its `mean_with_misses()?` is of those and the misses. |
 | `cross_check(first, second, start, end)` | Compares two labelings of a video. It has the `agreed`, `disagreed` and `unscored` frames, a confusion matrix as `frames(label, label)`, `agreement()?` and Cohen's `kappa()?`. |
 | `disagreements(first, second, start, end)` | An iterator of the stretches that the two gave different behaviors. |
 | `index.clean(criteria)` | A new `index` without short bouts or brief pauses, and a `report` of how many there were. |
@@ -95,6 +96,38 @@ Two things can mislead you:
 
 Criteria are refused, with the name at fault, for a name that isn't listed, `unscored`, a name given twice or a negative number. Their order doesn't matter, and they have no upper limit.
 
+## Trials
+A meal two hours after a tone isn't a response to it. To give the mouse a fixed time after each cue, ask with a trial's length in frames. The cue's frame is the trial's first. Trials may overlap, and their length has no upper limit.
+
+```stet
+import lab/bouts
+
+fn main() {
+  var builder = bouts.Builder(["resting", "eating"])
+  builder.add("resting", 100)
+  builder.add("eating", 20)
+  builder.add("resting", 380)
+  index = builder.finish()
+
+  delays = index.track("eating").delays_in_trials([50, 100, 0, 110, 441], 60)
+  Console.print("{delays}")  // [known(50), known(0), miss(60), miss(60), no_next_bout]
+
+  summary = bouts.summarize(delays)
+  Console.print("{summary.known} known, {summary.misses} misses")  // 2 known, 2 misses
+  if summary.mean() is some(mean) { Console.print("{mean}") }  // 25
+  if summary.mean_with_misses() is some(mean) { Console.print("{mean}") }  // 42.5
+}
+```
+
+**`mean()` is how long the mouse took when it responded.** **`mean_with_misses()` also scores each miss as its trial's full length.** Each is none if it has nothing to average. A summary can pool delays from several recordings, and each miss keeps its own trial's length.
+
+| What comes first, from the cue on | Delay | In `mean` | In `mean_with_misses` |
+|-|-|-|-|
+| A bout starts. One that's under way at the cue doesn't count | `:known(frames)` | yes | yes |
+| The trial ends, even if the recording ends with it | `:miss(length)` | no | yes |
+| A frame is unscored, so the mouse may have responded unseen | `:unknown` | no | no |
+| The recording ends | `:no_next_bout` | no | no |
+
 ## How it's stored
 A sparse bit vector marks where bouts start. It holds them in blocks of 64, as 16-bit offsets from the block's start, with four bits of each bout's label beside them. Each label has its running length and its running count of bouts at the start of every block. So a rank or a select finds one block, and works through it with a few vector instructions. An index doesn't change once it's built.
 
@@ -129,7 +162,7 @@ study/main.stet simulates four mice for 90 days, and indexes each twice. That's 
 | `delays_from` | 35 ns a cue |
 | `cross_check` or `disagreements`, of a day | 0.2 ms |
 
-Cleaning isn't in the study. With criteria for all eight behaviors it takes about 60 ns a bout, or 0.7 s for 180 days.
+Trials and cleaning aren't in the study. A trial of any length takes about as long as a delay without one. With criteria for all eight behaviors, cleaning takes about 60 ns a bout, or 0.7 s for 180 days.
 
 Random lookups mostly wait for memory, so they can take twice as long on a busy machine. bench/main.stet times 180 days, and bench/unusual.stet times tiny recordings, long bouts and many labels.
 
@@ -140,18 +173,20 @@ The claims compare each call with a plain list that has a label for every frame,
 - **Totals.** `totals` and `frames_in` count exactly the window's frames that have each label, so a bout across an edge gives only the part inside. A window's totals add up to its length.
 - **Rank and select.** `frames_before`, `bouts_before`, a track's `frames` and both `bout_count`s are exact counts. `bout(99)` is a whole bout of its label with exactly 99 before it, the same goes for `frame`, and they're none only if there's no such one. `bout_at` gives the whole bout that a frame is in.
 - **Listing.** Each step of either `bouts_in` gives the next bout's part inside the window, and they skip none.
-- **Delays.** A delay is what a viewer would find, who watched from the cue until a bout started or a frame was unscored. So a known one never covers unscored footage, and one is unknown only if such footage comes first. A summary counts each delay once, and its mean is the known delays' total over their number.
+- **Delays.** A delay is what a viewer would find, who watched from the cue until a bout started or a frame was unscored. So a known one never covers unscored footage, and one is unknown only if such footage comes first. Without a trial, it's never a miss.
+- **Trials.** A trial's delay is what that viewer would find, who also stopped after its last frame. So it's a miss, of its own length, exactly when all of it was recorded and scored and no bout starts in it. Two recordings that are the same through its last frame give the same answer. Its known delays are exactly those without a trial that are less than its length.
+- **Summaries.** A summary counts each delay once. Its `mean` is the known delays' total over their number, and its `mean_with_misses` is the same for the known delays and the misses together.
 - **Cross-checks.** Each cell counts exactly the frames that got its two labels. `agreed`, `disagreed` and `unscored` count each frame once, and a frame that either labeling left unscored is only in `unscored`. `agreement` is the agreed frames over those that both scored. Each step of `disagreements` gives the next stretch that differs, to its end, and none is skipped.
 - **Cleaning.** The result has the same labels and length, each frame gets the label that the two steps give it, and the report's counts are exact. An unscored frame never gets a behavior, and a scored one becomes unscored exactly when it's in a series of short bouts with a behavior on neither side. A frame changes only if it was in a short bout or a bridged pause. The result has no short bout and no pause that could be bridged, and an index that has neither keeps every frame's label, so cleaning again changes nothing.
-- **Refusals.** A window or a cue is refused exactly when it isn't inside the recording or runs backward, and a track or a cross-check's cell exactly when a label isn't listed. Criteria are refused for exactly the four reasons above.
+- **Refusals.** A window or a cue is refused exactly when it isn't inside the recording or runs backward, and a track or a cross-check's cell exactly when a label isn't listed. A trial is refused exactly when its cue is, or its length is below 1, and such a length is refused even with no cues. Criteria are refused for exactly the four reasons above.
 
 A program that imports the package proves many of these claims again in its first release, which takes about half a minute on four cores. After you change a proof, run slow/importer.sh, which checks that such programs can still be released.
 
 ## What's only tested
 - **That a call returns.** The proofs say nothing about one that panics or never ends. Indexes and sums that aren't proved to be in range are checked at run time. The tests try long gaps, 50,000 labels, and recordings of no frames and of 2^63 - 1.
-- **Space and time,** including that no call expands bouts into frames. tests/space.tests checks the table of sizes above, and that memory grows no faster than the labels and bouts. The longest recordings in the tests couldn't be answered frame by frame. No test checks the table of times.
+- **Space and time,** including that no call expands bouts into frames. tests/space.tests checks the table of sizes above, and that memory grows no faster than the labels and bouts. The longest recordings in the tests couldn't be answered frame by frame. No test checks the table of times, or that a long trial is as quick as a short one, though bench/main.stet times both.
 - **Cohen's kappa,** which is compared with the textbook's formula, with few behaviors and with many.
 - **A bout's own `frames()`,** which is its end less its start.
 - **Which `Problem` a refused call fails with,** and its message.
 
-The tests also compare the proved answers with a plain list of frames, for every window of small generated videos, and with a plain list of bouts for videos of thousands of bouts. Cleaning is compared with a plain version that follows its rules on a list of bouts, and test/readme.sh runs its example. Two scripts check optimized builds at full size: test/six_months.sh checks rank, select and a delay at every bout of the 180 days, and that cleaning them leaves nothing to clean, and test/study.sh checks all of the study's answers against a checksum from an earlier design.
+The tests also compare the proved answers with a plain list of frames, for every window of small generated videos, and with a plain list of bouts for videos of thousands of bouts. Cleaning is compared with a plain version that follows its rules on a list of bouts. test/readme.sh runs the examples of cleaning and trials. Two scripts check optimized builds at full size: test/six_months.sh checks rank, select, a delay and a trial at every bout of the 180 days, and that cleaning them leaves nothing to clean, and test/study.sh checks all of the study's answers against a checksum from an earlier design.
