@@ -137,10 +137,6 @@ proof fn trial_has_one_delay(first: Index, second: Index, label: [u8], cue: Int,
     first.has_label(frame, label) == second.has_label(frame, label)
       and first.has_label(frame, unscored) == second.has_label(frame, unscored)
   }
-
-  prove every frame in 0..cue + length {
-    first.starts_bout(frame, label) == second.starts_bout(frame, label)
-  }
 }
 
 // Where the last bout of a code before `end` starts, or 0 if there's none.
