@@ -167,23 +167,28 @@ Trials and cleaning aren't in the study. A trial of any length takes about as lo
 Random lookups mostly wait for memory, so they can take twice as long on a busy machine. bench/main.stet times 180 days, and bench/unusual.stet times tiny recordings, long bouts and many labels.
 
 ## What's proved
-The claims compare each call with a plain list that has a label for every frame, in the terms that terms.stet defines. Only the proofs have that list, so it's never built. They hold for any number of behaviors, and any length of bout or recording.
+The answers below are proved to match what you'd get by going through the video frame by frame, for any number of behaviors and any length of bout or recording. terms.stet has the exact definitions.
 
-- **Building.** A call is accepted exactly when its label or all its codes are known, its row is in order, its length isn't negative and the recording still fits in an Int. A list of behaviors is accepted exactly when it has no name twice, and not `unscored`. Each new frame gets the label that it was given, or `unscored` if `add_at` skipped it. Earlier frames keep theirs, and so does the finished index. A call that's refused changes nothing.
+- **Building.** Each frame gets the label that you gave it, or `unscored` if `add_at` skipped it, and still has it in the finished index. A call is refused exactly when it has an unknown label or code, a row out of order or a negative length, or would take the recording past 2^63 - 1 frames. It then changes nothing. A list of behaviors is refused exactly when it has a name twice, or `unscored`.
 - **Totals.** `totals` and `frames_in` count exactly the window's frames that have each label, so a bout across an edge gives only the part inside. A window's totals add up to its length.
-- **Rank and select.** `frames_before`, `bouts_before`, a track's `frames` and both `bout_count`s are exact counts. `bout(99)` is a whole bout of its label with exactly 99 before it, the same goes for `frame`, and they're none only if there's no such one. `bout_at` gives the whole bout that a frame is in.
-- **Listing.** Each step of either `bouts_in` gives the next bout's part inside the window, and they skip none.
+- **Rank and select.** `frames_before`, `bouts_before`, a track's `frames` and both `bout_count`s are exact counts. `bout(99)` is the whole bout of its label that has exactly 99 before it, or none if the label has fewer than 100 bouts. The same goes for `frame`. `bout_at` gives the whole bout that a frame is in.
+- **Listing.** An index's or a track's `bouts_in` gives its bouts in order, cut to the window, and skips none.
 - **Delays.** A delay is what a viewer would find, who watched from the cue until a bout started or a frame was unscored. So a known one never covers unscored footage, and one is unknown only if such footage comes first. Without a trial, it's never a miss.
-- **Trials.** A trial's delay is what that viewer would find, who also stopped after its last frame. So it's a miss, of its own length, exactly when all of it was recorded and scored and no bout starts in it. Two recordings that are the same through its last frame give the same answer. Its known delays are exactly those without a trial that are less than its length.
+- **Trials.** In a trial, that viewer also stops after its last frame. So it's a miss, of its own length, exactly when all of it was recorded and scored and no bout starts in it. Two indexes with the same labels on every frame up to its end give the same answer. Its delay is known exactly when the delay without a trial is known and less than its length, and then the two are equal.
 - **Summaries.** A summary counts each delay once. Its `mean` is the known delays' total over their number, and its `mean_with_misses` is the same for the known delays and the misses together.
-- **Cross-checks.** Each cell counts exactly the frames that got its two labels. `agreed`, `disagreed` and `unscored` count each frame once, and a frame that either labeling left unscored is only in `unscored`. `agreement` is the agreed frames over those that both scored. Each step of `disagreements` gives the next stretch that differs, to its end, and none is skipped.
+- **Cross-checks.** Each cell counts exactly the frames that got its two labels. `agreed`, `disagreed` and `unscored` count each frame once, and a frame that either labeling left unscored is only in `unscored`. `agreement` is the agreed frames over those that both scored. `disagreements` lists all the disagreed frames in order, and starts a new stretch wherever either labeling changes.
 - **Cleaning.** The result has the same labels and length, each frame gets the label that the two steps give it, and the report's counts are exact. An unscored frame never gets a behavior, and a scored one becomes unscored exactly when it's in a series of short bouts with a behavior on neither side. A frame changes only if it was in a short bout or a bridged pause. The result has no short bout and no pause that could be bridged, and an index that has neither keeps every frame's label, so cleaning again changes nothing.
 - **Refusals.** A window or a cue is refused exactly when it isn't inside the recording or runs backward, and a track or a cross-check's cell exactly when a label isn't listed. A trial is refused exactly when its cue is, or its length is below 1, and such a length is refused even with no cues. Criteria are refused for exactly the four reasons above.
+
+An answer that's proved can still mislead you about the mouse:
+- **A bout "starts" at frame 0, and when the footage comes back,** even if the mouse was already doing it. So one unscored frame splits a meal in two, and a cue on the next frame has a known delay of 0.
+- **Unscored frames can pull `mean_with_misses` down.** A response that comes before one still counts, but a trial with no response becomes unknown, and is left out. The recording's end has the same effect. So check the summary's `unknown` and `no_next_bout`.
+- **Cleaning looks past a trial's end,** to see whether a bout is short or a pause can be bridged. So if you clean first, later footage can change a trial's answer.
 
 A program that imports the package proves many of these claims again in its first release, which takes about half a minute on four cores. After you change a proof, run slow/importer.sh, which checks that such programs can still be released.
 
 ## What's only tested
-- **That a call returns.** The proofs say nothing about one that panics or never ends. Indexes and sums that aren't proved to be in range are checked at run time. The tests try long gaps, 50,000 labels, and recordings of no frames and of 2^63 - 1.
+- **That a call returns.** The proofs say nothing about one that panics or never ends. List positions and sums that aren't proved to be in range are checked at run time. The tests try long gaps, 50,000 labels, and recordings of no frames and of 2^63 - 1.
 - **Space and time,** including that no call expands bouts into frames. tests/space.tests checks the table of sizes above, and that memory grows no faster than the labels and bouts. The longest recordings in the tests couldn't be answered frame by frame. No test checks the table of times, or that a long trial is as quick as a short one, though bench/main.stet times both.
 - **Cohen's kappa,** which is compared with the textbook's formula, with few behaviors and with many.
 - **A bout's own `frames()`,** which is its end less its start.
