@@ -14,9 +14,10 @@ None.
 8. Cleaning never gives a behavior to an unscored frame, and a scored frame becomes unscored only in a series of short bouts with a behavior on neither side.
 9. A cleaned index has no short bout and no pause that could be bridged. An index that has neither is left just as it is, so cleaning again by the same criteria changes nothing.
 10. Cleaning changes a frame's label only if it was in a short bout or a bridged pause.
-11. Nothing after a trial's last frame changes its answer, not even unscored footage or the recording's end.
+11. Nothing after a trial's last frame changes its answer, not even unscored footage or the recording's end. That goes for strict trials too.
 12. A known delay in a trial is less than the trial's length, and is the same as the delay without one.
 13. A summary counts each delay once.
+14. A strict trial enters the mean with misses exactly when all of it was recorded and scored, and no bout of that behavior was under way at its cue. Its answer is then the ordinary trial's.
 
 ## Other rules
 - A meal that's under way at a cue isn't the next meal. A delay runs to the first bout that starts at or after the cue.
@@ -24,9 +25,12 @@ None.
 - If no bout follows a cue that has no trial, the delay is unknown if any later footage is unscored, and otherwise has no next bout. Both are left out of averages, and counted apart.
 - A cue on a bout's first frame has a known delay of 0, even if the frame before it is unscored, since the delay covers no unscored footage.
 - A trial is a length in frames, and the cue's is the first. Trials may overlap, and may reach past the recording's end.
-- A trial is a miss, which carries its length, if all of it was recorded and scored and no bout starts in it. A delay without a trial is never a miss.
-- A trial is unknown if it has an unscored frame before any bout starts, even if it also reaches past the recording's end. Otherwise, if the recording ends before the trial does and before a bout starts, there's no next bout.
-- A trial's length is refused if it's below 1, even with no cues, and has no upper limit. If a cue is at fault too, the refusal names the length.
+- An ordinary trial is a miss, which carries its length, if all of it was recorded and scored and no bout starts in it. A delay without a trial is never a miss.
+- An ordinary trial is unknown if it has an unscored frame before any bout starts, even if it also reaches past the recording's end. Otherwise, if the recording ends before the trial does and before a bout starts, there's no next bout.
+- A strict trial is unknown if any of its frames is unscored or past the recording's end, even if a bout starts first. Otherwise it's under way if its cue is in a bout of that behavior that started before the cue, even if another starts in the trial. Otherwise it's what the ordinary trial gives.
+- Only a strict trial is ever under way. A summary counts those apart, and leaves them out of both means.
+- A cue at frame 0, or on the first frame after unscored footage, is never under way, since a bout starts there.
+- A trial's length is refused if it's below 1, even with no cues, and has no upper limit. If a cue is at fault too, the refusal names the length. Strict trials are refused in the same way.
 - A summary's mean is of the known delays. Its mean with misses also has each miss, at its own trial's length, and is none if there are neither.
 - Unscored footage ends a bout, so grooming on both sides of a gap is two bouts.
 - A frame has one label, so a scoring sheet's rows may not overlap. Even a row of no frames can't be inside an earlier one.
