@@ -11,6 +11,8 @@ pub type Delay =
   | no_next_bout
   // All of a trial of this many frames was scored, and no bout starts in it.
   | miss(Int)
+  // All of a strict trial was scored, and its cue is in a bout that started before it.
+  | under_way
 
 // Returns the delay from a frame to the first bout of this label that starts there or later. A bout
 // that's already under way doesn't count.
@@ -130,7 +132,7 @@ fn judge_delay(cue: Int, onset: Int?, first_unscored: Int?) -> Delay {
   claim if result is :known(frames) and first_unscored is some(gap) { cue + frames <= gap }
 
   // No delay is thrown away without a reason.
-  claim result is not :miss(_)
+  claim result is not :miss(_) and result is not :under_way
   claim (result is :no_next_bout) == (onset is none and first_unscored is none)
   claim if result is :unknown {
     first_unscored is some(gap) and (if onset is some(start) { gap < start })
@@ -146,6 +148,7 @@ pub data DelaySummary {
   unknown: Int,
   no_next_bout: Int,
   misses: Int = 0,
+  under_way: Int = 0,
   known_frames: i128,
   miss_frames: i128 = 0,
 }
@@ -156,11 +159,13 @@ pub fn summarize(delays: [Delay]) -> DelaySummary {
   claim result.unknown == delays.count(delay => delay is :unknown)
   claim result.no_next_bout == delays.count(delay => delay is :no_next_bout)
   claim result.misses == delays.count(delay => delay is :miss(_))
+  claim result.under_way == delays.count(delay => delay is :under_way)
   claim result.known_frames == delays.sum(delay => if delay is :known(frames) { frames } else { 0 })
   claim result.miss_frames == delays.sum(delay => if delay is :miss(frames) { frames } else { 0 })
-  claim result.known + result.unknown + result.no_next_bout + result.misses == delays.size
+  claim result.known + result.unknown + result.no_next_bout + result.misses + result.under_way
+    == delays.size
 
-  var known = 0, unknown = 0, no_next_bout = 0, misses = 0
+  var known = 0, unknown = 0, no_next_bout = 0, misses = 0, under_way = 0
   var known_frames = i128(0), miss_frames = i128(0)
   for delay in delays {
     match delay {
@@ -174,10 +179,11 @@ pub fn summarize(delays: [Delay]) -> DelaySummary {
         misses += 1
         miss_frames += frames
       }
+      :under_way => under_way += 1
     }
   }
 
-  DelaySummary { known, unknown, no_next_bout, misses, known_frames, miss_frames }
+  DelaySummary { known, unknown, no_next_bout, misses, under_way, known_frames, miss_frames }
 }
 
 // Returns the mean of the known delays, in frames, or none if there weren't any.

@@ -60,7 +60,7 @@ pub spec fn Index.is_delay(self, label: [u8], cue: Int, delay: Delay) -> Bool {
       @is_quiet(label, cue, gap) and @has_label(gap, unscored) and not @starts_bout(gap, label)
     }
     :no_next_bout => @is_quiet(label, cue, @frames)
-    :miss(_) => false
+    :miss(_) | :under_way => false
   }
 }
 
@@ -73,6 +73,7 @@ pub spec fn Index.is_trial_delay(self, label: [u8], cue: Int, length: Int, delay
     }
     :no_next_bout => @frames < cue + length and @is_quiet(label, cue, @frames)
     :miss(frames) => frames == length and @is_quiet(label, cue, cue + length)
+    :under_way => false
   }
 }
 

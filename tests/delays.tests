@@ -68,6 +68,16 @@ expect summarize([:miss(60)]).mean() is none
 expect summarize([:known(7)]).mean_with_misses() == 7.0
 expect summarize([:unknown, :no_next_bout]).mean_with_misses() is none
 
+test "delays that are under way are counted apart, and enter neither mean" {
+  others: List<Delay> = [:known(10), :miss(60), :unknown, :no_next_bout]
+  summary = summarize(others + [:under_way, :under_way])
+  expect summary == DelaySummary { ..summarize(others), under_way: 2 }
+  expect summary.mean() == 10.0 and summary.mean_with_misses() == 35.0
+}
+
+expect summarize([:under_way]).mean() is none
+expect summarize([:under_way]).mean_with_misses() is none
+
 test "the longest delays can be averaged" {
   var builder = Builder(plain.behaviors)
   builder.add("resting", Int.max_value() - 1)
