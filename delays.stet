@@ -97,6 +97,23 @@ pub proof fn a_trial_keeps_known_delays(track: Track, cue: Int, length: Int) {
   }
 }
 
+// Returns the delay in a strict trial. That's unknown unless all of it was recorded and scored, and
+// then under way if the cue is in a bout that started earlier. Otherwise it's the ordinary trial's.
+pub fn Track.delay_in_strict_trial(self, cue: Int, length: Int) -> Delay fails Problem {
+  // A trial that waits for unscored footage is a miss just when it was all recorded and scored.
+  gaps = @index.track_of(unscored_code(@index.labels))
+  if gaps.delay_in_trial(cue, length) is not :miss(_) { return :unknown }
+
+  if cue > 0 and @frames_in(cue - 1, cue + 1) == 2 { return :under_way }
+  @delay_in_trial(cue, length)
+}
+
+// Returns the delay in each cue's strict trial.
+pub fn Track.delays_in_strict_trials(self, cues: [Int], length: Int) -> List<Delay> fails Problem {
+  check_trial_length(length)
+  cues.map(cue => @delay_in_strict_trial(cue, length))
+}
+
 fn check_trial_length(length: Int) fails Problem {
   if length < 1 { fail :trial_too_short(length) }
 }

@@ -22,6 +22,12 @@ pub fn index_of(stretches: [Stretch]) -> Index {
   builder.finish()
 }
 
+pub fn recording(stretches: [(Str, Int)]) -> Index {
+  var builder = Builder(behaviors)
+  for (label, frames) in stretches { builder.add(label, frames) }
+  builder.finish()
+}
+
 // Makes an index from a letter for each frame, with a dot for an unscored one.
 pub fn drawn(letters: Str) -> Index {
   var builder = Builder(behaviors)
@@ -64,6 +70,12 @@ pub fn delay_in_trial(video: [Label], cue: Int, length: Int, label: Label) -> De
   }
 
   :miss(length)
+}
+
+pub fn delay_in_strict_trial(video: [Label], cue: Int, length: Int, label: Label) -> Delay {
+  if cue + length > video.size or video[cue..cue + length].has(:unscored) { return :unknown }
+  if video[cue] == label and video.get(cue - 1) == label { return :under_way }
+  delay_in_trial(video, cue, length, label)
 }
 
 pub fn all_windows(frames: Int) -> List<(Int, Int)> {

@@ -1,13 +1,7 @@
-import ../bouts { Builder, Criterion, Delay, Index, summarize }
-import ./plain { Label, Stretches }
+import ../bouts { Criterion, Delay, Index, summarize }
+import ./plain { Label, Stretches, recording }
 
 const longest = Int.max_value()
-
-fn recording(stretches: [(Str, Int)]) -> Index {
-  var builder = Builder(plain.behaviors)
-  for (label, frames) in stretches { builder.add(label, frames) }
-  builder.finish()
-}
 
 // It has 500 frames, and its meals start at 100 and 420.
 fn two_meals() -> Index {
