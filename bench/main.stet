@@ -111,7 +111,7 @@ fn check_answers(index: Index, video: [Stretch]) {
 
   // Going backward, the next meal or gap is the last one that was passed.
   eating = index.track("eating")
-  var ahead: Stretch? = none
+  var ahead: Stretch? = none, scored_until = index.frames
   for stretch in reverse video {
     if label_of(stretch.code) == "eating" or stretch.code == -1 { ahead = stretch }
     expected: bouts.Delay = match ahead {
@@ -123,6 +123,14 @@ fn check_answers(index: Index, video: [Stretch]) {
     is_miss = (ahead?.start else index.frames) >= stretch.start + trial_length
     in_trial = eating.delay_in_trial(stretch.start, trial_length)
     confirm("delay_in_trial", in_trial == if is_miss { :miss(trial_length) } else { expected })
+
+    if stretch.code == -1 { scored_until = stretch.start }
+    is_scored = scored_until >= stretch.start + trial_length
+    strict = eating.delay_in_strict_trial(stretch.start, trial_length)
+    confirm("delay_in_strict_trial", strict == if is_scored { in_trial } else { :unknown })
+    is_under_way = label_of(stretch.code) == "eating" and stretch.end - stretch.start > 1
+    at_last_frame = eating.delay_in_strict_trial(stretch.end - 1, 1)
+    confirm("under way", (at_last_frame is :under_way) == is_under_way)
   }
 }
 
@@ -142,6 +150,15 @@ fn time_all_queries(index: Index) -> Int {
     }),
     time_queries("longest trial", index.frames, cue => {
       Int(grooming.delay_in_trial(cue, Int.max_value()) is :unknown)
+    }),
+    time_queries("shortest strict", index.frames, cue => {
+      Int(grooming.delay_in_strict_trial(cue, 1) is :unknown)
+    }),
+    time_queries("minute's strict", index.frames, cue => {
+      Int(grooming.delay_in_strict_trial(cue, hour / 60) is :unknown)
+    }),
+    time_queries("longest strict", index.frames, cue => {
+      Int(grooming.delay_in_strict_trial(cue, Int.max_value()) is :unknown)
     }),
   ]
 

@@ -54,6 +54,12 @@ fn plain_trial(video: [Bout], label: Str, cue: Int, end: Int) -> Delay {
   if delay is :no_next_bout { :miss(end - cue) } else { delay }
 }
 
+fn plain_strict_trial(video: [Bout], label: Str, cue: Int, end: Int) -> Delay {
+  if video.any(it => it.label == unscored and it.start < end and cue < it.end) { return :unknown }
+  if video.any(it => it.label == label and it.start < cue < it.end) { return :under_way }
+  plain_trial(video, label, cue, end)
+}
+
 // Asks about both ends of every bout.
 fn expect_each_bout(index: Index, video: [Bout]) {
   expect index.bouts_in(0, index.frames).list() == video and index.bout_count() == video.size
@@ -101,6 +107,13 @@ fn expect_window(index: Index, video: [Bout], start: Int, end: Int) {
 
     if start < end {
       expect track.delay_in_trial(start, end - start) == plain_trial(video, label, start, end)
+
+      // Most windows have unscored footage, so this also tries a trial that ends with its first
+      // bout.
+      for stop in [end, inside[0].end] {
+        expect track.delay_in_strict_trial(start, stop - start)
+          == plain_strict_trial(video, label, start, stop)
+      }
     }
   }
 }

@@ -61,6 +61,7 @@ fn expect_linear_calls(behaviors: (Size, Size), frames: Int, start: Int, end: In
     _ = (track.frame(track.frames_before(start)), track.bout(track.bouts_before(start)))
     if start < frames {
       _ = (track.delay_from(start), track.delay_in_trial(start, frames))
+      _ = (track.delay_in_strict_trial(start, 1), track.delay_in_strict_trial(start, frames))
     }
   })
 
