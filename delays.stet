@@ -100,6 +100,15 @@ pub proof fn a_trial_keeps_known_delays(track: Track, cue: Int, length: Int) {
 // Returns the delay in a strict trial. That's unknown unless all of it was recorded and scored, and
 // then under way if the cue is in a bout that started earlier. Otherwise it's the ordinary trial's.
 pub fn Track.delay_in_strict_trial(self, cue: Int, length: Int) -> Delay fails Problem {
+  claim succeeds == (length >= 1 and 0 <= cue < @index.frames)
+  claim if succeeds { @index.is_strict_delay(@label, cue, length, result) }
+
+  // Whether a trial is averaged never depends on whether the mouse responded, or how soon.
+  claim if succeeds {
+    (result is :known(_) | :miss(_))
+      == (@index.is_scored(cue, cue + length) and not @index.is_under_way(cue, @label))
+  }
+
   // A trial that waits for unscored footage is a miss just when it was all recorded and scored.
   gaps = @index.track_of(unscored_code(@index.labels))
   if gaps.delay_in_trial(cue, length) is not :miss(_) { return :unknown }
@@ -110,8 +119,37 @@ pub fn Track.delay_in_strict_trial(self, cue: Int, length: Int) -> Delay fails P
 
 // Returns the delay in each cue's strict trial.
 pub fn Track.delays_in_strict_trials(self, cues: [Int], length: Int) -> List<Delay> fails Problem {
+  claim succeeds == (length >= 1 and every cue in cues { 0 <= cue < @index.frames })
+  claim if succeeds {
+    result.size == cues.size
+      and every at, cue in cues { @index.is_strict_delay(@label, cue, length, result[at]) }
+  }
+
   check_trial_length(length)
   cues.map(cue => @delay_in_strict_trial(cue, length))
+}
+
+pub proof fn nothing_after_a_strict_trial_changes_it(
+  first: Track,
+  second: Track,
+  cue: Int,
+  length: Int,
+) {
+  require first.label == second.label, first.index.is_same_before(second.index, cue + length)
+
+  claim if first.delay_in_strict_trial(cue, length) returns delay {
+    if second.delay_in_strict_trial(cue, length) returns other { other == delay }
+  }
+
+  trial_has_one_delay(first.index, second.index, first.label, cue, length)
+}
+
+pub proof fn an_averaged_strict_trial_is_ordinary(track: Track, cue: Int, length: Int) {
+  claim if track.delay_in_strict_trial(cue, length) returns strict {
+    if track.delay_in_trial(cue, length) returns ordinary {
+      if strict is :known(_) | :miss(_) { strict == ordinary }
+    }
+  }
 }
 
 fn check_trial_length(length: Int) fails Problem {

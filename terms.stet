@@ -77,6 +77,22 @@ pub spec fn Index.is_trial_delay(self, label: [u8], cue: Int, length: Int, delay
   }
 }
 
+// All of a window was recorded and scored.
+pub spec fn Index.is_scored(self, start: Int, end: Int) -> Bool {
+  @has_window(start, end) and @lacks(unscored, start, end)
+}
+
+// The frame is in a bout of this label that started before it.
+pub spec fn Index.is_under_way(self, frame: Int, label: [u8]) -> Bool {
+  @has_label(frame, label) and @has_label(frame - 1, label)
+}
+
+pub spec fn Index.is_strict_delay(self, label: [u8], cue: Int, length: Int, delay: Delay) -> Bool {
+  if not @is_scored(cue, cue + length) { return delay is :unknown }
+  if @is_under_way(cue, label) { return delay is :under_way }
+  @is_trial_delay(label, cue, length, delay)
+}
+
 // The two recordings are the same before a frame. From there on, either may differ or have ended.
 pub spec fn Index.is_same_before(self, other: Index, end: Int) -> Bool {
   min(@frames, end) == min(other.frames, end)
