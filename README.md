@@ -46,6 +46,7 @@ Frames and bouts are numbered from 0, and a window `start, end` leaves out its e
 | `track.frame(number)?`, `track.bout(number)?` | Select: the hundredth bout is `bout(99)`. |
 | `track.delay_from(cue)`, `track.delays_from(cues)` | The frames until its next bout starts: `:known(frames)`, `:unknown` if unscored footage comes first, or `:no_next_bout`. A bout that's under way doesn't count. |
 | `track.delay_in_trial(cue, length)`, `track.delays_in_trials(cues, length)` | The same within a [trial](#trials) of that many frames, or `:miss(length)` if it was all scored and no bout starts in it. |
+| `track.delay_in_strict_trial(cue, length)`, `track.delays_in_strict_trials(cues, length)` | The same for a [strict trial](#strict-trials), which is `:unknown` unless all of it was recorded and scored, and then `:under_way` if the cue is in a bout that started earlier. |
 | `summarize(delays)` | Counts each kind of delay. Its `mean()?` is of the known ones, and its `mean_with_misses()?` is of those and the misses. |
 | `cross_check(first, second, start, end)` | Compares two labelings of a video. It has the `agreed`, `disagreed` and `unscored` frames, a confusion matrix as `frames(label, label)`, `agreement()?` and Cohen's `kappa()?`. |
 | `disagreements(first, second, start, end)` | An iterator of the stretches that the two gave different behaviors. |
@@ -128,6 +129,49 @@ fn main() {
 | A frame is unscored, so the mouse may have responded unseen | `:unknown` | no | no |
 | The recording ends | `:no_next_bout` | no | no |
 
+### Strict trials
+Those ordinary trials can mislead you in two ways:
+- **Dropped frames make a mouse look quicker.** A response that comes before an unscored frame still counts, but a trial with no response becomes unknown, and is left out. That pulls `mean_with_misses` down. The recording's end has the same effect.
+- **A mouse that eats all through a trial gets a miss,** as if it had ignored the food.
+
+A strict trial is kept or left out whether or not the mouse responded.
+
+| The first of these that applies | Delay | In the means |
+|-|-|-|
+| Any of its frames is unscored or past the recording's end, even if a bout starts first | `:unknown` | neither |
+| The cue is in a bout of that behavior that started before it, even if another starts in the trial | `:under_way` | neither |
+| Otherwise | The ordinary trial's `:known` or `:miss` | as above |
+
+```stet
+import lab/bouts
+
+fn main() {
+  var builder = bouts.Builder(["resting", "eating"])
+  builder.add("resting", 100)
+  builder.add("eating", 100)
+  builder.add("resting", 100)
+  builder.add("eating", 20)
+  builder.add(bouts.unscored, 1)
+  builder.add("resting", 79)
+  index = builder.finish()
+
+  eating = index.track("eating")
+  cues = [0, 80, 110, 290]
+  ordinary = eating.delays_in_trials(cues, 60)
+  Console.print("{ordinary}")  // [miss(60), known(20), miss(60), known(10)]
+  strict = eating.delays_in_strict_trials(cues, 60)
+  Console.print("{strict}")  // [miss(60), known(20), under_way, unknown]
+
+  summary = bouts.summarize(strict)
+  Console.print("{summary.under_way + summary.unknown} left out")  // 2 left out
+  if summary.mean_with_misses() is some(mean) { Console.print("{mean}") }  // 40
+}
+```
+
+**Use strict trials to average delays or compare mice.** Use ordinary ones to find every response that was seen, even if frames were dropped after it.
+
+**Frequent gaps leave few strict trials to average.** If 0.07% of frames are dropped at random, about 96% of trials of 60 frames have none, but only 28% of trials of 1,800. With a gap in every trial, there's neither mean. So report the summary's `unknown` and `under_way` beside a mean, and make trials no longer than you need.
+
 ## How it's stored
 A sparse bit vector marks where bouts start. It holds them in blocks of 64, as 16-bit offsets from the block's start, with four bits of each bout's label beside them. Each label has its running length and its running count of bouts at the start of every block. So a rank or a select finds one block, and works through it with a few vector instructions. An index doesn't change once it's built.
 
@@ -173,16 +217,17 @@ The answers below are proved to match what you'd get by going through the video 
 - **Totals.** `totals` and `frames_in` count exactly the window's frames that have each label, so a bout across an edge gives only the part inside. A window's totals add up to its length.
 - **Rank and select.** `frames_before`, `bouts_before`, a track's `frames` and both `bout_count`s are exact counts. `bout(99)` is the whole bout of its label that has exactly 99 before it, or none if the label has fewer than 100 bouts. The same goes for `frame`. `bout_at` gives the whole bout that a frame is in.
 - **Listing.** An index's or a track's `bouts_in` gives its bouts in order, cut to the window, and skips none.
-- **Delays.** A delay is what a viewer would find, who watched from the cue until a bout started or a frame was unscored. So a known one never covers unscored footage, and one is unknown only if such footage comes first. Without a trial, it's never a miss.
+- **Delays.** A delay is what a viewer would find, who watched from the cue until a bout started or a frame was unscored. So a known one never covers unscored footage, and one is unknown only if such footage comes first. Without a trial, it's never a miss, and without a strict one, it's never under way.
 - **Trials.** In a trial, that viewer also stops after its last frame. So it's a miss, of its own length, exactly when all of it was recorded and scored and no bout starts in it. Two indexes with the same labels on every frame up to its end give the same answer. Its delay is known exactly when the delay without a trial is known and less than its length, and then the two are equal.
+- **Strict trials.** Each gets the answer in the table above. So it's known or a miss, and enters `mean_with_misses`, exactly when all of it was recorded and scored and no bout of that behavior was under way at its cue. It then equals the ordinary trial. Two indexes with the same labels on every frame up to its end give the same answer.
 - **Summaries.** A summary counts each delay once. Its `mean` is the known delays' total over their number, and its `mean_with_misses` is the same for the known delays and the misses together.
 - **Cross-checks.** Each cell counts exactly the frames that got its two labels. `agreed`, `disagreed` and `unscored` count each frame once, and a frame that either labeling left unscored is only in `unscored`. `agreement` is the agreed frames over those that both scored. `disagreements` lists all the disagreed frames in order, and starts a new stretch wherever either labeling changes.
 - **Cleaning.** The result has the same labels and length, each frame gets the label that the two steps give it, and the report's counts are exact. An unscored frame never gets a behavior, and a scored one becomes unscored exactly when it's in a series of short bouts with a behavior on neither side. A frame changes only if it was in a short bout or a bridged pause. The result has no short bout and no pause that could be bridged, and an index that has neither keeps every frame's label, so cleaning again changes nothing.
-- **Refusals.** A window or a cue is refused exactly when it isn't inside the recording or runs backward, and a track or a cross-check's cell exactly when a label isn't listed. A trial is refused exactly when its cue is, or its length is below 1, and such a length is refused even with no cues. Criteria are refused for exactly the four reasons above.
+- **Refusals.** A window or a cue is refused exactly when it isn't inside the recording or runs backward, and a track or a cross-check's cell exactly when a label isn't listed. A trial of either kind is refused exactly when its cue is, or its length is below 1, and such a length is refused even with no cues. Criteria are refused for exactly the four reasons above.
 
 An answer that's proved can still mislead you about the mouse:
 - **A bout "starts" at frame 0, and when the footage comes back,** even if the mouse was already doing it. So one unscored frame splits a meal in two, and a cue on the next frame has a known delay of 0.
-- **Unscored frames can pull `mean_with_misses` down.** A response that comes before one still counts, but a trial with no response becomes unknown, and is left out. The recording's end has the same effect. So check the summary's `unknown` and `no_next_bout`.
+- **Dropped frames and bouts that are under way skew ordinary trials' means.** [Strict trials](#strict-trials) leave those trials out, but their means can still be skewed if frames are dropped more often during some behavior.
 - **Cleaning looks past a trial's end,** to see whether a bout is short or a pause can be bridged. So if you clean first, later footage can change a trial's answer.
 
 A program that imports the package proves many of these claims again in its first release, which takes about half a minute on four cores. After you change a proof, run slow/importer.sh, which checks that such programs can still be released.
@@ -194,4 +239,4 @@ A program that imports the package proves many of these claims again in its firs
 - **A bout's own `frames()`,** which is its end less its start.
 - **Which `Problem` a refused call fails with,** and its message.
 
-The tests also compare the proved answers with a plain list of frames, for every window of small generated videos, and with a plain list of bouts for videos of thousands of bouts. Cleaning is compared with a plain version that follows its rules on a list of bouts. test/readme.sh runs the examples of cleaning and trials. Two scripts check optimized builds at full size: test/six_months.sh checks rank, select, a delay and a trial at every bout of the 180 days, and that cleaning them leaves nothing to clean, and test/study.sh checks all of the study's answers against a checksum from an earlier design.
+The tests also compare the proved answers with a plain list of frames, for every window of small generated videos, and with a plain list of bouts for videos of thousands of bouts. Cleaning is compared with a plain version that follows its rules on a list of bouts. test/readme.sh runs the examples of cleaning and trials. Two scripts check optimized builds at full size: test/six_months.sh checks rank, select, a delay and both kinds of trial at every bout of the 180 days, and that cleaning them leaves nothing to clean, and test/study.sh checks all of the study's answers against a checksum from an earlier design.
