@@ -91,11 +91,48 @@ fn main() {
 1. **Short bouts go.** A bout is short if it has fewer frames than its behavior's shortest bout, even at the recording's edge or beside unscored footage. Each whole series of adjacent short bouts takes the behavior just before it. If it starts the recording or follows unscored footage, it takes the one just after it. With a behavior on neither side, it becomes unscored.
 2. **Then pauses are bridged.** A pause is everything between a bout and the next of the same behavior. It all takes that behavior, if it has no more frames than the longest pause and none is unscored. Where pauses overlap, the earlier one that can be bridged wins, and a bout that it swallows bridges nothing.
 
-Two things can mislead you:
+These can mislead you:
 - **Bridged pauses count in a behavior's totals.** Above, eating goes from 302 frames to 340, and the grooming is gone. For the time that was labeled eating, ask the original.
 - **A long spell of flicker all goes to one neighbor.** An hour of nothing but short bouts becomes an hour of whatever came before it, even if none of them had that behavior.
+- **A flickering meal can go to the flicker.** If every tenth frame of a meal is mislabeled as grooming, the criteria above find only short bouts of eating, and the meal becomes grooming. [Bridge first](#keeping-a-meal-that-flickers) to keep it.
+- **Cleaning can move a meal's start to before its cue.** Take resting 100, unscored 1, grooming 5, eating 50. Cue 103, in a trial of 20 frames, is a known 3. With a shortest bout of 10 for grooming, the meal starts at 101, so the ordinary trial is a miss, and the strict one is under way.
 
 Criteria are refused, with the name at fault, for a name that isn't listed, `unscored`, a name given twice or a negative number. Their order doesn't matter, and they have no upper limit.
+
+### Keeping a meal that flickers
+Short bouts go before pauses are bridged, and the labels alone can't say whether the short bouts or the frames between them are the mistake. If you know that your classifier drops out of a meal for a frame or so, clean first with only a longest pause, and then by your criteria.
+
+```stet
+import lab/bouts
+
+fn main() {
+  // An hour's meal, in which every tenth frame was mislabeled.
+  var builder = bouts.Builder(["resting", "grooming", "eating"])
+  builder.add("resting", 100)
+  for _ in 0..10_800 {
+    builder.add("eating", 9)
+    builder.add("grooming", 1)
+  }
+
+  builder.add("resting", 100)
+  original = builder.finish()
+  Console.print("{original.track("eating").frames()}")  // 97200
+
+  // Bridging the flicker first keeps the meal.
+  flicker = bouts.Criterion { behavior: "eating", longest_pause: 1 }
+  meals = bouts.Criterion { behavior: "eating", shortest_bout: 10, longest_pause: 60 }
+  kept = original.clean([flicker]).index.clean([meals]).index
+  Console.print("{kept.track("eating").frames()}")  // 107999
+  Console.print("{kept.track("grooming").frames()}")  // 1
+
+  // Without that step, it's lost.
+  lost = original.clean([meals]).index
+  Console.print("{lost.track("eating").frames()}")  // 0
+  Console.print("{lost.track("grooming").frames()}")  // 107991
+}
+```
+
+Keep that first pause as short as the flicker, since it also joins stray frames of eating into what can pass for a meal.
 
 ## Trials
 A meal two hours after a tone isn't a response to it. To give the mouse a fixed time after each cue, ask with a trial's length in frames. The cue's frame is the trial's first. Trials may overlap, and their length has no upper limit.

@@ -22,6 +22,6 @@ release() {
 release < "$package/study/main.stet"
 rm src/mice.stet
 for program in demo/main bench/main bench/unusual; do release < "$package/$program.stet"; done
-for example in 1 2 3 4; do
+for example in 1 2 3 4 5; do
   awk -v n=$example '/^```/ { fences++; next } fences == 2 * n - 1' "$package/README.md" | release
 done

@@ -3,7 +3,7 @@
 set -e
 
 mkdir -p tmp/readme
-for example in 2 3 4; do
+for example in 2 3 4 5; do
   awk -v n=$example '/^```/ { fences++; next } fences == 2 * n - 1' README.md |
     sed 's|lab/bouts|bouts|' > tmp/readme/main.stet
   sed -n 's|.*Console.print(.*  // ||p' tmp/readme/main.stet > tmp/readme/expected.txt

@@ -94,6 +94,15 @@ test "short bouts go before pauses are bridged, and cleaning again changes nothi
   expect short_bouts(again) == zeros and bridged_pauses(again) == zeros
 }
 
+test "a flickering meal is lost, unless its pauses are bridged first" {
+  original = recording("resting 100, {"eating 9, grooming 1, ".repeat(10_800)}resting 100")
+  criteria = [Criterion { behavior: "eating", shortest_bout: 10, longest_pause: 60 }]
+  expect written(original.clean(criteria).index) == "resting 109, grooming 107991, resting 100"
+  bridged = original.clean([Criterion { behavior: "eating", longest_pause: 1 }]).index
+  expect written(bridged.clean(criteria).index)
+    == "resting 100, eating 107999, grooming 1, resting 100"
+}
+
 test "bouts and pauses of a trillion frames are cleaned at once" {
   long = 1_000_000_000_000
   cleaned = recording("eating {long}, walking 2, resting {long}, eating {long}").clean([
