@@ -39,6 +39,18 @@ test "a name can't be used twice" {
   expect Builder(["eating", unscored]) fails :duplicate_label("unscored")
 }
 
+test "a behavior can't be named unscored, however it's capitalized" {
+  name = each("Unscored", "UNSCORED", "unScored")
+  expect Builder(["resting", "eating", name]) fails
+}
+
+test "other names are compared exactly" {
+  var builder = Builder(["eating", "Eating", "unscored_2"])
+  expect builder.add("Unscored", 1) fails :unknown_label("Unscored")
+  expect builder.add_at("Unscored", 0, 1) fails :unknown_label("Unscored")
+  expect builder.finish().labels == ["eating", "Eating", "unscored_2", "unscored"]
+}
+
 test "a stretch that's refused changes nothing" {
   var builder = Builder(["eating"])
   builder.add("eating", 2)
