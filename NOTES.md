@@ -18,6 +18,7 @@ None.
 12. A known delay in a trial is less than the trial's length, and is the same as the delay without one.
 13. A summary counts each delay once.
 14. A strict trial enters the mean with misses exactly when all of it was recorded and scored, and no bout of that behavior was under way at its cue. Its answer is then the ordinary trial's.
+15. No index has a behavior named "unscored", however it's capitalized.
 
 ## Other rules
 - A meal that's under way at a cue isn't the next meal. A delay runs to the first bout that starts at or after the cue.

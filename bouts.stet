@@ -209,9 +209,13 @@ pub fn Index.size_in_bytes(self) -> Int {
   }
 }
 
-// The names are all different, the last is `unscored`, and the map has the position of each.
+// The names are all different, and the map has the position of each. The last is `unscored`, and no
+// behavior has that name, however it's capitalized.
 spec fn are_labels(labels: [Text], codes: Map<Text, Int>) -> Bool {
-  labels.size > 0 and labels[labels.size - 1] == unscored and are_codes(codes, labels)
+  labels.size > 0
+    and labels[labels.size - 1] == unscored
+    and are_codes(codes, labels)
+    and every code in 0..labels.size - 1 { not spells_unscored(labels[code]) }
 }
 
 spec fn are_codes(codes: Map<Text, Int>, labels: [Text]) -> Bool {

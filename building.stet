@@ -27,8 +27,10 @@ spec fn Builder.extends(self, earlier: Builder) -> Bool {
 
 // Starts an empty recording. The behaviors must have different names, and none may be `unscored`.
 pub fn Builder.new(behaviors: [Str]) -> Builder fails Problem {
-  claim succeeds
-    == every code, name in behaviors { name != unscored and not behaviors[..code].has(name) }
+  claim succeeds == every code, name in behaviors {
+    not spells_unscored(name) and not behaviors[..code].has(name)
+  }
+
   claim if succeeds {
     result.frames == 0 and result.labels == behaviors + [unscored]
   }

@@ -3,6 +3,13 @@
 
 part of bouts
 
+// The name is "unscored", in any mix of ASCII capitals and small letters.
+pub spec fn spells_unscored(name: [u8]) -> Bool {
+  opaque
+
+  name.size == 8 and every at in 0..8 { name[at] == "unscored"[at] or name[at] == "UNSCORED"[at] }
+}
+
 // The label that a frame was given.
 pub spec fn Index.label_at(self, frame: Int) -> Text {
   require 0 <= frame < @frames
