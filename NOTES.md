@@ -36,7 +36,8 @@ None.
 - Unscored footage ends a bout, so grooming on both sides of a gap is two bouts.
 - A frame has one label, so a scoring sheet's rows may not overlap. Even a row of no frames can't be inside an earlier one.
 - A scoring sheet's recording ends at its last row. If the video goes on, the caller adds the rest as unscored.
-- Names are compared exactly, including their case. A behavior can't be named "unscored", or listed twice.
+- A list of behaviors is refused if it has a name twice, or "unscored" in any mix of ASCII capitals and small letters. The refusal gives the name as it was written. "unscored" itself is a `duplicate_label`, since every index has it, and its other spellings are a `reserved_label`.
+- Otherwise names are compared exactly, including their case. So a stretch labeled "Unscored" is refused as an unknown label.
 - A stretch of no frames adds no bout, and doesn't split one.
 - A window may be empty. One that reaches past the recording is refused, and not cut short or padded.
 - A cross-check compares two labelings of the same video, frame by frame, and matches their behaviors by name.

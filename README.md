@@ -32,7 +32,7 @@ Frames and bouts are numbered from 0, and a window `start, end` leaves out its e
 
 | Call | What it does |
 |-|-|
-| `Builder(behaviors)` | Starts a recording. Its labels are those behaviors and `unscored`. |
+| `Builder(behaviors)` | Starts a recording. Its labels are those behaviors and `unscored`. A behavior can't have that name, however it's capitalized, so if your sheet says "Unscored", add those rows as `unscored`. |
 | `builder.add(label, frames)` | Adds a stretch. Neighbors with the same label become one bout. |
 | `builder.add_at(label, start, frames)` | Adds a row of a scoring sheet. Rows go in order, and skipped frames are unscored. The recording ends with the last row, so if the video goes on, end with `add_at(unscored, video_frames, 0)`. |
 | `builder.add_frames(codes)` | Adds a chunk of a classifier's output: for each frame, a position in `behaviors`, or -1 for unscored. |
@@ -250,7 +250,7 @@ Random lookups mostly wait for memory, so they can take twice as long on a busy 
 ## What's proved
 The answers below are proved to match what you'd get by going through the video frame by frame, for any number of behaviors and any length of bout or recording. terms.stet has the exact definitions.
 
-- **Building.** Each frame gets the label that you gave it, or `unscored` if `add_at` skipped it, and still has it in the finished index. A call is refused exactly when it has an unknown label or code, a row out of order or a negative length, or would take the recording past 2^63 - 1 frames. It then changes nothing. A list of behaviors is refused exactly when it has a name twice, or `unscored`.
+- **Building.** Each frame gets the label that you gave it, or `unscored` if `add_at` skipped it, and still has it in the finished index. A call is refused exactly when it has an unknown label or code, a row out of order or a negative length, or would take the recording past 2^63 - 1 frames. It then changes nothing. A list of behaviors is refused exactly when it has a name twice, or "unscored" in any mix of ASCII capitals and small letters, and no index has a behavior with such a name.
 - **Totals.** `totals` and `frames_in` count exactly the window's frames that have each label, so a bout across an edge gives only the part inside. A window's totals add up to its length.
 - **Rank and select.** `frames_before`, `bouts_before`, a track's `frames` and both `bout_count`s are exact counts. `bout(99)` is the whole bout of its label that has exactly 99 before it, or none if the label has fewer than 100 bouts. The same goes for `frame`. `bout_at` gives the whole bout that a frame is in.
 - **Listing.** An index's or a track's `bouts_in` gives its bouts in order, cut to the window, and skips none.

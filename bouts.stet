@@ -43,6 +43,7 @@ pub type Problem =
   | duplicate_criterion(Text)
   | negative_criterion(Text)
   | trial_too_short(Int)
+  | reserved_label(Text)
 
 // A window that runs backward, or isn't inside a recording of this many frames.
 pub data BadWindow { start: Int, end: Int, frames: Int }
@@ -62,6 +63,8 @@ pub Problem is Shown {
       :duplicate_criterion(label) => "the criteria name \"{label}\" twice"
       :negative_criterion(label) => "the criteria give \"{label}\" a negative number of frames"
       :trial_too_short(length) => "a trial can't last {length} frames, since the cue's is its first"
+      :reserved_label(label) =>
+        "\"{label}\" can't be a behavior, so label that footage \"unscored\""
     }
   }
 }

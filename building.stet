@@ -25,7 +25,8 @@ spec fn Builder.extends(self, earlier: Builder) -> Bool {
   @labels == earlier.labels and earlier.draft.video.is_prefix_of(@draft.video)
 }
 
-// Starts an empty recording. The behaviors must have different names, and none may be `unscored`.
+// Starts an empty recording. The behaviors must have different names, and none may be `unscored`,
+// however it's capitalized.
 pub fn Builder.new(behaviors: [Str]) -> Builder fails Problem {
   claim succeeds == every code, name in behaviors {
     not spells_unscored(name) and not behaviors[..code].has(name)
@@ -40,6 +41,7 @@ pub fn Builder.new(behaviors: [Str]) -> Builder fails Problem {
     invariant labels == (behaviors + [unscored])[..code] and are_codes(codes, labels)
 
     if codes.has(label) { fail :duplicate_label(label) }
+    if label != unscored and label.equals_no_case_ascii(unscored) { fail :reserved_label(label) }
     codes[label] = code
     labels.push(label)
   }

@@ -41,7 +41,7 @@ test "a name can't be used twice" {
 
 test "a behavior can't be named unscored, however it's capitalized" {
   name = each("Unscored", "UNSCORED", "unScored")
-  expect Builder(["resting", "eating", name]) fails
+  expect Builder(["resting", "eating", name]) fails :reserved_label(name)
 }
 
 test "other names are compared exactly" {
@@ -89,6 +89,7 @@ fn message(problem: Problem) -> Text { "{problem}" }
 
 test message {
   :duplicate_label("eating")                             => `there's already a label named "eating"`
+  :reserved_label("Unscored")                            => `"Unscored" can't be a behavior, so label that footage "unscored"`
   :unknown_label("eatng")                                => `there's no label named "eatng"`
   :unknown_code(7)                                       => "7 is neither a behavior's position nor -1, for unscored"
   :negative_length(-2)                                   => "a stretch can't last -2 frames"
