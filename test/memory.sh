@@ -10,11 +10,28 @@ fi
 stet build bench/memory.stet -o tmp/memory
 status=0
 
-# Takes the number of indexes, their stretches and behaviors, and the longest stretch.
+# Takes how the indexes are built, how many, their stretches and behaviors, and the longest stretch.
 keep() {
   printf '%s: ' "$*"
   tmp/memory "$@" || status=1
 }
 
-for stretches in 300000 600000 1200000; do keep 200 $stretches 8 79; done
+for stretches in 300000 600000 1200000; do keep in_turn 200 $stretches 8 79; done
+
+# A list's spare room depends on where it is between two doublings.
+for stretches in 320000 400000 480000 560000; do keep in_turn 100 $stretches 8 79; done
+
+# Each way of storing bouts, at about a megabyte an index.
+for way in in_turn cleaned side_by_side; do
+  keep $way 100 700000 2 79
+  keep $way 100 260000 14 79
+  keep $way 100 250000 8 5999
+  keep $way 100 140000 8 1000000000000
+  keep $way 100 220000 15 79
+  keep $way 100 180000 100 79
+done
+
+# Builders' spare room counts too, if they're all open at once.
+keep side_by_side 200 600000 8 79
+keep side_by_side 100 600000 8 1000000000000
 exit $status
