@@ -46,6 +46,8 @@ pub fn Builder.new(behaviors: [Str]) -> Builder fails Problem {
     labels.push(label)
   }
 
+  labels.shrink_to_fit()
+  codes.shrink_to_fit()
   Builder { draft: Draft(labels.size), shortcuts: Shortcuts(labels), labels, codes }
 }
 

@@ -138,10 +138,12 @@ inline fn tail_count(span: Int) -> Int {
   max(span.bit_width() - 9, 0) >> 3
 }
 
-// Makes searches quick, once the last block has been added.
+// Frees spare room and makes searches quick, once the last block has been added.
 pub fn Blocks.finish(edit self) {
   claim @edges == old @edges and @bodies == old @bodies
 
+  @bodies.shrink_to_fit()
+  @tails.shrink_to_fit()
   @starts.finish()
   @tail_blocks.finish()
 }

@@ -62,10 +62,12 @@ pub inline fn Counts.add(edit self, step: Step) {
   @lows.push(u16.wrap(@last))
 }
 
-// Makes searches quick. They give the same answers without it.
+// Frees spare room and makes searches quick. They give the same answers without it.
 pub fn Counts.finish(edit self) {
   claim @numbers == old @numbers
 
+  @lows.shrink_to_fit()
+  @marks.shrink_to_fit()
   @directory = Directory(@lows.size, window, position => @get(position), @numbers)
 }
 

@@ -80,6 +80,7 @@ pub simd fn ManyLabels.finish(edit self, blocks: Blocks, frames: Int, shown: Pro
   proved require blocks.shows_all(shown) and @matches(blocks, shown)
   claim @matches(blocks, shown) and @are_runs_of(shown)
 
+  @high_bits.shrink_to_fit()
   var edges = [0; block_size + 1], codes = [0; block_size]
   var tallies = List.filled(@label_count, Tally {})
   for block in 0..blocks.bodies.size {
@@ -111,6 +112,7 @@ pub simd fn ManyLabels.finish(edit self, blocks: Blocks, frames: Int, shown: Pro
 
   spec written = writers
   @runs.clear()
+  @runs.reserve_exact(@label_count)
   for code, writer in take writers {
     invariant @runs.size == code
       and every done, own in @runs { own.code == done and own.video == shown }

@@ -98,4 +98,10 @@ pub fn Packed.grow_to(edit self, size: Size) {
   }
 }
 
+pub fn Packed.shrink_to_fit(edit self) {
+  claim identical(self, old self)
+
+  @bits.shrink_to_fit()
+}
+
 pub fn Packed.size_in_bytes(self) -> Int { @bits.size }

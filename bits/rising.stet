@@ -61,10 +61,12 @@ pub inline fn Rising.push(edit self, number: Int) {
   @numbers = proof_only(@numbers + [number])
 }
 
-// Makes searches quick. They give the same answers without it.
+// Frees spare room and makes searches quick. They give the same answers without it.
 pub fn Rising.finish(edit self) {
   claim @numbers == old @numbers
 
+  @narrow.shrink_to_fit()
+  @wide.shrink_to_fit()
   @directory = Directory(@size(), window, position => @get(position), @numbers)
 }
 
