@@ -120,15 +120,27 @@ pub inline fn Blocks.push(edit self, edges: Edges, codes: [Int]) {
 
     var tail = [u8(0); block_size]
     for k in 0..block_size { tail[k] = u8.wrap((edges[k + 1] - edges[0]) >> (8 * byte)) }
+    make_room(edit @tails)
     @tails.push(tail)
     @tail_blocks.push(@bodies.size)
   }
 
+  make_room(edit @bodies)
   @bodies.push(Body(offsets, codes))
   @starts.push(edges[block_size])
   @edges = proof_only(@edges + [edges])
   @tail_starts = proof_only(@tail_starts + [@tails.size])
   prove is_stored(edges, @bodies[@bodies.size - 1], @tails[first..@tails.size])
+}
+
+// Grows a long list that's full by an eighth at most. `push` would double it, and a program may
+// have hundreds of recordings open at once.
+inline fn make_room<T>(edit items: List<T>) {
+  claim identical(items, old items)
+
+  if items.size < 2048 { return }
+  step = 1 << (items.size.bit_width() - 4)
+  if (items.size & (step - 1)) == 0 { items.reserve_exact(step) }
 }
 
 inline fn tail_count(span: Int) -> Int {
