@@ -70,6 +70,6 @@ fn main() -> u8 {
 
   reported = build_all(way, shape).sum(index => index.size_in_bytes())
   peak = peak_bytes() else panic("Linux gives a process's peak")
-  Console.print("{reported / 1_000_000} MB reported, and a peak of {peak / 1_000_000} MB")
+  Console.print("{reported.with_commas()} bytes reported, and a peak of {peak.with_commas()}")
   if 100 * peak <= 115 * reported { 0 } else { 1 }
 }

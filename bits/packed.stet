@@ -2,8 +2,7 @@
 
 import ./words { Width, bit_at }
 
-pub type Packed { bits: List<u8>, width: Width, mask: u64 }
-  claim @mask == words.mask(@width)
+pub type Packed { pub readonly bits: List<u8>, pub readonly width: Width }
 
 // An item, for claims. Those past the end are 0.
 pub spec fn Packed.item(self, index: Int) -> Int {
@@ -39,7 +38,7 @@ pub fn Packed.new(size: Size, largest: Int) -> Packed {
   claim result.is_blank_from(0)
 
   width = largest.bit_width()
-  packed = Packed { bits: words.zeroed(size * width), width, mask: words.mask(width) }
+  packed = Packed { bits: words.zeroed(size * width), width }
   prove every index in 0..Int.max_value() { packed.item(index) == 0 } by {
     words.same_bits(field(packed.bits, index * width, width), 0)
   }
@@ -50,17 +49,23 @@ pub fn Packed.new(size: Size, largest: Int) -> Packed {
 pub inline fn Packed.get(self, index: Int) -> Int {
   claim result == @item(index)
 
-  word = words.window(@bits, index * @width)
-
-  proof words.same_bits(word & @mask, field(@bits, index * @width, @width))
-  Int(word & @mask)
+  get_from(@bits, @width, index, proof_only(self))
 }
 
-pub inline fn Packed.prefetch(self, index: Int) { @bits.prefetch((index * @width) >> 3) }
+// Reads an item from a copy of a list's bits.
+pub inline fn get_from(bits: [u8], width: Width, index: Int, list: ProofOnly<Packed>) -> Int {
+  proved require bits == list.bits and width == list.width
+  claim result == list.item(index)
+
+  word = words.window(bits, index * width)
+
+  proof words.same_bits(word & words.mask(width), field(list.bits, index * width, width))
+  Int(word & words.mask(width))
+}
 
 // Gives an item its value. The item must still be zero.
 pub inline fn Packed.initialize(edit self, index: Int, value: Int) {
-  require 0 <= value <= @mask
+  require 0 <= value <= words.mask(@width)
   claim if (old self).item(index) == 0 { @item(index) == value }
   claim every other in 0..Int.max_value() {
     other == index or @item(other) == (old self).item(other)

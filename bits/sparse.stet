@@ -8,6 +8,7 @@ part proofs/sparse
 
 import ./order { never_falls }
 import ./packed { Packed }
+import ./pooled { Pool, Pooled }
 import ./words { Width, bit_at }
 
 // The position of every 64th one and every 64th zero in `highs` is kept, so a search starts nearby.
@@ -21,16 +22,26 @@ const short_scan = 6
 const ones: u64 = 0
 const zeros: u64 = 0xffff_ffff_ffff_ffff
 
+// An index can have thousands of vectors, so their widths are kept in a byte each.
+type ByteWidth = u8 where it <= words.max_width
+
 pub type Sparse {
   pub readonly size: Size,
   largest: Int,
-  low_width: Width,
-  lows: Packed,
-  highs: List<u8>,
-  zeros_before_ones: Packed,
-  ones_before_zeros: Packed,
+  // The bytes of the four lists below, in that order.
+  stored: Pooled,
+  lows: ProofOnly<Packed>,
+  highs: ProofOnly<List<u8>>,
+  zeros_before_ones: ProofOnly<Packed>,
+  ones_before_zeros: ProofOnly<Packed>,
+  low_width: ByteWidth,
+  zeros_width: ByteWidth,
+  ones_width: ByteWidth,
   pub readonly members: ProofOnly<List<Int>>,
 }
+  claim @stored.lists[0] == @lows.bits and @low_width == @lows.width and @stored.lists[1] == @highs
+  claim @stored.lists[2] == @zeros_before_ones.bits and @zeros_width == @zeros_before_ones.width
+  claim @stored.lists[3] == @ones_before_zeros.bits and @ones_width == @ones_before_zeros.width
   claim @members.size == @size and never_falls(@members) and @largest >= 0
   claim every member in @members { 0 <= member <= @largest }
   claim is_encoded(@members, @low_width, @lows, @highs)
@@ -72,6 +83,7 @@ pub spec fn Writer.is_valid(self) -> Bool {
     and @last >= -1
     and (every member in @members { 0 <= member <= @last <= @largest })
     and is_encoded(@members, @low_width, @lows, @highs)
+    and @lows.width == @low_width
     and @lows.is_blank_from(@written)
 }
 
@@ -119,7 +131,19 @@ pub fn Writer.finish(take self) -> Sparse {
   proof kinds_add_up(highs, size + zero_total)
   zeros_before_ones = sample(highs, ones, size, zero_total)
   ones_before_zeros = sample(highs, zeros, zero_total, size)
-  Sparse { size, largest, low_width, lows, highs, zeros_before_ones, ones_before_zeros, members }
+  Sparse {
+    size,
+    largest,
+    stored: Pooled(lows.bits, highs, zeros_before_ones.bits, ones_before_zeros.bits),
+    lows: proof_only(lows),
+    highs: proof_only(highs),
+    zeros_before_ones: proof_only(zeros_before_ones),
+    ones_before_zeros: proof_only(ones_before_zeros),
+    low_width: u8(low_width),
+    zeros_width: u8(zeros_before_ones.width),
+    ones_width: u8(ones_before_zeros.width),
+    members,
+  }
 }
 
 fn zero_count(largest: Int, low_width: Width) -> Size { (largest >> low_width) + 2 }
@@ -164,7 +188,7 @@ pub inline fn Sparse.cursor_at(self, rank: Int) -> Cursor {
   require 0 <= rank < @size
   claim result.rank == rank and @has_cursor(result) and bit_at(@highs, result.bit)
 
-  @lows.prefetch(rank)
+  @prefetch_low(rank)
   Cursor { rank, bit: @find(ones, rank) }
 }
 
@@ -178,11 +202,9 @@ pub inline fn Sparse.seek(self, position: Int) -> Cursor {
   bucket = position >> @low_width
 
   // The sample says about where the low bits are, so they can load while `highs` does.
-  @lows.prefetch(
-    @ones_before_zeros.get(bucket >> sample_shift) + ((bucket & (sample_step - 1)) >> 1)
-  )
+  @prefetch_low(@sample_at(zeros, bucket >> sample_shift) + ((bucket & (sample_step - 1)) >> 1))
   bit = @find(zeros, bucket) + 1
-  ahead = words.window(@highs, bit, zeros)
+  ahead = words.window(@high_bits(), bit, zeros)
   var count = if ahead != 0 { ahead.trailing_zeros() } else { @find_far(zeros, bucket + 1) - bit }
   var rank = bit - bucket - 1
   spec (first, last) = (rank, rank + count)
@@ -201,7 +223,7 @@ pub inline fn Sparse.seek(self, position: Int) -> Cursor {
 
     half = count >> 1
     prove @lows.item(rank + half) == low_part(@members[rank + half], @low_width)
-    is_below = Int(@lows.get(rank + half) < low)
+    is_below = Int(@low(rank + half) < low)
     rank += is_below * (half + 1)
     count = (count - is_below) >> 1
   }
@@ -222,7 +244,7 @@ pub inline fn Sparse.next(self, edit cursor: Cursor) -> Int {
   claim @has_cursor(cursor) and cursor.rank == old cursor.rank + 1
   claim result == @members[old cursor.rank]
 
-  ahead = words.window(@highs, cursor.bit)
+  ahead = words.window(@high_bits(), cursor.bit)
   proof if ahead != 0 { finds_first(ahead, @highs, ones, cursor.bit) }
   bit = if ahead != 0 { cursor.bit + ahead.trailing_zeros() } else { @find_far(ones, cursor.rank) }
   cursor = Cursor { rank: cursor.rank + 1, bit: bit + 1 }
@@ -236,7 +258,7 @@ pub inline fn Sparse.before(self, cursor: Cursor) -> Int {
   claim result == @members[cursor.rank - 1]
 
   last = cursor.bit - 1
-  behind = words.window_ending(@highs, last)
+  behind = words.window_ending(@high_bits(), last)
   proof if behind != 0 {
     top = 63 - behind.leading_zeros()
     prove has_bit(behind, top) and every k in top + 1..64 { not has_bit(behind, k) }
@@ -248,9 +270,41 @@ pub inline fn Sparse.before(self, cursor: Cursor) -> Int {
   @member(cursor.rank - 1, bit)
 }
 
-pub fn Sparse.size_in_bytes(self) -> Int {
-  samples = @zeros_before_ones.size_in_bytes() + @ones_before_zeros.size_in_bytes()
-  @lows.size_in_bytes() + @highs.size + samples
+pub fn Sparse.size_in_bytes(self) -> Int { @stored.bytes().size }
+
+pub fn Sparse.copy_into(self, edit bytes: List<u8>) { bytes.extend(@stored.bytes()) }
+
+// Moves to a pool that it was copied into at `start`, and returns where the copy ends.
+pub fn Sparse.move_to(edit self, pool: Pool, start: Size) -> Size {
+  claim @members == old @members
+
+  @stored.move_to(pool, start)
+}
+
+inline fn Sparse.low(self, rank: Int) -> Int {
+  claim result == @lows.item(rank)
+
+  packed.get_from(@stored.get(0), @low_width, rank, @lows)
+}
+
+inline fn Sparse.prefetch_low(self, rank: Int) { @stored.get(0).prefetch((rank * @low_width) >> 3) }
+
+inline fn Sparse.high_bits(self) -> [u8] {
+  claim result == @highs
+
+  @stored.get(1)
+}
+
+// Returns how many bits of the other kind come before a sampled bit of this kind.
+inline fn Sparse.sample_at(self, kind: u64, at: Int) -> Int {
+  claim result
+    == if kind == ones { @zeros_before_ones.item(at) } else { @ones_before_zeros.item(at) }
+
+  if kind == ones {
+    packed.get_from(@stored.get(2), @zeros_width, at, @zeros_before_ones)
+  } else {
+    packed.get_from(@stored.get(3), @ones_width, at, @ones_before_zeros)
+  }
 }
 
 inline fn Sparse.member(self, rank: Int, bit: Int) -> Int {
@@ -259,7 +313,7 @@ inline fn Sparse.member(self, rank: Int, bit: Int) -> Int {
 
   proof compares(@highs, ones, rank, (@members[rank] >> @low_width) + 1 + rank, bit)
   proof splits(@members[rank], @low_width)
-  ((bit - rank - 1) << @low_width) | @lows.get(rank)
+  ((bit - rank - 1) << @low_width) | @low(rank)
 }
 
 // Returns the position in `highs` of the bit of this kind that has `n` others before it.
@@ -267,10 +321,10 @@ inline fn Sparse.find(self, kind: u64, n: Int) -> Int {
   proved require @has_nth(kind, n)
   claim is_nth(@highs, kind, n, result)
 
-  samples = if kind == ones { @zeros_before_ones } else { @ones_before_zeros }
+  spec samples = if kind == ones { @zeros_before_ones } else { @ones_before_zeros }
   skipped = n & (sample_step - 1)
   prove is_nth(@highs, kind, n - skipped, samples.item(n >> sample_shift) + n - skipped)
-  @scan(kind, samples.get(n >> sample_shift) + n - skipped, skipped) else @find_far(kind, n)
+  @scan(kind, @sample_at(kind, n >> sample_shift) + n - skipped, skipped) else @find_far(kind, n)
 }
 
 // The same, for a bit that may follow a long run of the other kind, as the first bout after a week
@@ -279,10 +333,9 @@ fn Sparse.find_far(self, kind: u64, n: Int) -> Int {
   proved require @has_nth(kind, n)
   claim is_nth(@highs, kind, n, result)
 
-  own = if kind == ones { @zeros_before_ones } else { @ones_before_zeros }
-  other = if kind == ones { @ones_before_zeros } else { @zeros_before_ones }
+  spec other = if kind == ones { @ones_before_zeros } else { @zeros_before_ones }
   other_count = if kind == ones { zero_count(@largest, @low_width) } else { @size }
-  var passed = n & ~(sample_step - 1), others_passed = own.get(n >> sample_shift)
+  var passed = n & ~(sample_step - 1), others_passed = @sample_at(kind, n >> sample_shift)
   var low = others_passed.ceil_div(sample_step), high = other_count.ceil_div(sample_step)
 
   // Short runs are the commonest, so the search widens from the near end.
@@ -293,8 +346,8 @@ fn Sparse.find_far(self, kind: u64, n: Int) -> Int {
 
     probe = low + min(reach, (high - low) >> 1)
     proof kinds_add_up(@highs, probe * sample_step + other.item(probe))
-    if other.get(probe) <= n {
-      (passed, others_passed) = (other.get(probe), probe << sample_shift)
+    if @sample_at(~kind, probe) <= n {
+      (passed, others_passed) = (@sample_at(~kind, probe), probe << sample_shift)
       low = probe + 1
       reach = min(2 * reach + 1, high)
     } else {
@@ -318,7 +371,7 @@ inline fn Sparse.scan(self, kind: u64, start: Int, skipped: Int) -> Int? {
   for _ in 0..short_scan {
     invariant count_of(@highs, kind, at) + left == count_of(@highs, kind, start) + skipped
 
-    word = words.window(@highs, at, kind)
+    word = words.window(@high_bits(), at, kind)
     if left < word.count_ones() {
       offset = words.select(word, left)
       proof counts_in_word(word, @highs, kind, at, offset)

@@ -29,6 +29,7 @@ for way in in_turn cleaned side_by_side; do
   keep $way 100 140000 8 1000000000000
   keep $way 100 220000 15 79
   keep $way 100 180000 100 79
+  keep $way 100 320000 300 79
 done
 
 # Builders' spare room counts too, if they're all open at once.
