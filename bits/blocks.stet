@@ -133,14 +133,15 @@ pub inline fn Blocks.push(edit self, edges: Edges, codes: [Int]) {
   prove is_stored(edges, @bodies[@bodies.size - 1], @tails[first..@tails.size])
 }
 
-// Grows a long list that's full by an eighth at most. `push` would double it, and a program may
-// have hundreds of recordings open at once.
+// Keeps a long list's spare room between a 32nd and an eighth. `push` would double it, and a
+// program may have hundreds of recordings open at once. With less to spare, finishing left holes in
+// the heap.
 inline fn make_room<T>(edit items: List<T>) {
   claim identical(items, old items)
 
   if items.size < 2048 { return }
-  step = 1 << (items.size.bit_width() - 4)
-  if (items.size & (step - 1)) == 0 { items.reserve_exact(step) }
+  step = 1 << (items.size.bit_width() - 5)
+  if (items.size & (step - 1)) == 0 { items.reserve_exact(2 * step) }
 }
 
 inline fn tail_count(span: Int) -> Int {

@@ -21,6 +21,9 @@ for stretches in 300000 600000 1200000; do keep in_turn 200 $stretches 8 79; don
 # A list's spare room depends on where it is between two doublings.
 for stretches in 320000 400000 480000 560000; do keep in_turn 100 $stretches 8 79; done
 
+# A list that's nearly full when it's finished can leave a hole in the heap.
+for stretches in 521699 1048228; do keep in_turn 100 $stretches 14 79; done
+
 # Each way of storing bouts, at about a megabyte an index.
 for way in in_turn cleaned side_by_side; do
   keep $way 100 700000 2 79
