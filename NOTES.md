@@ -1,7 +1,7 @@
 # Notes
 
 ## Open questions
-None.
+- Should `size_in_bytes()` count each label's fixed cost, of about 300 bytes? It doesn't, since that would raise README's bytes for each bout with 300 behaviors. So rule 16 can be missed with over 200 behaviors for each megabyte of an index. A hundred indexes of 1 MB peak 12% to 17% over their figure with 300 behaviors, and 32% over with 1,000.
 
 ## Rules that must always hold
 1. Every frame keeps the label that I gave it, and a bout is a whole unbroken stretch, however I fed it in. Cleaning makes a new index, and leaves the original as it was.
@@ -19,6 +19,7 @@ None.
 13. A summary counts each delay once.
 14. A strict trial enters the mean with misses exactly when all of it was recorded and scored, and no bout of that behavior was under way at its cue. Its answer is then the ordinary trial's.
 15. No index has a behavior named "unscored", however it's capitalized.
+16. For a hundred or more indexes of a megabyte or more each, a program's peak memory is within 15% of what they report. Finishing one may briefly need more room. README.md gives the two known exceptions.
 
 ## Other rules
 - A meal that's under way at a cue isn't the next meal. A delay runs to the first bout that starts at or after the cue.

@@ -214,11 +214,11 @@ A sparse bit vector marks where bouts start. It holds them in blocks of 64, as 1
 
 Two kinds of recording take slower paths:
 - **Long bouts.** A block that spans over 65,535 frames takes another byte a bout for each 256 times more. A lookup there, or past frame 2^32, takes several times as long.
-- **More than 14 behaviors.** Each label then has two Elias-Fano sparse bit vectors, for its bouts' starts and their running lengths.
+- **More than 14 behaviors.** Each label then has two Elias-Fano sparse bit vectors, for its bouts' starts and their running lengths. Short ones share an allocation.
 
 A cross-check takes time and memory for each bout in its window, and for each label. If the window has few bouts for so many labels, its confusion matrix keeps only the pairs that occur.
 
-Cleaning takes time and memory for each bout and each label, however long the limits are. Each of its two steps builds an index, and the first is dropped when the call returns, so until then it needs room for two besides the original. It finds each pause by one `delay_from`, so the slower paths slow it too.
+Cleaning takes time and memory for each bout and each label, however long the limits are. Each of its two steps builds an index, and the first is dropped when the call returns, so until then it needs room for two besides the original, and briefly for nearly three as it finishes the second. It finds each pause by one `delay_from`, so the slower paths slow it too.
 
 ## How much space it takes
 These are the bytes for each bout, in a recording of 100,000 stretches whose labels and lengths are drawn evenly. Each label also has a fixed cost, so a short recording with many labels takes more for each bout.
@@ -230,6 +230,11 @@ These are the bytes for each bout, in a recording of 100,000 stretches whose lab
 | 14 | 4.2 | 5.3 |
 | 15 | 5.1 | 7.7 |
 | 300 | 6.3 | 9.0 |
+
+**To size a machine, add up your indexes' `size_in_bytes()`, and allow 15% more.** For a hundred or more indexes of a megabyte or more each, a program's peak memory is usually within 5% of that sum. Allow for these too:
+- **Finishing briefly needs more room, and a little more time.** `finish()` copies the bouts into lists of just the right size, so for a moment that one index can take nearly twice its size. The copy adds about a nanosecond a bout.
+- **Each label takes about 300 bytes that aren't reported,** and more if its name is long. With over 200 behaviors for each megabyte of an index, that can take the peak past 15%, so add it.
+- **Builders that are all open at once** have some spare room until they're finished. The worst that we measured was 16% over.
 
 ## How fast it is
 study/main.stet simulates four mice for 90 days, and indexes each twice. That's 233 million frames and 5.8 million bouts in an index, and 167 MB for all eight. On one core of a shared Xeon server with AVX-512, its calls take 1.4 s in all:
@@ -243,7 +248,7 @@ study/main.stet simulates four mice for 90 days, and indexes each twice. That's 
 | `delays_from` | 35 ns a cue |
 | `cross_check` or `disagreements`, of a day | 0.2 ms |
 
-Trials and cleaning aren't in the study. A trial of any length takes about as long as a delay without one. With criteria for all eight behaviors, cleaning takes about 60 ns a bout, or 0.7 s for 180 days.
+Trials and cleaning aren't in the study. An ordinary trial of any length takes about as long as a delay without one. A strict one takes two or three times that, and no more if it's long. With criteria for all eight behaviors, cleaning takes about 60 ns a bout, or 0.7 s for 180 days.
 
 Random lookups mostly wait for memory, so they can take twice as long on a busy machine. bench/main.stet times 180 days, and bench/unusual.stet times tiny recordings, long bouts and many labels.
 
@@ -270,8 +275,8 @@ An answer that's proved can still mislead you about the mouse:
 A program that imports the package proves many of these claims again in its first release, which takes about half a minute on four cores. After you change a proof, run slow/importer.sh, which checks that such programs can still be released.
 
 ## What's only tested
-- **That a call returns.** The proofs say nothing about one that panics or never ends. List positions and sums that aren't proved to be in range are checked at run time. The tests try long gaps, 50,000 labels, and recordings of no frames and of 2^63 - 1.
-- **Space and time,** including that no call expands bouts into frames. tests/space.tests checks the table of sizes above, and that memory grows no faster than the labels and bouts. The longest recordings in the tests couldn't be answered frame by frame. No test checks the table of times, or that a long trial is as quick as a short one, though bench/main.stet times both.
+- **That a call returns.** The proofs say nothing about one that panics or never ends. List positions and sums that aren't proved to be in range are checked at run time, and so is the copy of a bit vector into a shared allocation. The tests try long gaps, 50,000 labels, and recordings of no frames and of 2^63 - 1.
+- **Space and time,** including that no call expands bouts into frames. tests/space.tests checks the table of sizes above, and that memory grows no faster than the labels and bouts. On Linux, test/memory.sh checks that programs which keep 100 or 200 indexes peak within 15% of what those report. The longest recordings in the tests couldn't be answered frame by frame. No test checks the table of times, or that a long trial is as quick as a short one, though bench/main.stet times both.
 - **Cohen's kappa,** which is compared with the textbook's formula, with few behaviors and with many.
 - **A bout's own `frames()`,** which is its end less its start.
 - **Which `Problem` a refused call fails with,** and its message.
