@@ -214,7 +214,7 @@ A sparse bit vector marks where bouts start. It holds them in blocks of 64, as 1
 
 Two kinds of recording take slower paths:
 - **Long bouts.** A block that spans over 65,535 frames takes another byte a bout for each 256 times more. A lookup there, or past frame 2^32, takes several times as long.
-- **More than 14 behaviors.** Each label then has two Elias-Fano sparse bit vectors, for its bouts' starts and their running lengths. Short ones share an allocation.
+- **More than 14 behaviors.** Each label then has two Elias-Fano sparse bit vectors, for its bouts' starts and their running lengths. Short ones share an allocation, so such an index can't be a `const`.
 
 A cross-check takes time and memory for each bout in its window, and for each label. If the window has few bouts for so many labels, its confusion matrix keeps only the pairs that occur.
 
