@@ -231,7 +231,7 @@ These are the bytes for each bout, in a recording of 100,000 stretches whose lab
 | 15 | 5.1 | 7.7 |
 | 300 | 6.3 | 9.0 |
 
-**To size a machine, add up your indexes' `size_in_bytes()`, and allow 15% more.** For a hundred or more indexes of a megabyte or more each, a program's peak memory is usually within 5% of that sum. Allow for these too:
+**To size a machine, add up your indexes' `size_in_bytes()`, and allow 15% more.** For a hundred or more indexes of a megabyte or more each, a program's peak memory is typically about 5% over that sum. Allow for these too:
 - **Finishing briefly needs more room, and a little more time.** `finish()` copies the bouts into lists of just the right size, so for a moment that one index can take nearly twice its size. The copy adds about a nanosecond a bout.
 - **Each label takes about 300 bytes that aren't reported,** and more if its name is long. With over 200 behaviors for each megabyte of an index, that can take the peak past 15%, so add it.
 - **Builders that are all open at once** have some spare room until they're finished. The worst that we measured was 16% over.
