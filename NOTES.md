@@ -1,8 +1,5 @@
 # Notes
 
-## Open questions
-- Should `size_in_bytes()` count each label's fixed cost, of about 300 bytes? It doesn't, since that would raise README's bytes for each bout with 300 behaviors. So rule 16 can be missed with over 200 behaviors for each megabyte of an index. A hundred indexes of 1 MB peak 12% to 17% over their figure with 300 behaviors, and 32% over with 1,000.
-
 ## Rules that must always hold
 1. Every frame keeps the label that I gave it, and a bout is a whole unbroken stretch, however I fed it in. Cleaning makes a new index, and leaves the original as it was.
 2. The frames for all labels in a window, including unscored ones, add up to its length.
