@@ -1,10 +1,11 @@
 import ../bouts { Builder, unscored }
-import ./plain { Stretch }
+import ./helpers/plain_frames { Stretch }
+import ./helpers/recordings { behaviors, drawn }
 
 type Way = by_length | by_start | by_codes
 
 test "a video gives the same bouts however it's fed in" (steps: List<(Stretch, Way)>) {
-  var builder = Builder(plain.behaviors), start = 0
+  var builder = Builder(behaviors), start = 0
   for (stretch, way) in steps {
     match way {
       :by_length => builder.add(stretch.label.name, stretch.frames)
@@ -15,35 +16,35 @@ test "a video gives the same bouts however it's fed in" (steps: List<(Stretch, W
     start += stretch.frames
   }
 
-  video = plain.expand(steps.map(step => step.0))
+  video = plain_frames.expand(steps.map(step => step.0))
   index = builder.finish()
-  expect index.bouts_in(0, index.frames).list() == plain.bouts_in(video, 0, video.size)
+  expect index.bouts_in(0, index.frames).list() == plain_frames.bouts_in(video, 0, video.size)
 }
 
-fn code_of(label: plain.Label) -> Int {
+fn code_of(label: plain_frames.Label) -> Int {
   if label == :unscored { -1 } else { Int(label) }
 }
 
 test "codes give the same bouts in chunks of any size" (stretches: List<Stretch>, size: u8) {
-  video = plain.expand(stretches.flat_map(stretch => List.filled(1 + size % 20, stretch)))
-  var builder = Builder(plain.behaviors)
+  video = plain_frames.expand(stretches.flat_map(stretch => List.filled(1 + size % 20, stretch)))
+  var builder = Builder(behaviors)
   for chunk in video.map(code_of).chunks(Int(size) + 1) { builder.add_frames(chunk) }
   index = builder.finish()
-  expect index.bouts_in(0, index.frames).list() == plain.bouts_in(video, 0, video.size)
+  expect index.bouts_in(0, index.frames).list() == plain_frames.bouts_in(video, 0, video.size)
 }
 
 test "the frames that a scoring sheet skips are unscored" {
-  var builder = Builder(plain.behaviors)
+  var builder = Builder(behaviors)
   builder.add_at("grooming", 2, 2)
   builder.add_at("grooming", 4, 1)
   builder.add_at("grooming", 6, 1)
   builder.add_at(unscored, 9, 0)
-  (index, expected) = (builder.finish(), plain.drawn("..ggg.g.."))
+  (index, expected) = (builder.finish(), drawn("..ggg.g.."))
   expect index.bouts_in(0, index.frames).list() == expected.bouts_in(0, 9).list()
 }
 
 test "a bad row or a chunk with a bad code changes nothing" {
-  var builder = Builder(plain.behaviors)
+  var builder = Builder(behaviors)
   builder.add("resting", 3)
   expect builder.add_at("eating", 2, 5) fails :out_of_order(2)
   expect builder.add_at("eatng", 9, 5) fails :unknown_label("eatng")
@@ -58,7 +59,7 @@ test "a bad row or a chunk with a bad code changes nothing" {
 // A chunk is read 64 frames at a time, and then what's left over one by one.
 test "a bad code is refused wherever it is in a chunk" {
   (bad, bout_frames) = (each(3, -2, 256, Int.min_value(), Int.max_value()), each(1, 7, 1000))
-  var builder = Builder(plain.behaviors)
+  var builder = Builder(behaviors)
   builder.add("resting", 3)
   for at in 0..200 {
     var codes = List.filled_by(200, frame => frame / bout_frames % 4 - 1)
@@ -72,7 +73,7 @@ test "a bad code is refused wherever it is in a chunk" {
 }
 
 test "a full recording takes no more codes" {
-  var builder = Builder(plain.behaviors)
+  var builder = Builder(behaviors)
   builder.add("resting", Int.max_value() - 1)
   expect builder.add_frames([0, 0]) fails :too_many_frames
   expect builder.add_frames([0]) succeeds

@@ -1,28 +1,14 @@
 import ../bouts { Builder, Cleaned, Criterion, Index, Problem, cross_check, unscored }
-import ./plain { Stretch }
-import ./plain_cleaning { expect_same_cleaning }
+import ./helpers/plain_frames { Stretch }
+import ./helpers/recordings { behaviors, index_of, recording, written }
+import ./helpers/plain_cleaning { expect_same_cleaning }
 
-const behaviors: List<Str> = ["resting", "walking", "grooming", "eating"]
+const with_walking: List<Str> = ["resting", "walking", "grooming", "eating"]
 
 const all_ten: List<Criterion> =
-  behaviors.map(behavior => Criterion { behavior, shortest_bout: 10 })
+  with_walking.map(behavior => Criterion { behavior, shortest_bout: 10 })
 
 const zeros: List<Int> = [0, 0, 0, 0]
-
-// Reads bouts such as "resting 100, eating 2".
-fn recording(bouts: Text) -> Index {
-  var builder = Builder(behaviors)
-  for bout in bouts.split_text(", ") {
-    (label, frames) = bout.cut(' ')
-    builder.add(label, frames?.to_int() else panic("each bout has a length"))
-  }
-
-  builder.finish()
-}
-
-fn written(index: Index) -> Text {
-  index.bouts_in(0, index.frames).map(bout => "{bout.label} {bout.frames()}").join(", ")
-}
 
 // The counts of resting, walking, grooming and eating.
 fn short_bouts(cleaned: Cleaned) -> List<Int> { cleaned.report.map(row => row.short_bouts) }
@@ -30,8 +16,10 @@ fn short_bouts(cleaned: Cleaned) -> List<Int> { cleaned.report.map(row => row.sh
 fn bridged_pauses(cleaned: Cleaned) -> List<Int> { cleaned.report.map(row => row.bridged_pauses) }
 
 test "a series of short bouts takes the behavior before it, and the original is unchanged" {
-  original =
-    recording("resting 100, eating 2, resting 50, eating 10, grooming 1, walking 9, grooming 40")
+  original = recording(
+    "resting 100, eating 2, resting 50, eating 10, grooming 1, walking 9, grooming 40",
+    with_walking,
+  )
   cleaned = original.clean(all_ten)
   expect written(cleaned.index) == "resting 152, eating 20, grooming 40"
   expect short_bouts(cleaned) == [0, 1, 1, 1] and bridged_pauses(cleaned) == zeros
@@ -42,8 +30,10 @@ test "a series of short bouts takes the behavior before it, and the original is 
 }
 
 test "a series that starts the recording or follows unscored footage takes the behavior after it" {
-  original =
-    recording("eating 3, grooming 2, resting 50, eating 4, unscored 5, eating 4, walking 30")
+  original = recording(
+    "eating 3, grooming 2, resting 50, eating 4, unscored 5, eating 4, walking 30",
+    with_walking,
+  )
   cleaned = original.clean(all_ten)
   expect written(cleaned.index) == "resting 59, unscored 5, walking 34"
   expect short_bouts(cleaned) == [0, 0, 1, 3] and bridged_pauses(cleaned) == zeros
@@ -52,19 +42,20 @@ test "a series that starts the recording or follows unscored footage takes the b
 }
 
 test "a series with a behavior on neither side becomes unscored" {
-  original = recording("resting 20, unscored 5, eating 3, grooming 4, unscored 6, eating 20")
+  original =
+    recording("resting 20, unscored 5, eating 3, grooming 4, unscored 6, eating 20", with_walking)
   cleaned = original.clean(all_ten)
   expect written(cleaned.index) == "resting 20, unscored 18, eating 20"
   expect cleaned.index.bout_count() == 3
   expect short_bouts(cleaned) == [0, 0, 1, 1] and bridged_pauses(cleaned) == zeros
-  expect written(recording("eating 9").clean(all_ten).index) == "unscored 9"
+  expect written(recording("eating 9", with_walking).clean(all_ten).index) == "unscored 9"
 }
 
 const meals: Str =
   "eating 50, walking 10, grooming 20, eating 50, resting 31, eating 50, unscored 1, eating 50"
 
 test "a pause is bridged unless it's too long or has unscored footage" {
-  original = recording(meals)
+  original = recording(meals, with_walking)
   cleaned = original.clean([Criterion { behavior: "eating", longest_pause: 30 }])
   expect written(cleaned.index) == "eating 130, resting 31, eating 50, unscored 1, eating 50"
   expect short_bouts(cleaned) == zeros and bridged_pauses(cleaned) == [0, 0, 0, 1]
@@ -75,7 +66,8 @@ test "a pause is bridged unless it's too long or has unscored footage" {
 test "the earlier of two overlapping pauses wins, whatever the order of the criteria" {
   names: List<Str> = each(["eating", "grooming"], ["grooming", "eating"])
   original = recording(
-    "grooming 20, eating 20, grooming 20, eating 20, resting 30, eating 20, walking 5, eating 20"
+    "grooming 20, eating 20, grooming 20, eating 20, resting 30, eating 20, walking 5, eating 20",
+    with_walking,
   )
   cleaned = original.clean(names.map(behavior => Criterion { behavior, longest_pause: 30 }))
   expect written(cleaned.index) == "grooming 60, eating 95"
@@ -85,7 +77,8 @@ test "the earlier of two overlapping pauses wins, whatever the order of the crit
 test "short bouts go before pauses are bridged, and cleaning again changes nothing" {
   criteria = [Criterion { behavior: "eating", shortest_bout: 10, longest_pause: 30 }]
   nibbles = "resting 100, eating 6, resting 20, eating 6, resting 100"
-  original = recording("{nibbles}, eating 40, resting 20, eating 5, resting 20, eating 40")
+  original =
+    recording("{nibbles}, eating 40, resting 20, eating 5, resting 20, eating 40", with_walking)
   cleaned = original.clean(criteria)
   expect written(cleaned.index) == "resting 232, eating 40, resting 45, eating 40"
   expect short_bouts(cleaned) == [0, 0, 0, 3] and bridged_pauses(cleaned) == zeros
@@ -95,7 +88,8 @@ test "short bouts go before pauses are bridged, and cleaning again changes nothi
 }
 
 test "a flickering meal is lost, unless its pauses are bridged first" {
-  original = recording("resting 100, {"eating 9, grooming 1, ".repeat(10_800)}resting 100")
+  original =
+    recording("resting 100, {"eating 9, grooming 1, ".repeat(10_800)}resting 100", with_walking)
   criteria = [Criterion { behavior: "eating", shortest_bout: 10, longest_pause: 60 }]
   expect written(original.clean(criteria).index) == "resting 109, grooming 107991, resting 100"
   bridged = original.clean([Criterion { behavior: "eating", longest_pause: 1 }]).index
@@ -105,28 +99,34 @@ test "a flickering meal is lost, unless its pauses are bridged first" {
 
 test "bouts and pauses of a trillion frames are cleaned at once" {
   long = 1_000_000_000_000
-  cleaned = recording("eating {long}, walking 2, resting {long}, eating {long}").clean([
-    Criterion { behavior: "walking", shortest_bout: 3 },
-    Criterion { behavior: "eating", longest_pause: Int.max_value() },
-  ])
+  cleaned = recording("eating {long}, walking 2, resting {long}, eating {long}", with_walking)
+    .clean([
+      Criterion { behavior: "walking", shortest_bout: 3 },
+      Criterion { behavior: "eating", longest_pause: Int.max_value() },
+    ])
   expect written(cleaned.index) == "eating 3000000000002"
   expect short_bouts(cleaned) == [0, 1, 0, 0] and bridged_pauses(cleaned) == [0, 0, 0, 1]
 }
 
 test "with no criteria, a recording comes back with the same bouts" {
-  cleaned = recording(meals).clean([])
+  cleaned = recording(meals, with_walking).clean([])
   expect written(cleaned.index) == meals
   expect short_bouts(cleaned) == zeros and bridged_pauses(cleaned) == zeros
 }
 
 test "a recording of no frames comes back with no frames" {
-  cleaned = Builder(behaviors).finish().clean(all_ten[..each(0, 4)])
+  cleaned = Builder(with_walking).finish().clean(all_ten[..each(0, 4)])
   expect cleaned.index.frames == 0 and cleaned.index.bout_count() == 0
   expect short_bouts(cleaned) == zeros and bridged_pauses(cleaned) == zeros
 }
 
 test "bad criteria are refused by name, even for a recording of no frames" {
-  index = if each(true, false) { Builder(behaviors).finish() } else { recording("eating 9") }
+  index = if each(true, false) {
+    Builder(with_walking).finish()
+  } else {
+    recording("eating 9", with_walking)
+  }
+
   (resting, eating) = (Criterion { behavior: "resting" }, Criterion { behavior: "eating" })
   expect index.clean([resting, Criterion { behavior: "Eating" }]) fails :unknown_label("Eating")
   expect index.clean([resting, Criterion { behavior: unscored }]) fails :not_a_behavior("unscored")
@@ -150,10 +150,10 @@ type Limit = Int where 0 <= it <= 8
 test "cleaning matches the plain version" (stretches: List<Stretch>, limits: [(Limit, Limit); 3]) {
   criteria = List.filled_by(3, code => {
     (shortest_bout, longest_pause) = limits[code]
-    Criterion { behavior: plain.behaviors[code], shortest_bout, longest_pause }
+    Criterion { behavior: behaviors[code], shortest_bout, longest_pause }
   })
 
-  expect_same_cleaning(plain.index_of(stretches), criteria)
+  expect_same_cleaning(index_of(stretches), criteria)
 }
 
 test "every recording of six frames matches the plain version" {
@@ -165,9 +165,9 @@ test "every recording of six frames matches the plain version" {
 
   for number in 0..1 << 12 {
     stretches = List.filled_by(6, frame => {
-      Stretch { label: plain.Label.all[(number >> (2 * frame)) & 3], frames: 1 }
+      Stretch { label: plain_frames.Label.all[(number >> (2 * frame)) & 3], frames: 1 }
     })
 
-    expect_same_cleaning(plain.index_of(stretches), criteria)
+    expect_same_cleaning(index_of(stretches), criteria)
   }
 }

@@ -1,6 +1,7 @@
 import sim
 import ../bouts { Builder, Disagreement, cross_check, disagreements, unscored }
-import ./plain { Label, Stretch, Stretches }
+import ./helpers/plain_frames { Label, Stretch, Stretches }
+import ./helpers/recordings { behaviors, drawn, index_of }
 
 fn plain_disagreements(
   first: [Label],
@@ -37,15 +38,15 @@ fn plain_kappa(pairs: [(Label, Label)]) -> F64? {
 }
 
 test "every window's cross-check matches a plain count" (these: Stretches, those: Stretches) {
-  (first, second) = (plain.expand(these), plain.expand(those))
-  first_index = plain.index_of(these)
+  (first, second) = (plain_frames.expand(these), plain_frames.expand(those))
+  first_index = index_of(these)
 
   // The second labeling lists its behaviors in another order, with one more.
   var builder = Builder(["eating", "digging", "resting", "grooming"])
   for stretch in those { builder.add(stretch.label.name, stretch.frames) }
   second_index = builder.finish()
 
-  for (start, end) in plain.all_windows(min(first.size, second.size)) {
+  for (start, end) in plain_frames.all_windows(min(first.size, second.size)) {
     check = cross_check(first_index, second_index, start, end)
     pairs = List.filled_by(end - start, at => (first[start + at], second[start + at]))
     scored = pairs.filter(((a, b)) => a != :unscored and b != :unscored)
@@ -70,8 +71,8 @@ test "every window's cross-check matches a plain count" (these: Stretches, those
 }
 
 test "a textbook example has an agreement of 0.7 and a kappa of 0.4" {
-  first = plain.drawn("g".repeat(25) + "r".repeat(25) + "..g")
-  second = plain.drawn("g".repeat(20) + "r".repeat(5) + "g".repeat(10) + "r".repeat(15) + "r..")
+  first = drawn("g".repeat(25) + "r".repeat(25) + "..g")
+  second = drawn("g".repeat(20) + "r".repeat(5) + "g".repeat(10) + "r".repeat(15) + "r..")
   check = cross_check(first, second, 0, 53)
   expect (check.agreed, check.disagreed, check.unscored) == (35, 15, 3)
   expect check.agreement() == 0.7 and check.kappa() == 0.4
@@ -79,7 +80,7 @@ test "a textbook example has an agreement of 0.7 and a kappa of 0.4" {
 }
 
 test "footage that neither scored isn't agreement" {
-  index = plain.drawn("...")
+  index = drawn("...")
   check = cross_check(index, index, 0, 3)
   expect check.unscored == 3 and check.agreement() is none and check.kappa() is none
 }
@@ -94,7 +95,7 @@ test "unscored footage is neither agreement nor disagreement, however many behav
   ]
 
   indexes = List.filled_by(2, side => {
-    var builder = Builder(extra[..counts[side]].map(name => name[..]) + plain.behaviors)
+    var builder = Builder(extra[..counts[side]].map(name => name[..]) + behaviors)
     for at, label in labelings[side] { builder.add(label, 1 << at) }
     builder.finish()
   })
@@ -110,7 +111,7 @@ test "a behavior that only one labeling has is a disagreement" {
   var builder = Builder(["digging", "resting"])
   builder.add("digging", 2)
   builder.add("resting", 2)
-  (first, second) = (builder.finish(), plain.drawn("rrrr"))
+  (first, second) = (builder.finish(), drawn("rrrr"))
   check = cross_check(first, second, 0, 4)
   expect check.frames("digging", "resting") == 2 and check.disagreed == 2 and check.kappa() == 0.0
   expect check.frames("resting", "digging") fails :unknown_label("digging")
@@ -118,14 +119,14 @@ test "a behavior that only one labeling has is a disagreement" {
 
 test "the longest recordings can be cross-checked" {
   half = Int.max_value() / 2
-  var first = Builder(plain.behaviors), second = Builder(plain.behaviors)
+  var first = Builder(behaviors), second = Builder(behaviors)
   for label in ["resting", "eating"] { first.add(label, half) }
   for label in ["eating", "resting"] { second.add(label, half) }
   expect cross_check(first.finish(), second.finish(), 0, 2 * half).kappa() == -1.0
 }
 
 test "disagreements can be looped over twice" {
-  (first, second) = (plain.drawn("rrg"), plain.drawn("grr"))
+  (first, second) = (drawn("rrg"), drawn("grr"))
   found = disagreements(first, second, 0, 3)
   var frames = 0
   for it in found { frames += it.end - it.start }
@@ -134,7 +135,7 @@ test "disagreements can be looped over twice" {
 }
 
 test "the window has to be inside both recordings" {
-  (long, short) = (plain.drawn("rrg"), plain.drawn("rr"))
+  (long, short) = (drawn("rrg"), drawn("rr"))
   expect cross_check(long, short, 0, 3) fails :bad_window(_)
   expect disagreements(short, long, 0, 3) fails :bad_window(_)
 }

@@ -1,8 +1,9 @@
 import ../bouts { Builder, Delay, DelaySummary, summarize }
-import ./plain { Label, Stretches }
+import ./helpers/plain_frames { Label, Stretches }
+import ./helpers/recordings { behaviors, drawn, index_of }
 
 fn delay_to_meal(letters: Str, cue: Int) -> Delay {
-  index = plain.drawn(letters)
+  index = drawn(letters)
   index.track("eating").delay_from(cue)
 }
 
@@ -23,23 +24,23 @@ test delay_to_meal {
 }
 
 test "each cue's delay is what a viewer would find" (stretches: Stretches, label: Label) {
-  index = plain.index_of(stretches)
-  video = plain.expand(stretches)
+  index = index_of(stretches)
+  video = plain_frames.expand(stretches)
   cues = List.filled_by(video.size, frame => frame).reversed()
-  expected = cues.map(cue => plain.delay_from(video, cue, label))
+  expected = cues.map(cue => plain_frames.delay_from(video, cue, label))
   expect index.track(label.name).delays_from(cues) == expected
 }
 
 test "scoring the gaps never changes a delay that was given" (stretches: Stretches, truth: Label) {
-  partial = plain.index_of(stretches)
-  filled = plain.index_of(stretches.map(stretch => {
-    plain.Stretch {
+  partial = index_of(stretches)
+  filled = index_of(stretches.map(stretch => {
+    plain_frames.Stretch {
       ..stretch,
       label: if stretch.label == :unscored { truth } else { stretch.label },
     }
   }))
 
-  video = plain.expand(stretches)
+  video = plain_frames.expand(stretches)
   for cue in 0..video.size {
     // A meal that's first seen at the cue is taken to start there (see NOTES.md).
     if video[cue] == :eating and video.get(cue - 1) == Label.unscored { continue }
@@ -49,7 +50,7 @@ test "scoring the gaps never changes a delay that was given" (stretches: Stretch
 }
 
 test "the average leaves out delays that are unknown or have no end" {
-  index = plain.drawn("rrer.rrerrrerr")
+  index = drawn("rrer.rrerrrerr")
   summary = summarize(index.track("eating").delays_from([0, 3, 8, 12, 4]))
   expect summary == DelaySummary { known: 2, unknown: 2, no_next_bout: 1, known_frames: 5 }
   expect summary.mean() == 2.5
@@ -79,7 +80,7 @@ expect summarize([:under_way]).mean() is none
 expect summarize([:under_way]).mean_with_misses() is none
 
 test "the longest delays can be averaged" {
-  var builder = Builder(plain.behaviors)
+  var builder = Builder(behaviors)
   builder.add("resting", Int.max_value() - 1)
   builder.add("eating", 1)
   index = builder.finish()
@@ -88,6 +89,6 @@ test "the longest delays can be averaged" {
 
 test "a cue outside the recording is refused" {
   cue = each(-1, 3, Int.max_value())
-  index = plain.drawn("rre")
+  index = drawn("rre")
   expect index.track("eating").delays_from([0, cue]) fails :cue_outside_recording(cue)
 }

@@ -1,10 +1,11 @@
 import ../bouts { BadWindow, Bout, Builder, Problem, unscored }
-import ./plain { Stretches }
+import ./helpers/plain_frames { Stretches }
+import ./helpers/recordings { drawn, index_of }
 
 test "each frame is found in its whole bout" (stretches: Stretches) {
-  index = plain.index_of(stretches)
-  video = plain.expand(stretches)
-  expected = plain.bouts_in(video, 0, video.size)
+  index = index_of(stretches)
+  video = plain_frames.expand(stretches)
+  expected = plain_frames.bouts_in(video, 0, video.size)
   expect index.frames == video.size and index.bout_count() == expected.size
   for frame in -1..=video.size {
     expect index.bout_at(frame) == expected.first_where(bout => bout.start <= frame < bout.end)
@@ -12,15 +13,15 @@ test "each frame is found in its whole bout" (stretches: Stretches) {
 }
 
 test "every window lists the bouts that its frames make" (stretches: Stretches) {
-  index = plain.index_of(stretches)
-  video = plain.expand(stretches)
-  for (start, end) in plain.all_windows(video.size) {
-    expect index.bouts_in(start, end).list() == plain.bouts_in(video, start, end)
+  index = index_of(stretches)
+  video = plain_frames.expand(stretches)
+  for (start, end) in plain_frames.all_windows(video.size) {
+    expect index.bouts_in(start, end).list() == plain_frames.bouts_in(video, start, end)
   }
 }
 
 test "bouts that cross a window's edges are cut to it" {
-  expect plain.drawn("rrrgg.eee").bouts_in(2, 7).list() == [
+  expect drawn("rrrgg.eee").bouts_in(2, 7).list() == [
     Bout { label: "resting", start: 2, end: 3 },
     Bout { label: "grooming", start: 3, end: 5 },
     Bout { label: unscored, start: 5, end: 6 },
@@ -31,7 +32,7 @@ test "bouts that cross a window's edges are cut to it" {
 test "a window that runs backward or leaves the recording is refused" {
   (start, end) = each((-1, 2), (0, 4), (2, 1), (4, 4), (Int.min_value(), Int.max_value()))
   refusal = Problem.bad_window(BadWindow { start, end, frames: 3 })
-  expect plain.drawn("rgg").bouts_in(start, end) fails refusal
+  expect drawn("rgg").bouts_in(start, end) fails refusal
 }
 
 test "a name can't be used twice" {

@@ -5,7 +5,7 @@ import ../bouts {
   Bout, Builder, Criterion, CrossCheck, Delay, Disagreement, Index, cross_check, disagreements,
   unscored,
 }
-import ./plain_cleaning { expect_same_cleaning }
+import ./helpers/plain_cleaning { expect_same_cleaning }
 
 const texts: List<Text> = List.filled_by(40, code => "b".repeat(code % 20) + "{code}")
 

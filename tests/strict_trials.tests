@@ -1,5 +1,6 @@
 import ../bouts { Criterion, Delay, DelaySummary, Index, summarize, unscored }
-import ./plain { Label, Stretch, Stretches, recording }
+import ./helpers/plain_frames { Label, Stretch, Stretches }
+import ./helpers/recordings { drawn, index_of, recording }
 
 const longest = Int.max_value()
 
@@ -20,7 +21,7 @@ const ten_cues: List<Int> = List.filled_by(10, trial => 60 * trial)
 
 // Ten trials of 60 frames, of which the first five have a meal after 10.
 fn ten_trials(dropped: [Int]) -> Index {
-  plain.index_of(List.filled_by(600, frame => {
+  index_of(List.filled_by(600, frame => {
     seen: Label = if frame < 300 and 10 <= frame % 60 < 20 { :eating } else { :resting }
     Stretch { label: if dropped.has(frame) { :unscored } else { seen }, frames: 1 }
   }))
@@ -47,14 +48,7 @@ test "a dropped frame in every strict trial leaves nothing to average" {
 
 // Its meals are 100..120 and 200..220, where it ends, and frame 150 is unscored.
 fn trial_near_gap(cue: Int, length: Int) -> Delay {
-  index = recording([
-    ("resting", 100),
-    ("eating", 20),
-    ("resting", 30),
-    (unscored, 1),
-    ("resting", 49),
-    ("eating", 20),
-  ])
+  index = recording("resting 100, eating 20, resting 30, unscored 1, resting 49, eating 20")
   index.track("eating").delay_in_strict_trial(cue, length)
 }
 
@@ -69,9 +63,7 @@ test trial_near_gap {
   160, longest => :unknown
 }
 
-fn long_meals() -> Index {
-  recording([("resting", 100), ("eating", 500), ("resting", 10), ("eating", 90)])
-}
+fn long_meals() -> Index { recording("resting 100, eating 500, resting 10, eating 90") }
 
 test "a mouse that's already eating is neither a miss nor a response" {
   delays = strict(long_meals(), [0, 50, 100, 110, 599, 600, 650], 60)
@@ -83,12 +75,12 @@ test "a mouse that's already eating is neither a miss nor a response" {
 }
 
 test "a meal isn't under way at frame 0, or when the footage comes back" {
-  expect strict(plain.drawn("ee.ee"), [0, 1, 2, 3, 4], 1)
+  expect strict(drawn("ee.ee"), [0, 1, 2, 3, 4], 1)
     == [:known(0), :under_way, :unknown, :known(0), :under_way]
 }
 
 test "cleaning can move a meal's start to before its cue" {
-  original = recording([("resting", 100), (unscored, 1), ("grooming", 5), ("eating", 50)])
+  original = recording("resting 100, unscored 1, grooming 5, eating 50")
   expect ordinary(original, [103], 20) == [:known(3)] and strict(original, [103], 20) == [:known(3)]
   cleaned = original.clean([Criterion { behavior: "grooming", shortest_bout: 10 }]).index
   expect ordinary(cleaned, [103], 20) == [:miss(20)] and strict(cleaned, [103], 20) == [:under_way]
@@ -108,16 +100,16 @@ test "a strict trial's cue has to be inside the recording" {
 }
 
 test "the longest strict trials are answered at once" {
-  expect strict(recording([("resting", longest)]), [0, 1], longest) == [:miss(longest), :unknown]
-  expect strict(recording([("eating", longest)]), [longest - 1], 1) == [:under_way]
+  expect strict(recording("resting {longest}"), [0, 1], longest) == [:miss(longest), :unknown]
+  expect strict(recording("eating {longest}"), [longest - 1], 1) == [:under_way]
 }
 
 test "each strict trial's delay is what a viewer would find" (stretches: Stretches, label: Label) {
-  index = plain.index_of(stretches)
-  video = plain.expand(stretches)
+  index = index_of(stretches)
+  video = plain_frames.expand(stretches)
   cues = List.filled_by(video.size, frame => frame).reversed()
   for length in 1..=video.size + 1 {
-    expected = cues.map(cue => plain.delay_in_strict_trial(video, cue, length, label))
+    expected = cues.map(cue => plain_frames.delay_in_strict_trial(video, cue, length, label))
     expect index.track(label.name).delays_in_strict_trials(cues, length) == expected
   }
 }

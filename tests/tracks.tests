@@ -1,18 +1,19 @@
 import ../bouts { Bout, Builder, Total, unscored }
-import ./plain { Label, Stretches }
+import ./helpers/plain_frames { Label, Stretches }
+import ./helpers/recordings { behaviors, drawn, index_of }
 
 test "the totals of every window add up to its length" (stretches: Stretches) {
-  index = plain.index_of(stretches)
-  for (start, end) in plain.all_windows(index.frames) {
+  index = index_of(stretches)
+  for (start, end) in plain_frames.all_windows(index.frames) {
     expect index.totals(start, end).sum(total => total.frames) == end - start
   }
 }
 
 test "every window has the frames and bouts that a plain count finds" (stretches: Stretches) {
-  index = plain.index_of(stretches)
-  video = plain.expand(stretches)
-  for (start, end) in plain.all_windows(video.size) {
-    inside = plain.bouts_in(video, start, end)
+  index = index_of(stretches)
+  video = plain_frames.expand(stretches)
+  for (start, end) in plain_frames.all_windows(video.size) {
+    inside = plain_frames.bouts_in(video, start, end)
     for code, label in Label.all {
       track = index.track(label.name)
       frames = video[start..end].count(other => other == label)
@@ -24,11 +25,11 @@ test "every window has the frames and bouts that a plain count finds" (stretches
 }
 
 test "rank and select agree with a plain count" (stretches: Stretches, label: Label) {
-  index = plain.index_of(stretches)
-  video = plain.expand(stretches)
+  index = index_of(stretches)
+  video = plain_frames.expand(stretches)
   track = index.track(label.name)
   frames = List.filled_by(video.size, frame => frame).filter(frame => video[frame] == label)
-  expected = plain.bouts_in(video, 0, video.size).filter(bout => bout.label == label.name)
+  expected = plain_frames.bouts_in(video, 0, video.size).filter(bout => bout.label == label.name)
   expect track.frames() == frames.size and track.bout_count() == expected.size
   for number in -1..=video.size {
     expect track.frame(number) == frames.get(number)
@@ -42,19 +43,19 @@ test "rank and select agree with a plain count" (stretches: Stretches, label: La
 }
 
 test "the hundredth grooming bout has 99 before it" {
-  index = plain.drawn("rrgg.".repeat(150))
+  index = drawn("rrgg.".repeat(150))
   grooming = index.track("grooming")
   expect grooming.bout(99) == Bout { label: "grooming", start: 497, end: 499 }
   expect grooming.bouts_before(497) == 99
 }
 
 test "a window inside one bout gets just its own length" {
-  index = plain.drawn("rggggggr")
+  index = drawn("rggggggr")
   expect index.totals(3, 5).map(total => total.frames) == [0, 2, 0, 0]
 }
 
 test "a misspelled label and a window outside the recording are refused" {
-  index = plain.drawn("rgg")
+  index = drawn("rgg")
   expect index.track("groming") fails :unknown_label("groming")
   grooming = index.track("grooming")
   end = each(-1, 4)
@@ -66,7 +67,7 @@ test "a misspelled label and a window outside the recording are refused" {
 }
 
 fn bytes_for(bout_count: Int, frames_in_each: Int) -> Int {
-  var builder = Builder(plain.behaviors)
+  var builder = Builder(behaviors)
   for bout in 0..bout_count { builder.add(Label.all[bout % 4].name, frames_in_each) }
   builder.finish().size_in_bytes()
 }

@@ -1,11 +1,12 @@
 import ../bouts { Criterion, Delay, Index, summarize }
-import ./plain { Label, Stretches, recording }
+import ./helpers/plain_frames { Label, Stretches }
+import ./helpers/recordings { drawn, index_of, recording }
 
 const longest = Int.max_value()
 
 // It has 500 frames, and its meals start at 100 and 420.
 fn two_meals() -> Index {
-  recording([("resting", 100), ("eating", 20), ("resting", 300), ("eating", 30), ("resting", 50)])
+  recording("resting 100, eating 20, resting 300, eating 30, resting 50")
 }
 
 fn trials(cues: [Int], length: Int) -> List<Delay> {
@@ -50,7 +51,7 @@ test "misses alone have only the second mean" {
 }
 
 test "the longest trials are answered, and can be averaged" {
-  index = recording([("resting", longest)])
+  index = recording("resting {longest}")
   delays = index.track("eating").delays_in_trials([0, 0, 1], longest)
   expect delays == [:miss(longest), :miss(longest), :no_next_bout]
   summary = summarize(delays)
@@ -58,7 +59,7 @@ test "the longest trials are answered, and can be averaged" {
 }
 
 test "cleaning can turn a response into a miss" {
-  original = recording([("resting", 100), ("eating", 2), ("resting", 50), ("eating", 40)])
+  original = recording("resting 100, eating 2, resting 50, eating 40")
   cleaned = original.clean([Criterion { behavior: "eating", shortest_bout: 10 }]).index
   expect original.track("eating").delay_in_trial(80, 60) == :known(20)
   expect cleaned.track("eating").delay_in_trial(80, 60) == :miss(60)
@@ -78,7 +79,7 @@ test "a trial's cue has to be inside the recording" {
 }
 
 fn drawn_trial(letters: Str, cue: Int, length: Int) -> Delay {
-  index = plain.drawn(letters)
+  index = drawn(letters)
   index.track("eating").delay_in_trial(cue, length)
 }
 
@@ -97,17 +98,17 @@ test drawn_trial {
 }
 
 test "each trial's delay is what a viewer would find" (stretches: Stretches, label: Label) {
-  index = plain.index_of(stretches)
-  video = plain.expand(stretches)
+  index = index_of(stretches)
+  video = plain_frames.expand(stretches)
   cues = List.filled_by(video.size, frame => frame).reversed()
   for length in 1..=video.size + 1 {
-    expected = cues.map(cue => plain.delay_in_trial(video, cue, length, label))
+    expected = cues.map(cue => plain_frames.delay_in_trial(video, cue, length, label))
     expect index.track(label.name).delays_in_trials(cues, length) == expected
   }
 }
 
 test "later footage never changes a trial" (stretches: Stretches, later: Stretches, label: Label) {
-  (short, long) = (plain.index_of(stretches), plain.index_of(stretches + later))
+  (short, long) = (index_of(stretches), index_of(stretches + later))
   for cue in 0..short.frames {
     length = short.frames - cue
     expect long.track(label.name).delay_in_trial(cue, length)

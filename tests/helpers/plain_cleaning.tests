@@ -1,7 +1,7 @@
 // The plain version that cleaning is tested against. It follows the rules word for word, on a list
 // of bouts, and shares no code with the package.
 
-import ../bouts { Bout, Criterion, Index, ReportRow, unscored }
+import ../../bouts { Bout, Criterion, Index, ReportRow, unscored }
 
 fn criterion_for(criteria: [Criterion], label: Str) -> Criterion {
   criteria.first_where(it => it.behavior == label) else Criterion { behavior: label }

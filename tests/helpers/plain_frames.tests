@@ -1,11 +1,9 @@
 // The plain version that the index is tested against. It keeps a label for every frame, and shares
 // no code with the package.
 
-import ../bouts { Bout, Builder, Delay, Index }
+import ../../bouts { Bout, Delay }
 
 pub type Label = resting | grooming | eating | unscored
-
-pub const behaviors: List<Str> = ["resting", "grooming", "eating"]
 
 pub data Stretch { label: Label, frames: Int } where 0 <= frames <= 4
 
@@ -14,28 +12,6 @@ pub type Stretches = List<Stretch> where it.size <= 12
 
 pub fn expand(stretches: [Stretch]) -> List<Label> {
   stretches.flat_map(stretch => List.filled(stretch.frames, stretch.label))
-}
-
-pub fn index_of(stretches: [Stretch]) -> Index {
-  var builder = Builder(behaviors)
-  for stretch in stretches { builder.add(stretch.label.name, stretch.frames) }
-  builder.finish()
-}
-
-pub fn recording(stretches: [(Str, Int)]) -> Index {
-  var builder = Builder(behaviors)
-  for (label, frames) in stretches { builder.add(label, frames) }
-  builder.finish()
-}
-
-// Makes an index from a letter for each frame, with a dot for an unscored one.
-pub fn drawn(letters: Str) -> Index {
-  var builder = Builder(behaviors)
-  for letter in letters.bytes {
-    builder.add(behaviors.first_where(name => name[0] == letter) else "unscored", 1)
-  }
-
-  builder.finish()
 }
 
 pub fn bouts_in(video: [Label], start: Int, end: Int) -> List<Bout> {
