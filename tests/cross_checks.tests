@@ -1,7 +1,7 @@
 import sim
 import ../bouts { Builder, Disagreement, cross_check, disagreements, unscored }
 import ./helpers/plain_frames { Label, Stretch, Stretches }
-import ./helpers/recordings { behaviors, drawn, index_of }
+import ./helpers/recordings { behaviors, drawn, index_of, numbered }
 
 fn plain_disagreements(
   first: [Label],
@@ -87,7 +87,7 @@ test "footage that neither scored isn't agreement" {
 
 // With more than 14 behaviors on either side, other code compares the labels.
 test "unscored footage is neither agreement nor disagreement, however many behaviors there are" {
-  extra = List.filled_by(40, number => "behavior {number}")
+  extra = numbered(40)
   counts = [each(0, 11, 12, 40), each(0, 11, 12, 40)]
   labelings = [
     [unscored, unscored, "eating", "eating", "resting"],
@@ -95,7 +95,7 @@ test "unscored footage is neither agreement nor disagreement, however many behav
   ]
 
   indexes = List.filled_by(2, side => {
-    var builder = Builder(extra[..counts[side]].map(name => name[..]) + behaviors)
+    var builder = Builder(extra[..counts[side]] + behaviors)
     for at, label in labelings[side] { builder.add(label, 1 << at) }
     builder.finish()
   })
@@ -141,8 +141,8 @@ test "the window has to be inside both recordings" {
 }
 
 test "a minute's cross-check doesn't pay for a million pairs of labels that aren't in it" {
-  names = List.filled_by(1000, number => "syllable {number}")
-  var builder = Builder(names.map(name => name[..]))
+  names = numbered(1000)
+  var builder = Builder(names)
   for name in names[..45] { builder.add(name, 40) }
   index = builder.finish()
   bytes = sim.bytes_allocated(() => { expect cross_check(index, index, 0, 1800).kappa() == 1.0 })

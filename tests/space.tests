@@ -3,14 +3,15 @@
 import random
 import sim
 import ../bouts { Builder, Criterion, Index, cross_check, disagreements, unscored }
+import ./helpers/recordings { numbered }
 
 // Labels and lengths are drawn evenly. The answer is to one decimal place.
 fn bytes_a_bout(behaviors: Size, mean_frames: Int) -> Text {
-  names = List.filled_by(behaviors, code => "behavior {code}")
-  var builder = Builder(names.map(name => name[..])), rng = random.new(1)
+  names = numbered(behaviors)
+  var builder = Builder(names), rng = random.new(1)
   for _ in 0..100_000 {
     code = rng.below(behaviors + 1)
-    label = if code < behaviors { names[code][..] } else { unscored }
+    label = if code < behaviors { names[code] } else { unscored }
     builder.add(label, 1 + rng.below(2 * mean_frames - 1))
   }
 
@@ -48,8 +49,7 @@ fn expect_linear<E>(labels: Int, bouts: Int, work: fn() fails E) fails E {
 }
 
 fn expect_linear_calls(behaviors: (Size, Size), frames: Int, start: Int, end: Int) {
-  texts = List.filled_by(max(behaviors.0, behaviors.1), code => "behavior {code}")
-  names = texts.map(text => text[..])
+  names = numbered(max(behaviors.0, behaviors.1))
   expect_linear(names.size, frames, () => { _ = flickering(names, frames, 0) })
 
   first = flickering(names[..behaviors.0], frames, 1)
@@ -95,8 +95,7 @@ test "every call answers with 50,000 behaviors" {
 
 // Reading ahead from each bout for the next of its behavior would take billions of steps here.
 test "cleaning is quick when 50,000 behaviors each have a pause that's just too long" {
-  texts = List.filled_by(50_000, code => "behavior {code}")
-  names = texts.map(text => text[..])
+  names = numbered(50_000)
   var builder = Builder(names)
   for name in names + names + names { builder.add(name, 1) }
   criteria = names.map(behavior => Criterion { behavior, longest_pause: names.size - 2 })

@@ -1,6 +1,6 @@
 import ../bouts { Bout, Builder, Total, unscored }
 import ./helpers/plain_frames { Label, Stretches }
-import ./helpers/recordings { behaviors, drawn, index_of }
+import ./helpers/recordings { behaviors, drawn, index_of, numbered }
 
 test "the totals of every window add up to its length" (stretches: Stretches) {
   index = index_of(stretches)
@@ -80,13 +80,13 @@ test "bouts that are a billion times longer take under twelve more bytes each" {
 
 // A classifier of movement syllables has hundreds of labels, and some never come up.
 test "hundreds of labels are kept apart" {
-  names = List.filled_by(300, code => "syllable {code}")
+  names = numbered(300)
   codes = List.filled_by(3000, frame => (frame / 3).pow(2) % 301 - 1)
-  var builder = Builder(names.map(name => name[..]))
+  var builder = Builder(names)
   builder.add_frames(codes)
   index = builder.finish()
   for frame, code in codes {
-    expect index.bout_at(frame)?.label == if code == -1 { unscored } else { names[code][..] }
+    expect index.bout_at(frame)?.label == if code == -1 { unscored } else { names[code] }
   }
 
   totals = index.totals(100, 2900)

@@ -5,6 +5,11 @@ import ./plain_frames { Stretch }
 
 pub const behaviors: List<Str> = ["resting", "grooming", "eating"]
 
+const numbered_names: List<Text> = List.filled_by(50_000, code => "b{code}")
+
+// Returns the behaviors "b0", "b1" and so on.
+pub fn numbered(count: Size) -> List<Str> { numbered_names[..count].map(name => name[..]) }
+
 // Reads stretches such as "resting 100, eating 2".
 pub fn recording(stretches: Text, names: [Str] = behaviors) -> Index {
   var builder = Builder(names)
