@@ -1,16 +1,9 @@
 import ../bouts { Criterion, Delay, DelaySummary, Index, summarize, unscored }
+import ./helpers/meal_trials { ordinary, strict }
 import ./helpers/plain_frames { Label, Stretch, Stretches }
 import ./helpers/recordings { drawn, index_of, recording }
 
 const longest = Int.max_value()
-
-fn strict(index: Index, cues: [Int], length: Int) -> List<Delay> {
-  index.track("eating").delays_in_strict_trials(cues, length)
-}
-
-fn ordinary(index: Index, cues: [Int], length: Int) -> List<Delay> {
-  index.track("eating").delays_in_trials(cues, length)
-}
 
 // The known delays, the misses, those under way and the unknown ones.
 fn counts(summary: DelaySummary) -> (Int, Int, Int, Int) {

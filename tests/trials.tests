@@ -1,4 +1,5 @@
-import ../bouts { Criterion, Delay, Index, summarize }
+import ../bouts { Criterion, Index, summarize }
+import ./helpers/meal_trials { ordinary }
 import ./helpers/plain_frames { Label, Stretches }
 import ./helpers/recordings { drawn, index_of, recording }
 
@@ -9,43 +10,41 @@ fn two_meals() -> Index {
   recording("resting 100, eating 20, resting 300, eating 30, resting 50")
 }
 
-fn trials(cues: [Int], length: Int) -> List<Delay> {
-  index = two_meals()
-  index.track("eating").delays_in_trials(cues, length)
-}
-
 test "a meal counts if it starts by the trial's last frame" {
-  expect trials([50, 100, 41], 60) == [:known(50), :known(0), :known(59)]
-  expect trials([40, 0], 60) == [:miss(60), :miss(60)]
+  expect ordinary(two_meals(), [50, 100, 41], 60) == [:known(50), :known(0), :known(59)]
+  expect ordinary(two_meals(), [40, 0], 60) == [:miss(60), :miss(60)]
   index = two_meals()
   expect index.track("eating").delays_from([40, 0]) == [:known(60), :known(100)]
 }
 
 test "a meal that's under way at the cue isn't a response" {
-  expect trials([110], 60) == [:miss(60)]
-  expect trials([110], 310) == [:miss(310)]
-  expect trials([110], each(311, longest)) == [:known(310)]
+  expect ordinary(two_meals(), [110], 60) == [:miss(60)]
+  expect ordinary(two_meals(), [110], 310) == [:miss(310)]
+  expect ordinary(two_meals(), [110], each(311, longest)) == [:known(310)]
 }
 
 test "a trial may reach past the recording's end" {
-  expect trials([440, 441], 60) == [:miss(60), :no_next_bout]
-  expect trials([400], 200) == [:known(20)]
+  expect ordinary(two_meals(), [440, 441], 60) == [:miss(60), :no_next_bout]
+  expect ordinary(two_meals(), [400], 200) == [:known(20)]
 }
 
 test "a summary pools trials of different lengths" {
-  delays = trials([50, 100, 0, 110, 441], 60)
+  delays = ordinary(two_meals(), [50, 100, 0, 110, 441], 60)
   summary = summarize(delays)
   expect (summary.known, summary.misses, summary.no_next_bout, summary.unknown) == (2, 2, 1, 0)
   expect summary.mean() == 25.0 and summary.mean_with_misses() == 42.5
 
-  pooled = summarize(delays + trials([120], 280))
+  pooled = summarize(delays + ordinary(two_meals(), [120], 280))
   expect pooled.misses == 3 and pooled.mean() == 25.0 and pooled.mean_with_misses() == 90.0
 }
 
 test "misses alone have only the second mean" {
-  missed = summarize(trials([0, 40], 60))
+  missed = summarize(ordinary(two_meals(), [0, 40], 60))
   expect missed.mean() is none and missed.mean_with_misses() == 60.0
-  for summary in [summarize(trials([441], 60)), summarize(trials([], 60))] {
+  for summary in [
+    summarize(ordinary(two_meals(), [441], 60)),
+    summarize(ordinary(two_meals(), [], 60)),
+  ] {
     expect summary.mean() is none and summary.mean_with_misses() is none
   }
 }
@@ -67,34 +66,29 @@ test "cleaning can turn a response into a miss" {
 
 test "a length below 1 is refused, whatever the cues are" {
   length = each(0, -1, Int.min_value())
-  expect trials([50], length) fails :trial_too_short(length)
-  expect trials([], length) fails :trial_too_short(length)
+  expect ordinary(two_meals(), [50], length) fails :trial_too_short(length)
+  expect ordinary(two_meals(), [], length) fails :trial_too_short(length)
   index = two_meals()
   expect index.track("eating").delay_in_trial(each(50, -1), length) fails :trial_too_short(length)
 }
 
 test "a trial's cue has to be inside the recording" {
   cue = each(-1, 500, Int.min_value(), longest)
-  expect trials([50, cue], 60) fails :cue_outside_recording(cue)
+  expect ordinary(two_meals(), [50, cue], 60) fails :cue_outside_recording(cue)
 }
 
-fn drawn_trial(letters: Str, cue: Int, length: Int) -> Delay {
-  index = drawn(letters)
-  index.track("eating").delay_in_trial(cue, length)
-}
-
-test drawn_trial {
-  "rrr.e", 0, 3 => :miss(3)  // Unscored footage after the trial doesn't matter.
-  "rrr.e", 0, 4 => :unknown  // The mouse may have started to eat in the last frame.
-  "r.rrr", 0, 4 => :unknown
-  "r.ree", 0, 5 => :unknown
-  "r.rrr", 1, 1 => :unknown
-  "r.rrr", 0, 9 => :unknown
-  "r.rrr", 2, 3 => :miss(3)
-  "r.rrr", 2, 4 => :no_next_bout
-  "re...", 0, 5 => :known(1)
-  "r.eee", 2, 1 => :known(0)
-  "eeeee", 1, 4 => :miss(4)
+test ordinary {
+  drawn("rrr.e"), [0], 3 => [:miss(3)]  // Unscored footage after the trial doesn't matter.
+  drawn("rrr.e"), [0], 4 => [:unknown]  // The mouse may have started to eat in the last frame.
+  drawn("r.rrr"), [0], 4 => [:unknown]
+  drawn("r.ree"), [0], 5 => [:unknown]
+  drawn("r.rrr"), [1], 1 => [:unknown]
+  drawn("r.rrr"), [0], 9 => [:unknown]
+  drawn("r.rrr"), [2], 3 => [:miss(3)]
+  drawn("r.rrr"), [2], 4 => [:no_next_bout]
+  drawn("re..."), [0], 5 => [:known(1)]
+  drawn("r.eee"), [2], 1 => [:known(0)]
+  drawn("eeeee"), [1], 4 => [:miss(4)]
 }
 
 test "each trial's delay is what a viewer would find" (stretches: Stretches, label: Label) {
