@@ -1,4 +1,4 @@
-import ../bouts { Builder, unscored }
+import ../bouts { Bout, Builder, unscored }
 import ./helpers/plain_frames { Stretch }
 import ./helpers/recordings { behaviors, drawn }
 
@@ -43,6 +43,17 @@ test "the frames that a scoring sheet skips are unscored" {
   expect index.bouts_in(0, index.frames).list() == expected.bouts_in(0, 9).list()
 }
 
+test "a stretch that's refused changes nothing" {
+  var builder = Builder(["eating"])
+  builder.add("eating", 2)
+  expect builder.add("eatng", 1) fails :unknown_label("eatng")
+  expect builder.add(unscored, -1) fails :negative_length(-1)
+  expect builder.add(unscored, Int.max_value() - 1) fails :too_many_frames
+  builder.add("eating", 1)
+  index = builder.finish()
+  expect index.bouts_in(0, index.frames).list() == [Bout { label: "eating", start: 0, end: 3 }]
+}
+
 test "a bad row or a chunk with a bad code changes nothing" {
   var builder = Builder(behaviors)
   builder.add("resting", 3)
@@ -77,4 +88,21 @@ test "a full recording takes no more codes" {
   builder.add("resting", Int.max_value() - 1)
   expect builder.add_frames([0, 0]) fails :too_many_frames
   expect builder.add_frames([0]) succeeds
+}
+
+test "a name can't be used twice" {
+  expect Builder(["eating", "eating"]) fails :duplicate_label("eating")
+  expect Builder(["eating", unscored]) fails :duplicate_label("unscored")
+}
+
+test "a behavior can't be named unscored, however it's capitalized" {
+  name = each("Unscored", "UNSCORED", "unScored")
+  expect Builder(["resting", "eating", name]) fails :reserved_label(name)
+}
+
+test "other names are compared exactly" {
+  var builder = Builder(["eating", "Eating", "unscored_2"])
+  expect builder.add("Unscored", 1) fails :unknown_label("Unscored")
+  expect builder.add_at("Unscored", 0, 1) fails :unknown_label("Unscored")
+  expect builder.finish().labels == ["eating", "Eating", "unscored_2", "unscored"]
 }

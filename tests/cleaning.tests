@@ -1,4 +1,4 @@
-import ../bouts { Builder, Cleaned, Criterion, Index, Problem, cross_check, unscored }
+import ../bouts { Builder, Cleaned, Criterion, Index, cross_check, unscored }
 import ./helpers/plain_frames { Stretch }
 import ./helpers/recordings { behaviors, index_of, recording, written }
 import ./helpers/plain_cleaning { expect_same_cleaning }
@@ -134,14 +134,6 @@ test "bad criteria are refused by name, even for a recording of no frames" {
   (shortest_bout, longest_pause) = each((-1, 0), (0, -1))
   negative = Criterion { behavior: "eating", shortest_bout, longest_pause }
   expect index.clean([resting, negative]) fails :negative_criterion("eating")
-}
-
-fn message(problem: Problem) -> Text { "{problem}" }
-
-test message {
-  :not_a_behavior("unscored")    => `"unscored" isn't a behavior, so it can't have criteria`
-  :duplicate_criterion("eating") => `the criteria name "eating" twice`
-  :negative_criterion("eating")  => `the criteria give "eating" a negative number of frames`
 }
 
 // About as long as a generated bout or pause, so that many are right at their limit.

@@ -1,4 +1,3 @@
-import sim
 import ../bouts { Builder, Disagreement, cross_check, disagreements, unscored }
 import ./helpers/plain_frames { Label, Stretch, Stretches }
 import ./helpers/recordings { behaviors, drawn, index_of, numbered }
@@ -138,13 +137,4 @@ test "the window has to be inside both recordings" {
   (long, short) = (drawn("rrg"), drawn("rr"))
   expect cross_check(long, short, 0, 3) fails :bad_window(_)
   expect disagreements(short, long, 0, 3) fails :bad_window(_)
-}
-
-test "a minute's cross-check doesn't pay for a million pairs of labels that aren't in it" {
-  names = numbered(1000)
-  var builder = Builder(names)
-  for name in names[..45] { builder.add(name, 40) }
-  index = builder.finish()
-  bytes = sim.bytes_allocated(() => { expect cross_check(index, index, 0, 1800).kappa() == 1.0 })
-  expect bytes < 500_000
 }

@@ -3,6 +3,7 @@
 import random
 import sim
 import ../bouts { Builder, Criterion, Index, cross_check, disagreements, unscored }
+import ./helpers/plain_frames { Label }
 import ./helpers/recordings { numbered }
 
 // Labels and lengths are drawn evenly. The answer is to one decimal place.
@@ -30,6 +31,18 @@ test bytes_a_bout {
   15, 3000  => "7.7"
   300, 40   => "6.3"
   300, 3000 => "9.0"
+}
+
+fn bytes_for(bout_count: Int, frames_in_each: Int) -> Int {
+  var builder = Builder(recordings.behaviors)
+  for bout in 0..bout_count { builder.add(Label.all[bout % 4].name, frames_in_each) }
+  builder.finish().size_in_bytes()
+}
+
+test "bouts that are a billion times longer take under twelve more bytes each" {
+  short = bytes_for(10_000, 30)
+  expect short < 10_000 * 4
+  expect bytes_for(10_000, 30_000_000_000) < short + 10_000 * 12
 }
 
 // Each frame is a bout, whose label is drawn evenly from the others.
@@ -91,6 +104,15 @@ test "a call's memory grows no faster than its labels and bouts" (
 // A call that visited each pair of labels would run out of time, even if it kept none of them.
 test "every call answers with 50,000 behaviors" {
   expect_linear_calls((50_000, 50_000), 1000, 100, 900)
+}
+
+test "a minute's cross-check doesn't pay for a million pairs of labels that aren't in it" {
+  names = numbered(1000)
+  var builder = Builder(names)
+  for name in names[..45] { builder.add(name, 40) }
+  index = builder.finish()
+  bytes = sim.bytes_allocated(() => { expect cross_check(index, index, 0, 1800).kappa() == 1.0 })
+  expect bytes < 500_000
 }
 
 // Reading ahead from each bout for the next of its behavior would take billions of steps here.

@@ -1,6 +1,6 @@
 import ../bouts { Bout, Builder, Total, unscored }
 import ./helpers/plain_frames { Label, Stretches }
-import ./helpers/recordings { behaviors, drawn, index_of, numbered }
+import ./helpers/recordings { drawn, index_of, numbered }
 
 test "the totals of every window add up to its length" (stretches: Stretches) {
   index = index_of(stretches)
@@ -64,18 +64,6 @@ test "a misspelled label and a window outside the recording are refused" {
   expect grooming.frames_before(end) fails :bad_window(_)
   expect grooming.bouts_before(end) fails :bad_window(_)
   expect grooming.bouts_in(0, end) fails :bad_window(_)
-}
-
-fn bytes_for(bout_count: Int, frames_in_each: Int) -> Int {
-  var builder = Builder(behaviors)
-  for bout in 0..bout_count { builder.add(Label.all[bout % 4].name, frames_in_each) }
-  builder.finish().size_in_bytes()
-}
-
-test "bouts that are a billion times longer take under twelve more bytes each" {
-  short = bytes_for(10_000, 30)
-  expect short < 10_000 * 4
-  expect bytes_for(10_000, 30_000_000_000) < short + 10_000 * 12
 }
 
 // A classifier of movement syllables has hundreds of labels, and some never come up.
