@@ -2,40 +2,6 @@ import ../bouts { Builder, Disagreement, cross_check, disagreements, unscored }
 import ./helpers/plain_frames { Label, Stretch, Stretches }
 import ./helpers/recordings { behaviors, drawn, index_of, numbered }
 
-fn plain_disagreements(
-  first: [Label],
-  second: [Label],
-  start: Int,
-  end: Int,
-) -> List<Disagreement> {
-  var found = List<Disagreement>()
-  for frame in start..end {
-    (a, b) = (first[frame], second[frame])
-    if a == b or a == :unscored or b == :unscored { continue }
-    if frame > start and a == first[frame - 1] and b == second[frame - 1] {
-      found[found.size - 1].end += 1
-    } else {
-      found.push(Disagreement { first: a.name, second: b.name, start: frame, end: frame + 1 })
-    }
-  }
-
-  found
-}
-
-// The textbook's formula, on the pairs of labels that both scored.
-fn plain_kappa(pairs: [(Label, Label)]) -> F64? {
-  if pairs.all(((a, b)) => a == pairs[0].0 and b == a) { return none }
-  total = F64(pairs.size)
-  observed = F64(pairs.count(((a, b)) => a == b)) / total
-  var chance = 0.0
-  for label in Label.all {
-    first_share = F64(pairs.count(pair => pair.0 == label)) / total
-    chance += first_share * F64(pairs.count(pair => pair.1 == label)) / total
-  }
-
-  (observed - chance) / (1.0 - chance)
-}
-
 test "every window's cross-check matches a plain count" (these: Stretches, those: Stretches) {
   (first, second) = (plain_frames.expand(these), plain_frames.expand(those))
   first_index = index_of(these)
@@ -58,14 +24,14 @@ test "every window's cross-check matches a plain count" (these: Stretches, those
       }
     }
 
-    if plain_kappa(scored) is some(kappa) {
+    if plain_frames.kappa(scored) is some(kappa) {
       expect check.kappa() is some(actual) and (actual - kappa).abs() < 1e-12
     } else {
       expect check.kappa() is none
     }
 
     found = disagreements(first_index, second_index, start, end).list()
-    expect found == plain_disagreements(first, second, start, end)
+    expect found == plain_frames.disagreements(first, second, start, end)
   }
 }
 

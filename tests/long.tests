@@ -2,9 +2,9 @@
 
 import random
 import ../bouts {
-  Bout, Builder, Criterion, CrossCheck, Delay, Disagreement, Index, cross_check, disagreements,
-  unscored,
+  Bout, Builder, Criterion, CrossCheck, Disagreement, Index, cross_check, disagreements, unscored,
 }
+import ./helpers/plain_bouts { frames_of, is_disagreement }
 import ./helpers/plain_cleaning { expect_same_cleaning }
 
 const texts: List<Text> = List.filled_by(40, code => "b".repeat(code % 20) + "{code}")
@@ -32,32 +32,6 @@ fn index_of(names: [Str], video: [Bout]) -> Index {
   var builder = Builder(names)
   for bout in video { builder.add(bout.label, bout.frames()) }
   builder.finish()
-}
-
-fn plain_cut(video: [Bout], start: Int, end: Int) -> List<Bout> {
-  cut = video.map(bout => Bout { ..bout, start: max(bout.start, start), end: min(bout.end, end) })
-  cut.filter(bout => bout.start < bout.end)
-}
-
-fn plain_delay(video: [Bout], label: Str, cue: Int) -> Delay {
-  for bout in video {
-    if bout.label == label and bout.start >= cue { return :known(bout.start - cue) }
-    if bout.label == unscored and bout.end > cue { return :unknown }
-  }
-
-  :no_next_bout
-}
-
-// Ends the recording with the trial, and asks for an ordinary delay.
-fn plain_trial(video: [Bout], label: Str, cue: Int, end: Int) -> Delay {
-  delay = plain_delay(video[..video.count(bout => bout.start < end)], label, cue)
-  if delay is :no_next_bout { :miss(end - cue) } else { delay }
-}
-
-fn plain_strict_trial(video: [Bout], label: Str, cue: Int, end: Int) -> Delay {
-  if video.any(it => it.label == unscored and it.start < end and cue < it.end) { return :unknown }
-  if video.any(it => it.label == label and it.start < cue < it.end) { return :under_way }
-  plain_trial(video, label, cue, end)
 }
 
 // Asks about both ends of every bout.
@@ -91,7 +65,7 @@ fn any_edge(edit rng: random.Rng, video: [Bout]) -> Int {
 }
 
 fn expect_window(index: Index, video: [Bout], start: Int, end: Int) {
-  inside = plain_cut(video, start, end)
+  inside = plain_bouts.bouts_in(video, start, end)
   totals = index.totals(start, end)
   expect index.bouts_in(start, end).list() == inside
   expect totals.sum(total => total.frames) == end - start
@@ -102,17 +76,18 @@ fn expect_window(index: Index, video: [Bout], start: Int, end: Int) {
     expect totals[code].frames == frames and track.frames_in(start, end) == frames
     expect track.bouts_in(start, end).list() == own
     if start < index.frames {
-      expect track.delay_from(start) == plain_delay(video, label, start)
+      expect track.delay_from(start) == plain_bouts.delay_from(video, label, start)
     }
 
     if start < end {
-      expect track.delay_in_trial(start, end - start) == plain_trial(video, label, start, end)
+      expect track.delay_in_trial(start, end - start)
+        == plain_bouts.delay_in_trial(video, label, start, end)
 
       // Most windows have unscored footage, so this also tries a trial that ends with its first
       // bout.
       for stop in [end, inside[0].end] {
         expect track.delay_in_strict_trial(start, stop - start)
-          == plain_strict_trial(video, label, start, stop)
+          == plain_bouts.delay_in_strict_trial(video, label, start, stop)
       }
     }
   }
@@ -131,41 +106,6 @@ fn expect_matches(behaviors: Size, phases: [Phase], seed: Int) {
   }
 }
 
-// Returns the stretches in which neither labeling changes.
-fn plain_overlay(first: [Bout], second: [Bout]) -> List<Disagreement> {
-  var pieces = List<Disagreement>(), i = 0, j = 0
-  while first.get(i) is some(a) and second.get(j) is some(b) {
-    (start, end) = (max(a.start, b.start), min(a.end, b.end))
-    pieces.push(Disagreement { first: a.label, second: b.label, start, end })
-    if a.end == end { i += 1 }
-    if b.end == end { j += 1 }
-  }
-
-  pieces
-}
-
-fn is_disagreement(piece: Disagreement) -> Bool {
-  piece.first != piece.second and piece.first != unscored and piece.second != unscored
-}
-
-// The textbook's formula, on the pieces that both scored.
-fn plain_kappa(pieces: [Disagreement], labels: [Str]) -> F64? {
-  if pieces.all(it => it.first == pieces[0].first and it.second == it.first) { return none }
-
-  // It goes by the shares that differ, since one that's nearly 1 would lose its last digits.
-  total = F64(frames_of(pieces))
-  observed = F64(frames_of(pieces.filter(it => it.first != it.second))) / total
-  var chance = 0.0
-  for label in labels {
-    first_share = F64(frames_of(pieces.filter(it => it.first == label))) / total
-    chance += first_share * F64(frames_of(pieces.filter(it => it.second != label))) / total
-  }
-
-  1.0 - observed / chance
-}
-
-fn frames_of(pieces: [Disagreement]) -> Int { pieces.sum(it => it.end - it.start) }
-
 fn expect_summary(check: CrossCheck, pieces: [Disagreement], first_names: [Str]) {
   scored = pieces.filter(it => it.first != unscored and it.second != unscored)
   agreed = frames_of(scored.filter(it => it.first == it.second))
@@ -177,7 +117,7 @@ fn expect_summary(check: CrossCheck, pieces: [Disagreement], first_names: [Str])
     expect check.agreement() == F64(agreed) / F64(frames_of(scored))
   }
 
-  if plain_kappa(scored, first_names) is some(kappa) {
+  if plain_bouts.kappa(scored, first_names) is some(kappa) {
     expect check.kappa() is some(actual) and (actual - kappa).abs() < 1e-12
   } else {
     expect check.kappa() is none
@@ -191,13 +131,17 @@ fn expect_cross_checks(behaviors: (Size, Size), these: [Phase], those: [Phase], 
   (first, second) = (index_of(first_names, a), index_of(second_names, b))
   frames = min(first.frames, second.frames)
   var rng = random.new(seed), edges: List<Int> = [0, frames]
-  for video in [a, b] { edges.push(any_edge(edit rng, plain_cut(video, 0, frames))) }
+  for video in [a, b] {
+    edges.push(any_edge(edit rng, plain_bouts.bouts_in(video, 0, frames)))
+  }
+
   edges.sort()
   for (from, to) in [(0, 3), (1, 2), (0, 1), (2, 3)] {
     (start, end) = (edges[from], edges[to])
     check = cross_check(first, second, start, end)
     var cells = Map<(Text, Text), Int>(), different = List<Disagreement>()
-    pieces = plain_overlay(plain_cut(a, start, end), plain_cut(b, start, end))
+    pieces =
+      plain_bouts.overlay(plain_bouts.bouts_in(a, start, end), plain_bouts.bouts_in(b, start, end))
     for it in pieces {
       cells.get_or_insert((it.first, it.second), 0) += it.end - it.start
       if is_disagreement(it) { different.push(it) }
@@ -268,7 +212,7 @@ test "short bouts can carry on past the last frame that fits in 32 bits" {
   (first, second) = (index_of(names, videos[0]), index_of(names, videos[1]))
   expect_each_bout(first, videos[0])
   expect_window(first, videos[0], pause - 1, first.frames - 1)
-  expected = plain_overlay(videos[0], videos[1]).filter(is_disagreement)
+  expected = plain_bouts.overlay(videos[0], videos[1]).filter(is_disagreement)
   expect disagreements(first, second, 0, min(first.frames, second.frames)).list() == expected
 }
 
@@ -293,7 +237,7 @@ test "every call answers on a recording of no frames, or as many as an Int can c
   }
 
   check = cross_check(index, index, 0, index.frames)
-  expect_summary(check, plain_overlay(video, video), names)
+  expect_summary(check, plain_bouts.overlay(video, video), names)
   expect disagreements(index, index, 0, index.frames).count() == 0
   for (shortest_bout, longest_pause) in [(0, last), (2, last), (last, 0)] {
     expect_same_cleaning(index, names.map(behavior => Criterion {

@@ -1,7 +1,7 @@
 // The plain version that the index is tested against. It keeps a label for every frame, and shares
 // no code with the package.
 
-import ../../bouts { Bout, Delay }
+import ../../bouts { Bout, Delay, Disagreement }
 
 pub type Label = resting | grooming | eating | unscored
 
@@ -61,4 +61,33 @@ pub fn all_windows(frames: Int) -> List<(Int, Int)> {
   }
 
   windows
+}
+
+pub fn disagreements(first: [Label], second: [Label], start: Int, end: Int) -> List<Disagreement> {
+  var found = List<Disagreement>()
+  for frame in start..end {
+    (a, b) = (first[frame], second[frame])
+    if a == b or a == :unscored or b == :unscored { continue }
+    if frame > start and a == first[frame - 1] and b == second[frame - 1] {
+      found[found.size - 1].end += 1
+    } else {
+      found.push(Disagreement { first: a.name, second: b.name, start: frame, end: frame + 1 })
+    }
+  }
+
+  found
+}
+
+// The textbook's formula, on the pairs of labels that both scored.
+pub fn kappa(pairs: [(Label, Label)]) -> F64? {
+  if pairs.all(((a, b)) => a == pairs[0].0 and b == a) { return none }
+  total = F64(pairs.size)
+  observed = F64(pairs.count(((a, b)) => a == b)) / total
+  var chance = 0.0
+  for label in Label.all {
+    first_share = F64(pairs.count(pair => pair.0 == label)) / total
+    chance += first_share * F64(pairs.count(pair => pair.1 == label)) / total
+  }
+
+  (observed - chance) / (1.0 - chance)
 }
