@@ -1,6 +1,6 @@
 import ../bouts { Bout, Builder, unscored }
 import ./helpers/plain_frames { Stretch }
-import ./helpers/recordings { behaviors, drawn }
+import ./helpers/recordings { behaviors, drawn, written }
 
 type Way = by_length | by_start | by_codes
 
@@ -41,6 +41,16 @@ test "the frames that a scoring sheet skips are unscored" {
   builder.add_at(unscored, 9, 0)
   (index, expected) = (builder.finish(), drawn("..ggg.g.."))
   expect index.bouts_in(0, index.frames).list() == expected.bouts_in(0, 9).list()
+}
+
+test "a row of no frames has to be in order, and doesn't split a bout" {
+  var builder = Builder(behaviors)
+  builder.add("resting", 10)
+  expect builder.add_at("eating", 5, 0) fails :out_of_order(5)
+  builder.add_at("eating", 10, 0)
+  builder.add("resting", 5)
+  builder.add_at("eating", 20, 0)
+  expect written(builder.finish()) == "resting 15, unscored 5"
 }
 
 test "a stretch that's refused changes nothing" {
@@ -98,6 +108,11 @@ test "a name can't be used twice" {
 test "a behavior can't be named unscored, however it's capitalized" {
   name = each("Unscored", "UNSCORED", "unScored")
   expect Builder(["resting", "eating", name]) fails :reserved_label(name)
+}
+
+test "a list of behaviors is refused for its first fault" {
+  expect Builder(["eating", "eating", "Unscored"]) fails :duplicate_label("eating")
+  expect Builder(["Unscored", "eating", "eating"]) fails :reserved_label("Unscored")
 }
 
 test "other names are compared exactly" {

@@ -136,6 +136,14 @@ test "bad criteria are refused by name, even for a recording of no frames" {
   expect index.clean([resting, negative]) fails :negative_criterion("eating")
 }
 
+test "criteria are refused for their first fault" {
+  index = recording("eating 9")
+  negative = Criterion { behavior: "eating", shortest_bout: -1 }
+  unlisted = Criterion { behavior: "digging" }
+  expect index.clean([negative, unlisted]) fails :negative_criterion("eating")
+  expect index.clean([unlisted, negative]) fails :unknown_label("digging")
+}
+
 // About as long as a generated bout or pause, so that many are right at their limit.
 type Limit = Int where 0 <= it <= 8
 

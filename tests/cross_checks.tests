@@ -1,6 +1,6 @@
 import ../bouts { Builder, Disagreement, cross_check, disagreements, unscored }
 import ./helpers/plain_frames { Label, Stretch, Stretches }
-import ./helpers/recordings { behaviors, drawn, index_of, numbered }
+import ./helpers/recordings { behaviors, drawn, index_of, numbered, recording }
 
 test "every window's cross-check matches a plain count" (these: Stretches, those: Stretches) {
   (first, second) = (plain_frames.expand(these), plain_frames.expand(those))
@@ -80,6 +80,16 @@ test "a behavior that only one labeling has is a disagreement" {
   check = cross_check(first, second, 0, 4)
   expect check.frames("digging", "resting") == 2 and check.disagreed == 2 and check.kappa() == 0.0
   expect check.frames("resting", "digging") fails :unknown_label("digging")
+}
+
+test "names that differ only in case disagree" {
+  first = recording("resting 10, eating 10", ["resting", "eating"])
+  second = recording("resting 10, Eating 10", ["Eating", "resting"])
+  check = cross_check(first, second, 0, 20)
+  expect (check.agreed, check.disagreed) == (10, 10)
+  expect check.agreement() == 0.5 and check.kappa() == 1.0 / 3.0
+  expect disagreements(first, second, 0, 20).list()
+    == [Disagreement { first: "eating", second: "Eating", start: 10, end: 20 }]
 }
 
 test "the longest recordings can be cross-checked" {

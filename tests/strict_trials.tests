@@ -92,6 +92,32 @@ test "a strict trial's cue has to be inside the recording" {
   expect strict(long_meals(), [50, cue], 60) fails :cue_outside_recording(cue)
 }
 
+fn meal_after_gap() -> Index { recording("resting 10, unscored 5, eating 5") }
+
+test "trials of either kind are refused for their length, or else for their first bad cue" {
+  (index, cues) = (meal_after_gap(), [0, 25, -1])
+  expect ordinary(index, cues, 5) fails :cue_outside_recording(25)
+  expect strict(index, cues, 5) fails :cue_outside_recording(25)
+  expect ordinary(index, cues, 0) fails :trial_too_short(0)
+  expect strict(index, cues, 0) fails :trial_too_short(0)
+}
+
+test "the unscored track has delays and both kinds of trial" {
+  index = meal_after_gap()
+  gaps = index.track(unscored)
+  expect gaps.delays_from([0, 10, 12, 15]) == [:known(10), :known(0), :unknown, :no_next_bout]
+  expect gaps.delay_in_trial(0, 10) == :miss(10) and gaps.delay_in_strict_trial(0, 10) == :miss(10)
+  expect gaps.delay_in_trial(0, 11) == :known(10) and gaps.delay_in_strict_trial(0, 11) == :unknown
+}
+
+test "a summary pools strict trials from two recordings" {
+  first = strict(meal_after_gap(), [0, 8, 15], 5)
+  second = strict(recording("resting 10, eating 10", ["resting", "eating"]), [1, 4, 11], 8)
+  expect first == [:miss(5), :unknown, :known(0)] and second == [:miss(8), :known(6), :under_way]
+  summary = summarize(first + second)
+  expect summary.mean() == 3.0 and summary.mean_with_misses() == 4.75
+}
+
 test "the longest strict trials are answered at once" {
   expect strict(recording("resting {longest}"), [0, 1], longest) == [:miss(longest), :unknown]
   expect strict(recording("eating {longest}"), [longest - 1], 1) == [:under_way]

@@ -1,6 +1,6 @@
 import ../bouts { Bout, Builder, Total, unscored }
 import ./helpers/plain_frames { Label, Stretches }
-import ./helpers/recordings { drawn, index_of, numbered }
+import ./helpers/recordings { drawn, index_of, numbered, recording }
 
 test "the totals of every window add up to its length" (stretches: Stretches) {
   index = index_of(stretches)
@@ -81,4 +81,21 @@ test "hundreds of labels are kept apart" {
   for code in -1..300 {
     expect totals[code.floor_mod(301)].frames == codes[100..2900].count(other => other == code)
   }
+}
+
+test "each of 2,000 behaviors has its own bouts and delays" {
+  names = numbered(2000)
+  round = names[..1999].map(name => "{name} 3").join(", ")
+  index = recording(List.filled(50, round).join(", "), names)
+  expect index.frames == 299_850 and index.bout_count() == 99_950
+  for (code, fiftieth, delay) in [(0, 293_853, 0), (1000, 296_853, 3000), (1998, 299_847, 5994)] {
+    track = index.track(names[code])
+    expect track.frames() == 150 and track.bout(49)?.start == fiftieth
+    expect track.delay_from(0) == :known(delay)
+  }
+
+  unused = index.track("b1999")
+  expect unused.frames() == 0 and unused.bout(49) is none and unused.delay_from(0) == :no_next_bout
+  expect index.track("b1000").delays_in_strict_trials([2990, 3001, 3003], 20)
+    == [:known(10), :under_way, :miss(20)]
 }
