@@ -58,7 +58,7 @@ fn flickering(names: [Str], frames: Int, seed: Int) -> Index {
 
 // Building asks for the most, which is about 1,300 bytes a label.
 fn expect_linear<E>(labels: Int, bouts: Int, work: fn() fails E) fails E {
-  expect sim.bytes_allocated(work) <= 8000 + 1500 * labels + 200 * bouts
+  expect sim.bytes_allocated(work) <= 8000 + 1450 * labels + 200 * bouts
 }
 
 fn expect_linear_calls(behaviors: (Size, Size), frames: Int, start: Int, end: Int) {
