@@ -4,14 +4,19 @@ import ./words { Width, bit_at }
 
 pub type Packed { pub readonly bits: List<u8>, pub readonly width: Width }
 
+// A packed list that's only read, and whose bits are kept somewhere else.
+pub data View { bits: [u8], width: Width }
+
 // An item, for claims. Those past the end are 0.
-pub spec fn Packed.item(self, index: Int) -> Int {
+pub spec fn View.item(self, index: Int) -> Int {
   opaque
 
   claim result >= 0
 
   Int(field(@bits, index * @width, @width))
 }
+
+pub spec fn Packed.item(self, index: Int) -> Int { @view().item(index) }
 
 // No item from this one on has been given a value.
 pub spec fn Packed.is_blank_from(self, first: Int) -> Bool {
@@ -46,22 +51,24 @@ pub fn Packed.new(size: Size, largest: Int) -> Packed {
   packed
 }
 
+pub inline fn Packed.view(self) -> View { View { bits: @bits, width: @width } }
+
 pub inline fn Packed.get(self, index: Int) -> Int {
   claim result == @item(index)
 
-  get_from(@bits, @width, index, proof_only(self))
+  @view().get(index)
 }
 
-// Reads an item from a copy of a list's bits.
-pub inline fn get_from(bits: [u8], width: Width, index: Int, list: ProofOnly<Packed>) -> Int {
-  proved require bits == list.bits and width == list.width
-  claim result == list.item(index)
+pub inline fn View.get(self, index: Int) -> Int {
+  claim result == @item(index)
 
-  word = words.window(bits, index * width)
+  word = words.window(@bits, index * @width)
 
-  proof words.same_bits(word & words.mask(width), field(list.bits, index * width, width))
-  Int(word & words.mask(width))
+  proof words.same_bits(word & words.mask(@width), field(@bits, index * @width, @width))
+  Int(word & words.mask(@width))
 }
+
+pub inline fn View.prefetch(self, index: Int) { @bits.prefetch((index * @width) >> 3) }
 
 // Gives an item its value. The item must still be zero.
 pub inline fn Packed.initialize(edit self, index: Int, value: Int) {

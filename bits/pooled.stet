@@ -1,32 +1,51 @@
-// Four lists of bytes that no longer change, kept end to end in a pool that others can share. A
-// list that's allocated by itself has a header and is rounded up, which adds a lot to a short one.
+// A sparse vector's four lists, kept end to end in a pool that other vectors can share. A list
+// that's allocated by itself has a header and is rounded up, which adds a lot to a short one.
 
-pub type Part = Int where 0 <= it < 4
+import ./packed { View }
+import ./words
+
+// The lists of the encoding that sparse.stet describes.
+pub data Lists { lows: View, highs: [u8], zeros_before_ones: View, ones_before_zeros: View }
+
 pub type Pool = Frozen<List<u8>>
+
+// An index can have thousands of vectors, so their widths are kept in a byte each.
+type ByteWidth = u8 where it <= words.max_width
 
 pub type Pooled {
   pool: Pool,
   // Where each list starts, and then where the last one ends.
   edges: [Size; 5],
-  pub readonly lists: ProofOnly<List<List<u8>>>,
+  low_width: ByteWidth,
+  zeros_width: ByteWidth,
+  ones_width: ByteWidth,
 } where edges[0] <= edges[1] <= edges[2] <= edges[3] <= edges[4] <= pool.size
-  claim @lists.size == 4
-  claim every k in 0..4 { @pool[@edges[k]..@edges[k + 1]] == @lists[k] }
 
 // Copies the lists into a pool of their own.
-pub fn Pooled.new(a: [u8], b: [u8], c: [u8], d: [u8]) -> Pooled {
-  claim result.lists[0] == a and result.lists[1] == b
-  claim result.lists[2] == c and result.lists[3] == d
+pub fn Pooled.new(lists: Lists) -> Pooled {
+  claim result.lists() == lists
 
+  (a, b) = (lists.lows.bits, lists.highs)
+  (c, d) = (lists.zeros_before_ones.bits, lists.ones_before_zeros.bits)
   pool = Frozen.of(a + b + c + d)
   edges: [Size; 5] = [0, a.size, a.size + b.size, a.size + b.size + c.size, pool.size]
-  Pooled { pool, edges, lists: proof_only([a, b, c, d]) }
+  Pooled {
+    pool,
+    edges,
+    low_width: u8(lists.lows.width),
+    zeros_width: u8(lists.zeros_before_ones.width),
+    ones_width: u8(lists.ones_before_zeros.width),
+  }
 }
 
-pub inline fn Pooled.get(self, k: Part) -> [u8] {
-  claim result == @lists[k]
-
-  @pool[@edges[k]..@edges[k + 1]]
+// It's inline, so a caller only pays for the lists that it reads.
+pub inline fn Pooled.lists(self) -> Lists {
+  Lists {
+    lows: View { bits: @pool[@edges[0]..@edges[1]], width: @low_width },
+    highs: @pool[@edges[1]..@edges[2]],
+    zeros_before_ones: View { bits: @pool[@edges[2]..@edges[3]], width: @zeros_width },
+    ones_before_zeros: View { bits: @pool[@edges[3]..@edges[4]], width: @ones_width },
+  }
 }
 
 // Returns all four lists, end to end.
@@ -35,7 +54,7 @@ pub fn Pooled.bytes(self) -> [u8] { @pool[@edges[0]..@edges[4]] }
 // Moves to a pool that has a copy of its bytes at `start`, and returns where they end.
 pub fn Pooled.move_to(edit self, pool: Pool, start: Size) -> Size {
   require pool.slice(start, start + @bytes().size) == @bytes()
-  claim @lists == old @lists
+  claim @lists() == (old self).lists()
 
   shift = start - @edges[0]
   edges: [Size; 5] = [
@@ -45,6 +64,6 @@ pub fn Pooled.move_to(edit self, pool: Pool, start: Size) -> Size {
     @edges[3] + shift,
     @edges[4] + shift,
   ]
-  self = Pooled { pool, edges, lists: @lists }
+  self = Pooled { ..self, pool, edges }
   @edges[4]
 }

@@ -1,7 +1,18 @@
-test "lists read back, before and after they move" (lists: [List<u8>; 4], neighbor: List<u8>) {
-  var pooled = Pooled(lists[0], lists[1], lists[2], lists[3])
-  for k in 0..4 { expect pooled.get(k) == lists[k] }
+test "lists read back, before and after they move" (
+  bits: [List<u8>; 4],
+  widths: [words.Width; 3],
+  neighbor: List<u8>,
+) {
+  lists = Lists {
+    lows: View { bits: bits[0], width: widths[0] },
+    highs: bits[1],
+    zeros_before_ones: View { bits: bits[2], width: widths[1] },
+    ones_before_zeros: View { bits: bits[3], width: widths[2] },
+  }
+
+  var pooled = Pooled(lists)
+  expect pooled.lists() == lists
   pool = Frozen.of(neighbor + pooled.bytes() + neighbor)
   expect pooled.move_to(pool, neighbor.size) == pool.size - neighbor.size
-  for k in 0..4 { expect pooled.get(k) == lists[k] }
+  expect pooled.lists() == lists
 }

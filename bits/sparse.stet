@@ -7,8 +7,8 @@
 part proofs/sparse
 
 import ./order { never_falls }
-import ./packed { Packed }
-import ./pooled { Pool, Pooled }
+import ./packed { Packed, View }
+import ./pooled { Lists, Pool, Pooled }
 import ./words { Width, bit_at }
 
 // The position of every 64th one and every 64th zero in `highs` is kept, so a search starts nearby.
@@ -22,37 +22,32 @@ const short_scan = 6
 const ones: u64 = 0
 const zeros: u64 = 0xffff_ffff_ffff_ffff
 
-// An index can have thousands of vectors, so their widths are kept in a byte each.
-type ByteWidth = u8 where it <= words.max_width
-
 pub type Sparse {
   pub readonly size: Size,
   largest: Int,
-  // The bytes of the four lists below, in that order.
   stored: Pooled,
-  lows: ProofOnly<Packed>,
-  highs: ProofOnly<List<u8>>,
-  zeros_before_ones: ProofOnly<Packed>,
-  ones_before_zeros: ProofOnly<Packed>,
-  low_width: ByteWidth,
-  zeros_width: ByteWidth,
-  ones_width: ByteWidth,
   pub readonly members: ProofOnly<List<Int>>,
 }
-  claim @stored.lists[0] == @lows.bits and @low_width == @lows.width and @stored.lists[1] == @highs
-  claim @stored.lists[2] == @zeros_before_ones.bits and @zeros_width == @zeros_before_ones.width
-  claim @stored.lists[3] == @ones_before_zeros.bits and @ones_width == @ones_before_zeros.width
   claim @members.size == @size and never_falls(@members) and @largest >= 0
   claim every member in @members { 0 <= member <= @largest }
-  claim is_encoded(@members, @low_width, @lows, @highs)
-  claim are_samples(@zeros_before_ones, @highs, ones, @size)
-  claim are_samples(@ones_before_zeros, @highs, zeros, (@largest >> @low_width) + 2)
+  claim is_encoded(@members, @lows().width, @lows(), @highs())
+  claim are_samples(@samples(ones), @highs(), ones, @size)
+  claim are_samples(@samples(zeros), @highs(), zeros, (@largest >> @lows().width) + 2)
+
+inline fn Sparse.lows(self) -> View { @stored.lists().lows }
+
+inline fn Sparse.highs(self) -> [u8] { @stored.lists().highs }
+
+// For each sampled bit of this kind, how many bits of the other kind come before it.
+inline fn Sparse.samples(self, kind: u64) -> View {
+  if kind == ones { @stored.lists().zeros_before_ones } else { @stored.lists().ones_before_zeros }
+}
 
 // A place between two members. Both `rank` members and `rank` ones of `highs` come before it.
 pub type Cursor { pub readonly rank: Int, bit: Int }
 
 pub spec fn Sparse.has_cursor(self, cursor: Cursor) -> Bool {
-  cursor.bit >= 0 and cursor.rank <= @size and count_of(@highs, ones, cursor.bit) == cursor.rank
+  cursor.bit >= 0 and cursor.rank <= @size and count_of(@highs(), ones, cursor.bit) == cursor.rank
 }
 
 // There's a bit of this kind in the encoding that has `n` others before it.
@@ -60,7 +55,7 @@ spec fn Sparse.has_nth(self, kind: u64, n: Int) -> Bool {
   if kind == ones {
     0 <= n < @size
   } else {
-    kind == zeros and 0 <= n < (@largest >> @low_width) + 2
+    kind == zeros and 0 <= n < (@largest >> @lows().width) + 2
   }
 }
 
@@ -82,7 +77,7 @@ pub spec fn Writer.is_valid(self) -> Bool {
     and never_falls(@members)
     and @last >= -1
     and (every member in @members { 0 <= member <= @last <= @largest })
-    and is_encoded(@members, @low_width, @lows, @highs)
+    and is_encoded(@members, @low_width, @lows.view(), @highs)
     and @lows.width == @low_width
     and @lows.is_blank_from(@written)
 }
@@ -114,7 +109,8 @@ pub inline fn Writer.push(edit self, member: Int) {
     other == bit or bit_at(@highs, other) == bit_at(old @highs, other)
   }
 
-  proof encodes_one_more(@members, @low_width, old @lows, old @highs, member, @lows, @highs)
+  spec (old_lows, lows) = ((old @lows).view(), @lows.view())
+  proof encodes_one_more(@members, @low_width, old_lows, old @highs, member, lows, @highs)
   @members = proof_only(@members + [member])
   @written += 1
   @last = member
@@ -127,23 +123,18 @@ pub fn Writer.finish(take self) -> Sparse {
 
   Writer { size, largest, low_width, lows, highs, members, .. } = take self
   zero_total = zero_count(largest, low_width)
-  proof counts_members(members, low_width, lows, highs, size + zero_total)
+  proof counts_members(members, low_width, lows.view(), highs, size + zero_total)
   proof kinds_add_up(highs, size + zero_total)
   zeros_before_ones = sample(highs, ones, size, zero_total)
   ones_before_zeros = sample(highs, zeros, zero_total, size)
-  Sparse {
-    size,
-    largest,
-    stored: Pooled(lows.bits, highs, zeros_before_ones.bits, ones_before_zeros.bits),
-    lows: proof_only(lows),
-    highs: proof_only(highs),
-    zeros_before_ones: proof_only(zeros_before_ones),
-    ones_before_zeros: proof_only(ones_before_zeros),
-    low_width: u8(low_width),
-    zeros_width: u8(zeros_before_ones.width),
-    ones_width: u8(ones_before_zeros.width),
-    members,
+  lists = Lists {
+    lows: lows.view(),
+    highs,
+    zeros_before_ones: zeros_before_ones.view(),
+    ones_before_zeros: ones_before_zeros.view(),
   }
+
+  Sparse { size, largest, stored: Pooled(lists), members }
 }
 
 fn zero_count(largest: Int, low_width: Width) -> Size { (largest >> low_width) + 2 }
@@ -151,7 +142,7 @@ fn zero_count(largest: Int, low_width: Width) -> Size { (largest >> low_width) +
 // Returns how many bits of the other kind come before each sampled bit of this kind.
 fn sample(highs: [u8], kind: u64, count: Size, other_count: Size) -> Packed {
   proved require words.is_flip(kind) and count_of(highs, kind, count + other_count) == count
-  claim are_samples(result, highs, kind, count)
+  claim are_samples(result.view(), highs, kind, count)
 
   var samples = Packed(count.ceil_div(sample_step), other_count), wanted = 0, seen = 0, start = 0
   while start < count + other_count {
@@ -186,9 +177,9 @@ pub inline fn Sparse.select(self, rank: Int) -> Int {
 // Returns a cursor just before the member that has `rank` members below it.
 pub inline fn Sparse.cursor_at(self, rank: Int) -> Cursor {
   require 0 <= rank < @size
-  claim result.rank == rank and @has_cursor(result) and bit_at(@highs, result.bit)
+  claim result.rank == rank and @has_cursor(result) and bit_at(@highs(), result.bit)
 
-  @prefetch_low(rank)
+  @lows().prefetch(rank)
   Cursor { rank, bit: @find(ones, rank) }
 }
 
@@ -199,39 +190,41 @@ pub inline fn Sparse.seek(self, position: Int) -> Cursor {
   claim if result.rank > 0 { @members[result.rank - 1] < position }
   claim if result.rank < @size { position <= @members[result.rank] }
 
-  bucket = position >> @low_width
+  bucket = position >> @lows().width
 
   // The sample says about where the low bits are, so they can load while `highs` does.
-  @prefetch_low(@sample_at(zeros, bucket >> sample_shift) + ((bucket & (sample_step - 1)) >> 1))
+  sampled_rank = @samples(zeros).get(bucket >> sample_shift)
+  @lows().prefetch(sampled_rank + ((bucket & (sample_step - 1)) >> 1))
   bit = @find(zeros, bucket) + 1
-  ahead = words.window(@high_bits(), bit, zeros)
+  ahead = words.window(@highs(), bit, zeros)
   var count = if ahead != 0 { ahead.trailing_zeros() } else { @find_far(zeros, bucket + 1) - bit }
   var rank = bit - bucket - 1
   spec (first, last) = (rank, rank + count)
   proof {
-    if ahead != 0 { finds_first(ahead, @highs, zeros, bit) }
+    if ahead != 0 { finds_first(ahead, @highs(), zeros, bit) }
     starts_bucket(self, bucket, bit - 1)
     starts_bucket(self, bucket + 1, bit + count)
   }
 
   // Most buckets hold a member or two, but one long gap can crowd all the members into a few.
-  low = Int(u64(position) & words.mask(@low_width))
+  low = Int(u64(position) & words.mask(@lows().width))
   while count > 0 {
     invariant first <= rank and count >= 0 and rank + count <= last
     invariant rank == 0 or @members[rank - 1] < position
     invariant rank + count == @size or position <= @members[rank + count]
 
     half = count >> 1
-    prove @lows.item(rank + half) == low_part(@members[rank + half], @low_width)
-    is_below = Int(@low(rank + half) < low)
+    prove @lows().item(rank + half) == low_part(@members[rank + half], @lows().width)
+    proof lows_decide(@members[rank + half], position, @lows().width)
+    is_below = Int(@lows().get(rank + half) < low)
     rank += is_below * (half + 1)
     count = (count - is_below) >> 1
   }
 
   proof {
-    counts_rise(@highs, zeros, bit, rank + bucket + 1)
-    counts_rise(@highs, zeros, rank + bucket + 1, last + bucket + 1)
-    kinds_add_up(@highs, rank + bucket + 1)
+    counts_rise(@highs(), zeros, bit, rank + bucket + 1)
+    counts_rise(@highs(), zeros, rank + bucket + 1, last + bucket + 1)
+    kinds_add_up(@highs(), rank + bucket + 1)
   }
 
   Cursor { rank, bit: rank + bucket + 1 }
@@ -244,8 +237,8 @@ pub inline fn Sparse.next(self, edit cursor: Cursor) -> Int {
   claim @has_cursor(cursor) and cursor.rank == old cursor.rank + 1
   claim result == @members[old cursor.rank]
 
-  ahead = words.window(@high_bits(), cursor.bit)
-  proof if ahead != 0 { finds_first(ahead, @highs, ones, cursor.bit) }
+  ahead = words.window(@highs(), cursor.bit)
+  proof if ahead != 0 { finds_first(ahead, @highs(), ones, cursor.bit) }
   bit = if ahead != 0 { cursor.bit + ahead.trailing_zeros() } else { @find_far(ones, cursor.rank) }
   cursor = Cursor { rank: cursor.rank + 1, bit: bit + 1 }
   @member(cursor.rank - 1, bit)
@@ -258,12 +251,12 @@ pub inline fn Sparse.before(self, cursor: Cursor) -> Int {
   claim result == @members[cursor.rank - 1]
 
   last = cursor.bit - 1
-  behind = words.window_ending(@high_bits(), last)
+  behind = words.window_ending(@highs(), last)
   proof if behind != 0 {
     top = 63 - behind.leading_zeros()
     prove has_bit(behind, top) and every k in top + 1..64 { not has_bit(behind, k) }
 
-    counts_none(@highs, ones, last - 62 + top, last + 1)
+    counts_none(@highs(), ones, last - 62 + top, last + 1)
   }
 
   bit = if behind != 0 { last - behind.leading_zeros() } else { @find_far(ones, cursor.rank - 1) }
@@ -281,73 +274,45 @@ pub fn Sparse.move_to(edit self, pool: Pool, start: Size) -> Size {
   @stored.move_to(pool, start)
 }
 
-inline fn Sparse.low(self, rank: Int) -> Int {
-  claim result == @lows.item(rank)
-
-  packed.get_from(@stored.get(0), @low_width, rank, @lows)
-}
-
-inline fn Sparse.prefetch_low(self, rank: Int) { @stored.get(0).prefetch((rank * @low_width) >> 3) }
-
-inline fn Sparse.high_bits(self) -> [u8] {
-  claim result == @highs
-
-  @stored.get(1)
-}
-
-// Returns how many bits of the other kind come before a sampled bit of this kind.
-inline fn Sparse.sample_at(self, kind: u64, at: Int) -> Int {
-  claim result
-    == if kind == ones { @zeros_before_ones.item(at) } else { @ones_before_zeros.item(at) }
-
-  if kind == ones {
-    packed.get_from(@stored.get(2), @zeros_width, at, @zeros_before_ones)
-  } else {
-    packed.get_from(@stored.get(3), @ones_width, at, @ones_before_zeros)
-  }
-}
-
 inline fn Sparse.member(self, rank: Int, bit: Int) -> Int {
-  proved require 0 <= rank < @size and is_nth(@highs, ones, rank, bit)
+  proved require 0 <= rank < @size and is_nth(@highs(), ones, rank, bit)
   claim result == @members[rank]
 
-  proof compares(@highs, ones, rank, (@members[rank] >> @low_width) + 1 + rank, bit)
-  proof splits(@members[rank], @low_width)
-  ((bit - rank - 1) << @low_width) | @low(rank)
+  proof compares(@highs(), ones, rank, (@members[rank] >> @lows().width) + 1 + rank, bit)
+  proof splits(@members[rank], @lows().width)
+  ((bit - rank - 1) << @lows().width) | @lows().get(rank)
 }
 
 // Returns the position in `highs` of the bit of this kind that has `n` others before it.
 inline fn Sparse.find(self, kind: u64, n: Int) -> Int {
   proved require @has_nth(kind, n)
-  claim is_nth(@highs, kind, n, result)
+  claim is_nth(@highs(), kind, n, result)
 
-  spec samples = if kind == ones { @zeros_before_ones } else { @ones_before_zeros }
   skipped = n & (sample_step - 1)
-  prove is_nth(@highs, kind, n - skipped, samples.item(n >> sample_shift) + n - skipped)
-  @scan(kind, @sample_at(kind, n >> sample_shift) + n - skipped, skipped) else @find_far(kind, n)
+  prove is_nth(@highs(), kind, n - skipped, @samples(kind).item(n >> sample_shift) + n - skipped)
+  @scan(kind, @samples(kind).get(n >> sample_shift) + n - skipped, skipped) else @find_far(kind, n)
 }
 
 // The same, for a bit that may follow a long run of the other kind, as the first bout after a week
 // with the camera off does. A binary search of the other kind's samples jumps over the run.
 fn Sparse.find_far(self, kind: u64, n: Int) -> Int {
   proved require @has_nth(kind, n)
-  claim is_nth(@highs, kind, n, result)
+  claim is_nth(@highs(), kind, n, result)
 
-  spec other = if kind == ones { @ones_before_zeros } else { @zeros_before_ones }
-  other_count = if kind == ones { zero_count(@largest, @low_width) } else { @size }
-  var passed = n & ~(sample_step - 1), others_passed = @sample_at(kind, n >> sample_shift)
+  other_count = if kind == ones { zero_count(@largest, @lows().width) } else { @size }
+  var passed = n & ~(sample_step - 1), others_passed = @samples(kind).get(n >> sample_shift)
   var low = others_passed.ceil_div(sample_step), high = other_count.ceil_div(sample_step)
 
   // Short runs are the commonest, so the search widens from the near end.
   var reach = 0
   while low < high {
     invariant low >= 0 and reach >= 0 and high <= (other_count + sample_step - 1) / sample_step
-    invariant count_of(@highs, kind, passed + others_passed) == passed
+    invariant count_of(@highs(), kind, passed + others_passed) == passed
 
     probe = low + min(reach, (high - low) >> 1)
-    proof kinds_add_up(@highs, probe * sample_step + other.item(probe))
-    if @sample_at(~kind, probe) <= n {
-      (passed, others_passed) = (@sample_at(~kind, probe), probe << sample_shift)
+    proof kinds_add_up(@highs(), probe * sample_step + @samples(~kind).item(probe))
+    if @samples(~kind).get(probe) <= n {
+      (passed, others_passed) = (@samples(~kind).get(probe), probe << sample_shift)
       low = probe + 1
       reach = min(2 * reach + 1, high)
     } else {
@@ -364,21 +329,21 @@ fn Sparse.find_far(self, kind: u64, n: Int) -> Int {
 inline fn Sparse.scan(self, kind: u64, start: Int, skipped: Int) -> Int? {
   proved require words.is_flip(kind)
   claim if result is some(bit) {
-    is_nth(@highs, kind, count_of(@highs, kind, start) + skipped, bit)
+    is_nth(@highs(), kind, count_of(@highs(), kind, start) + skipped, bit)
   }
 
   var at = start, left = skipped
   for _ in 0..short_scan {
-    invariant count_of(@highs, kind, at) + left == count_of(@highs, kind, start) + skipped
+    invariant count_of(@highs(), kind, at) + left == count_of(@highs(), kind, start) + skipped
 
-    word = words.window(@high_bits(), at, kind)
+    word = words.window(@highs(), at, kind)
     if left < word.count_ones() {
       offset = words.select(word, left)
-      proof counts_in_word(word, @highs, kind, at, offset)
+      proof counts_in_word(word, @highs(), kind, at, offset)
       return at + offset
     }
 
-    proof counts_word(word, @highs, kind, at)
+    proof counts_word(word, @highs(), kind, at)
     left -= word.count_ones()
     at = words.window_end(at)
   }

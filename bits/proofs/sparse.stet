@@ -22,7 +22,7 @@ spec fn end_of_ones(members: [Int], width: Width) -> Int {
   if members.is_empty() { 0 } else { (members[members.size - 1] >> width) + 1 + members.size }
 }
 
-spec fn is_encoded(members: [Int], width: Width, lows: Packed, highs: [u8]) -> Bool {
+spec fn is_encoded(members: [Int], width: Width, lows: View, highs: [u8]) -> Bool {
   opaque
 
   (every rank, member in members {
@@ -34,7 +34,7 @@ spec fn is_encoded(members: [Int], width: Width, lows: Packed, highs: [u8]) -> B
 }
 
 // Each sample leads to its bit, for the first `count` bits of a kind.
-spec fn are_samples(samples: Packed, highs: [u8], kind: u64, count: Int) -> Bool {
+spec fn are_samples(samples: View, highs: [u8], kind: u64, count: Int) -> Bool {
   opaque
 
   every at in 0..(count + sample_step - 1) / sample_step {
@@ -46,6 +46,14 @@ proof fn splits(member: Int, width: Width) {
   require 0 <= member <= Int.max_value()
   claim Int(u64(member) & words.mask(width)) == low_part(member, width)
   claim ((member >> width) << width) | low_part(member, width) == member
+}
+
+// In one bucket, the low bits settle which of two positions comes first.
+proof fn lows_decide(member: Int, position: Int, width: Width) {
+  require member >> width == position >> width, 0 <= position <= Int.max_value()
+  claim (low_part(member, width) < Int(u64(position) & words.mask(width))) == (member < position)
+
+  splits(position, width)
 }
 
 proof fn kinds_add_up(highs: [u8], end: Int) {
@@ -110,7 +118,7 @@ proof fn finds_first(word: u64, highs: [u8], kind: u64, at: Int) {
 }
 
 // All of the ones are the members'.
-proof fn counts_members(members: [Int], width: Width, lows: Packed, highs: [u8], end: Int) {
+proof fn counts_members(members: [Int], width: Width, lows: View, highs: [u8], end: Int) {
   require is_encoded(members, width, lows, highs), end >= 0, end_of_ones(members, width) >= 0
   claim count_of(highs, ones, end) <= members.size
   claim if end >= end_of_ones(members, width) { count_of(highs, ones, end) == members.size }
@@ -118,14 +126,14 @@ proof fn counts_members(members: [Int], width: Width, lows: Packed, highs: [u8],
 
 // The ones before a bucket's zero are the members of the earlier buckets.
 proof fn starts_bucket(sparse: Sparse, bucket: Int, bit: Int) {
-  require is_nth(sparse.highs, zeros, bucket, bit)
+  require is_nth(sparse.highs(), zeros, bucket, bit)
 
   spec rank = bit - bucket
-  claim 0 <= rank <= sparse.size and count_of(sparse.highs, ones, bit + 1) == rank
-  claim if rank > 0 { sparse.members[rank - 1] >> sparse.low_width < bucket }
-  claim if rank < sparse.size { sparse.members[rank] >> sparse.low_width >= bucket }
+  claim 0 <= rank <= sparse.size and count_of(sparse.highs(), ones, bit + 1) == rank
+  claim if rank > 0 { sparse.members[rank - 1] >> sparse.lows().width < bucket }
+  claim if rank < sparse.size { sparse.members[rank] >> sparse.lows().width >= bucket }
 
-  (members, width, highs) = (sparse.members, sparse.low_width, sparse.highs)
+  (members, width, highs) = (sparse.members, sparse.lows().width, sparse.highs())
   kinds_add_up(highs, bit)
 
   if rank < sparse.size {
@@ -137,10 +145,10 @@ proof fn starts_bucket(sparse: Sparse, bucket: Int, bit: Int) {
 proof fn encodes_one_more(
   members: [Int],
   width: Width,
-  old_lows: Packed,
+  old_lows: View,
   old_highs: [u8],
   member: Int,
-  lows: Packed,
+  lows: View,
   highs: [u8],
 ) {
   spec bit = (member >> width) + 1 + members.size
@@ -168,6 +176,6 @@ proof fn encodes_one_more(
 spec fn has_sampled(samples: Packed, highs: [u8], kind: u64, wanted: Int) -> Bool {
   wanted >= 0
     and wanted % sample_step == 0
-    and are_samples(samples, highs, kind, wanted)
+    and are_samples(samples.view(), highs, kind, wanted)
     and every at in wanted / sample_step..Int.max_value() { samples.item(at) == 0 }
 }
