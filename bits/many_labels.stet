@@ -120,7 +120,7 @@ pub simd fn ManyLabels.finish(edit self, blocks: Blocks, frames: Int, shown: Pro
     @runs.push(writer.finish(shown, proof_only(code)))
   }
 
-  runs.pool(edit @runs)
+  runs.share_pools(edit @runs)
 }
 
 spec fn all_reach(writers: [runs.Writer], shown: [Int], end: Int) -> Bool {

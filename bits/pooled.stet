@@ -7,7 +7,7 @@ import ./words
 // The lists of the encoding that sparse.stet describes.
 pub data Lists { lows: View, highs: [u8], zeros_before_ones: View, ones_before_zeros: View }
 
-pub type Pool = Frozen<List<u8>>
+type Pool = Frozen<List<u8>>
 
 // An index can have thousands of vectors, so their widths are kept in a byte each.
 type ByteWidth = u8 where it <= words.max_width
@@ -48,11 +48,36 @@ pub inline fn Pooled.lists(self) -> Lists {
   }
 }
 
+pub fn Pooled.size_in_bytes(self) -> Int { @bytes().size }
+
 // Returns all four lists, end to end.
-pub fn Pooled.bytes(self) -> [u8] { @pool[@edges[0]..@edges[4]] }
+fn Pooled.bytes(self) -> [u8] { @pool[@edges[0]..@edges[4]] }
+
+// A pool that vectors are joining. There's no `pool` until all of them have been copied.
+pub type Gathering { copies: List<u8> = [], pool: Pool? = none, moved_bytes: Size = 0 }
+
+// Moves vectors that have `total_bytes` between them into one pool. That can't be shared until it's
+// full, so `join_all` runs twice: first each vector is copied, and then each moves to its copy. A
+// vector finds its copy by its turn, so both runs must `join` the same ones in the same order.
+pub inline fn gather(total_bytes: Size, join_all: fn(edit Gathering)) {
+  var copying = Gathering {}
+  copying.copies.reserve_exact(total_bytes)
+  join_all(edit copying)
+  var moving = Gathering { pool: Frozen.of(take copying.copies) }
+  join_all(edit moving)
+}
+
+pub fn Pooled.join(edit self, edit gathering: Gathering) {
+  claim @lists() == (old self).lists()
+
+  match gathering.pool {
+    none => gathering.copies.extend(@bytes())
+    some(pool) => gathering.moved_bytes = @move_to(pool, gathering.moved_bytes)
+  }
+}
 
 // Moves to a pool that has a copy of its bytes at `start`, and returns where they end.
-pub fn Pooled.move_to(edit self, pool: Pool, start: Size) -> Size {
+fn Pooled.move_to(edit self, pool: Pool, start: Size) -> Size {
   require pool.slice(start, start + @bytes().size) == @bytes()
   claim @lists() == (old self).lists()
 

@@ -3,7 +3,7 @@
 
 part proofs/runs
 
-import ./pooled { Pool }
+import ./pooled
 import ./sparse { Cursor, Sparse }
 import ./video { bouts_before, frames_before, is_bout, is_nth_bout }
 
@@ -180,7 +180,7 @@ pub fn Runs.size_in_bytes(self) -> Int { @starts.size_in_bytes() + @totals.size_
 const pool_bytes = 16_384
 
 // Gathers neighbors into pools.
-pub fn pool(edit all: [Runs]) {
+pub fn share_pools(edit all: [Runs]) {
   claim every at, runs in all {
     runs.code == (old all)[at].code and runs.video == (old all)[at].video
   }
@@ -189,32 +189,14 @@ pub fn pool(edit all: [Runs]) {
   for last in 0..all.size {
     bytes += all[last].size_in_bytes()
     if bytes >= pool_bytes or last == all.size - 1 {
-      share_pool(edit all[first..last + 1])
+      pooled.gather(bytes, (edit gathering) => {
+        for edit runs in all[first..last + 1] {
+          runs.starts.join(edit gathering)
+          runs.totals.join(edit gathering)
+        }
+      })
+
       (first, bytes) = (last + 1, 0)
     }
   }
-}
-
-fn share_pool(edit all: [Runs]) {
-  claim every at, runs in all {
-    runs.code == (old all)[at].code and runs.video == (old all)[at].video
-  }
-
-  var bytes = List<u8>()
-  bytes.reserve_exact(all.sum(runs => runs.size_in_bytes()))
-  for runs in all {
-    runs.starts.copy_into(edit bytes)
-    runs.totals.copy_into(edit bytes)
-  }
-
-  common = Frozen.of(bytes)
-  var start: Size = 0
-  for edit runs in all { start = runs.move_to(common, start) }
-}
-
-fn Runs.move_to(edit self, common: Pool, start: Size) -> Size {
-  claim @code == old @code and @video == old @video
-
-  middle = @starts.move_to(common, start)
-  @totals.move_to(common, middle)
 }

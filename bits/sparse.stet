@@ -8,7 +8,7 @@ part proofs/sparse
 
 import ./order { never_falls }
 import ./packed { Packed, View }
-import ./pooled { Lists, Pool, Pooled }
+import ./pooled { Lists, Pooled }
 import ./words { Width, bit_at }
 
 // The position of every 64th one and every 64th zero in `highs` is kept, so a search starts nearby.
@@ -263,15 +263,13 @@ pub inline fn Sparse.before(self, cursor: Cursor) -> Int {
   @member(cursor.rank - 1, bit)
 }
 
-pub fn Sparse.size_in_bytes(self) -> Int { @stored.bytes().size }
+pub fn Sparse.size_in_bytes(self) -> Int { @stored.size_in_bytes() }
 
-pub fn Sparse.copy_into(self, edit bytes: List<u8>) { bytes.extend(@stored.bytes()) }
-
-// Moves to a pool that it was copied into at `start`, and returns where the copy ends.
-pub fn Sparse.move_to(edit self, pool: Pool, start: Size) -> Size {
+// Takes its turn in a `pooled.gather`.
+pub fn Sparse.join(edit self, edit gathering: pooled.Gathering) {
   claim @members == old @members
 
-  @stored.move_to(pool, start)
+  @stored.join(edit gathering)
 }
 
 inline fn Sparse.member(self, rank: Int, bit: Int) -> Int {
