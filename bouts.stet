@@ -5,7 +5,8 @@
 
 pub module
 
-part building, tracks, delays, cross_checks, cleaning, terms, proofs/bouts, proofs/cross_checks
+part building, tracks, delays, trials, summaries, cross_checks, cleaning
+part terms, theorems, proofs/bouts, proofs/cross_checks
 
 import masks
 import ./bits/blocks { Blocks, Codes, Edges }

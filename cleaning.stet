@@ -56,12 +56,6 @@ pub fn Index.clean(self, criteria: [Criterion]) -> Cleaned fails Problem {
   Cleaned { index, report }
 }
 
-pub proof fn cleaning_again_changes_nothing(index: Index, criteria: [Criterion]) {
-  claim if index.clean(criteria) returns once {
-    if once.index.clean(criteria) returns twice { twice.index.video == once.index.video }
-  }
-}
-
 // Returns each code's shortest bout, and its longest pause.
 fn Index.limits_by_code(self, criteria: [Criterion]) -> (List<Int>, List<Int>) fails Problem {
   claim succeeds == @accepts(criteria)

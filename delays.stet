@@ -40,122 +40,6 @@ pub fn Track.delays_from(self, cues: [Int]) -> List<Delay> fails Problem {
   cues.map(cue => @delay_from(cue))
 }
 
-// Returns the delay in a trial of `length` frames, of which the cue's is the first. The trial may
-// reach past the recording's end.
-pub fn Track.delay_in_trial(self, cue: Int, length: Int) -> Delay fails Problem {
-  claim succeeds == (length >= 1 and 0 <= cue < @index.frames)
-  claim if succeeds { @index.is_trial_delay(@label, cue, length, result) }
-
-  // A mouse is never given a miss if it responded, or may have while nobody was watching.
-  claim if succeeds and result is :miss(_) {
-    cue + length <= @index.frames and every frame in cue..cue + length {
-      not @index.has_label(frame, unscored) and not @index.starts_bout(frame, @label)
-    }
-  }
-
-  check_trial_length(length)
-  (onset, first_unscored) = @race_from(cue)
-  proof race_is_watched(@index, @code, cue, onset, first_unscored)
-
-  // The trial's own end might not fit in an Int, so this compares lengths.
-  quiet_frames = min(onset else @index.frames, first_unscored else @index.frames) - cue
-  if quiet_frames >= length { :miss(length) } else { judge_delay(cue, onset, first_unscored) }
-}
-
-// Returns the delay in each cue's trial. The cues can be in any order, and trials can overlap.
-pub fn Track.delays_in_trials(self, cues: [Int], length: Int) -> List<Delay> fails Problem {
-  claim succeeds == (length >= 1 and every cue in cues { 0 <= cue < @index.frames })
-  claim if succeeds {
-    result.size == cues.size
-      and every at, cue in cues { @index.is_trial_delay(@label, cue, length, result[at]) }
-  }
-
-  check_trial_length(length)
-  cues.map(cue => @delay_in_trial(cue, length))
-}
-
-pub proof fn nothing_after_a_trial_changes_it(first: Track, second: Track, cue: Int, length: Int) {
-  require first.label == second.label, first.index.is_same_before(second.index, cue + length)
-
-  claim if first.delay_in_trial(cue, length) returns delay {
-    if second.delay_in_trial(cue, length) returns other { other == delay }
-  }
-
-  trial_has_one_delay(first.index, second.index, first.label, cue, length)
-}
-
-// A trial's known delays are exactly the ordinary ones that are less than its length.
-pub proof fn a_trial_keeps_known_delays(track: Track, cue: Int, length: Int) {
-  claim if track.delay_in_trial(cue, length) returns in_trial {
-    if track.delay_from(cue) returns ordinary {
-      if ordinary is :known(frames) and frames < length {
-        in_trial == ordinary
-      } else {
-        in_trial is not :known(_)
-      }
-    }
-  }
-}
-
-// Returns the delay in a strict trial. That's unknown unless all of it was recorded and scored, and
-// then under way if the cue is in a bout that started earlier. Otherwise it's the ordinary trial's.
-pub fn Track.delay_in_strict_trial(self, cue: Int, length: Int) -> Delay fails Problem {
-  claim succeeds == (length >= 1 and 0 <= cue < @index.frames)
-  claim if succeeds { @index.is_strict_delay(@label, cue, length, result) }
-
-  // Whether a trial is averaged never depends on whether the mouse responded, or how soon.
-  claim if succeeds {
-    (result is :known(_) | :miss(_))
-      == (@index.is_scored(cue, cue + length) and not @index.is_under_way(cue, @label))
-  }
-
-  // A trial that waits for unscored footage is a miss just when it was all recorded and scored.
-  gaps = @index.track_of(unscored_code(@index.labels))
-  if gaps.delay_in_trial(cue, length) is not :miss(_) { return :unknown }
-
-  if cue > 0 and @frames_in(cue - 1, cue + 1) == 2 { return :under_way }
-  @delay_in_trial(cue, length)
-}
-
-// Returns the delay in each cue's strict trial.
-pub fn Track.delays_in_strict_trials(self, cues: [Int], length: Int) -> List<Delay> fails Problem {
-  claim succeeds == (length >= 1 and every cue in cues { 0 <= cue < @index.frames })
-  claim if succeeds {
-    result.size == cues.size
-      and every at, cue in cues { @index.is_strict_delay(@label, cue, length, result[at]) }
-  }
-
-  check_trial_length(length)
-  cues.map(cue => @delay_in_strict_trial(cue, length))
-}
-
-pub proof fn nothing_after_a_strict_trial_changes_it(
-  first: Track,
-  second: Track,
-  cue: Int,
-  length: Int,
-) {
-  require first.label == second.label, first.index.is_same_before(second.index, cue + length)
-
-  claim if first.delay_in_strict_trial(cue, length) returns delay {
-    if second.delay_in_strict_trial(cue, length) returns other { other == delay }
-  }
-
-  trial_has_one_delay(first.index, second.index, first.label, cue, length)
-}
-
-pub proof fn an_averaged_strict_trial_is_ordinary(track: Track, cue: Int, length: Int) {
-  claim if track.delay_in_strict_trial(cue, length) returns strict {
-    if track.delay_in_trial(cue, length) returns ordinary {
-      if strict is :known(_) | :miss(_) { strict == ordinary }
-    }
-  }
-}
-
-fn check_trial_length(length: Int) fails Problem {
-  if length < 1 { fail :trial_too_short(length) }
-}
-
 // Returns the first frames, from the cue on, at which a bout starts and which nobody scored. The
 // later of the two may be left out.
 inline fn Track.race_from(self, cue: Int) -> (Int?, Int?) fails Problem {
@@ -195,68 +79,4 @@ fn judge_delay(cue: Int, onset: Int?, first_unscored: Int?) -> Delay {
 
   start = onset else return if first_unscored is none { :no_next_bout } else { :unknown }
   if first_unscored is some(gap) and gap < start { :unknown } else { :known(start - cue) }
-}
-
-// How many delays there were of each kind, and the total lengths of the known ones and the misses.
-pub data DelaySummary {
-  known: Int,
-  unknown: Int,
-  no_next_bout: Int,
-  misses: Int = 0,
-  under_way: Int = 0,
-  known_frames: i128,
-  miss_frames: i128 = 0,
-}
-
-// Sums up delays, which can come from several recordings, and from trials of different lengths.
-pub fn summarize(delays: [Delay]) -> DelaySummary {
-  claim result.known == delays.count(delay => delay is :known(_))
-  claim result.unknown == delays.count(delay => delay is :unknown)
-  claim result.no_next_bout == delays.count(delay => delay is :no_next_bout)
-  claim result.misses == delays.count(delay => delay is :miss(_))
-  claim result.under_way == delays.count(delay => delay is :under_way)
-  claim result.known_frames == delays.sum(delay => if delay is :known(frames) { frames } else { 0 })
-  claim result.miss_frames == delays.sum(delay => if delay is :miss(frames) { frames } else { 0 })
-  claim result.known + result.unknown + result.no_next_bout + result.misses + result.under_way
-    == delays.size
-
-  var known = 0, unknown = 0, no_next_bout = 0, misses = 0, under_way = 0
-  var known_frames = i128(0), miss_frames = i128(0)
-  for delay in delays {
-    match delay {
-      :known(frames) => {
-        known += 1
-        known_frames += frames
-      }
-      :unknown => unknown += 1
-      :no_next_bout => no_next_bout += 1
-      :miss(frames) => {
-        misses += 1
-        miss_frames += frames
-      }
-      :under_way => under_way += 1
-    }
-  }
-
-  DelaySummary { known, unknown, no_next_bout, misses, under_way, known_frames, miss_frames }
-}
-
-// Returns the mean of the known delays, in frames, or none if there weren't any.
-pub fn DelaySummary.mean(self) -> F64? {
-  claim (result is none) == (@known == 0)
-  claim if result is some(mean) { identical(mean, F64(@known_frames) / F64(@known)) }
-
-  if @known == 0 { none } else { F64(@known_frames) / F64(@known) }
-}
-
-// Returns the mean of the known delays and the misses together, with each miss at its own trial's
-// length, or none if there were neither.
-pub fn DelaySummary.mean_with_misses(self) -> F64? {
-  claim (result is none) == (@known + @misses == 0)
-  claim if result is some(mean) {
-    identical(mean, F64(@known_frames + @miss_frames) / F64(@known + @misses))
-  }
-
-  count = @known + @misses
-  if count == 0 { none } else { F64(@known_frames + @miss_frames) / F64(count) }
 }

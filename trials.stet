@@ -1,0 +1,73 @@
+// Delays within a fixed number of frames after each cue. A trial is either ordinary or strict.
+
+part of bouts
+
+// Returns the delay in a trial of `length` frames, of which the cue's is the first. The trial may
+// reach past the recording's end.
+pub fn Track.delay_in_trial(self, cue: Int, length: Int) -> Delay fails Problem {
+  claim succeeds == (length >= 1 and 0 <= cue < @index.frames)
+  claim if succeeds { @index.is_trial_delay(@label, cue, length, result) }
+
+  // A mouse is never given a miss if it responded, or may have while nobody was watching.
+  claim if succeeds and result is :miss(_) {
+    cue + length <= @index.frames and every frame in cue..cue + length {
+      not @index.has_label(frame, unscored) and not @index.starts_bout(frame, @label)
+    }
+  }
+
+  check_trial_length(length)
+  (onset, first_unscored) = @race_from(cue)
+  proof race_is_watched(@index, @code, cue, onset, first_unscored)
+
+  // The trial's own end might not fit in an Int, so this compares lengths.
+  quiet_frames = min(onset else @index.frames, first_unscored else @index.frames) - cue
+  if quiet_frames >= length { :miss(length) } else { judge_delay(cue, onset, first_unscored) }
+}
+
+// Returns the delay in each cue's trial. The cues can be in any order, and trials can overlap.
+pub fn Track.delays_in_trials(self, cues: [Int], length: Int) -> List<Delay> fails Problem {
+  claim succeeds == (length >= 1 and every cue in cues { 0 <= cue < @index.frames })
+  claim if succeeds {
+    result.size == cues.size
+      and every at, cue in cues { @index.is_trial_delay(@label, cue, length, result[at]) }
+  }
+
+  check_trial_length(length)
+  cues.map(cue => @delay_in_trial(cue, length))
+}
+
+// Returns the delay in a strict trial. That's unknown unless all of it was recorded and scored, and
+// then under way if the cue is in a bout that started earlier. Otherwise it's the ordinary trial's.
+pub fn Track.delay_in_strict_trial(self, cue: Int, length: Int) -> Delay fails Problem {
+  claim succeeds == (length >= 1 and 0 <= cue < @index.frames)
+  claim if succeeds { @index.is_strict_delay(@label, cue, length, result) }
+
+  // Whether a trial is averaged never depends on whether the mouse responded, or how soon.
+  claim if succeeds {
+    (result is :known(_) | :miss(_))
+      == (@index.is_scored(cue, cue + length) and not @index.is_under_way(cue, @label))
+  }
+
+  // A trial that waits for unscored footage is a miss just when it was all recorded and scored.
+  gaps = @index.track_of(unscored_code(@index.labels))
+  if gaps.delay_in_trial(cue, length) is not :miss(_) { return :unknown }
+
+  if cue > 0 and @frames_in(cue - 1, cue + 1) == 2 { return :under_way }
+  @delay_in_trial(cue, length)
+}
+
+// Returns the delay in each cue's strict trial.
+pub fn Track.delays_in_strict_trials(self, cues: [Int], length: Int) -> List<Delay> fails Problem {
+  claim succeeds == (length >= 1 and every cue in cues { 0 <= cue < @index.frames })
+  claim if succeeds {
+    result.size == cues.size
+      and every at, cue in cues { @index.is_strict_delay(@label, cue, length, result[at]) }
+  }
+
+  check_trial_length(length)
+  cues.map(cue => @delay_in_strict_trial(cue, length))
+}
+
+fn check_trial_length(length: Int) fails Problem {
+  if length < 1 { fail :trial_too_short(length) }
+}
