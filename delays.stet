@@ -25,9 +25,8 @@ pub fn Track.delay_from(self, cue: Int) -> Delay fails Problem {
     frames >= 0 and every frame in cue..cue + frames { not @index.has_label(frame, unscored) }
   }
 
-  (onset, first_unscored) = @race_from(cue)
-  proof race_is_watched(@index, @code, cue, onset, first_unscored)
-  judge_delay(cue, onset, first_unscored)
+  check_cue(cue, @index.frames)
+  @watch(cue, none)
 }
 
 // Returns the delay from each cue. The cues can be in any order, and several can share a bout.
@@ -40,15 +39,37 @@ pub fn Track.delays_from(self, cues: [Int]) -> List<Delay> fails Problem {
   cues.map(cue => @delay_from(cue))
 }
 
-// Returns the first frames, from the cue on, at which a bout starts and which nobody scored. The
-// later of the two may be left out.
-inline fn Track.race_from(self, cue: Int) -> (Int?, Int?) fails Problem {
-  claim succeeds == (0 <= cue < @index.frames)
-  claim if succeeds {
-    video.is_race(@index.video, (@code, @index.labels.size - 1), cue, result.0, result.1)
+fn check_cue(cue: Int, frames: Int) fails Problem {
+  claim succeeds == (0 <= cue < frames)
+
+  if not 0 <= cue < frames { fail :cue_outside_recording(cue) }
+}
+
+// Returns what a viewer comes to first, from the cue on: the end of the trial if there is one, a
+// bout's start, an unscored frame or the recording's end. A tie goes to the earlier in that list.
+inline fn Track.watch(self, cue: Int, trial_length: Int?) -> Delay {
+  proved require 0 <= cue < @index.frames and if trial_length is some(length) { length >= 1 }
+  claim match trial_length {
+    some(length) => @index.is_trial_delay(@label, cue, length, result)
+    none => @index.is_delay(@label, cue, result)
   }
 
-  if not 0 <= cue < @index.frames { fail :cue_outside_recording(cue) }
+  (onset, first_unscored) = @race_from(cue)
+  proof race_is_watched(@index, @code, cue, onset, first_unscored)
+  stop = min(onset else @index.frames, first_unscored else @index.frames)
+
+  // The trial's own end might not fit in an Int, so this compares lengths.
+  if trial_length is some(length) and length <= stop - cue { return :miss(length) }
+  if onset == stop { return :known(stop - cue) }
+  if first_unscored == stop { :unknown } else { :no_next_bout }
+}
+
+// Returns the first frames, from the cue on, at which a bout starts and which nobody scored. The
+// later of the two may be left out.
+inline fn Track.race_from(self, cue: Int) -> (Int?, Int?) {
+  proved require 0 <= cue < @index.frames
+  claim video.is_race(@index.video, (@code, @index.labels.size - 1), cue, result.0, result.1)
+
   gap_code = unscored_code(@index.labels)
   (onset, first_unscored) = match @index.labeling {
     :few(labels) => labels[@code].race(labels[gap_code], @index.blocks, cue)
@@ -60,23 +81,4 @@ inline fn Track.race_from(self, cue: Int) -> (Int?, Int?) fails Problem {
   }
 
   (onset, first_unscored)
-}
-
-// Takes the two frames that `race_from` found.
-fn judge_delay(cue: Int, onset: Int?, first_unscored: Int?) -> Delay {
-  require cue >= 0
-
-  // A delay that's given a length ends at the bout, and never covers the unscored frame.
-  claim if result is :known(frames) { onset is some(start) and cue + frames == start }
-  claim if result is :known(frames) and first_unscored is some(gap) { cue + frames <= gap }
-
-  // No delay is thrown away without a reason.
-  claim result is not :miss(_) and result is not :under_way
-  claim (result is :no_next_bout) == (onset is none and first_unscored is none)
-  claim if result is :unknown {
-    first_unscored is some(gap) and (if onset is some(start) { gap < start })
-  }
-
-  start = onset else return if first_unscored is none { :no_next_bout } else { :unknown }
-  if first_unscored is some(gap) and gap < start { :unknown } else { :known(start - cue) }
 }

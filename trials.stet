@@ -16,12 +16,8 @@ pub fn Track.delay_in_trial(self, cue: Int, length: Int) -> Delay fails Problem 
   }
 
   check_trial_length(length)
-  (onset, first_unscored) = @race_from(cue)
-  proof race_is_watched(@index, @code, cue, onset, first_unscored)
-
-  // The trial's own end might not fit in an Int, so this compares lengths.
-  quiet_frames = min(onset else @index.frames, first_unscored else @index.frames) - cue
-  if quiet_frames >= length { :miss(length) } else { judge_delay(cue, onset, first_unscored) }
+  check_cue(cue, @index.frames)
+  @watch(cue, length)
 }
 
 // Returns the delay in each cue's trial. The cues can be in any order, and trials can overlap.
@@ -48,12 +44,11 @@ pub fn Track.delay_in_strict_trial(self, cue: Int, length: Int) -> Delay fails P
       == (@index.is_scored(cue, cue + length) and not @index.is_under_way(cue, @label))
   }
 
-  // A trial that waits for unscored footage is a miss just when it was all recorded and scored.
-  gaps = @index.track_of(unscored_code(@index.labels))
-  if gaps.delay_in_trial(cue, length) is not :miss(_) { return :unknown }
-
-  if cue > 0 and @frames_in(cue - 1, cue + 1) == 2 { return :under_way }
-  @delay_in_trial(cue, length)
+  check_trial_length(length)
+  check_cue(cue, @index.frames)
+  if @index.scored_until(cue) - cue < length { return :unknown }
+  if @has_bout_under_way(cue) { return :under_way }
+  @watch(cue, length)
 }
 
 // Returns the delay in each cue's strict trial.
@@ -70,4 +65,27 @@ pub fn Track.delays_in_strict_trials(self, cues: [Int], length: Int) -> List<Del
 
 fn check_trial_length(length: Int) fails Problem {
   if length < 1 { fail :trial_too_short(length) }
+}
+
+// Returns the first frame, from this one on, that's unscored or past the recording's end.
+inline fn Index.scored_until(self, frame: Int) -> Int {
+  proved require 0 <= frame < @frames
+  claim @is_scored(frame, result) and (result == @frames or @has_label(result, unscored))
+
+  gap_code = unscored_code(@labels)
+  first_unscored = match @labeling {
+    :few(labels) => labels[gap_code].next_frame(@blocks, frame)
+    :many(labels) => labels.runs[gap_code].next_one(frame)
+  }
+
+  end = first_unscored else @frames
+  proof video.level_means_none(@video, gap_code, frame, end)
+  end
+}
+
+// Whether a frame is in one of this label's bouts, and isn't its first.
+inline fn Track.has_bout_under_way(self, frame: Int) -> Bool {
+  claim result == @index.is_under_way(frame, @label)
+
+  @index.bout_at(frame) is some(bout) and bout.label == @label and bout.start < frame
 }

@@ -313,6 +313,16 @@ pub simd fn Running.race(self, other: Running, blocks: Blocks, frame: Int) -> (I
   if ((own >> ahead) & 1) == 1 { (first, none) } else { (none, first) }
 }
 
+// Returns the first of its frames from `frame` on.
+pub inline fn Running.next_frame(self, blocks: Blocks, frame: Int) -> Int? {
+  proved require @follows(blocks) and frame < @video.size
+  claim video.is_next_frame(@video, @code, frame, result)
+
+  (onset, inside) = @race(self, blocks, frame)
+  start = onset else return inside
+  min(start, inside else start)
+}
+
 // Returns the start of its first bout after a block.
 fn Running.start_after(self, blocks: Blocks, block: Size) -> Int? {
   proved require @follows(blocks) and block < blocks.bodies.size

@@ -32,6 +32,7 @@ fn expect_matches(video: Video, label_count: Size) {
     expect labels[code].race(labels[(code + 1) % label_count], blocks, start).0 == start
     for inside in [0, length - 1] {
       expect labels[code].frame(blocks, frames[code] + inside) == start + inside
+      expect labels[code].next_frame(blocks, start + inside) == start + inside
       expect labels[code].frames_before(blocks, start + inside) == frames[code] + inside
     }
 
