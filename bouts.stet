@@ -5,7 +5,7 @@
 
 pub module
 
-part building, tracks, delays, trials, summaries, cross_checks, cleaning
+part building, tracks, delays, trials, summaries, cross_checks, disagreements, overlay, cleaning
 part terms, theorems, proofs/bouts, proofs/cross_checks
 
 import masks
