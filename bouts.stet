@@ -13,7 +13,8 @@ import ./bits/blocks { Blocks, Codes, Edges }
 import ./bits/bodies { block_size }
 import ./bits/changes
 import ./bits/many_labels { ManyLabels }
-import ./bits/pieces { Matching, Pieces, Shift, is_piece, most_pieces }
+import ./bits/pairing { Shift }
+import ./bits/pieces { Matching, Pieces, is_piece, most_pieces }
 import ./bits/running { Running }
 import ./bits/runs { Run, Runs }
 import ./bits/video { bouts_before, frames_before, is_bout, repeated }

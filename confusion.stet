@@ -1,12 +1,13 @@
 // A confusion matrix. It only has a cell for every pair of labels if there are enough pieces to pay
 // for them, so a short window is cheap however many labels there are.
 
-import ./bits/pieces { Pieces, Shift }
+import ./bits/pairing { Shift }
+import ./bits/pieces { Pieces }
 
 // Clearing and reading this many cells takes about as long as looking one up in a Map.
 const cells_for_each_piece = 8
 
-// A cell's pair is its row, shifted left, and then its column.
+// A cell is found by the pair of its row and its column.
 pub type Confusion { pub readonly rows: Size, pub readonly shift: Shift, cells: Cells }
   claim @rows << @shift <= Int.max_value()
   claim if @cells is :dense(cells) { cells.size == @rows << @shift }
@@ -81,7 +82,7 @@ pub fn Confusion.get(self, row: Int, column: Int) -> Int {
   claim never panics
   claim result == @frames_of((row << @shift) + column)
 
-  pair = (row << @shift) + column
+  pair = pairing.pack(row, column, @shift)
   match @cells {
     :dense(cells) => cells[pair]
     :sparse(cells) => cells.get(pair) else 0
@@ -94,14 +95,14 @@ pub fn Confusion.margins(self, rows: Size, columns: Size) -> (List<Int>, List<In
   match @cells {
     :dense(cells) => {
       for row in 0..rows {
-        row_cells = cells[row << @shift..][..columns]
+        row_cells = cells[pairing.pack(row, 0, @shift)..][..columns]
         row_totals[row] = row_cells.sum()
         for column, frames in row_cells { column_totals[column] += frames }
       }
     }
     :sparse(cells) => {
       for pair, frames in cells {
-        (row, column) = (pair >> @shift, pair & ((1 << @shift) - 1))
+        (row, column) = pairing.unpack(pair, @shift)
         if row >= rows or column >= columns { continue }
         row_totals[row] += frames
         column_totals[column] += frames

@@ -81,10 +81,10 @@ pub Disagreements is Iterator {
     proof skips_pieces(@overlay, @passed, piece)
     @waiting = masks.clear_first_set_bit(@waiting)
     @passed = proof_only(piece + 1)
-    pair = @overlay.pieces.pairs[piece]
+    (first_code, second_code) = pairing.unpack(@overlay.pieces.pairs[piece], @overlay.shift)
     found = Disagreement {
-      first: @overlay.first.labels[pair >> @overlay.shift],
-      second: @overlay.second.labels[pair & @overlay.mask],
+      first: @overlay.first.labels[first_code],
+      second: @overlay.second.labels[second_code],
       start: @overlay.pieces.edges[piece],
       end: @overlay.pieces.edges[piece + 1],
     }

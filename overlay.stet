@@ -13,9 +13,7 @@ type Overlay {
   end: Int,
   // It's there if both have few labels.
   matching: Matching?,
-  // A pair of codes has the second in this many bits.
   shift: Shift,
-  mask: Int,
   // Whether a batch has to say which of its pieces differ.
   marks_differing: Bool,
   pieces: Pieces = Pieces {},
@@ -24,7 +22,7 @@ type Overlay {
 }
   claim @these.is_for(@first) and @those.is_for(@second)
   claim @first.has_window(@at, @end) and @second.has_window(@at, @end)
-  claim @second.labels.size <= 1 << @shift and @mask == (1 << @shift) - 1
+  claim @second.labels.size <= 1 << @shift
   claim if @matching is some(matching) {
     @first.labeling is :few(_)
       and @second.labeling is :few(_)
@@ -91,16 +89,7 @@ fn Overlay.new(first: Index, second: Index, start: Int, end: Int, marks_differin
   }
 
   shift = max(unscored_code(second.labels).bit_width(), 4)
-  Overlay {
-    first,
-    second,
-    at: start,
-    end,
-    matching,
-    shift,
-    mask: (1 << shift) - 1,
-    marks_differing,
-  }
+  Overlay { first, second, at: start, end, matching, shift, marks_differing }
 }
 
 inline fn Overlay.compare(self, first: Int, second: Int) -> Verdict {
@@ -175,9 +164,8 @@ simd fn Overlay.merge_one_by_one(edit self) {
 
     (first, second) = (these.codes[i], those.codes[j])
     proof overlap_is_piece(self, i, j, at)
-    proof unpacks(first, second, @shift)
     @pieces.edges[count] = at
-    @pieces.pairs[count] = (first << @shift) | second
+    @pieces.pairs[count] = pairing.pack(first, second, @shift)
     if @marks_differing {
       is_differing = @compare(first, second) is :disagreed
       words.set_if(edit @pieces.differing, count, is_differing)

@@ -7,6 +7,7 @@ import masks
 import ./blocks { Blocks, Edges, is_slot }
 import ./bodies { Body, Nibble, block_size }
 import ./order { never_falls }
+import ./pairing { Shift }
 import ./running { has_codes }
 import ./video { changes_at, is_bout }
 import ./words { bit_at }
@@ -26,8 +27,8 @@ type Distance = Int where 0 <= it <= most_blocks << 16
 
 pub const most_pieces = 2 * most_blocks * block_size
 
-// Piece k has the frames `edges[k]..edges[k + 1]`, and may have none. Its pair is the first
-// labeling's code, shifted left, and then the second's.
+// Piece k has the frames `edges[k]..edges[k + 1]`, and may have none. Its pair has the code
+// that each labeling gave it, as pairing.stet packs them.
 //
 // These are arrays, since callers couldn't loop twice over an iterator that owned a List.
 pub data Pieces {
@@ -51,8 +52,6 @@ pub spec fn Pieces.cuts(
     start <= @edges[k] and is_piece(first, second, shift, @pairs[k], @edges[k], @edges[k + 1], end)
   }
 }
-
-pub type Shift = Int where 0 <= it < 64
 
 // These frames all have a pair. If there are any, the next one doesn't, or ends the window.
 pub spec fn is_piece(

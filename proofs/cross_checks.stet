@@ -48,19 +48,6 @@ proof fn pieces_add_up(overlay: Overlay, start: Int, pair: Int, count: Int) {
   }
 }
 
-// A pair gives back both of its codes.
-proof fn unpacks(first: Int, second: Int, shift: Shift) {
-  require first >= 0, 0 <= second < 1 << shift
-  claim ((first << shift) + second) >> shift == first
-  claim if (first << shift) + second <= Int.max_value() {
-    ((first << shift) + second) & ((1 << shift) - 1) == second
-  }
-
-  claim if first << shift <= Int.max_value() {
-    (first << shift) | second == (first << shift) + second
-  }
-}
-
 proof fn pairs_are_labels(overlay: Overlay, row: Int, column: Int, start: Int, end: Int) {
   spec (first, second) = (overlay.first, overlay.second)
 
@@ -223,9 +210,9 @@ proof fn piece_disagrees(overlay: Overlay, piece: Int, found: Disagreement) {
   require overlay.has_batch(batch.edges[0]), differs(first, second, batch, piece)
   require found.start == batch.edges[piece], found.end == batch.edges[piece + 1]
   require first.labels.get(batch.pairs[piece] >> overlay.shift) == found.first
-  require second.labels.get(batch.pairs[piece] & overlay.mask) == found.second
+  require second.labels.get(batch.pairs[piece] & ((1 << overlay.shift) - 1)) == found.second
 
   claim is_disagreement(first, second, found, overlay.end)
 
-  unpacks(first.video[found.start], second.video[found.start], overlay.shift)
+  pairing.unpacks(first.video[found.start], second.video[found.start], overlay.shift)
 }
