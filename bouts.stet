@@ -13,6 +13,7 @@ import ./bits/blocks { Blocks, Codes, Edges }
 import ./bits/bodies { block_size }
 import ./bits/changes
 import ./bits/many_labels { ManyLabels }
+import ./bits/nibbles { nibble_bits, nibble_count }
 import ./bits/pairing { Shift }
 import ./bits/pieces { Matching, Pieces, is_piece, most_pieces }
 import ./bits/running { Running }

@@ -3,6 +3,7 @@
 import ./bits/blocks { Blocks, Edges }
 import ./bits/bodies { block_size }
 import ./bits/many_labels { ManyLabels }
+import ./bits/nibbles { nibble_mask, no_bout }
 import ./bits/running
 import ./bits/video { is_bout, repeated }
 
@@ -100,7 +101,7 @@ simd fn Draft.start_block(edit self) {
 
 inline fn Draft.close_block(edit self) {
   proved require every k in 0..block_size {
-    blocks.is_slot(@video, @open_edges[k], @open_edges[k + 1], @open_codes[k] & 15)
+    blocks.is_slot(@video, @open_edges[k], @open_edges[k + 1], @open_codes[k] & nibble_mask)
   }
 
   proved require every k in 0..block_size {
@@ -137,7 +138,7 @@ pub inline fn Draft.finish(take self, frames: Int) -> (Blocks, ManyLabels?) {
   }
 
   @open_edges[@open_bouts..].fill(frames)
-  @open_codes[@open_bouts..].fill(running.no_bout)
+  @open_codes[@open_bouts..].fill(no_bout)
   if @open_bouts > 0 { @close_block() }
   @blocks.finish()
   if edit @many is some(many) { many.finish(@blocks, frames, @video) }

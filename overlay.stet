@@ -26,7 +26,7 @@ type Overlay {
   claim if @matching is some(matching) {
     @first.labeling is :few(_)
       and @second.labeling is :few(_)
-      and @shift == 4
+      and @shift == nibble_bits
       and are_matched(@first.labels, @second.labels, matching)
   }
 
@@ -72,7 +72,7 @@ fn Overlay.new(first: Index, second: Index, start: Int, end: Int, marks_differin
   check_window(start, end, second.frames)
   var matching: Matching? = none
   if first.labeling is :few(_) and second.labeling is :few(_) {
-    var codes = [u32(0); 16]
+    var codes = [u32(0); nibble_count]
     for code, label in second.labels {
       invariant every column, b in second.labels[..code] {
         every row, a in first.labels { (codes[column] == row) == (a == b) }
@@ -88,7 +88,7 @@ fn Overlay.new(first: Index, second: Index, start: Int, end: Int, marks_differin
     }
   }
 
-  shift = max(unscored_code(second.labels).bit_width(), 4)
+  shift = max(unscored_code(second.labels).bit_width(), nibble_bits)
   Overlay { first, second, at: start, end, matching, shift, marks_differing }
 }
 

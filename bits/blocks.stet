@@ -8,7 +8,8 @@
 part proofs/blocks
 
 import masks
-import ./bodies { Body, Nibble, Slot, block_size }
+import ./bodies { Body, Slot, block_size }
+import ./nibbles { Nibble, nibble_count, nibble_mask, no_bout }
 import ./order { is_last_within, never_falls }
 import ./rising { Rising }
 import ./video { is_bout }
@@ -88,9 +89,9 @@ pub spec fn are_slots(video: [Int], edges: Edges, body: Body) -> Bool {
 // A slot has a whole bout and the low bits of its code, unless it comes after the last one.
 pub spec fn is_slot(video: [Int], start: Int, end: Int, nibble: Int) -> Bool {
   if start == video.size {
-    end == start and nibble == 15
+    end == start and nibble == no_bout
   } else {
-    is_bout(video, start, end) and nibble == video[start] & 15
+    is_bout(video, start, end) and nibble == video[start] & nibble_mask
   }
 }
 
@@ -105,7 +106,9 @@ pub inline fn Blocks.push(edit self, edges: Edges, codes: [Int]) {
   require codes.size == block_size, edges[0] == @starts.last()
   proved require every k in 0..block_size { edges[k] <= edges[k + 1] }
   claim @edges == old @edges + [edges] and @bodies[..@bodies.size - 1] == old @bodies
-  claim every k in 0..block_size { @bodies[@bodies.size - 1].nibble(k) == codes[k] & 15 }
+  claim every k in 0..block_size {
+    @bodies[@bodies.size - 1].nibble(k) == codes[k] & nibble_mask
+  }
 
   proof order.neighbors_suffice(edges)
   cut = tail_count(edges[block_size] - edges[0])
@@ -308,13 +311,13 @@ simd fn Blocks.wide_frames_before(self, block: Size, code: Nibble, end: Int) -> 
 }
 
 // Returns the `frames_before` of each of the first `count` codes.
-pub inline fn Blocks.tally(self, block: Size, end: Int, count: Size) -> [Int; 16] {
-  require count <= 16
+pub inline fn Blocks.tally(self, block: Size, end: Int, count: Size) -> [Int; nibble_count] {
+  require count <= nibble_count
   claim block < @bodies.size
     and every code in 0..count { result[code] == @sum_of(block, code, end) }
 
   body = @bodies[block]
-  var sums = [0; 16]
+  var sums = [0; nibble_count]
   if @narrow_start(block) is some(start) {
     offset = u16(end - start)
     for code in 0..count { sums[code] = body.frames_before(code, offset) }

@@ -2,6 +2,7 @@
 // few vector instructions, and none has a branch.
 
 import masks
+import ./nibbles { Nibble, nibble_bits, nibble_count, nibble_mask }
 import ./order { neighbors_suffice }
 import ./words
 
@@ -10,7 +11,6 @@ const half = block_size / 2
 pub const bytes_in_each = 2 * (block_size + 1) + half
 
 pub type Slot = Int where 0 <= it < block_size
-pub type Nibble = Int where 0 <= it < 16
 
 pub type Body {
   // Where each bout starts, and then where the last one ends.
@@ -24,9 +24,9 @@ pub spec fn Body.nibble(self, slot: Int) -> Int {
   opaque
 
   require 0 <= slot < block_size
-  claim 0 <= result < 16
+  claim 0 <= result < nibble_count
 
-  Int(if slot < half { @codes[slot] & 15 } else { @codes[slot - half] >> 4 })
+  Int(if slot < half { @codes[slot] & nibble_mask } else { @codes[slot - half] >> nibble_bits })
 }
 
 // The frames before `end` of those of the first `count` bouts that have a code. The edges are the
@@ -50,11 +50,12 @@ pub spec fn Body.is_frame(self, edges: [Int], code: Int, number: Int, frame: Int
 
 pub inline fn Body.new(edges: [u16; block_size + 1], codes: [Int]) -> Body {
   require codes.size == block_size
-  claim result.edges == edges and every k in 0..block_size { result.nibble(k) == codes[k] & 15 }
+  claim result.edges == edges
+    and every k in 0..block_size { result.nibble(k) == codes[k] & nibble_mask }
 
   var bytes = [u8(0); half]
   for k in 0..half {
-    bytes[k] = u8((codes[k] & 15) | ((codes[k + half] & 15) << 4))
+    bytes[k] = u8((codes[k] & nibble_mask) | ((codes[k + half] & nibble_mask) << nibble_bits))
   }
 
   // allow(slow-guard): the loop is a few vector instructions for each block.
@@ -64,31 +65,31 @@ pub inline fn Body.new(edges: [u16; block_size + 1], codes: [Int]) -> Body {
 pub inline fn Body.code(self, slot: Slot) -> Nibble {
   claim result == @nibble(slot)
 
-  Int((@codes[slot % half] >> (slot / half * 4)) & 15)
+  Int((@codes[slot % half] >> (slot / half * nibble_bits)) & nibble_mask)
 }
 
 pub inline fn Body.all_codes(self) -> [u8; block_size] {
   claim every k in 0..block_size { result[k] == @nibble(k) }
 
   var codes = [u8(0); block_size]
-  for k in 0..half { codes[k] = @codes[k] & 15 }
-  for k in 0..half { codes[k + half] = @codes[k] >> 4 }
+  for k in 0..half { codes[k] = @codes[k] & nibble_mask }
+  for k in 0..half { codes[k + half] = @codes[k] >> nibble_bits }
   codes
 }
 
 pub inline fn Body.read_codes(self, edit codes: [Int; block_size]) {
   claim every k in 0..block_size { codes[k] == @nibble(k) }
 
-  for k in 0..half { codes[k] = @codes[k] & 15 }
-  for k in 0..half { codes[k + half] = @codes[k] >> 4 }
+  for k in 0..half { codes[k] = @codes[k] & nibble_mask }
+  for k in 0..half { codes[k + half] = @codes[k] >> nibble_bits }
 }
 
 // Returns a bit for each bout, which is set if it has this code.
 pub inline fn Body.matching(self, code: Nibble) -> u64 {
   claim every k in 0..block_size { has_bit(result, k) == (@nibble(k) == code) }
 
-  low = masks.bitmask_x32(k => (@codes[k] & 15) == u8(code))
-  u64(low) | (u64(masks.bitmask_x32(k => (@codes[k] >> 4) == u8(code))) << half)
+  low = masks.bitmask_x32(k => (@codes[k] & nibble_mask) == u8(code))
+  u64(low) | (u64(masks.bitmask_x32(k => (@codes[k] >> nibble_bits) == u8(code))) << half)
 }
 
 // Returns the bout that an offset is in. There must be one.
@@ -114,8 +115,8 @@ type Row = [u16; half]
 pub inline fn Body.frames_before(self, code: Nibble, end: u16) -> Int {
   claim result == @sum_of(@edges, code, end, block_size)
 
-  low = lengths(@edges[..half + 1], end, k => (@codes[k] & 15) == u8(code))
-  high = lengths(@edges[half..], end, k => (@codes[k] >> 4) == u8(code))
+  low = lengths(@edges[..half + 1], end, k => (@codes[k] & nibble_mask) == u8(code))
+  high = lengths(@edges[half..], end, k => (@codes[k] >> nibble_bits) == u8(code))
   var both = [u16(0); half], sum = u16(0)
   for k in 0..half { both[k] = add(low[k], high[k]) }
   for k in 0..half {
@@ -155,8 +156,8 @@ proof fn half_adds_up(body: Body, code: Int, end: u16, row: Row, first: Int, cou
 pub inline fn Body.frame(self, code: Nibble, number: u16) -> Int {
   claim @is_frame(@edges, code, number, result)
 
-  low = running_lengths(@edges[..half + 1], k => (@codes[k] & 15) == u8(code))
-  high = running_lengths(@edges[half..], k => (@codes[k] >> 4) == u8(code))
+  low = running_lengths(@edges[..half + 1], k => (@codes[k] & nibble_mask) == u8(code))
+  high = running_lengths(@edges[half..], k => (@codes[k] >> nibble_bits) == u8(code))
   var sums = [u16(0); block_size]
   for k in 0..half { sums[k] = low[k] }
   for k in 0..half { sums[k + half] = add(low[half - 1], high[k]) }

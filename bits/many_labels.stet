@@ -3,6 +3,7 @@
 
 import ./blocks { Blocks, Codes, Edges }
 import ./bodies { Slot, block_size }
+import ./nibbles { nibble_bits }
 import ./packed { Packed }
 import ./runs { Runs }
 import ./video { is_bout }
@@ -31,7 +32,9 @@ pub spec fn ManyLabels.matches_block(self, block: Int, edges: Edges, shown: [Int
   every slot in 0..block_size {
     bout = block * block_size + slot
     (bout < @bout_count) == (edges[slot] < shown.size)
-      and if 0 <= edges[slot] < shown.size { @high_bits_of(bout) == shown[edges[slot]] >> 4 }
+      and if 0 <= edges[slot] < shown.size {
+        @high_bits_of(bout) == shown[edges[slot]] >> nibble_bits
+      }
   }
 }
 
@@ -44,7 +47,7 @@ pub spec fn ManyLabels.are_runs_of(self, shown: [Int]) -> Bool {
 pub fn ManyLabels.new(label_count: Size) -> ManyLabels {
   claim result.label_count == label_count and result.bout_count == 0
 
-  ManyLabels { label_count, high_bits: Packed(0, (label_count - 1) >> 4) }
+  ManyLabels { label_count, high_bits: Packed(0, (label_count - 1) >> nibble_bits) }
 }
 
 // Adds the codes of a block's bouts.
@@ -52,7 +55,7 @@ pub fn ManyLabels.push(edit self, codes: [Int]) {
   claim @bout_count == old @bout_count + codes.size
   claim every bout in 0..old @bout_count { @high_bits_of(bout) == (old self).high_bits_of(bout) }
   claim every bout in old @bout_count..@bout_count {
-    @high_bits_of(bout) == codes[bout - old @bout_count] >> 4
+    @high_bits_of(bout) == codes[bout - old @bout_count] >> nibble_bits
   }
 
   @high_bits.grow_to(@bout_count + block_size)
@@ -60,13 +63,13 @@ pub fn ManyLabels.push(edit self, codes: [Int]) {
     invariant every bout in 0..Int.max_value() {
       @high_bits.item(bout)
         == if @bout_count <= bout < @bout_count + slot {
-          codes[bout - @bout_count] >> 4
+          codes[bout - @bout_count] >> nibble_bits
         } else {
           (old @high_bits).item(bout)
         }
     }
 
-    @high_bits.initialize(@bout_count + slot, code >> 4)
+    @high_bits.initialize(@bout_count + slot, code >> nibble_bits)
   }
 
   @bout_count += codes.size
@@ -167,7 +170,7 @@ pub proof fn has_code(labels: ManyLabels, blocks: Blocks, shown: [Int], block: I
   require edges[slot] < shown.size
 
   claim is_bout(shown, edges[slot], edges[slot + 1])
-  claim body.nibble(slot) | (labels.high_bits_of(block * block_size + slot) << 4)
+  claim body.nibble(slot) | (labels.high_bits_of(block * block_size + slot) << nibble_bits)
     == shown[edges[slot]]
 
   prove blocks.shows(block, shown) and labels.matches_block(block, edges, shown)
@@ -175,14 +178,14 @@ pub proof fn has_code(labels: ManyLabels, blocks: Blocks, shown: [Int], block: I
 
 // Returns what has to be added to a bout's four bits, to make its code.
 pub inline fn ManyLabels.high_part(self, block: Size, slot: Slot) -> Int {
-  claim result == @high_bits_of(block * block_size + slot) << 4
+  claim result == @high_bits_of(block * block_size + slot) << nibble_bits
 
-  @high_bits.get(block * block_size + slot) << 4
+  @high_bits.get(block * block_size + slot) << nibble_bits
 }
 
 pub inline fn ManyLabels.add_high_bits(self, block: Size, edit codes: Codes) {
   claim every slot in 0..block_size {
-    codes[slot] == (old codes)[slot] | (@high_bits_of(block * block_size + slot) << 4)
+    codes[slot] == (old codes)[slot] | (@high_bits_of(block * block_size + slot) << nibble_bits)
   }
 
   for slot in 0..block_size { codes[slot] |= @high_part(block, slot) }

@@ -5,7 +5,8 @@ part proofs/merging, proofs/pieces
 
 import masks
 import ./blocks { Blocks, Edges, is_slot }
-import ./bodies { Body, Nibble, block_size }
+import ./bodies { Body, block_size }
+import ./nibbles { Nibble, nibble_bits, nibble_count, nibble_mask }
 import ./order { never_falls }
 import ./pairing { Shift }
 import ./running { has_codes }
@@ -83,9 +84,9 @@ pub spec fn Pieces.marks(self, matching: Matching) -> Bool {
 
 pub spec fn Matching.is_mismatch(self, pair: Int) -> Bool {
   pair >= 0
-    and pair / 16 != @first_unscored
-    and pair % 16 != @second_unscored
-    and pair / 16 != @first_codes[pair % 16]
+    and pair / nibble_count != @first_unscored
+    and pair % nibble_count != @second_unscored
+    and pair / nibble_count != @first_codes[pair % nibble_count]
 }
 
 // The keys of one labeling's part of a batch, with room for two rows after them.
@@ -96,7 +97,7 @@ pub data Matching {
   first_unscored: Nibble,
   second_unscored: Nibble,
   // For each of the second's codes, the first's code for that name, or one that it doesn't use.
-  first_codes: [u32; 16],
+  first_codes: [u32; nibble_count],
 }
 
 // Replaces the batch with pieces from `start` on, with codes of four bits. They stop at `end`, or
@@ -115,7 +116,7 @@ pub simd fn Pieces.merge(
   proved require has_codes(first, first_shown) and has_codes(second, second_shown)
   proved require end <= min(first_shown.size, second_shown.size)
   claim if result {
-    @cuts(first_shown, second_shown, 4, start, end) and @marks(matching)
+    @cuts(first_shown, second_shown, nibble_bits, start, end) and @marks(matching)
   }
 
   (first_block, second_block) = (first.block_at(start), second.block_at(start))
@@ -124,10 +125,11 @@ pub simd fn Pieces.merge(
   base = min(first_start, second_start)
   first_stop = reach(first, first_block, end, first_shown)
   stop = reach(second, second_block, first_stop, second_shown)
-  spec one = Side { shown: first_shown, base, start, stop, shift: 4 }
+  spec one = Side { shown: first_shown, base, start, stop, shift: nibble_bits }
   spec other = Side { shown: second_shown, base, start, stop, shift: 0 }
   var these: Keys = [0; most_blocks * block_size + 2 * lanes], those = copy these
-  (i, first_count) = write_keys(edit these, first, first_block, base, start, stop, 4, first_shown)
+  (i, first_count) =
+    write_keys(edit these, first, first_block, base, start, stop, nibble_bits, first_shown)
   (j, second_count) =
     write_keys(edit those, second, second_block, base, start, stop, 0, second_shown)
   spec lists = Lists { first: these[i..i + first_count], second: those[j..j + second_count] }
@@ -138,7 +140,7 @@ pub simd fn Pieces.merge(
   @edges[@count] = stop
   prove every k in 0..@count {
     start <= @edges[k]
-      and is_piece(first_shown, second_shown, 4, @pairs[k], @edges[k], @edges[k + 1], end)
+      and is_piece(first_shown, second_shown, nibble_bits, @pairs[k], @edges[k], @edges[k + 1], end)
       and (@edges[k] < @edges[k + 1]) == (lists.merged(k) / 256 != lists.merged(k + 1) / 256)
   } by {
     piece_is_right(lists, one, other, k)
@@ -181,7 +183,7 @@ inline fn write_keys(
   shown: ProofOnly<List<Int>>,
 ) -> (Size, Size) {
   proved require has_codes(blocks, shown) and blocks.has_frame(first, start)
-  proved require start < stop <= shown.size and (shift == 0 or shift == 4)
+  proved require start < stop <= shown.size and (shift == 0 or shift == nibble_bits)
   proved require start - base < 1 << 20
   spec side = Side { shown, base, start, stop, shift }
   claim result.0 + result.1 + 2 * lanes <= keys.size
@@ -261,7 +263,7 @@ inline fn write_block(
   shift: Int,
 ) {
   require room.size == block_size
-  proved require shift == 0 or shift == 4
+  proved require shift == 0 or shift == nibble_bits
   claim every k in 0..block_size {
     change = u8(body.nibble(k)) ^ u8(if k == 0 { previous } else { body.nibble(k - 1) })
     room[k] == (u32(distance + body.edges[k]) << 8) | (u32(change) << shift)
@@ -387,7 +389,8 @@ inline fn mark_differing(keys: Row, next: Key, pairs: Row, matching: Matching) -
 inline fn Matching.differs(self, pair: u32) -> Bool {
   claim result == @is_mismatch(pair)
 
-  (first, second) = (pair >> 4, pair & 15)
+  // This is `pairing.unpack`, kept to 32 bits so that a row of pairs fits in one vector.
+  (first, second) = (pair >> nibble_bits, pair & nibble_mask)
   (first != u32(@first_unscored))
     & (second != u32(@second_unscored))
     & (first != @first_codes[second])

@@ -15,7 +15,7 @@ fn blocks_of(bout_frames: Int) -> Blocks {
 // Returns where the first batch stops, if the two can be merged 16 bouts at a time.
 fn first_stop(first_frames: Int, second_frames: Int) -> Int? {
   (first, second) = (blocks_of(first_frames), blocks_of(second_frames))
-  matching = Matching { first_unscored: 2, second_unscored: 2, first_codes: [0; 16] }
+  matching = Matching { first_unscored: 2, second_unscored: 2, first_codes: [0; nibble_count] }
   end = min(first.end(5), second.end(5))
   var pieces = Pieces {}
   is_merged = pieces.merge(first, second, matching, 0, end, proof_only([]), proof_only([]))

@@ -5,15 +5,15 @@
 part proofs/running
 
 import ./blocks { Blocks, Place, is_slot }
-import ./bodies { Nibble, block_size }
+import ./bodies { block_size }
 import ./counts { Counts }
+import ./nibbles { Nibble, nibble_count, nibble_mask, no_bout }
 import ./rising { Rising }
 import ./video { bouts_before, frames_before, is_bout, is_nth_bout, is_nth_frame, starts_bout }
 import ./words
 
-// The last code is kept for the empty slots of the last block.
-pub const most_labels = 15
-pub const no_bout = most_labels
+// Every label's code has to be below that of an empty slot.
+pub const most_labels = no_bout
 
 pub type Running {
   pub readonly code: Nibble,
@@ -59,7 +59,7 @@ pub simd fn for_labels(blocks: Blocks, count: Size, shown: ProofOnly<List<Int>>)
     Running { code, frames: Rising(size), bouts: Counts(size), video: shown }
   })
 
-  var frames = [0; 16]
+  var frames = [0; nibble_count]
   for block, body in blocks.bodies {
     invariant labels.size == count and every each, label in labels {
       label.code == each
@@ -162,7 +162,12 @@ pub simd fn Running.frames_in(self, blocks: Blocks, start: Int, end: Int) -> Int
 }
 
 // Returns the `frames_in` of each label, by its code.
-pub inline fn totals(labels: [Running], blocks: Blocks, start: Int, end: Int) -> [Int; 16] {
+pub inline fn totals(
+  labels: [Running],
+  blocks: Blocks,
+  start: Int,
+  end: Int,
+) -> [Int; nibble_count] {
   require 0 <= start < end
   proved require labels.size > 0
   spec shown = labels[0].video
@@ -172,7 +177,7 @@ pub inline fn totals(labels: [Running], blocks: Blocks, start: Int, end: Int) ->
   }
 
   (first, last) = (blocks.block_at(start), blocks.block_at(end - 1))
-  var sums = [0; 16]
+  var sums = [0; nibble_count]
   for code, label in labels {
     invariant every done in 0..code {
       sums[done]

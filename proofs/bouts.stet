@@ -96,7 +96,7 @@ proof fn has_code(index: Index, block: Int, slot: Int) {
   claim is_bout(index.video, edges[slot], edges[slot + 1])
   claim index.video[edges[slot]] == match index.labeling {
     :few(_) => nibble
-    :many(labels) => nibble | (labels.high_bits_of(block * block_size + slot) << 4)
+    :many(labels) => nibble | (labels.high_bits_of(block * block_size + slot) << nibble_bits)
   }
 
   prove index.blocks.shows(block, index.video)

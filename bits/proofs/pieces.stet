@@ -4,10 +4,10 @@ part of pieces
 
 // One labeling's part of a batch. Its codes go `shift` bits up in a pair.
 spec data Side { shown: List<Int>, base: Int, start: Int, stop: Int, shift: Int }
-  where shift == 0 or shift == 4
+  where shift == 0 or shift == nibble_bits
 
 spec fn Side.code(self, frame: Int) -> u8 {
-  if 0 <= frame < @shown.size and 0 <= @shown[frame] < 16 { u8(@shown[frame]) } else { 0 }
+  if 0 <= frame < @shown.size and 0 <= @shown[frame] < nibble_count { u8(@shown[frame]) } else { 0 }
 }
 
 // The key of a bout that starts at a frame, and changes the code from `before`.
@@ -50,7 +50,7 @@ spec fn Side.has_block(self, keys: [Key], at: Int, edges: Edges) -> Bool {
 }
 
 proof fn packs_key(side: Side, offset: u32, before: u8, frame: Int) {
-  require offset < 1 << 20, before < 16, side.base + offset == frame
+  require offset < 1 << 20, before < nibble_count, side.base + offset == frame
   claim side.is_key((offset << 8) | (u32(side.code(frame) ^ before) << side.shift), frame, before)
 }
 
@@ -168,7 +168,7 @@ proof fn key_flips_bits(side: Side, keys: [Int], position: Int) {
 }
 
 proof fn shifts_flip(before: u8, code: u8, shift: Int) {
-  require shift == 0 or shift == 4
+  require shift == 0 or shift == nibble_bits
 
   claim code <<% shift == (before <<% shift) ^ ((code ^ before) <<% shift)
 }
@@ -180,7 +180,7 @@ spec fn Lists.are_of(self, first: Side, second: Side) -> Bool {
     and first.flips_bits(@first)
     and second.flips_bits(@second)
     and (first.base, first.start, first.stop, first.shift)
-      == (second.base, second.start, second.stop, 4)
+      == (second.base, second.start, second.stop, nibble_bits)
     and second.shift == 0
 }
 
@@ -208,7 +208,7 @@ proof fn pair_is_codes(lists: Lists, first: Side, second: Side, count: Int) {
 // The frames from one merged key to the next have its pair, and end where a labeling changes.
 proof fn piece_is_right(lists: Lists, first: Side, second: Side, piece: Int) {
   require lists.are_of(first, second), 0 <= piece < lists.size()
-  require every code in first.shown + second.shown { 0 <= code < 16 }
+  require every code in first.shown + second.shown { 0 <= code < nibble_count }
 
   spec from = first.base + lists.merged(piece) / 256
   spec to = if piece + 1 < lists.size() {
@@ -219,7 +219,15 @@ proof fn piece_is_right(lists: Lists, first: Side, second: Side, piece: Int) {
 
   claim first.start <= from <= to <= first.stop and (piece > 0 or from == first.start)
   claim (from < to) == (lists.merged(piece) / 256 != lists.merged(piece + 1) / 256)
-  claim is_piece(first.shown, second.shown, 4, lists.pair_after(piece + 1), from, to, first.stop)
+  claim is_piece(
+    first.shown,
+    second.shown,
+    nibble_bits,
+    lists.pair_after(piece + 1),
+    from,
+    to,
+    first.stop,
+  )
 
   (i, j) = (lists.taken(piece + 1), piece + 1 - lists.taken(piece + 1))
   splits(lists, piece + 1)
@@ -241,6 +249,6 @@ proof fn flips_either(a: u8, b: u8, flip: u8, next_a: u8, next_b: u8) {
 }
 
 proof fn joins_codes(first: u8, second: u8) {
-  require first < 16, second < 16
-  claim (first <<% 4) ^ (second <<% 0) == Int(first) * 16 + second
+  require first < nibble_count, second < nibble_count
+  claim (first <<% nibble_bits) ^ (second <<% 0) == Int(first) * nibble_count + second
 }

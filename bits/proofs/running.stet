@@ -32,7 +32,7 @@ proof fn slot_ranks(blocks: Blocks, frames: [Int], code: Int, block: Int, slot: 
   }
 
   prove blocks.shows(block, frames)
-  if start != frames.size { prove frames[start] & 15 == frames[start] }
+  if start != frames.size { prove frames[start] & nibble_mask == frames[start] }
 }
 
 // A sum over a block's first slots is a count of frames.
