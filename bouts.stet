@@ -79,14 +79,14 @@ pub type Index {
   codes: Map<Text, Int>,
   bouts: Size,
   blocks: Blocks,
-  labeling: Labeling,
+  lengths: RunningLengths,
   // The code of each frame.
   video: ProofOnly<List<Int>>,
 }
   claim are_labels(@labels, @codes) and every code in @video { 0 <= code < @labels.size }
   claim @frames == @video.size and @blocks.shows_all(@video)
   claim @bouts == video.all_bouts_before(@video, @frames)
-  claim match @labeling {
+  claim match @lengths {
     :few(labels) => labels.size == @labels.size and running.are_for(labels, @blocks, @video)
     :many(labels) => {
       labels.label_count == @labels.size
@@ -95,8 +95,8 @@ pub type Index {
     }
   }
 
-// The running lengths of each label.
-type Labeling = few(List<Running>) | many(ManyLabels)
+// The running lengths of each label. Labels are few if each one's code fits in a block.
+type RunningLengths = few(List<Running>) | many(ManyLabels)
 
 pub fn Index.bout_count(self) -> Int {
   claim result == @count_all_bouts(@frames) by { all_bouts_are_changes(self, @frames) }
@@ -113,7 +113,7 @@ pub simd fn Index.bout_at(self, frame: Int) -> Bout? {
   block = @blocks.block_at(frame)
   place = @blocks.place_at(block, frame)
   var code: Int = @blocks.bodies[block].code(place.slot)
-  if @labeling is :many(labels) { code |= labels.high_part(block, place.slot) }
+  if @lengths is :many(labels) { code |= labels.high_part(block, place.slot) }
   proof has_code(self, block, place.slot)
   Bout { label: @labels[code], start: place.start, end: place.end }
 }
@@ -189,7 +189,7 @@ simd fn Reader.seek(edit self, index: Index, frame: Int) {
     @block = if is_next { @block + 1 } else { index.blocks.block_at(frame) }
     index.blocks.read_edges(@block, edit @edges)
     index.blocks.bodies[@block].read_codes(edit @codes)
-    if index.labeling is :many(labels) { labels.add_high_bits(@block, edit @codes) }
+    if index.lengths is :many(labels) { labels.add_high_bits(@block, edit @codes) }
     prove every slot in 0..block_size {
       if @edges[slot] < index.frames {
         is_bout(index.video, @edges[slot], @edges[slot + 1])
@@ -209,7 +209,7 @@ simd fn Reader.seek(edit self, index: Index, frame: Int) {
 
 // Returns about how much memory the bouts take, leaving out the labels' names.
 pub fn Index.size_in_bytes(self) -> Int {
-  @blocks.size_in_bytes() + match @labeling {
+  @blocks.size_in_bytes() + match @lengths {
     :few(labels) => labels.sum(label => label.size_in_bytes())
     :many(labels) => labels.size_in_bytes()
   }

@@ -129,12 +129,12 @@ pub simd fn Builder.finish(take self) -> Index {
 
   (bouts, shown) = (@draft.bout_count(), @draft.video)
   (blocks, many) = (take @draft).finish(@frames)
-  labeling: Labeling = match take many {
+  lengths: RunningLengths = match take many {
     some(labels) => :many(labels)
     none => :few(running.for_labels(blocks, @labels.size, shown))
   }
 
-  Index { labels: @labels, frames: @frames, codes: @codes, bouts, blocks, labeling, video: shown }
+  Index { labels: @labels, frames: @frames, codes: @codes, bouts, blocks, lengths, video: shown }
 }
 
 inline fn Builder.code_of(self, label: Str) -> Int fails Problem {

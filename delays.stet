@@ -71,12 +71,12 @@ inline fn Track.race_from(self, cue: Int) -> (Int?, Int?) {
   claim video.is_race(@index.video, (@code, @index.labels.size - 1), cue, result.0, result.1)
 
   gap_code = unscored_code(@index.labels)
-  (onset, first_unscored) = match @index.labeling {
+  (onset, first_unscored) = match @index.lengths {
     :few(labels) => labels[@code].race(labels[gap_code], @index.blocks, cue)
     :many(labels) => (labels.runs[@code].next_start(cue), labels.runs[gap_code].next_one(cue))
   }
 
-  proof if @index.labeling is :many(_) {
+  proof if @index.lengths is :many(_) {
     video.finds_race(@index.video, (@code, gap_code), cue, cue, onset, first_unscored)
   }
 

@@ -24,8 +24,8 @@ type Overlay {
   claim @first.has_window(@at, @end) and @second.has_window(@at, @end)
   claim @second.labels.size <= 1 << @shift
   claim if @matching is some(matching) {
-    @first.labeling is :few(_)
-      and @second.labeling is :few(_)
+    @first.lengths is :few(_)
+      and @second.lengths is :few(_)
       and @shift == nibble_bits
       and are_matched(@first.labels, @second.labels, matching)
   }
@@ -71,7 +71,7 @@ fn Overlay.new(first: Index, second: Index, start: Int, end: Int, marks_differin
   check_window(start, end, first.frames)
   check_window(start, end, second.frames)
   var matching: Matching? = none
-  if first.labeling is :few(_) and second.labeling is :few(_) {
+  if first.lengths is :few(_) and second.lengths is :few(_) {
     var codes = [u32(0); nibble_count]
     for code, label in second.labels {
       invariant every column, b in second.labels[..code] {

@@ -8,7 +8,7 @@ pub type Track {
   index: read Index,
   pub readonly label: Str,
   code: Int,
-  lengths: Lengths,
+  lengths: TrackLengths,
   frame_total: Int,
   bout_total: Int,
 }
@@ -20,7 +20,8 @@ pub type Track {
     :many(runs) => runs.code == @code and runs.video == @index.video
   }
 
-type Lengths = few(read Running) | many(read Runs)
+// One label's part of an index's RunningLengths.
+type TrackLengths = few(read Running) | many(read Runs)
 
 // Returns the track of a behavior or of `unscored`. A misspelled name fails, where an empty track
 // would pass for a mouse that never did it.
@@ -36,7 +37,7 @@ inline fn Index.track_of(self, code: Int) -> Track {
   proved require 0 <= code < @labels.size
   claim identical(result.index, self) and result.label == @labels[code]
 
-  lengths: Lengths = match @labeling {
+  lengths: TrackLengths = match @lengths {
     :few(labels) => :few(labels[code])
     :many(labels) => :many(labels.runs[code])
   }
@@ -67,7 +68,7 @@ pub simd fn Index.totals(self, start: Int, end: Int) -> List<Total> fails Proble
   check_window(start, end, @frames)
   var totals = @labels.map(label => Total { label, frames: 0 })
   if start == end { return totals }
-  match @labeling {
+  match @lengths {
     :few(labels) => {
       frames = running.totals(labels, @blocks, start, end)
       for code, edit total in totals { total.frames = frames[code] }

@@ -73,7 +73,7 @@ inline fn Index.scored_until(self, frame: Int) -> Int {
   claim @is_scored(frame, result) and (result == @frames or @has_label(result, unscored))
 
   gap_code = unscored_code(@labels)
-  first_unscored = match @labeling {
+  first_unscored = match @lengths {
     :few(labels) => labels[gap_code].next_frame(@blocks, frame)
     :many(labels) => labels.runs[gap_code].next_one(frame)
   }

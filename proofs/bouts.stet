@@ -94,13 +94,13 @@ proof fn has_code(index: Index, block: Int, slot: Int) {
   require edges[slot] < index.frames
 
   claim is_bout(index.video, edges[slot], edges[slot + 1])
-  claim index.video[edges[slot]] == match index.labeling {
+  claim index.video[edges[slot]] == match index.lengths {
     :few(_) => nibble
     :many(labels) => nibble | (labels.high_bits_of(block * block_size + slot) << nibble_bits)
   }
 
   prove index.blocks.shows(block, index.video)
-  if index.labeling is :many(labels) {
+  if index.lengths is :many(labels) {
     many_labels.has_code(labels, index.blocks, index.video, block, slot)
   }
 }
