@@ -207,6 +207,16 @@ simd fn Reader.seek(edit self, index: Index, frame: Int) {
   @slot = passed.count_ones()
 }
 
+// Returns the code and the end of the bout that starts at a frame.
+inline fn Reader.bout_from(edit self, index: Index, start: Int) -> (Int, Int) {
+  proved require @is_for(index) and 0 <= start < index.frames and rules.is_edge(index.video, start)
+  claim @is_for(index) and is_bout(index.video, start, result.1) and result.0 == index.video[start]
+  claim rules.is_edge(index.video, result.1)
+
+  @seek(index, start)
+  (@codes[@slot], @edges[@slot + 1])
+}
+
 // Returns about how much memory the bouts take, leaving out the labels' names.
 pub fn Index.size_in_bytes(self) -> Int {
   @blocks.size_in_bytes() + match @lengths {

@@ -48,6 +48,14 @@ pub fn Builder.new(behaviors: [Str]) -> Builder fails Problem {
 
   labels.shrink_to_fit()
   codes.shrink_to_fit()
+  Builder.with_labels(labels, codes)
+}
+
+// Starts an empty recording with labels that have already been checked, such as an index's.
+inline fn Builder.with_labels(take labels: List<Text>, take codes: Map<Text, Int>) -> Builder {
+  proved require are_labels(labels, codes)
+  claim result.labels == labels and result.frames == 0
+
   Builder { draft: Draft(labels.size), shortcuts: Shortcuts(labels), labels, codes }
 }
 

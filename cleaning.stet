@@ -100,7 +100,7 @@ simd fn Index.without_short_bouts(self, shortest: [Int]) -> (Index, List<Int>) {
   }
 
   gap_code = unscored_code(@labels)
-  var builder = @new_builder(), counts = List.filled(@labels.size, 0)
+  var builder = Builder.with_labels(@labels, @codes), counts = List.filled(@labels.size, 0)
   var reader = Reader {}, start = 0, last_kept = gap_code
   while start < @frames {
     invariant builder.frames <= start and rules.is_edge(@video, start)
@@ -143,7 +143,8 @@ simd fn Index.with_pauses_bridged(self, longest: [Int]) -> (Index, List<Int>) {
     count == rules.count_bridged(@video, longest, code, @frames)
   }
 
-  var builder = @new_builder(), counts = List.filled(@labels.size, 0), reader = Reader {}
+  var builder = Builder.with_labels(@labels, @codes), counts = List.filled(@labels.size, 0)
+  var reader = Reader {}
   while builder.frames < @frames {
     invariant rules.is_edge(@video, builder.frames)
     invariant not rules.is_bridged(@video, longest, builder.frames)
@@ -182,26 +183,4 @@ fn Index.pause_to_bridge(self, code: Int, start: Int, longest: [Int]) -> Int? {
   delay = @track_of(code).delay_from(start) catch _ { panic("a pause starts inside the recording") }
   proof delay_is_pause(self, longest, start, delay)
   if delay is :known(frames) and frames <= longest[code] { frames } else { none }
-}
-
-// Starts an empty recording with the same labels.
-fn Index.new_builder(self) -> Builder {
-  claim result.labels == @labels and result.frames == 0
-
-  Builder {
-    draft: Draft(@labels.size),
-    shortcuts: Shortcuts(@labels),
-    labels: @labels,
-    codes: @codes,
-  }
-}
-
-// Returns the code and the end of the bout that starts at a frame.
-inline fn Reader.bout_from(edit self, index: Index, start: Int) -> (Int, Int) {
-  proved require @is_for(index) and 0 <= start < index.frames and rules.is_edge(index.video, start)
-  claim @is_for(index) and is_bout(index.video, start, result.1) and result.0 == index.video[start]
-  claim rules.is_edge(index.video, result.1)
-
-  @seek(index, start)
-  (@codes[@slot], @edges[@slot + 1])
 }
