@@ -217,7 +217,8 @@ inline fn Reader.bout_from(edit self, index: Index, start: Int) -> (Int, Int) {
   (@codes[@slot], @edges[@slot + 1])
 }
 
-// Returns about how much memory the bouts take, leaving out the labels' names.
+// Returns about how much memory the bouts take. It leaves out the labels' names, and a fixed cost
+// of about 300 bytes for each label.
 pub fn Index.size_in_bytes(self) -> Int {
   @blocks.size_in_bytes() + match @lengths {
     :few(labels) => labels.sum(label => label.size_in_bytes())

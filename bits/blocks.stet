@@ -136,13 +136,17 @@ pub inline fn Blocks.push(edit self, edges: Edges, codes: [Int]) {
   prove is_stored(edges, @bodies[@bodies.size - 1], @tails[first..@tails.size])
 }
 
+// A list that's shorter than this is left to double, which wastes under 170 KB. Starting the small
+// steps sooner, at 512, raised the peak memory of builders that grow side by side.
+const long_list_size = 2048
+
 // Keeps a long list's spare room between a 32nd and an eighth. `push` would double it, and a
 // program may have hundreds of recordings open at once. With less to spare, finishing left holes in
 // the heap.
 inline fn make_room<T>(edit items: List<T>) {
   claim identical(items, old items)
 
-  if items.size < 2048 { return }
+  if items.size < long_list_size { return }
   step = 1 << (items.size.bit_width() - 5)
   if (items.size & (step - 1)) == 0 { items.reserve_exact(2 * step) }
 }
