@@ -15,8 +15,9 @@ fn main() {
   builder.add("eating", 90)
   index = builder.finish()
 
+  // Only the part of a bout that's inside a window counts.
   grooming = index.track("grooming")
-  Console.print("{grooming.frames_in(1000, 1200)}")  // 50, the part that's inside the window
+  Console.print("{grooming.frames_in(1000, 1200)}")  // 50
   if grooming.bout(0) is some(first) { Console.print("{first.start}") }  // 900
 
   delays = index.track("eating").delays_from([1000, 1100])
@@ -281,4 +282,4 @@ A program that imports the package proves many of these claims again in its firs
 - **A bout's own `frames()`,** which is its end less its start.
 - **Which `Problem` a refused call fails with,** and its message.
 
-The tests also compare the proved answers with a plain list of frames, for every window of small generated videos, and with a plain list of bouts for videos of thousands of bouts. Cleaning is compared with a plain version that follows its rules on a list of bouts. test/readme.sh runs the examples of cleaning and trials. Two scripts check optimized builds at full size: test/six_months.sh checks rank, select, a delay and both kinds of trial at every bout of the 180 days, and that cleaning them leaves nothing to clean, and test/study.sh checks all of the study's answers against a checksum from an earlier design.
+The tests also compare the proved answers with a plain list of frames, for every window of small generated videos, and with a plain list of bouts for videos of thousands of bouts. Cleaning is compared with a plain version that follows its rules on a list of bouts. test/readme.sh runs every example on this page. Two scripts check optimized builds at full size: test/six_months.sh checks rank, select, a delay and both kinds of trial at every bout of the 180 days, and that cleaning them leaves nothing to clean, and test/study.sh checks all of the study's answers against a checksum from an earlier design.

@@ -7,6 +7,7 @@ set -e
 package=$PWD
 folder=$(mktemp -d)
 trap 'rm -rf "$folder"' EXIT
+sh test/helpers/readme_examples.sh "$folder/readme"
 cd "$folder"
 stet new app tool empty
 cd app
@@ -22,6 +23,4 @@ release() {
 release < "$package/study/main.stet"
 rm src/mice.stet
 for program in demo/main bench/main bench/unusual; do release < "$package/$program.stet"; done
-for example in 1 2 3 4 5; do
-  awk -v n=$example '/^```/ { fences++; next } fences == 2 * n - 1' "$package/README.md" | release
-done
+for example in "$folder"/readme/example_*.stet; do release < "$example"; done

@@ -1,12 +1,12 @@
 #!/bin/sh
-# Runs README.md's examples of cleaning and trials. Each has to print what its comments say.
+# Runs every example in README.md. Each has to print what its comments say.
 set -e
 
-mkdir -p tmp/readme
-for example in 2 3 4 5; do
-  awk -v n=$example '/^```/ { fences++; next } fences == 2 * n - 1' README.md |
-    sed 's|lab/bouts|bouts|' > tmp/readme/main.stet
-  sed -n 's|.*Console.print(.*  // ||p' tmp/readme/main.stet > tmp/readme/expected.txt
+sh test/helpers/readme_examples.sh tmp/readme
+for example in tmp/readme/example_*.stet; do
+  echo "$example"
+  sed 's|lab/bouts|bouts|' "$example" > tmp/readme/main.stet
+  sed -n 's|.*Console.print(.*  // ||p' "$example" > tmp/readme/expected.txt
   test -s tmp/readme/expected.txt
   stet run tmp/readme/main.stet > tmp/readme/printed.txt
   diff tmp/readme/expected.txt tmp/readme/printed.txt
