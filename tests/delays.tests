@@ -42,7 +42,7 @@ test "scoring the gaps never changes a delay that was given" (stretches: Stretch
 
   video = plain_frames.expand(stretches)
   for cue in 0..video.size {
-    // A meal that's first seen at the cue is taken to start there (see NOTES.md).
+    // A meal that's first seen at the cue is taken to start there (see README.md).
     if video[cue] == :eating and video.get(cue - 1) == Label.unscored { continue }
     delay = partial.track("eating").delay_from(cue)
     if delay != :unknown { expect filled.track("eating").delay_from(cue) == delay }
