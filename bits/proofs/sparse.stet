@@ -52,8 +52,6 @@ proof fn splits(member: Int, width: Width) {
 proof fn lows_decide(member: Int, position: Int, width: Width) {
   require member >> width == position >> width, 0 <= position <= Int.max_value()
   claim (low_part(member, width) < Int(u64(position) & words.mask(width))) == (member < position)
-
-  splits(position, width)
 }
 
 proof fn kinds_add_up(highs: [u8], end: Int) {
