@@ -223,7 +223,7 @@ The study simulates four mice for 90 days, and indexes each twice. Each index ha
 | `delays_from` | 35 ns a cue |
 | `cross_check` or `disagreements`, of a day | 0.2 ms |
 
-An ordinary trial takes about as long as a delay without one, and a strict one up to about twice that, however long they are. With criteria for eight behaviors, cleaning takes about 60 ns a bout. Random lookups mostly wait for memory, so they can take twice as long on a busy machine. Two kinds of recording have slower lookups, and slower cleaning:
+An ordinary trial takes about as long as a delay without one, and a strict one two or three times that, however long they are. With criteria for eight behaviors, cleaning takes about 60 ns a bout. Random lookups mostly wait for memory, so they can take twice as long on a busy machine. Two kinds of recording have slower lookups, and slower cleaning:
 - **Long bouts take wider blocks.** A block that spans over 65,535 frames takes another byte a bout for each 256 times more. A lookup there, or past frame 2^32, takes several times as long.
 - **With more than 14 behaviors, each label has its own bit vectors.** Short ones share an allocation, so such an index can't be a `const`.
 

@@ -56,12 +56,12 @@ inline fn Track.watch(self, cue: Int, trial_length: Int?) -> Delay {
 
   (onset, first_unscored) = @race_from(cue)
   proof race_is_watched(@index, @code, cue, onset, first_unscored)
-  stop = min(onset else @index.frames, first_unscored else @index.frames)
 
   // The trial's own end might not fit in an Int, so this compares lengths.
-  if trial_length is some(length) and length <= stop - cue { return :miss(length) }
-  if onset == stop { return :known(stop - cue) }
-  if first_unscored == stop { :unknown } else { :no_next_bout }
+  quiet_until = min(onset else @index.frames, first_unscored else @index.frames)
+  if trial_length is some(length) and length <= quiet_until - cue { return :miss(length) }
+  start = onset else return if first_unscored is none { :no_next_bout } else { :unknown }
+  if first_unscored is some(gap) and gap < start { :unknown } else { :known(start - cue) }
 }
 
 // Returns the first frames, from the cue on, at which a bout starts and which nobody scored. The

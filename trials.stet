@@ -83,9 +83,12 @@ inline fn Index.scored_until(self, frame: Int) -> Int {
   end
 }
 
-// Whether a frame is in one of this label's bouts, and isn't its first.
-inline fn Track.has_bout_under_way(self, frame: Int) -> Bool {
-  claim result == @index.is_under_way(frame, @label)
+// Whether a frame is in one of this label's bouts, and isn't its first. A bout is unbroken, so
+// that's when the frame and the one before it both have the label. Counting them is quicker than
+// `bout_at` if there are many labels.
+inline fn Track.has_bout_under_way(self, frame: Int) -> Bool fails Problem {
+  proved require 0 <= frame < @index.frames
+  claim succeeds and result == @index.is_under_way(frame, @label)
 
-  @index.bout_at(frame) is some(bout) and bout.label == @label and bout.start < frame
+  frame > 0 and @frames_in(frame - 1, frame + 1) == 2
 }
