@@ -256,6 +256,6 @@ The tests also compare the proved answers with plain versions that work on lists
 | tests/ | It has the tests that `stet test` runs. Their plain versions and generators are in tests/helpers/. |
 | test/ | It has the shell scripts that `stet test --scripts` also runs. |
 | slow/ | Its script checks that programs which import the package can be released. Run `sh slow/importer.sh` after you change a proof. |
-| demo/ | It's a longer example, which `stet run demo/main.stet` runs. |
+| demo/ | It has a longer example, which `stet run demo/main.stet` runs, and a script that writes this page's examples to files. |
 | bench/ | Its programs time each call by itself, on 180 days and on unusual recordings, and measure peak memory. |
 | study/ | It's one whole simulated study, which gives the table of times. |

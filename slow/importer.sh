@@ -7,7 +7,7 @@ set -e
 package=$PWD
 folder=$(mktemp -d)
 trap 'rm -rf "$folder"' EXIT
-sh test/helpers/readme_examples.sh "$folder/readme"
+sh demo/readme_examples.sh "$folder/readme"
 cd "$folder"
 stet new app tool empty
 cd app

@@ -2,7 +2,7 @@
 # Runs every example in README.md. Each has to print what its comments say.
 set -e
 
-sh test/helpers/readme_examples.sh tmp/readme
+sh demo/readme_examples.sh tmp/readme
 for example in tmp/readme/example_*.stet; do
   echo "$example"
   sed 's|lab/bouts|bouts|' "$example" > tmp/readme/main.stet
